@@ -1,0 +1,77 @@
+// Refuses input that would otherwise give a wrong or an ambiguous outcome without any sign of it.
+
+part of pairing
+
+pub type Problem =
+  // Two passes have this name, so a match couldn't say which one made it.
+  | repeated_pass(Text)
+  // Two records in one list have this id, so only their order could tell them apart.
+  | repeated_id(Side, Text)
+  // A pass names a field that a record doesn't have, which is often a misspelling.
+  | missing_field(Cell)
+  // A field holds another kind of value than this one, so it could never match.
+  | wrong_kind(Cell, Kind)
+
+// One field of one record.
+pub data Cell { side: Side, id: Text, field: Text }
+
+Problem is Shown {
+  fn text(self) -> Text {
+    match self {
+      :repeated_pass(name) => "two passes are named \"{name}\""
+      :repeated_id(side, id) => "two {side} records have the id \"{id}\""
+      :missing_field(cell) => "{cell.describe()} is missing (set it to blank if it isn't known)"
+      :wrong_kind(cell, kind) => "{cell.describe()} should be of the kind {kind}"
+    }
+  }
+}
+
+fn Cell.describe(self) -> Text { "the field \"{@field}\" of the {@side} record \"{@id}\"" }
+
+fn check_passes(passes: [Pass]) fails Problem {
+  var names = Set<Text>()
+  for pass in passes {
+    if names.has(pass.name) { fail :repeated_pass(pass.name) }
+    names.add(pass.name)
+  }
+}
+
+// All later steps see the records in this order alone, which is why the caller's can't matter.
+fn in_id_order(records: [Record], side: Side) -> List<read Record> fails Problem {
+  var sorted = List<read Record>()
+  for record in records { sorted.push(record) }
+  sorted.sort_by(record => record.id[..])
+  for at in 1..sorted.size {
+    if sorted[at - 1].id == sorted[at].id { fail :repeated_id(side, sorted[at].id) }
+  }
+
+  sorted
+}
+
+// Checks every record against every pass, so that a mistake in a late pass doesn't stay hidden
+// until the day that some record reaches it.
+fn check_fields(left: [read Record], right: [read Record], passes: [Pass]) fails Problem {
+  var kinds = Map<Text, Kind?>()
+  for pass in passes {
+    for field in pass.equal { kinds[field] = none }
+  }
+
+  for field, edit kind in kinds {
+    check_field(left, :left, field, edit kind)
+    check_field(right, :right, field, edit kind)
+  }
+}
+
+// If no kind is expected yet, the first value that isn't blank sets it.
+fn check_field(records: [read Record], side: Side, field: Str, edit expected: Kind?) fails Problem {
+  for record in records {
+    value = record.fields.get(field) else fail :missing_field(Cell { side, id: record.id, field })
+    kind = value.kind() else continue
+    wanted = expected else kind
+    if kind != wanted {
+      fail :wrong_kind(Cell { side, id: record.id, field }, wanted)
+    }
+
+    expected = wanted
+  }
+}

@@ -1,0 +1,44 @@
+// The records that are paired, and the values in their fields.
+
+part of pairing
+
+// An amount is a whole number of its field's smallest unit, such as cents or grams. Write `:blank`
+// for a value that isn't known.
+pub type Value = text(Text) | amount(Int) | date(Date) | blank
+
+pub type Kind = text | amount | date
+
+// The id names the record in the outcome, so no two records in one list may share it.
+pub data Record { id: Text, fields: Map<Text, Value> }
+
+// Makes a record with no fields, as in `Record("o1").text("item", "tea").amount("cents", 450)`.
+pub fn Record.new(take id: Text) -> Record { Record { id, fields: Map() } }
+
+// Returns the record with this field set to a text.
+pub fn Record.text(take self, field: Str, text: Str) -> Record { @set(field, :text(text)) }
+
+// Returns the record with this field set to an amount. For a Decimal, pass its `units`.
+pub fn Record.amount(take self, field: Str, units: Int) -> Record { @set(field, :amount(units)) }
+
+// Returns the record with this field set to a date.
+pub fn Record.date(take self, field: Str, date: Date) -> Record { @set(field, :date(date)) }
+
+// Returns the record with this field marked as not known.
+pub fn Record.blank(take self, field: Str) -> Record { @set(field, :blank) }
+
+fn Record.set(take self, field: Str, take value: Value) -> Record {
+  var record = take self
+  record.fields[field] = value
+  record
+}
+
+// Returns none for a blank. An empty text counts as one, or else two records would be paired
+// because neither has a reference.
+fn Value.kind(self) -> Kind? {
+  match self {
+    :text(text) => if text.is_empty() { none } else { :text }
+    :amount(_) => :amount
+    :date(_) => :date
+    :blank => none
+  }
+}

@@ -1,0 +1,52 @@
+import pairing { Cell, Pass, Problem, Record, check }
+
+const by_order: List<Pass> = [Pass { name: "order", equal: ["order"] }]
+
+fn order(id: Str) -> Record { Record(id).text("order", "A") }
+
+test "two passes can't share a name" {
+  expect check([], [], by_order + by_order) fails :repeated_pass("order")
+}
+
+test "an id can be in both lists, but not twice in one" {
+  expect check([order("1")], [order("1")], by_order) succeeds
+  twice = [order("1"), order("2"), order("1")]
+  expect check(twice, [], by_order) fails :repeated_id(:left, "1")
+  expect check([], twice, by_order) fails :repeated_id(:right, "1")
+}
+
+test "a misspelled field is refused, even in a pass that no record reaches" {
+  passes = by_order + [Pass { name: "loose", equal: ["odrer"] }]
+  expect check([order("o")], [order("d")], passes) fails :missing_field(Cell {
+    side: :left,
+    id: "o",
+    field: "odrer",
+  })
+}
+
+test "a field has one kind in both lists" {
+  expect check([order("o")], [Record("d").amount("order", 7)], by_order) fails :wrong_kind(
+    Cell { side: :right, id: "d", field: "order" },
+    :text,
+  )
+}
+
+test "a blank suits any kind, and a field that no pass names can hold anything" {
+  left = [Record("1").blank("order"), Record("2").text("order", "").amount("note", 1)]
+  expect check(left, [Record("3").amount("order", 7).text("note", "x")], by_order) succeeds
+}
+
+test "the problem that's reported doesn't depend on the order of the records" {
+  left = each([Record("a"), Record("b")], [Record("b"), Record("a")])
+  expect check(left, [], by_order) fails :missing_field(Cell { id: "a", .. })
+}
+
+test "a problem says what's wrong, and where" {
+  cell = Cell { side: :right, id: "d1", field: "day" }
+  expect "{Problem.repeated_pass("exact")}" == `two passes are named "exact"`
+  expect "{Problem.repeated_id(:left, "o1")}" == `two left records have the id "o1"`
+  expect "{Problem.missing_field(cell)}"
+    == `the field "day" of the right record "d1" is missing (set it to blank if it isn't known)`
+  expect "{Problem.wrong_kind(cell, :date)}"
+    == `the field "day" of the right record "d1" should be of the kind date`
+}
