@@ -3,15 +3,62 @@
 
 pub module
 
-part record, pass, checks
+part record, pass, outcome, checks, groups, clusters
 
 import time { Date }
 
 // One of the two lists.
 pub type Side = left | right
 
-// Fails if the passes can't be run on these records.
-pub fn check(left: [Record], right: [Record], passes: [Pass]) fails Problem {
+// Runs the passes in order, each over the records that no earlier one has matched or contested.
+// The order of the records makes no difference to the outcome.
+pub fn pair(left: [Record], right: [Record], passes: [Pass]) -> Outcome fails Problem {
   check_passes(passes)
-  check_fields(in_id_order(left, :left), in_id_order(right, :right), passes)
+  var run = Run { left: in_id_order(left, :left), right: in_id_order(right, :right) }
+  check_fields(run.left, run.right, passes)
+  for pass in passes { run.apply(pass) }
+
+  Outcome {
+    matches: run.matches,
+    contests: run.contests,
+    leftovers: Leftovers { left: ids_of(run.left), right: ids_of(run.right) },
+  }
+}
+
+// What has been decided so far, and the records that remain, which are in order of id.
+type Run {
+  left: List<read Record>,
+  right: List<read Record>,
+  matches: List<Match> = [],
+  contests: List<Contest> = [],
+}
+
+fn Run.apply(edit self, pass: Pass) {
+  clusters = clusters_of(groups_of(@left, pass), groups_of(@right, pass))
+  @left.retain(record => sits_out(record, pass))
+  @right.retain(record => sits_out(record, pass))
+  for cluster in take clusters { @settle(cluster, pass) }
+  @left.sort_by(record => record.id[..])
+  @right.sort_by(record => record.id[..])
+}
+
+fn Run.settle(edit self, take cluster: Cluster, pass: Pass) {
+  match verdict(cluster.left.size, cluster.right.size) {
+    :matched => @matches.push(Match.between(cluster.left[0], cluster.right[0], pass))
+    :contested => @contests.push(Contest.among(cluster, pass))
+    :unpaired => {
+      for group in take cluster.left { @left.append(group.records) }
+      for group in take cluster.right { @right.append(group.records) }
+    }
+  }
+}
+
+type Verdict = matched | contested | unpaired
+
+// What becomes of a cluster that has this many groups on each side.
+table verdict(left: Size, right: Size) -> Verdict {
+  0 | _ => :unpaired
+  _ | 0 => :unpaired
+  1 | 1 => :matched
+  _ | _ => :contested
 }

@@ -42,3 +42,11 @@ fn Value.kind(self) -> Kind? {
     :blank => none
   }
 }
+
+fn Record.value(self, field: Str) -> read Value {
+  from self
+
+  @fields.get(field) else panic("check_fields found every field that a pass names")
+}
+
+fn ids_of(records: [read Record]) -> List<Text> { records.map(record => record.id) }

@@ -1,23 +1,23 @@
-import pairing { Cell, Pass, Problem, Record, check }
+import pairing { Cell, Pass, Problem, Record, pair }
 
 const by_order: List<Pass> = [Pass { name: "order", equal: ["order"] }]
 
 fn order(id: Str) -> Record { Record(id).text("order", "A") }
 
 test "two passes can't share a name" {
-  expect check([], [], by_order + by_order) fails :repeated_pass("order")
+  expect pair([], [], by_order + by_order) fails :repeated_pass("order")
 }
 
 test "an id can be in both lists, but not twice in one" {
-  expect check([order("1")], [order("1")], by_order) succeeds
+  expect pair([order("1")], [order("1")], by_order) succeeds
   twice = [order("1"), order("2"), order("1")]
-  expect check(twice, [], by_order) fails :repeated_id(:left, "1")
-  expect check([], twice, by_order) fails :repeated_id(:right, "1")
+  expect pair(twice, [], by_order) fails :repeated_id(:left, "1")
+  expect pair([], twice, by_order) fails :repeated_id(:right, "1")
 }
 
 test "a misspelled field is refused, even in a pass that no record reaches" {
   passes = by_order + [Pass { name: "loose", equal: ["odrer"] }]
-  expect check([order("o")], [order("d")], passes) fails :missing_field(Cell {
+  expect pair([order("o")], [order("d")], passes) fails :missing_field(Cell {
     side: :left,
     id: "o",
     field: "odrer",
@@ -25,7 +25,7 @@ test "a misspelled field is refused, even in a pass that no record reaches" {
 }
 
 test "a field has one kind in both lists" {
-  expect check([order("o")], [Record("d").amount("order", 7)], by_order) fails :wrong_kind(
+  expect pair([order("o")], [Record("d").amount("order", 7)], by_order) fails :wrong_kind(
     Cell { side: :right, id: "d", field: "order" },
     :text,
   )
@@ -33,12 +33,12 @@ test "a field has one kind in both lists" {
 
 test "a blank suits any kind, and a field that no pass names can hold anything" {
   left = [Record("1").blank("order"), Record("2").text("order", "").amount("note", 1)]
-  expect check(left, [Record("3").amount("order", 7).text("note", "x")], by_order) succeeds
+  expect pair(left, [Record("3").amount("order", 7).text("note", "x")], by_order) succeeds
 }
 
 test "the problem that's reported doesn't depend on the order of the records" {
   left = each([Record("a"), Record("b")], [Record("b"), Record("a")])
-  expect check(left, [], by_order) fails :missing_field(Cell { id: "a", .. })
+  expect pair(left, [], by_order) fails :missing_field(Cell { id: "a", .. })
 }
 
 test "a problem says what's wrong, and where" {

@@ -1,0 +1,29 @@
+// What pairing returns. Records are named by their ids, and each list of ids is sorted.
+
+part of pairing
+
+// Every record is in exactly one match, one contest or the leftovers. Matches and contests are in
+// the order of their passes, and then of their first left ids.
+pub data Outcome { matches: List<Match>, contests: List<Contest>, leftovers: Leftovers }
+
+// Records that were each other's sole candidates in the pass of this name.
+pub data Match { pass: Text, left: List<Text>, right: List<Text> }
+
+// Records that the pass of this name couldn't pair without guessing. It holds every candidate of
+// each of them. Each inner list is one contender.
+pub data Contest { pass: Text, left: List<List<Text>>, right: List<List<Text>> }
+
+// The records that had no candidate in any pass.
+pub data Leftovers { left: List<Text>, right: List<Text> }
+
+fn Match.between(left: Group, right: Group, pass: Pass) -> Match {
+  Match { pass: pass.name, left: ids_of(left.records), right: ids_of(right.records) }
+}
+
+fn Contest.among(cluster: Cluster, pass: Pass) -> Contest {
+  Contest {
+    pass: pass.name,
+    left: cluster.left.map(group => ids_of(group.records)),
+    right: cluster.right.map(group => ids_of(group.records)),
+  }
+}
