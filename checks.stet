@@ -11,6 +11,9 @@ pub type Problem =
   | missing_field(Cell)
   // A field holds another kind of value than this one, so it could never match.
   | wrong_kind(Cell, Kind)
+  // A pass that totals records has an amount among its equal fields. That would compare each
+  // record's amount and not the total, and so match two deliveries of 100 with one order of 100.
+  | equal_amount_in_group(pass: Text, field: Text)
 
 // One field of one record.
 pub data Cell { side: Side, id: Text, field: Text }
@@ -22,6 +25,7 @@ Problem is Shown {
       :repeated_id(side, id) => "two {side} records have the id \"{id}\""
       :missing_field(cell) => "{cell.describe()} is missing (set it to blank if it isn't known)"
       :wrong_kind(cell, kind) => "{cell.describe()} should be of the kind {kind}"
+      :equal_amount_in_group(pass, field) => "the pass \"{pass}\" totals records, so give the amount \"{field}\" a tolerance, which may be 0"
     }
   }
 }
@@ -52,13 +56,20 @@ fn in_id_order(records: [Record], side: Side) -> List<read Record> fails Problem
 // until the day that some record reaches it.
 fn check_fields(left: [read Record], right: [read Record], passes: [Pass]) fails Problem {
   var kinds = Map<Text, Kind?>()
+  check_side(left, :left, passes, edit kinds)
+  check_side(right, :right, passes, edit kinds)
   for pass in passes {
-    for field in pass.equal { kinds[field] = none }
+    if pass.left is :singly and pass.right is :singly { continue }
+    if pass.equal.first_where(field => kinds[field] == :amount) is some(field) {
+      fail :equal_amount_in_group(pass.name, field)
+    }
   }
+}
 
-  for field, edit kind in kinds {
-    check_field(left, :left, field, edit kind)
-    check_field(right, :right, field, edit kind)
+fn check_side(records: [read Record], side: Side, passes: [Pass], edit kinds: Map<Text, Kind?>)
+    fails Problem {
+  for field in Set.of(passes.flat_map(pass => pass.fields(side))) {
+    check_field(records, side, field, edit kinds.get_or_insert(field, none))
   }
 }
 

@@ -5,15 +5,35 @@ part of pairing
 // Records that a pass treats as one. The key has their values for the fields that must be equal.
 type Group { records: List<read Record>, key: List<Value> }
 
-fn sits_out(record: Record, pass: Pass) -> Bool {
-  pass.equal.any(field => record.value(field).kind() is none)
+fn is_blank_in_any(record: Record, fields: [Text]) -> Bool {
+  fields.any(field => record.value(field).kind() is none)
 }
 
-fn groups_of(records: [read Record], pass: Pass) -> List<Group> {
+// Moves the records that take part in the pass into groups, and leaves those that sit it out.
+fn take_groups(edit records: List<read Record>, pass: Pass, side: Side) -> List<Group> {
   from records
 
-  taking_part = records.filter(record => not sits_out(record, pass))
-  taking_part.map(record => Group { records: [record], key: values_of(record, pass.equal) })
+  fields = pass.fields(side)
+  taking_part = records.filter(record => not is_blank_in_any(record, fields))
+  records.retain(record => is_blank_in_any(record, fields))
+  if pass.grouping(side) is :singly { return taking_part.map(record => Group([record], pass)) }
+
+  group_fields = pass.group_fields(side)
+  var groups = List<Group>()
+  for _, members in take taking_part.group_by(record => values_of(record, group_fields)) {
+    groups.push(Group(members, pass))
+  }
+
+  groups
+}
+
+fn Group.new(take records: List<read Record>, pass: Pass) -> Group {
+  from records
+
+  require records.size > 0
+
+  key = values_of(records[0], pass.equal)
+  Group { records, key }
 }
 
 fn values_of(record: Record, fields: [Text]) -> List<Value> {

@@ -10,7 +10,7 @@ pub data Outcome { matches: List<Match>, contests: List<Contest>, leftovers: Lef
 pub data Match { pass: Text, left: List<Text>, right: List<Text> }
 
 // Records that the pass of this name couldn't pair without guessing. It holds every candidate of
-// each of them. Each inner list is one contender.
+// each of them. Each inner list is one contender, which has several ids if the pass grouped them.
 pub data Contest { pass: Text, left: List<List<Text>>, right: List<List<Text>> }
 
 // The records that had no candidate in any pass.

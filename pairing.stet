@@ -34,10 +34,9 @@ type Run {
 }
 
 fn Run.apply(edit self, pass: Pass) {
-  clusters = clusters_of(groups_of(@left, pass), groups_of(@right, pass))
-  @left.retain(record => sits_out(record, pass))
-  @right.retain(record => sits_out(record, pass))
-  for cluster in take clusters { @settle(cluster, pass) }
+  left = take_groups(edit @left, pass, :left)
+  right = take_groups(edit @right, pass, :right)
+  for cluster in take clusters_of(left, right) { @settle(cluster, pass) }
   @left.sort_by(record => record.id[..])
   @right.sort_by(record => record.id[..])
 }

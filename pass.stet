@@ -9,4 +9,34 @@ pub data Pass {
   name: Text,
   // The fields that must be equal.
   equal: List<Text> = [],
+  // Whether each list's records are grouped and totaled before they're compared.
+  left: Grouping = :singly,
+  right: Grouping = :singly,
 }
+
+// A group is compared as a whole. It may have just one record, but it's never split up.
+pub type Grouping =
+  // Each record stands alone.
+  | singly
+  // The records that agree on the pass's equal fields form a group.
+  | totaled
+  // They also have to agree on these fields, which only this list needs to have.
+  | totaled_by(List<Text>)
+
+fn Pass.grouping(self, side: Side) -> read Grouping {
+  match side {
+    :left => @left
+    :right => @right
+  }
+}
+
+// The fields on which the records of one group agree.
+fn Pass.group_fields(self, side: Side) -> List<Text> {
+  match @grouping(side) {
+    :singly | :totaled => @equal
+    :totaled_by(fields) => @equal + fields
+  }
+}
+
+// Every field that the pass reads from this side's records.
+fn Pass.fields(self, side: Side) -> List<Text> { @group_fields(side) }

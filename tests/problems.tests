@@ -36,6 +36,15 @@ test "a blank suits any kind, and a field that no pass names can hold anything" 
   expect pair(left, [Record("3").amount("order", 7).text("note", "x")], by_order) succeeds
 }
 
+test "a pass that totals records can't ask for an amount to be equal" {
+  pass = Pass { name: "split", equal: ["cents"] }
+  order = Record("o").amount("cents", 100)
+  deliveries = [Record { ..order, id: "x" }, Record { ..order, id: "y" }]
+  expect pair([order], deliveries, [
+    each(Pass { ..pass, left: :totaled }, Pass { ..pass, right: :totaled }),
+  ]) fails :equal_amount_in_group("split", "cents")
+}
+
 test "the problem that's reported doesn't depend on the order of the records" {
   left = each([Record("a"), Record("b")], [Record("b"), Record("a")])
   expect pair(left, [], by_order) fails :missing_field(Cell { id: "a", .. })
@@ -49,4 +58,6 @@ test "a problem says what's wrong, and where" {
     == `the field "day" of the right record "d1" is missing (set it to blank if it isn't known)`
   expect "{Problem.wrong_kind(cell, :date)}"
     == `the field "day" of the right record "d1" should be of the kind date`
+  expect "{Problem.equal_amount_in_group("split", "cents")}"
+    == `the pass "split" totals records, so give the amount "cents" a tolerance, which may be 0`
 }
