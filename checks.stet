@@ -11,6 +11,8 @@ pub type Problem =
   | missing_field(Cell)
   // A field holds another kind of value than this one, so it could never match.
   | wrong_kind(Cell, Kind)
+  // This field has a tolerance as an amount, and another as a date.
+  | mixed_tolerances(Text)
   // A pass that totals records has an amount among its equal fields. That would compare each
   // record's amount and not the total, and so match two deliveries of 100 with one order of 100.
   | equal_amount_in_group(pass: Text, field: Text)
@@ -25,6 +27,7 @@ Problem is Shown {
       :repeated_id(side, id) => "two {side} records have the id \"{id}\""
       :missing_field(cell) => "{cell.describe()} is missing (set it to blank if it isn't known)"
       :wrong_kind(cell, kind) => "{cell.describe()} should be of the kind {kind}"
+      :mixed_tolerances(field) => "the field \"{field}\" has tolerances as an amount and as a date"
       :equal_amount_in_group(pass, field) => "the pass \"{pass}\" totals records, so give the amount \"{field}\" a tolerance, which may be 0"
     }
   }
@@ -56,6 +59,13 @@ fn in_id_order(records: [Record], side: Side) -> List<read Record> fails Problem
 // until the day that some record reaches it.
 fn check_fields(left: [read Record], right: [read Record], passes: [Pass]) fails Problem {
   var kinds = Map<Text, Kind?>()
+  for tolerance in passes.flat_map(pass => pass.tolerances) {
+    kind = kind_of(tolerance.measure)
+    if kinds.get_or_insert(tolerance.field, kind) != kind {
+      fail :mixed_tolerances(tolerance.field)
+    }
+  }
+
   check_side(left, :left, passes, edit kinds)
   check_side(right, :right, passes, edit kinds)
   for pass in passes {

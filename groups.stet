@@ -2,8 +2,9 @@
 
 part of pairing
 
-// Records that a pass treats as one. The key has their values for the fields that must be equal.
-type Group { records: List<read Record>, key: List<Value> }
+// Records that a pass treats as one. The key has a value for each field that must be equal, and
+// there's a span for each tolerance.
+type Group { records: List<read Record>, key: List<Value>, spans: List<Span> }
 
 fn is_blank_in_any(record: Record, fields: [Text]) -> Bool {
   fields.any(field => record.value(field).kind() is none)
@@ -33,7 +34,8 @@ fn Group.new(take records: List<read Record>, pass: Pass) -> Group {
   require records.size > 0
 
   key = values_of(records[0], pass.equal)
-  Group { records, key }
+  spans = pass.tolerances.map(tolerance => tolerance.span_of(records))
+  Group { records, key, spans }
 }
 
 fn values_of(record: Record, fields: [Text]) -> List<Value> {

@@ -7,7 +7,16 @@ part of pairing
 pub data Outcome { matches: List<Match>, contests: List<Contest>, leftovers: Leftovers }
 
 // Records that were each other's sole candidates in the pass of this name.
-pub data Match { pass: Text, left: List<Text>, right: List<Text> }
+pub data Match { pass: Text, left: List<Text>, right: List<Text>, residuals: List<Residual> }
+
+// The right total minus the left one, or the number of days from the left date to the right one.
+// If groups have several dates, it's the widest gap, or the positive one if two are as wide.
+pub data Residual { field: Text, difference: Int }
+
+// Returns none if the match's pass has no tolerance for the field.
+pub fn Match.residual(self, field: Str) -> Int? {
+  @residuals.first_where(residual => residual.field == field)?.difference
+}
 
 // Records that the pass of this name couldn't pair without guessing. It holds every candidate of
 // each of them. Each inner list is one contender, which has several ids if the pass grouped them.
@@ -17,7 +26,12 @@ pub data Contest { pass: Text, left: List<List<Text>>, right: List<List<Text>> }
 pub data Leftovers { left: List<Text>, right: List<Text> }
 
 fn Match.between(left: Group, right: Group, pass: Pass) -> Match {
-  Match { pass: pass.name, left: ids_of(left.records), right: ids_of(right.records) }
+  residuals = List.filled_by(pass.tolerances.size, at => Residual {
+    field: pass.tolerances[at].field,
+    difference: Int(widest_difference(left.spans[at], right.spans[at])),
+  })
+
+  Match { pass: pass.name, left: ids_of(left.records), right: ids_of(right.records), residuals }
 }
 
 fn Contest.among(cluster: Cluster, pass: Pass) -> Contest {

@@ -3,9 +3,10 @@
 
 pub module
 
-part record, pass, outcome, checks, groups, clusters
+part record, pass, tolerance, outcome, checks, groups, clusters
 
 import time { Date }
+import ./search/spans { Span, is_inside }
 
 // One of the two lists.
 pub type Side = left | right
@@ -36,7 +37,7 @@ type Run {
 fn Run.apply(edit self, pass: Pass) {
   left = take_groups(edit @left, pass, :left)
   right = take_groups(edit @right, pass, :right)
-  for cluster in take clusters_of(left, right) { @settle(cluster, pass) }
+  for cluster in take clusters_of(left, right, pass.tolerances) { @settle(cluster, pass) }
   @left.sort_by(record => record.id[..])
   @right.sort_by(record => record.id[..])
 }

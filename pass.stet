@@ -9,6 +9,8 @@ pub data Pass {
   name: Text,
   // The fields that must be equal.
   equal: List<Text> = [],
+  // The amounts and dates that must be close. A match reports a residual for each.
+  tolerances: List<Tolerance> = [],
   // Whether each list's records are grouped and totaled before they're compared.
   left: Grouping = :singly,
   right: Grouping = :singly,
@@ -39,4 +41,6 @@ fn Pass.group_fields(self, side: Side) -> List<Text> {
 }
 
 // Every field that the pass reads from this side's records.
-fn Pass.fields(self, side: Side) -> List<Text> { @group_fields(side) }
+fn Pass.fields(self, side: Side) -> List<Text> {
+  @group_fields(side) + @tolerances.map(tolerance => tolerance.field)
+}

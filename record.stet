@@ -49,4 +49,13 @@ fn Record.value(self, field: Str) -> read Value {
   @fields.get(field) else panic("check_fields found every field that a pass names")
 }
 
+// An amount's units, or a date's day number.
+fn Record.number(self, field: Str) -> Int {
+  match @value(field) {
+    :amount(units) => units
+    :date(date) => date.day_number()
+    :text(_) | :blank => panic("a record that takes part has a number for each tolerance")
+  }
+}
+
 fn ids_of(records: [read Record]) -> List<Text> { records.map(record => record.id) }

@@ -1,4 +1,4 @@
-import pairing { Cell, Pass, Problem, Record, pair }
+import pairing { Cell, Pass, Problem, Record, amount_within, days_within, pair }
 
 const by_order: List<Pass> = [Pass { name: "order", equal: ["order"] }]
 
@@ -31,6 +31,15 @@ test "a field has one kind in both lists" {
   )
 }
 
+test "a tolerance needs values of its own kind" {
+  amounts = Pass { name: "amounts", tolerances: [amount_within("order", 0)] }
+  dates = Pass { name: "dates", tolerances: [days_within("order", 0)] }
+  cell = Cell { side: :left, id: "o", field: "order" }
+  expect pair([order("o")], [], [amounts]) fails :wrong_kind(cell, :amount)
+  expect pair([Record("o").amount("order", 7)], [], [dates]) fails :wrong_kind(cell, :date)
+  expect pair([], [], [amounts, dates]) fails :mixed_tolerances("order")
+}
+
 test "a blank suits any kind, and a field that no pass names can hold anything" {
   left = [Record("1").blank("order"), Record("2").text("order", "").amount("note", 1)]
   expect pair(left, [Record("3").amount("order", 7).text("note", "x")], by_order) succeeds
@@ -58,6 +67,8 @@ test "a problem says what's wrong, and where" {
     == `the field "day" of the right record "d1" is missing (set it to blank if it isn't known)`
   expect "{Problem.wrong_kind(cell, :date)}"
     == `the field "day" of the right record "d1" should be of the kind date`
+  expect "{Problem.mixed_tolerances("day")}"
+    == `the field "day" has tolerances as an amount and as a date`
   expect "{Problem.equal_amount_in_group("split", "cents")}"
     == `the pass "split" totals records, so give the amount "cents" a tolerance, which may be 0`
 }

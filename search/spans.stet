@@ -1,0 +1,17 @@
+// Ranges of numbers, which let amounts and dates be compared in the same way.
+
+// Wide enough for the total of as many Ints as a list can hold, with a tolerance added to it.
+pub data Span { low: i128, high: i128 }
+
+pub fn Span.point(at: i128) -> Span { Span { low: at, high: at } }
+
+// Whether each span lies inside the one at the same position in the window.
+pub fn is_inside(spans: [Span], window: [Span]) -> Bool {
+  require spans.size == window.size
+
+  for at, span in spans {
+    if span.low < window[at].low or span.high > window[at].high { return false }
+  }
+
+  true
+}

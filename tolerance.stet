@@ -1,0 +1,79 @@
+// How far apart amounts and dates may be. A difference is always the right value minus the left.
+
+part of pairing
+
+// Allows differences from least to most, both included. Amounts are compared by their groups'
+// totals. Dates aren't totaled, so every left date has to be near enough to every right one.
+pub data Tolerance { field: Text, measure: Measure, least: Int, most: Int } where least <= most
+
+pub type Measure = amount | days
+
+// The amounts may differ by up to this many units, in either direction.
+pub fn amount_within(field: Str, units: Int) -> Tolerance {
+  require units >= 0
+
+  amount_over(field, -units, units)
+}
+
+// The right amount is over the left by least to most units. Below 0, it's under.
+pub fn amount_over(field: Str, least: Int, most: Int) -> Tolerance {
+  require least <= most
+
+  Tolerance { field, measure: :amount, least, most }
+}
+
+// The dates may differ by up to this many days, in either direction.
+pub fn days_within(field: Str, days: Int) -> Tolerance {
+  require days >= 0
+
+  days_later(field, -days, days)
+}
+
+// The right date is later than the left by least to most days. Below 0, it's earlier.
+pub fn days_later(field: Str, least: Int, most: Int) -> Tolerance {
+  require least <= most
+
+  Tolerance { field, measure: :days, least, most }
+}
+
+table kind_of(measure: Measure) -> Kind {
+  :amount => :amount
+  :days   => :date
+}
+
+// A group's total as a single point, or the day numbers from its first date to its last.
+fn Tolerance.span_of(self, records: [read Record]) -> Span {
+  require records.size > 0
+
+  var span = Span.point(records[0].number(@field))
+  for record in records[1..] {
+    number = i128(record.number(@field))
+    span = match @measure {
+      :amount => Span.point(span.low + number)
+      :days => Span { low: min(span.low, number), high: max(span.high, number) }
+    }
+  }
+
+  span
+}
+
+// Where a candidate's span has to lie, for a group on this side that has this span.
+fn Tolerance.window(self, side: Side, span: Span) -> Span {
+  match side {
+    :left => Span { low: span.high + @least, high: span.low + @most }
+    :right => Span { low: span.high - @most, high: span.low - @least }
+  }
+}
+
+fn window_of(tolerances: [Tolerance], side: Side, spans: [Span]) -> List<Span> {
+  require spans.size == tolerances.size
+
+  List.filled_by(spans.size, at => tolerances[at].window(side, spans[at]))
+}
+
+// The difference that's furthest from 0, or the positive one if two are.
+fn widest_difference(left: Span, right: Span) -> i128 {
+  least = right.low - left.high
+  most = right.high - left.low
+  if -least > most { least } else { most }
+}
