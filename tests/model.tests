@@ -1,0 +1,117 @@
+// A slow version of pairing, written from SPEC.md and NOTES.md. It compares everything with
+// everything, and calls none of the package's functions.
+
+import pairing { Grouping, Leftovers, Match, Pass, Record, Residual, Tolerance, Value }
+import time
+
+pub data Expected {
+  matches: List<Match> = [],
+  contests: List<ExpectedContest> = [],
+  leftovers: Leftovers = Leftovers { left: [], right: [] },
+}
+
+pub data ExpectedContest { pass: Text, left: List<List<Text>>, right: List<List<Text>> }
+
+pub fn expected(all_left: [Record], all_right: [Record], passes: [Pass]) -> Expected {
+  var left = all_left.sorted_by(record => record.id)
+  var right = all_right.sorted_by(record => record.id)
+  var outcome = Expected {}
+  for pass in passes {
+    left_groups = groups(left, pass, pass.left)
+    right_groups = groups(right, pass, pass.right)
+    for group in left_groups {
+      if not left.has(group[0]) { continue }
+      (ours, theirs) = linked_to(group, left_groups, right_groups, pass)
+      if theirs.is_empty() { continue }
+      if ours.size == 1 and theirs.size == 1 {
+        outcome.matches.push(match_of(group, theirs[0], pass))
+      } else {
+        outcome.contests.push(ExpectedContest {
+          pass: pass.name,
+          left: ours.map(ids),
+          right: theirs.map(ids),
+        })
+      }
+
+      left.retain(record => not ours.any(taken => taken.has(record)))
+      right.retain(record => not theirs.any(taken => taken.has(record)))
+    }
+  }
+
+  Expected { ..outcome, leftovers: Leftovers { left: ids(left), right: ids(right) } }
+}
+
+pub fn are_candidates(left: [Record], right: [Record], pass: Pass) -> Bool {
+  agree(left[0], right[0], pass.equal)
+    and pass.tolerances.all(
+      tolerance => differences(left, right, tolerance)
+        .all(by => tolerance.least <= by <= tolerance.most)
+    )
+}
+
+fn ids(records: [Record]) -> List<Text> { records.map(record => record.id) }
+
+fn agree(a: Record, b: Record, fields: [Text]) -> Bool {
+  fields.all(field => a.fields[field] == b.fields[field])
+}
+
+fn groups(records: [Record], pass: Pass, grouping: Grouping) -> List<List<Record>> {
+  var shared = copy pass.equal
+  if grouping is :totaled_by(fields) { shared += fields }
+  needed = shared + pass.tolerances.map(tolerance => tolerance.field)
+
+  var found = List<List<Record>>()
+  for record in records {
+    if needed.any(field => record.fields[field] is :blank | :text("")) { continue }
+    if grouping is not :singly
+        and found.find_where(group => agree(group[0], record, shared)) is some(at) {
+      found[at].push(record)
+    } else {
+      found.push([record])
+    }
+  }
+
+  found
+}
+
+// The groups on each side that can be reached from a left one, going from candidate to candidate.
+fn linked_to(
+  start: [Record],
+  left: [List<Record>],
+  right: [List<Record>],
+  pass: Pass,
+) -> (List<List<Record>>, List<List<Record>>) {
+  var ours: List<List<Record>> = [copy start]
+  loop {
+    theirs = right.filter(other => ours.any(group => are_candidates(group, other, pass)))
+    more = left.filter(group => theirs.any(other => are_candidates(group, other, pass)))
+    if more.size <= ours.size { return (ours, theirs) }
+    ours = more
+  }
+}
+
+fn differences(left: [Record], right: [Record], tolerance: Tolerance) -> List<i128> {
+  ours = left.map(record => number(record.fields[tolerance.field]))
+  theirs = right.map(record => number(record.fields[tolerance.field]))
+  match tolerance.measure {
+    :amount => [theirs.sum() - ours.sum()]
+    :days => ours.flat_map(a => theirs.map(b => b - a))
+  }
+}
+
+fn number(value: Value) -> i128 {
+  match value {
+    :amount(units) => units
+    :date(date) => time.days_between(time.date(Moment.epoch()), date)
+    :text(_) | :blank => panic("only amounts and dates have tolerances")
+  }
+}
+
+fn match_of(left: [Record], right: [Record], pass: Pass) -> Match {
+  residuals = pass.tolerances.map(tolerance => {
+    widest = differences(left, right, tolerance).max_by(by => (by.abs(), by))
+    Residual { field: tolerance.field, difference: Int(widest else panic("no group is empty")) }
+  })
+
+  Match { pass: pass.name, left: ids(left), right: ids(right), residuals }
+}
