@@ -18,10 +18,6 @@ pub fn Match.residual(self, field: Str) -> Int? {
   @residuals.first_where(residual => residual.field == field)?.difference
 }
 
-// Records that the pass of this name couldn't pair without guessing. It holds every candidate of
-// each of them. Each inner list is one contender, which has several ids if the pass grouped them.
-pub data Contest { pass: Text, left: List<List<Text>>, right: List<List<Text>> }
-
 // The records that had no candidate in any pass.
 pub data Leftovers { left: List<Text>, right: List<Text> }
 
@@ -32,12 +28,4 @@ fn Match.between(left: Group, right: Group, pass: Pass) -> Match {
   })
 
   Match { pass: pass.name, left: ids_of(left.records), right: ids_of(right.records), residuals }
-}
-
-fn Contest.among(cluster: Cluster, pass: Pass) -> Contest {
-  Contest {
-    pass: pass.name,
-    left: cluster.left.map(group => ids_of(group.records)),
-    right: cluster.right.map(group => ids_of(group.records)),
-  }
 }

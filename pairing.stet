@@ -3,7 +3,7 @@
 
 pub module
 
-part record, pass, tolerance, outcome, checks, groups, clusters
+part record, pass, tolerance, outcome, contest, checks, groups, clusters
 
 import time { Date }
 import ./search/spans { Span, is_inside }

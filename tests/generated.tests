@@ -1,4 +1,6 @@
-import pairing { Grouping, Outcome, Pass, Record, Tolerance, amount_over, days_later, pair }
+import pairing {
+  Contest, Grouping, Outcome, Pass, Record, Tolerance, amount_over, days_later, pair,
+}
 import random { Rng }
 import ./helpers { january }
 import ./model { ExpectedContest, expected }
@@ -55,9 +57,23 @@ fn expect_model(world: World) {
   outcome = world.outcome()
   wanted = expected(world.left, world.right, world.passes)
   expect outcome.matches == wanted.matches
-  expect outcome.contests.map(c => ExpectedContest { pass: c.pass, left: c.left, right: c.right })
-    == wanted.contests
   expect outcome.leftovers == wanted.leftovers
+  expect outcome.contests.size == wanted.contests.size
+  for at, contest in outcome.contests { expect_contest(contest, wanted.contests[at]) }
+}
+
+fn expect_contest(contest: Contest, wanted: ExpectedContest) {
+  expect contest.pass == wanted.pass
+  expect contest.left == wanted.left and contest.right == wanted.right
+  for i, ours in wanted.left {
+    candidates = contest.candidates(:left, ours[0]) else panic("it's in the contest")
+    expect wanted.right.map(theirs => candidates.has(theirs)) == wanted.links[i]
+  }
+
+  for j, theirs in wanted.right {
+    candidates = contest.candidates(:right, theirs[0]) else panic("it's in the contest")
+    expect wanted.left.map(ours => candidates.has(ours)) == wanted.links.map(row => row[j])
+  }
 }
 
 test "short lists agree with the model" (seed: u64) {

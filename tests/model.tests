@@ -10,7 +10,13 @@ pub data Expected {
   leftovers: Leftovers = Leftovers { left: [], right: [] },
 }
 
-pub data ExpectedContest { pass: Text, left: List<List<Text>>, right: List<List<Text>> }
+pub data ExpectedContest {
+  pass: Text,
+  left: List<List<Text>>,
+  right: List<List<Text>>,
+  // Whether left[i] and right[j] are candidates, at [i][j].
+  links: List<List<Bool>>,
+}
 
 pub fn expected(all_left: [Record], all_right: [Record], passes: [Pass]) -> Expected {
   var left = all_left.sorted_by(record => record.id)
@@ -30,6 +36,7 @@ pub fn expected(all_left: [Record], all_right: [Record], passes: [Pass]) -> Expe
           pass: pass.name,
           left: ours.map(ids),
           right: theirs.map(ids),
+          links: ours.map(a => theirs.map(b => are_candidates(a, b, pass))),
         })
       }
 
@@ -41,7 +48,7 @@ pub fn expected(all_left: [Record], all_right: [Record], passes: [Pass]) -> Expe
   Expected { ..outcome, leftovers: Leftovers { left: ids(left), right: ids(right) } }
 }
 
-pub fn are_candidates(left: [Record], right: [Record], pass: Pass) -> Bool {
+fn are_candidates(left: [Record], right: [Record], pass: Pass) -> Bool {
   agree(left[0], right[0], pass.equal)
     and pass.tolerances.all(
       tolerance => differences(left, right, tolerance)
