@@ -1,0 +1,62 @@
+// Times pairing on lists of several shapes. The argument is the number of records in each list.
+
+import pairing { Pass, Record, amount_within, days_within, pair }
+import random { Rng }
+import time { Date }
+
+type Shape =
+  // Each record has a reference that one record in the other list shares.
+  | references
+  // There's nothing to go by but amounts and dates.
+  | scattered
+  // Every record is a candidate for every record in the other list.
+  | identical
+  // Each record is a candidate for two, and they all form one contest.
+  | chain
+  // Half of the records share one amount, and the other half one date.
+  | crowded
+  // Each list has ten groups.
+  | batches
+
+type UsageError {}
+
+UsageError is Shown {
+  fn text(self) -> Text { "give the number of records in each list" }
+}
+
+fn main() {
+  [argument] = Env.args() else fail UsageError {}
+  size = Size.of(argument.to_int() else fail UsageError {}) else fail UsageError {}
+  for shape in Shape.all {
+    var rng = random.new(1)
+    left = List.filled_by(size, at => record(shape, at, 0, edit rng))
+    var right = List.filled_by(size, at => record(shape, at, 1, edit rng))
+    rng.shuffle(edit right)
+
+    start = Clock.monotonic()
+    outcome = pair(left, right, [pass(shape)])
+    Console.print(
+      "{shape}: {outcome.matches.size} matches and {outcome.contests.size} contests in {Clock.monotonic() - start}"
+    )
+  }
+}
+
+fn record(shape: Shape, at: Int, offset: Int, edit rng: Rng) -> Record {
+  (reference, cents, day) = match shape {
+    :references => (at, at + offset, offset)
+    :scattered => (0, rng.below(100_000), rng.below(3_650))
+    :identical => (0, 999, 0)
+    :chain => (0, at * 10 + offset * 5, 0)
+    :crowded => if at % 2 == 0 { (0, -999, at) } else { (0, at * 10, -99) }
+    :batches => (at % 10, 999, offset)
+  }
+
+  date = Date.from_day_number(day % 2_000_000)
+  Record("{at}").text("reference", "R{reference}").amount("cents", cents).date("day", date)
+}
+
+fn pass(shape: Shape) -> Pass {
+  tolerances = [amount_within("cents", 5), days_within("day", 1)]
+  near = Pass { name: "near", equal: ["reference"], tolerances }
+  if shape == :batches { Pass { ..near, left: :totaled, right: :totaled } } else { near }
+}
