@@ -32,7 +32,7 @@ type Labels { left: List<Size?>, right: List<Size?>, count: Size }
 // on. A group leaves the index when it's found, so n identical records on each side take about n
 // steps, although there are n * n pairs of candidates.
 fn label_clusters(left: [Group], right: [Group], tolerances: [Tolerance]) -> Labels {
-  var lefts = Search(left), rights = Search(right), count: Size = 0
+  var lefts = Search(left, tolerances), rights = Search(right, tolerances), count: Size = 0
   for start in 0..left.size {
     if lefts.labels[start] is not none { continue }
     lefts.reach(start, count)
@@ -55,20 +55,21 @@ fn label_clusters(left: [Group], right: [Group], tolerances: [Tolerance]) -> Lab
 // How far the search has got on one side.
 type Search {
   // Holds at least the groups that have no label yet.
-  index: Map<List<Value>, List<Entry>>,
+  index: Map<List<Value>, Tree>,
   labels: List<Size?>,
   // The groups that have a label, and whose candidates haven't been looked up yet.
   pending: List<Size> = [],
 }
 
-type Entry { position: Size, spans: List<Span> }
-
-fn Search.new(groups: [Group]) -> Search {
-  var index = Map<List<Value>, List<Entry>>()
+fn Search.new(groups: [Group], tolerances: [Tolerance]) -> Search {
+  var by_key = Map<List<Value>, List<Entry>>()
   for position, group in groups {
-    index.get_or_insert(group.key, []).push(Entry { position, spans: group.spans })
+    by_key.get_or_insert(group.key, []).push(Entry { position, spans: group.spans })
   }
 
+  widths = tolerances.map(tolerance => F64(tolerance.most) - F64(tolerance.least) + 1.0)
+  var index = Map<List<Value>, Tree>()
+  for key, entries in take by_key { index[key] = Tree(entries, widths) }
   Search { index, labels: List.filled(groups.size, none) }
 }
 
@@ -80,8 +81,8 @@ fn Search.reach(edit self, position: Size, label: Size) {
 
 // Reaches every group that has this key and lies inside the window.
 fn Search.reach_within(edit self, key: [Value], window: [Span], label: Size) {
-  edit entries = @index.get(key) else return
-  found = entries.filter(entry => is_inside(entry.spans, window))
-  entries.retain(entry => not is_inside(entry.spans, window))
-  for entry in found { @reach(entry.position, label) }
+  edit tree = @index.get(key) else return
+  var found = List<Size>()
+  tree.take_inside(window, edit found)
+  for position in found { @reach(position, label) }
 }

@@ -7,6 +7,7 @@ part record, pass, tolerance, outcome, contest, checks, groups, clusters
 
 import time { Date }
 import ./search/spans { Span, is_inside }
+import ./search/tree { Entry, Tree }
 
 // One of the two lists.
 pub type Side = left | right

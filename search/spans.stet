@@ -15,3 +15,9 @@ pub fn is_inside(spans: [Span], window: [Span]) -> Bool {
 
   true
 }
+
+// The part that both spans cover. If they don't meet, its low is above its high. Either way, it's
+// inside every window that one of them is inside.
+pub fn Span.overlap(self, other: Span) -> Span {
+  Span { low: max(@low, other.low), high: min(@high, other.high) }
+}
