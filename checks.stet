@@ -45,8 +45,16 @@ fn check_passes(passes: [Pass]) fails Problem {
 
 // All later steps see the records in this order alone, which is why the caller's can't matter.
 fn in_id_order(records: [Record], side: Side) -> List<read Record> fails Problem {
+  claim succeeds == has_unique_ids(records)
+  claim if succeeds { is_permutation(result, records) and ids_rise(result) }
+
   var sorted = List<read Record>()
-  for record in records { sorted.push(record) }
+  for at, record in records {
+    invariant identical(sorted, records[..at])
+
+    sorted.push(record)
+  }
+
   sorted.sort_by(record => record.id[..])
   for at in 1..sorted.size {
     if sorted[at - 1].id == sorted[at].id { fail :repeated_id(side, sorted[at].id) }

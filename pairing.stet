@@ -4,6 +4,7 @@
 pub module
 
 part record, pass, tolerance, outcome, contest, checks, groups, clusters
+part proofs/order
 
 import time { Date }
 import ./search/spans { Span, is_inside }
@@ -16,7 +17,15 @@ pub type Side = left | right
 // The order of the records makes no difference to the outcome.
 pub fn pair(left: [Record], right: [Record], passes: [Pass]) -> Outcome fails Problem {
   check_passes(passes)
-  var run = Run { left: in_id_order(left, :left), right: in_id_order(right, :right) }
+  pair_in_order(in_id_order(left, :left), in_id_order(right, :right), passes)
+}
+
+fn pair_in_order(
+  take left: List<read Record>,
+  take right: List<read Record>,
+  passes: [Pass],
+) -> Outcome fails Problem {
+  var run = Run { left, right }
   check_fields(run.left, run.right, passes)
   for pass in passes { run.apply(pass) }
 

@@ -1,0 +1,46 @@
+// Shuffling either list never changes the outcome.
+
+part of pairing
+
+pub proof fn order_is_ignored(
+  left: [Record],
+  right: [Record],
+  shuffled_left: [Record],
+  shuffled_right: [Record],
+  passes: [Pass],
+) {
+  require is_permutation(left, shuffled_left), is_permutation(right, shuffled_right)
+
+  claim if pair(left, right, passes) returns outcome {
+    identical(pair(shuffled_left, shuffled_right, passes), outcome)
+  }
+
+  one_id_order(left, shuffled_left, :left)
+  one_id_order(right, shuffled_right, :right)
+}
+
+proof fn one_id_order(a: [Record], b: [Record], side: Side) {
+  require is_permutation(a, b)
+
+  claim if in_id_order(a, side) returns sorted { identical(in_id_order(b, side), sorted) }
+
+  prove if has_unique_ids(a) { has_unique_ids(b) }
+
+  if in_id_order(a, side) returns x {
+    y = in_id_order(b, side)
+    prove is_permutation(x, y)
+    permutation_sorted(x, y, (p, q) => p.id < q.id)
+  }
+}
+
+spec fn has_unique_ids(records: [Record]) -> Bool {
+  every i in 0..records.size {
+    every j in 0..i { records[j].id != records[i].id }
+  }
+}
+
+spec fn ids_rise(records: [Record]) -> Bool {
+  every i in 0..records.size {
+    every j in 0..i { records[j].id < records[i].id }
+  }
+}
