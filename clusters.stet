@@ -13,6 +13,14 @@ fn clusters_of(
 ) -> List<Cluster> {
   from left, right
 
+  claim every id: Text {
+    count_in_clusters(result, :left, id) == count_in_groups(old left, id)
+  }
+
+  claim every id: Text {
+    count_in_clusters(result, :right, id) == count_in_groups(old right, id)
+  }
+
   labels = label_clusters(left, right, tolerances)
 
   // The last cluster is for the right groups that no left one led to.

@@ -18,6 +18,12 @@ pub type Contest {
 Contest is Equal
 
 fn Contest.among(cluster: Cluster, pass: Pass) -> Contest {
+  claim every side: Side {
+    every id: Text {
+      result.places(side, id) == count_in_groups(cluster.groups(side), id)
+    }
+  }
+
   Contest {
     pass: pass.name,
     left: cluster.left.map(group => ids_of(group.records)),

@@ -14,24 +14,81 @@ fn is_blank_in_any(record: Record, fields: [Text]) -> Bool {
 fn take_groups(edit records: List<read Record>, pass: Pass, side: Side) -> List<Group> {
   from records
 
+  claim every id: Text {
+    count_in_groups(result, id) + count_id(records, id) == count_id(old records, id)
+  }
+
   fields = pass.fields(side)
   taking_part = records.filter(record => not is_blank_in_any(record, fields))
   records.retain(record => is_blank_in_any(record, fields))
-  if pass.grouping(side) is :singly { return taking_part.map(record => Group([record], pass)) }
+  groups_of(batches(taking_part, pass, side), pass)
+}
 
-  group_fields = pass.group_fields(side)
+fn groups_of(take batches: List<List<read Record>>, pass: Pass) -> List<Group> {
+  from batches
+
+  claim every id: Text {
+    count_in_groups(result, id) == (old batches).sum(batch => count_id(batch, id))
+  }
+
   var groups = List<Group>()
-  for _, members in take taking_part.group_by(record => values_of(record, group_fields)) {
-    groups.push(Group(members, pass))
+  for at, batch in take batches {
+    invariant every id: Text {
+      count_in_groups(groups, id) == (old batches)[..at].sum(done => count_id(done, id))
+    }
+
+    groups.push(Group(batch, pass))
   }
 
   groups
+}
+
+// Gathers the records that the pass treats as one.
+fn batches(records: [read Record], pass: Pass, side: Side) -> List<List<read Record>> {
+  from records
+
+  claim every id: Text {
+    result.sum(batch => count_id(batch, id)) == count_id(records, id)
+  }
+
+  if pass.grouping(side) is :singly { return records.map(record => [record]) }
+
+  fields = pass.group_fields(side)
+  by_values = records.group_by(record => values_of(record, fields))
+  prove every id: Text {
+    by_values.entry_list().sum(entry => count_id(entry.value, id)) == count_id(records, id)
+  } by {
+    sum_by_groups(
+      records,
+      record => values_of(record, fields),
+      by_values,
+      record => Int(record.id == id),
+    )
+  }
+
+  by_values.values()
+}
+
+fn put_back(take groups: List<Group>, edit records: List<read Record>) {
+  claim every id: Text {
+    count_id(records, id) == count_id(old records, id) + count_in_groups(old groups, id)
+  }
+
+  for at, group in take groups {
+    invariant every id: Text {
+      count_id(records, id) == count_id(old records, id) + count_in_groups((old groups)[..at], id)
+    }
+
+    records.append(group.records)
+  }
 }
 
 fn Group.new(take records: List<read Record>, pass: Pass) -> Group {
   from records
 
   require records.size > 0
+
+  claim identical(result.records, old records)
 
   key = values_of(records[0], pass.equal)
   spans = pass.tolerances.map(tolerance => tolerance.span_of(records))

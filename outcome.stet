@@ -29,3 +29,23 @@ fn Match.between(left: Group, right: Group, pass: Pass) -> Match {
 
   Match { pass: pass.name, left: ids_of(left.records), right: ids_of(right.records), residuals }
 }
+
+// How many times the outcome names this id of this side.
+pub spec fn Outcome.places(self, side: Side, id: Str) -> Int {
+  leftovers = if side == :left { @leftovers.left } else { @leftovers.right }
+  @matches.sum(found => found.places(side, id))
+    + @contests.sum(contest => contest.places(side, id))
+    + leftovers.count_of(id)
+}
+
+pub spec fn Match.places(self, side: Side, id: Str) -> Int {
+  if side == :left { @left.count_of(id) } else { @right.count_of(id) }
+}
+
+pub spec fn Contest.places(self, side: Side, id: Str) -> Int {
+  if side == :left {
+    @left.sum(ids => ids.count_of(id))
+  } else {
+    @right.sum(ids => ids.count_of(id))
+  }
+}

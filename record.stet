@@ -58,4 +58,8 @@ fn Record.number(self, field: Str) -> Int {
   }
 }
 
-fn ids_of(records: [read Record]) -> List<Text> { records.map(record => record.id) }
+fn ids_of(records: [read Record]) -> List<Text> {
+  claim every id: Text { result.count_of(id) == count_id(records, id) }
+
+  records.map(record => record.id)
+}

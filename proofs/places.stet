@@ -1,0 +1,23 @@
+// Counts the times that an id appears, for the proof that no step loses or repeats a record.
+
+part of pairing
+
+spec fn count_id(records: [Record], id: Str) -> Int { records.count(record => record.id == id) }
+
+spec fn count_in_groups(groups: [Group], id: Str) -> Int {
+  groups.sum(group => count_id(group.records, id))
+}
+
+spec fn count_in_clusters(clusters: [Cluster], side: Side, id: Str) -> Int {
+  clusters.sum(cluster => count_in_groups(cluster.groups(side), id))
+}
+
+spec fn Cluster.groups(self, side: Side) -> [Group] {
+  if side == :left { @left } else { @right }
+}
+
+spec fn Run.places(self, side: Side, id: Str) -> Int {
+  @matches.sum(found => found.places(side, id))
+    + @contests.sum(contest => contest.places(side, id))
+    + count_id(if side == :left { @left } else { @right }, id)
+}
