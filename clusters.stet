@@ -13,6 +13,10 @@ fn clusters_of(
 ) -> List<Cluster> {
   from left, right
 
+  proved require have_spans(left, tolerances), have_spans(right, tolerances)
+
+  spec graph = Graph { left: old left, right: old right, tolerances }
+
   claim every id: Text {
     count_in_clusters(result, :left, id) == count_in_groups(old left, id)
   }
@@ -21,34 +25,91 @@ fn clusters_of(
     count_in_clusters(result, :right, id) == count_in_groups(old right, id)
   }
 
-  labels = label_clusters(left, right, tolerances)
+  claim graph.is_split_into(result)
 
-  // The last cluster is for the right groups that no left one led to.
+  labels = label_clusters(left, right, tolerances)
   var clusters = List.filled(labels.count + 1, Cluster {})
-  for at, group in take left { clusters[labels.left[at] else labels.count].left.push(group) }
-  for at, group in take right {
-    clusters[labels.right[at] else labels.count].right.push(group)
+  for at, group in take left {
+    invariant clusters.size == labels.count + 1
+    invariant every id: Text {
+      count_in_clusters(clusters, :left, id) == count_in_groups(graph.left[..at], id)
+    }
+
+    invariant every label, cluster in clusters {
+      identical(cluster.left, labeled(graph.left, labels.left, label, at))
+        and cluster.right.is_empty()
+    }
+
+    clusters[labels.left[at]].left.push(group)
   }
 
+  for at, group in take right {
+    invariant clusters.size == labels.count + 1
+    invariant every id: Text {
+      count_in_clusters(clusters, :left, id) == count_in_groups(graph.left, id)
+    }
+
+    invariant every id: Text {
+      count_in_clusters(clusters, :right, id) == count_in_groups(graph.right[..at], id)
+    }
+
+    invariant every label, cluster in clusters {
+      identical(cluster.left, labeled(graph.left, labels.left, label, graph.left.size))
+        and identical(cluster.right, labeled(graph.right, labels.right, label, at))
+    }
+
+    clusters[labels.right[at]].right.push(group)
+  }
+
+  proof labels_split_graph(graph, labels, clusters)
   clusters
 }
 
-// The number of each group's cluster, by the group's position.
-type Labels { left: List<Size?>, right: List<Size?>, count: Size }
+// The number of each group's cluster, by the group's position. The right groups that have no
+// candidate all get the number `count`.
+type Labels { left: List<Size>, right: List<Size>, count: Size }
 
 // Starts from each left group in turn, and spreads its label to its candidates, to theirs, and so
 // on. A group leaves the index when it's found, so n identical records on each side take about n
 // steps, although there are n * n pairs of candidates.
 fn label_clusters(left: [Group], right: [Group], tolerances: [Tolerance]) -> Labels {
+  proved require have_spans(left, tolerances), have_spans(right, tolerances)
+
+  spec graph = Graph { left, right, tolerances }
+
+  claim graph.is_labeled_by(result)
+
   var lefts = Search(left, tolerances), rights = Search(right, tolerances), count: Size = 0
   for start in 0..left.size {
+    invariant graph.is_searched_by(lefts, rights, count - 1)
+    invariant lefts.pending.is_empty() and rights.pending.is_empty()
+    invariant every at in 0..start { lefts.labels[at] is not none }
+
     if lefts.labels[start] is not none { continue }
     lefts.reach(start, count)
     loop {
+      invariant graph.is_searched_by(lefts, rights, count)
+      invariant every at in 0..=start { lefts.labels[at] is not none }
+
       if lefts.pending.pop() is some(at) {
         rights.reach_within(left[at].key, window_of(tolerances, :left, left[at].spans), count)
       } else if rights.pending.pop() is some(at) {
+        // A right group with just one candidate was reached from it, so it adds nothing.
+        prove every i, label in lefts.labels {
+          if graph.links_only(i, at) { label == count }
+        }
+
+        spec before = lefts.labels
         lefts.reach_within(right[at].key, window_of(tolerances, :right, right[at].spans), count)
+        prove every i, label in lefts.labels {
+          label == before[i] or (before[i] is none and graph.links(i, at))
+        }
+
+        prove every i, label in lefts.labels {
+          every j in 0..right.size {
+            if graph.links_only(i, j) { label == before[i] and (label != count or j == at) }
+          }
+        }
       } else {
         break
       }
@@ -57,40 +118,9 @@ fn label_clusters(left: [Group], right: [Group], tolerances: [Tolerance]) -> Lab
     count += 1
   }
 
-  Labels { left: lefts.labels, right: rights.labels, count }
-}
-
-// How far the search has got on one side.
-type Search {
-  // Holds at least the groups that have no label yet.
-  index: Map<List<Value>, Tree>,
-  labels: List<Size?>,
-  // The groups that have a label, and whose candidates haven't been looked up yet.
-  pending: List<Size> = [],
-}
-
-fn Search.new(groups: [Group], tolerances: [Tolerance]) -> Search {
-  var by_key = Map<List<Value>, List<Entry>>()
-  for position, group in groups {
-    by_key.get_or_insert(group.key, []).push(Entry { position, spans: group.spans })
+  Labels {
+    left: lefts.labels.map(label => label else panic("every left group was reached")),
+    right: rights.labels.map(label => label else count),
+    count,
   }
-
-  widths = tolerances.map(tolerance => F64(tolerance.most) - F64(tolerance.least) + 1.0)
-  var index = Map<List<Value>, Tree>()
-  for key, entries in take by_key { index[key] = Tree(entries, widths) }
-  Search { index, labels: List.filled(groups.size, none) }
-}
-
-fn Search.reach(edit self, position: Size, label: Size) {
-  if @labels[position] is not none { return }
-  @labels[position] = label
-  @pending.push(position)
-}
-
-// Reaches every group that has this key and lies inside the window.
-fn Search.reach_within(edit self, key: [Value], window: [Span], label: Size) {
-  edit tree = @index.get(key) else return
-  var found = List<Size>()
-  tree.take_inside(window, edit found)
-  for position in found { @reach(position, label) }
 }

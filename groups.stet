@@ -14,6 +14,7 @@ fn is_blank_in_any(record: Record, fields: [Text]) -> Bool {
 fn take_groups(edit records: List<read Record>, pass: Pass, side: Side) -> List<Group> {
   from records
 
+  claim have_spans(result, pass.tolerances)
   claim every id: Text {
     count_in_groups(result, id) + count_id(records, id) == count_id(old records, id)
   }
@@ -27,6 +28,7 @@ fn take_groups(edit records: List<read Record>, pass: Pass, side: Side) -> List<
 fn groups_of(take batches: List<List<read Record>>, pass: Pass) -> List<Group> {
   from batches
 
+  claim have_spans(result, pass.tolerances)
   claim every id: Text {
     count_in_groups(result, id) == (old batches).sum(batch => count_id(batch, id))
   }

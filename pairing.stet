@@ -3,11 +3,11 @@
 
 pub module
 
-part record, pass, tolerance, outcome, contest, checks, groups, clusters
-part proofs/order, proofs/places
+part record, pass, tolerance, outcome, contest, checks, groups, clusters, search
+part proofs/order, proofs/places, proofs/candidates
 
 import time { Date }
-import ./search/spans { Span, is_inside }
+import ./search/spans { Span, is_inside, lies_inside }
 import ./search/tree { Entry, Tree }
 
 // One of the two lists.

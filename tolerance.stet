@@ -68,6 +68,17 @@ fn Tolerance.window(self, side: Side, span: Span) -> Span {
 fn window_of(tolerances: [Tolerance], side: Side, spans: [Span]) -> List<Span> {
   require spans.size == tolerances.size
 
+  claim result.size == spans.size
+  claim every at, tolerance in tolerances {
+    if side == :left {
+      result[at].low == spans[at].high + tolerance.least
+        and result[at].high == spans[at].low + tolerance.most
+    } else {
+      result[at].low == spans[at].high - tolerance.most
+        and result[at].high == spans[at].low - tolerance.least
+    }
+  }
+
   List.filled_by(spans.size, at => tolerances[at].window(side, spans[at]))
 }
 

@@ -9,11 +9,19 @@ pub fn Span.point(at: i128) -> Span { Span { low: at, high: at } }
 pub fn is_inside(spans: [Span], window: [Span]) -> Bool {
   require spans.size == window.size
 
+  claim result == lies_inside(spans, window)
+
   for at, span in spans {
     if span.low < window[at].low or span.high > window[at].high { return false }
   }
 
   true
+}
+
+pub spec fn lies_inside(spans: [Span], window: [Span]) -> Bool {
+  spans.size == window.size and every at in 0..spans.size {
+    window[at].low <= spans[at].low and spans[at].high <= window[at].high
+  }
 }
 
 // The part that both spans cover. If they don't meet, its low is above its high. Either way, it's

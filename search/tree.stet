@@ -1,6 +1,6 @@
 // A k-d tree, which finds and removes the entries inside a window without looking at all the rest.
 
-import ./spans { Span, is_inside }
+import ./spans { Span, is_inside, lies_inside }
 
 const most_in_leaf = 8
 
@@ -12,6 +12,10 @@ pub type Tree = leaf(List<Entry>) | fork(overlap: List<Span>, lower: Tree, upper
 
 // `widths` says about how wide the windows will be on each axis. It only affects the speed.
 pub fn Tree.new(take entries: List<Entry>, widths: [F64]) -> Tree {
+  proved require every entry in entries { entry.spans.size == widths.size }
+
+  claim result.is_sound() and is_permutation(result.entries(), old entries)
+
   decreases entries.size
 
   if entries.size <= most_in_leaf or widths.is_empty() { return :leaf(entries) }
@@ -26,6 +30,21 @@ pub fn Tree.new(take entries: List<Entry>, widths: [F64]) -> Tree {
 
 // Removes the entries that are inside the window, and adds their positions to `found`.
 pub fn Tree.take_inside(edit self, window: [Span], edit found: List<Size>) {
+  proved require @is_sound()
+
+  claim @is_sound()
+  claim every entry: Entry {
+    @entries().has(entry)
+      == ((old self).entries().has(entry) and not lies_inside(entry.spans, window))
+  }
+
+  claim every position: Size {
+    found.has(position)
+      == ((old found).has(position) or any entry in (old self).entries() {
+        entry.position == position and lies_inside(entry.spans, window)
+      })
+  }
+
   match edit self {
     :leaf(entries) => {
       for entry in entries {
@@ -49,10 +68,21 @@ fn Tree.is_empty(self) -> Bool { self is :leaf([]) }
 
 fn overlap_of(entries: [Entry]) -> List<Span> {
   require entries.size > 0
+  proved require every entry in entries { entry.spans.size == entries[0].spans.size }
+
+  claim every entry in entries { lies_inside(result, entry.spans) }
 
   var overlap = copy entries[0].spans
-  for entry in entries {
-    for axis, span in entry.spans { overlap[axis] = overlap[axis].overlap(span) }
+  for at, entry in entries {
+    invariant overlap.size == entries[0].spans.size
+    invariant every done in entries[..at] { lies_inside(overlap, done.spans) }
+
+    spec before = overlap
+    for axis, span in entry.spans {
+      invariant lies_inside(overlap, before) and lies_inside(overlap[..axis], entry.spans[..axis])
+
+      overlap[axis] = overlap[axis].overlap(span)
+    }
   }
 
   overlap
@@ -67,4 +97,19 @@ fn widest_axis(overlap: [Span], widths: [F64]) -> Size {
     axis => (F64(overlap[axis].low) - F64(overlap[axis].high)) / widths[axis],
   )
   spreads.find_max_by(spread => spread) else panic("there's an axis")
+}
+
+pub spec fn Tree.entries(self) -> [Entry] {
+  match self {
+    :leaf(entries) => entries
+    :fork(_, lower, upper) => lower.entries() + upper.entries()
+  }
+}
+
+// Whether each fork's overlap lies inside every entry below it.
+pub spec fn Tree.is_sound(self) -> Bool {
+  :fork(overlap, lower, upper) = self else return true
+  lower.is_sound()
+    and upper.is_sound()
+    and every entry in @entries() { lies_inside(overlap, entry.spans) }
 }

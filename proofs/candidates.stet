@@ -1,0 +1,193 @@
+// Terms for the proof that the search finds every candidate.
+
+part of pairing
+
+spec fn is_entry_of(groups: [Group], key: [Value], entry: Entry) -> Bool {
+  entry.position < groups.size
+    and groups[entry.position].key == key
+    and groups[entry.position].spans == entry.spans
+}
+
+spec fn entry_for(groups: [Group], position: Size) -> Entry {
+  require position < groups.size
+
+  Entry { position, spans: groups[position].spans }
+}
+
+// Whether the index holds only true entries, and has one for each group that has no label.
+spec fn Search.is_sound(self) -> Bool {
+  @labels.size == @groups.size
+    and (every at in @pending { at < @groups.size })
+    and (every key, tree in @index {
+      tree.is_sound() and every entry in tree.entries() { is_entry_of(@groups, key, entry) }
+    })
+    and every at, group in @groups {
+      @labels[at] is not none
+        or (@index.has(group.key) and @index[group.key].entries().has(entry_for(@groups, at)))
+    }
+}
+
+spec fn have_spans(groups: [Group], tolerances: [Tolerance]) -> Bool {
+  every group in groups { group.spans.size == tolerances.size }
+}
+
+// Whether two groups are candidates, going by their keys and spans.
+spec fn fits(left: Group, right: Group, tolerances: [Tolerance]) -> Bool {
+  opaque
+
+  left.key == right.key
+    and left.spans.size == tolerances.size
+    and right.spans.size == tolerances.size
+    and every at, tolerance in tolerances {
+      tolerance.least <= right.spans[at].low - left.spans[at].high
+        and right.spans[at].high - left.spans[at].low <= tolerance.most
+    }
+}
+
+// The groups of one pass, which are linked if they're candidates.
+spec data Graph { left: [Group], right: [Group], tolerances: [Tolerance] }
+
+spec fn Graph.links(self, i: Int, j: Int) -> Bool {
+  0 <= i < @left.size and 0 <= j < @right.size and fits(@left[i], @right[j], @tolerances)
+}
+
+spec fn Graph.links_only(self, i: Int, j: Int) -> Bool {
+  @links(i, j)
+    and (every other in 0..@left.size { other == i or not @links(other, j) })
+    and every other in 0..@right.size { other == j or not @links(i, other) }
+}
+
+// What holds while the label `current` is being spread.
+spec fn Graph.is_searched_by(self, lefts: Search, rights: Search, current: Int) -> Bool {
+  lefts.is_sound()
+    and rights.is_sound()
+    and identical(lefts.groups, @left)
+    and identical(rights.groups, @right)
+    and lefts.is_at(current)
+    and rights.is_at(current)
+    and (every i, ours in lefts.labels {
+      every j, theirs in rights.labels {
+        if @links(i, j) and (lefts.is_done(i) or rights.is_done(j)) { ours == theirs }
+      }
+    })
+    and (every j, theirs in rights.labels {
+      theirs is none or any i, ours in lefts.labels { @links(i, j) and ours == theirs }
+    })
+    and every i, ours in lefts.labels {
+      every j in 0..@right.size {
+        if ours is not none and @links_only(i, j) {
+          (every other, label in lefts.labels { other == i or label != ours })
+            and every other, label in rights.labels { other == j or label != ours }
+        }
+      }
+    }
+}
+
+spec fn Search.is_at(self, current: Int) -> Bool {
+  every at, label in @labels {
+    if label is some(number) {
+      number == current or (number < current and not @pending.has(at))
+    } else {
+      not @pending.has(at)
+    }
+  }
+}
+
+spec fn Search.is_done(self, at: Int) -> Bool {
+  0 <= at < @labels.size and @labels[at] is not none and not @pending.has(at)
+}
+
+spec fn Graph.is_labeled_by(self, labels: Labels) -> Bool {
+  labels.left.size == @left.size
+    and labels.right.size == @right.size
+    and (every label in labels.left { label < labels.count })
+    and (every i, ours in labels.left {
+      every j, theirs in labels.right {
+        if @links(i, j) { ours == theirs }
+      }
+    })
+    and (every j, theirs in labels.right {
+      theirs == labels.count or any i, ours in labels.left { @links(i, j) and ours == theirs }
+    })
+    and every i, ours in labels.left {
+      every j in 0..@right.size {
+        if @links_only(i, j) {
+          (every other, label in labels.left { other == i or label != ours })
+            and every other, label in labels.right { other == j or label != ours }
+        }
+      }
+    }
+}
+
+// Those of the first `end` groups that have this label.
+spec fn labeled(groups: [Group], labels: [Size], label: Int, end: Int) -> [Group] {
+  require 0 <= end <= groups.size, labels.size == groups.size
+
+  claim every group in result {
+    any at in 0..end { labels[at] == label and identical(groups[at], group) }
+  }
+
+  claim result.is_empty() == every at in 0..end { labels[at] != label }
+  claim (result.size <= 1) == every a in 0..end {
+    every b in 0..a { labels[a] != label or labels[b] != label }
+  }
+
+  if end == 0 { return [] }
+  before = labeled(groups, labels, label, end - 1)
+  if labels[end - 1] == label { before + [groups[end - 1]] } else { before }
+}
+
+spec fn Graph.is_pair(self, cluster: Cluster, i: Int, j: Int) -> Bool {
+  @links_only(i, j)
+    and cluster.left.size == 1
+    and cluster.right.size == 1
+    and identical(cluster.left[0], @left[i])
+    and identical(cluster.right[0], @right[j])
+}
+
+// A cluster of two is a pair of sole candidates, and the groups of a one-sided cluster have none.
+spec fn Graph.allows(self, cluster: Cluster) -> Bool {
+  if cluster.left.is_empty() or cluster.right.is_empty() {
+    (every group in cluster.left {
+      any i, own in @left {
+        identical(own, group) and every j in 0..@right.size { not @links(i, j) }
+      }
+    })
+      and every group in cluster.right {
+        any j, own in @right {
+          identical(own, group) and every i in 0..@left.size { not @links(i, j) }
+        }
+      }
+  } else {
+    cluster.left.size > 1 or cluster.right.size > 1 or any i in 0..@left.size {
+      any j in 0..@right.size { @is_pair(cluster, i, j) }
+    }
+  }
+}
+
+spec fn Graph.is_split_into(self, clusters: [Cluster]) -> Bool {
+  (every cluster in clusters { @allows(cluster) }) and every i in 0..@left.size {
+    every j in 0..@right.size {
+      if @links_only(i, j) {
+        any cluster in clusters { @is_pair(cluster, i, j) }
+      }
+    }
+  }
+}
+
+proof fn labels_split_graph(graph: Graph, labels: Labels, clusters: [Cluster]) {
+  require graph.is_labeled_by(labels), clusters.size == labels.count + 1
+  require every label, cluster in clusters {
+    identical(cluster.left, labeled(graph.left, labels.left, label, graph.left.size))
+      and identical(cluster.right, labeled(graph.right, labels.right, label, graph.right.size))
+  }
+
+  claim graph.is_split_into(clusters)
+
+  prove every cluster in clusters { graph.allows(cluster) }
+  prove every i in 0..graph.left.size {
+    every j in 0..graph.right.size {
+      if graph.links_only(i, j) { graph.is_pair(clusters[labels.left[i]], i, j) }
+    }
+  }
+}

@@ -1,0 +1,117 @@
+// How far the search for clusters has got on one side.
+
+part of pairing
+
+type Search {
+  groups: [Group],
+  // Holds at least the groups that have no label yet.
+  index: Map<List<Value>, Tree>,
+  labels: List<Size?>,
+  // The groups that have a label, and whose candidates haven't been looked up yet.
+  pending: List<Size> = [],
+}
+
+fn Search.new(groups: [Group], tolerances: [Tolerance]) -> Search {
+  from groups
+
+  proved require every group in groups { group.spans.size == tolerances.size }
+
+  claim result.is_sound() and identical(result.groups, groups)
+  claim result.pending.is_empty() and every label in result.labels { label is none }
+
+  widths = tolerances.map(tolerance => F64(tolerance.most) - F64(tolerance.least) + 1.0)
+  var index = Map<List<Value>, Tree>()
+  by_key = entries_by_key(groups)
+  for key, entries in by_key {
+    invariant every done, tree in index {
+      tree.is_sound() and every entry in tree.entries() { is_entry_of(groups, done, entry) }
+    }
+
+    invariant every done, listed in by_key {
+      _rest.has(done)
+        or (index.has(done) and every entry in listed { index[done].entries().has(entry) })
+    }
+
+    index[key] = Tree(entries, widths)
+  }
+
+  Search { groups, index, labels: List.filled(groups.size, none) }
+}
+
+fn entries_by_key(groups: [Group]) -> Map<List<Value>, List<Entry>> {
+  claim every key, entries in result {
+    every entry in entries { is_entry_of(groups, key, entry) }
+  }
+
+  claim every at, group in groups {
+    result.has(group.key) and result[group.key].has(entry_for(groups, at))
+  }
+
+  var by_key = Map<List<Value>, List<Entry>>()
+  for position, group in groups {
+    invariant every key, entries in by_key {
+      every entry in entries { is_entry_of(groups, key, entry) }
+    }
+
+    invariant every at in 0..position {
+      by_key.has(groups[at].key) and by_key[groups[at].key].has(entry_for(groups, at))
+    }
+
+    by_key.get_or_insert(group.key, []).push(Entry { position, spans: group.spans })
+  }
+
+  by_key
+}
+
+// Labels the group, unless it has a label already.
+fn Search.reach(edit self, position: Size, label: Size) {
+  if @labels[position] is not none { return }
+  @labels[position] = label
+  @pending.push(position)
+}
+
+// Reaches every group that has this key and lies inside the window.
+fn Search.reach_within(edit self, key: [Value], window: [Span], label: Size) {
+  proved require @is_sound()
+
+  claim @is_sound() and identical(@groups, old @groups)
+  claim every at, group in @groups {
+    if old @labels[at] is none and group.key == key and lies_inside(group.spans, window) {
+      @labels[at] == label and @pending.has(at)
+    } else {
+      @labels[at] == old @labels[at] and @pending.has(at) == (old @pending).has(at)
+    }
+  }
+
+  edit tree = @index.get(key) else return
+  var found = List<Size>()
+  tree.take_inside(window, edit found)
+  spec taken = self
+  prove every position in found {
+    position < @groups.size
+      and @groups[position].key == key
+      and lies_inside(@groups[position].spans, window)
+  }
+
+  prove every at, group in @groups {
+    if @labels[at] is none and group.key == key and lies_inside(group.spans, window) {
+      found.has(at)
+    }
+  }
+
+  for done, position in found {
+    invariant identical(@index, taken.index)
+      and identical(@groups, taken.groups)
+      and @labels.size == @groups.size
+    invariant every at in @pending { at < @groups.size }
+    invariant every at in 0..@groups.size {
+      if old @labels[at] is none and found[..done].has(at) {
+        @labels[at] == label and @pending.has(at)
+      } else {
+        @labels[at] == old @labels[at] and @pending.has(at) == (old @pending).has(at)
+      }
+    }
+
+    @reach(position, label)
+  }
+}
