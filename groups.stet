@@ -14,7 +14,7 @@ fn is_blank_in_any(record: Record, fields: [Text]) -> Bool {
 fn take_groups(edit records: List<read Record>, pass: Pass, side: Side) -> List<Group> {
   from records
 
-  claim have_spans(result, pass.tolerances)
+  claim are_summaries(result, pass)
   claim every id: Text {
     count_in_groups(result, id) + count_id(records, id) == count_id(old records, id)
   }
@@ -28,13 +28,16 @@ fn take_groups(edit records: List<read Record>, pass: Pass, side: Side) -> List<
 fn groups_of(take batches: List<List<read Record>>, pass: Pass) -> List<Group> {
   from batches
 
-  claim have_spans(result, pass.tolerances)
+  proved require every batch in batches { is_batch(batch, pass) }
+
+  claim are_summaries(result, pass)
   claim every id: Text {
     count_in_groups(result, id) == (old batches).sum(batch => count_id(batch, id))
   }
 
   var groups = List<Group>()
   for at, batch in take batches {
+    invariant are_summaries(groups, pass)
     invariant every id: Text {
       count_in_groups(groups, id) == (old batches)[..at].sum(done => count_id(done, id))
     }
@@ -49,6 +52,7 @@ fn groups_of(take batches: List<List<read Record>>, pass: Pass) -> List<Group> {
 fn batches(records: [read Record], pass: Pass, side: Side) -> List<List<read Record>> {
   from records
 
+  claim every batch in result { is_batch(batch, pass) }
   claim every id: Text {
     result.sum(batch => count_id(batch, id)) == count_id(records, id)
   }
@@ -68,15 +72,32 @@ fn batches(records: [read Record], pass: Pass, side: Side) -> List<List<read Rec
     )
   }
 
+  prove every values, batch in by_values {
+    every record in batch { has_values(record, fields, values) }
+  }
+
+  prove every at, field in pass.equal { fields[at] == field }
+  prove every values, batch in by_values {
+    every record in batch { has_values(record, pass.equal, values[..pass.equal.size]) }
+  }
+
   by_values.values()
 }
 
 fn put_back(take groups: List<Group>, edit records: List<read Record>) {
+  claim every record in records {
+    (old records).has(record) or is_in_groups(record, old groups)
+  }
+
   claim every id: Text {
     count_id(records, id) == count_id(old records, id) + count_in_groups(old groups, id)
   }
 
   for at, group in take groups {
+    invariant every record in records {
+      (old records).has(record) or is_in_groups(record, old groups)
+    }
+
     invariant every id: Text {
       count_id(records, id) == count_id(old records, id) + count_in_groups((old groups)[..at], id)
     }
@@ -88,9 +109,9 @@ fn put_back(take groups: List<Group>, edit records: List<read Record>) {
 fn Group.new(take records: List<read Record>, pass: Pass) -> Group {
   from records
 
-  require records.size > 0
+  proved require is_batch(records, pass)
 
-  claim identical(result.records, old records)
+  claim identical(result.records, old records) and result.is_summary(pass)
 
   key = values_of(records[0], pass.equal)
   spans = pass.tolerances.map(tolerance => tolerance.span_of(records))
@@ -98,5 +119,7 @@ fn Group.new(take records: List<read Record>, pass: Pass) -> Group {
 }
 
 fn values_of(record: Record, fields: [Text]) -> List<Value> {
+  claim has_values(record, fields, result)
+
   fields.map(field => record.value(field))
 }

@@ -22,6 +22,14 @@ pub fn Match.residual(self, field: Str) -> Int? {
 pub data Leftovers { left: List<Text>, right: List<Text> }
 
 fn Match.between(left: Group, right: Group, pass: Pass) -> Match {
+  proved require left.is_summary(pass), right.is_summary(pass)
+
+  claim result.reports(left.records, right.records, pass)
+  claim every id: Text {
+    result.places(:left, id) == count_id(left.records, id)
+      and result.places(:right, id) == count_id(right.records, id)
+  }
+
   residuals = List.filled_by(pass.tolerances.size, at => Residual {
     field: pass.tolerances[at].field,
     difference: Int(widest_difference(left.spans[at], right.spans[at])),

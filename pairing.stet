@@ -3,8 +3,8 @@
 
 pub module
 
-part record, pass, tolerance, outcome, contest, checks, groups, clusters, search
-part proofs/order, proofs/places, proofs/candidates
+part record, pass, tolerance, outcome, contest, checks, groups, clusters, search, decide
+part proofs/order, proofs/places, proofs/candidates, proofs/rules, proofs/summaries
 
 import time { Date }
 import ./search/spans { Span, is_inside, lies_inside }
@@ -40,80 +40,36 @@ fn pair_in_order(
     }
   }
 
-  var run = Run { left, right }
-  check_fields(run.left, run.right, passes)
-  spec start = run
+  var progress = Progress { left, right }
+  check_fields(progress.left, progress.right, passes)
+  spec start = progress
   for pass in passes {
     invariant every side: Side {
-      every id: Text { run.places(side, id) == start.places(side, id) }
+      every id: Text { progress.places(side, id) == start.places(side, id) }
     }
 
-    run.apply(pass)
+    progress.apply(pass)
   }
 
   Outcome {
-    matches: run.matches,
-    contests: run.contests,
-    leftovers: Leftovers { left: ids_of(run.left), right: ids_of(run.right) },
+    matches: progress.matches,
+    contests: progress.contests,
+    leftovers: Leftovers { left: ids_of(progress.left), right: ids_of(progress.right) },
   }
 }
 
-// What has been decided so far, and the records that remain, which are in order of id.
-type Run {
-  left: List<read Record>,
-  right: List<read Record>,
-  matches: List<Match> = [],
-  contests: List<Contest> = [],
-}
-
-fn Run.apply(edit self, pass: Pass) {
+// Runs one more pass. The records that remain stay in order of id.
+fn Progress.apply(edit self, pass: Pass) {
   claim every side: Side {
     every id: Text { @places(side, id) == (old self).places(side, id) }
   }
 
-  left = take_groups(edit @left, pass, :left)
-  right = take_groups(edit @right, pass, :right)
-  clusters = clusters_of(left, right, pass.tolerances)
-  spec all = clusters
-  spec start = self
-  for at, cluster in take clusters {
-    invariant every side: Side {
-      every id: Text {
-        @places(side, id) == start.places(side, id) + count_in_clusters(all[..at], side, id)
-      }
-    }
-
-    @settle(cluster, pass)
-  }
-
+  decided =
+    decide(take_groups(edit @left, pass, :left), take_groups(edit @right, pass, :right), pass)
+  @matches.append(decided.matches)
+  @contests.append(decided.contests)
+  @left.append(decided.left)
+  @right.append(decided.right)
   @left.sort_by(record => record.id[..])
   @right.sort_by(record => record.id[..])
-}
-
-fn Run.settle(edit self, take cluster: Cluster, pass: Pass) {
-  claim every side: Side {
-    every id: Text {
-      @places(side, id)
-        == (old self).places(side, id) + count_in_groups((old cluster).groups(side), id)
-    }
-  }
-
-  match verdict(cluster.left.size, cluster.right.size) {
-    :matched => @matches.push(Match.between(cluster.left[0], cluster.right[0], pass))
-    :contested => @contests.push(Contest.among(cluster, pass))
-    :unpaired => {
-      put_back(cluster.left, edit @left)
-      put_back(cluster.right, edit @right)
-    }
-  }
-}
-
-type Verdict = matched | contested | unpaired
-
-// What becomes of a cluster that has this many groups on each side.
-table verdict(left: Size, right: Size) -> Verdict {
-  0 | _ => :unpaired
-  _ | 0 => :unpaired
-  1 | 1 => :matched
-  _ | _ => :contested
 }

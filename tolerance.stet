@@ -45,9 +45,13 @@ table kind_of(measure: Measure) -> Kind {
 fn Tolerance.span_of(self, records: [read Record]) -> Span {
   require records.size > 0
 
+  claim is_span_of(result, records, self)
+
   var span = Span.point(records[0].number(@field))
-  for record in records[1..] {
-    number = i128(record.number(@field))
+  for at in 1..records.size {
+    invariant is_span_of(span, records[..at], self)
+
+    number = i128(records[at].number(@field))
     span = match @measure {
       :amount => Span.point(span.low + number)
       :days => Span { low: min(span.low, number), high: max(span.high, number) }

@@ -16,7 +16,7 @@ spec fn Cluster.groups(self, side: Side) -> [Group] {
   if side == :left { @left } else { @right }
 }
 
-spec fn Run.places(self, side: Side, id: Str) -> Int {
+spec fn Progress.places(self, side: Side, id: Str) -> Int {
   @matches.sum(found => found.places(side, id))
     + @contests.sum(contest => contest.places(side, id))
     + count_id(if side == :left { @left } else { @right }, id)

@@ -1,0 +1,111 @@
+// Runs one pass over its groups.
+
+part of pairing
+
+// What has been decided, and the records that remain.
+type Progress {
+  left: List<read Record> = [],
+  right: List<read Record> = [],
+  matches: List<Match> = [],
+  contests: List<Contest> = [],
+}
+
+fn decide(take left: List<Group>, take right: List<Group>, pass: Pass) -> Progress {
+  from left, right
+
+  proved require are_summaries(left, pass), are_summaries(right, pass)
+
+  spec lefts = old left
+  spec rights = old right
+
+  // A match is made only between sole candidates, and it has their ids and their true residuals.
+  claim every found in result.matches {
+    any i, ours in lefts {
+      any j, theirs in rights {
+        are_sole_candidates(lefts, i, rights, j, pass)
+          and found.reports(ours.records, theirs.records, pass)
+      }
+    }
+  }
+
+  // Sole candidates are always matched.
+  claim every i, ours in lefts {
+    every j, theirs in rights {
+      if are_sole_candidates(lefts, i, rights, j, pass) {
+        any found in result.matches { found.reports(ours.records, theirs.records, pass) }
+      }
+    }
+  }
+
+  // A record remains for looser passes only if its group had no candidate in this one.
+  claim every record in result.left {
+    any ours in lefts {
+      ours.records.has(record)
+        and every theirs in rights { not are_candidates(ours.records, theirs.records, pass) }
+    }
+  }
+
+  claim every record in result.right {
+    any theirs in rights {
+      theirs.records.has(record)
+        and every ours in lefts { not are_candidates(ours.records, theirs.records, pass) }
+    }
+  }
+
+  claim every id: Text {
+    result.places(:left, id) == count_in_groups(lefts, id)
+      and result.places(:right, id) == count_in_groups(rights, id)
+  }
+
+  spec graph = Graph { left: lefts, right: rights, tolerances: pass.tolerances }
+  proof links_are_candidates(graph, pass)
+  settle(clusters_of(left, right, pass.tolerances), pass)
+}
+
+fn settle(take clusters: List<Cluster>, pass: Pass) -> Progress {
+  from clusters
+
+  proved require every cluster in clusters {
+    if cluster.is_two() {
+      cluster.left[0].is_summary(pass) and cluster.right[0].is_summary(pass)
+    }
+  }
+
+  spec all = old clusters
+
+  claim result.has_settled(all, pass)
+  claim every side: Side {
+    every id: Text { result.places(side, id) == count_in_clusters(all, side, id) }
+  }
+
+  var progress = Progress {}
+  for at, cluster in take clusters {
+    invariant progress.has_settled(all[..at], pass)
+    invariant every side: Side {
+      every id: Text {
+        progress.places(side, id) == count_in_clusters(all[..at], side, id)
+      }
+    }
+
+    match verdict(cluster.left.size, cluster.right.size) {
+      :matched => progress.matches.push(Match.between(cluster.left[0], cluster.right[0], pass))
+      :contested => progress.contests.push(Contest.among(cluster, pass))
+      :unpaired => {
+        put_back(cluster.left, edit progress.left)
+        put_back(cluster.right, edit progress.right)
+      }
+    }
+  }
+
+  progress
+}
+
+type Verdict = matched | contested | unpaired
+
+// What becomes of a cluster that has this many groups on each side.
+table verdict(left: Size, right: Size) -> Verdict {
+  0 | _ => :unpaired
+  _ | 0 => :unpaired
+  1 | 1 => :matched
+  _ | _ => :contested
+}

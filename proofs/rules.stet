@@ -1,0 +1,82 @@
+// The rules of a pass, in terms of the records' own fields. Nothing here calls the code that it's
+// used to check, or knows about keys, spans or trees.
+
+part of pairing
+
+spec fn are_candidates(left: [Record], right: [Record], pass: Pass) -> Bool {
+  opaque
+
+  (every field in pass.equal {
+    every ours in left {
+      every theirs in right { ours.fields.get(field) == theirs.fields.get(field) }
+    }
+  }) and every tolerance in pass.tolerances { keeps_to(left, right, tolerance) }
+}
+
+spec fn keeps_to(left: [Record], right: [Record], tolerance: Tolerance) -> Bool {
+  field = tolerance.field
+  match tolerance.measure {
+    :amount => tolerance.least <= total(right, field) - total(left, field) <= tolerance.most
+    :days => every ours in left {
+      every theirs in right {
+        tolerance.least <= number_in(theirs, field) - number_in(ours, field) <= tolerance.most
+      }
+    }
+  }
+}
+
+spec fn is_residual(
+  residual: Residual,
+  left: [Record],
+  right: [Record],
+  tolerance: Tolerance,
+) -> Bool {
+  field = tolerance.field
+  residual.field == field and match tolerance.measure {
+    :amount => residual.difference == total(right, field) - total(left, field)
+    :days => (any ours in left {
+      any theirs in right {
+        number_in(theirs, field) - number_in(ours, field) == residual.difference
+      }
+    })
+      and every ours in left {
+        every theirs in right {
+          (number_in(theirs, field) - number_in(ours, field)).abs() <= residual.difference.abs()
+        }
+      }
+  }
+}
+
+spec fn total(records: [Record], field: Str) -> Int {
+  records.sum(record => number_in(record, field))
+}
+
+spec fn number_in(record: Record, field: Str) -> Int {
+  match record.fields.get(field) {
+    some(:amount(units)) => units
+    some(:date(date)) => date.day_number()
+    else => 0
+  }
+}
+
+spec fn Match.reports(self, left: [Record], right: [Record], pass: Pass) -> Bool {
+  opaque
+
+  @pass == pass.name
+    and @left == left.map(record => record.id)
+    and @right == right.map(record => record.id)
+    and @residuals.size == pass.tolerances.size
+    and every at, residual in @residuals { is_residual(residual, left, right, pass.tolerances[at]) }
+}
+
+// Whether the groups at i and j are each other's only candidates.
+spec fn are_sole_candidates(left: [Group], i: Int, right: [Group], j: Int, pass: Pass) -> Bool {
+  0 <= i < left.size
+    and 0 <= j < right.size
+    and (every at, group in left {
+      are_candidates(group.records, right[j].records, pass) == (at == i)
+    })
+    and every at, group in right {
+      are_candidates(left[i].records, group.records, pass) == (at == j)
+    }
+}

@@ -1,0 +1,69 @@
+// A group's key and spans say all that a pass needs to know about its records.
+
+part of pairing
+
+spec fn Group.is_summary(self, pass: Pass) -> Bool {
+  @records.size > 0
+    and @spans.size == pass.tolerances.size
+    and (every record in @records { has_values(record, pass.equal, @key) })
+    and every at, span in @spans { is_span_of(span, @records, pass.tolerances[at]) }
+}
+
+spec fn are_summaries(groups: [Group], pass: Pass) -> Bool {
+  every group in groups { group.is_summary(pass) }
+}
+
+spec fn has_values(record: Record, fields: [Text], values: [Value]) -> Bool {
+  values.size == fields.size
+    and every at, field in fields { record.fields.get(field) == values[at] }
+}
+
+// Whether the records could form a group.
+spec fn is_batch(records: [Record], pass: Pass) -> Bool {
+  records.size > 0 and every record in records {
+    every field in pass.equal { record.fields.get(field) == records[0].fields.get(field) }
+  }
+}
+
+spec fn is_span_of(span: Span, records: [Record], tolerance: Tolerance) -> Bool {
+  field = tolerance.field
+  match tolerance.measure {
+    :amount => span.low == total(records, field) and span.high == span.low
+    :days => (every record in records { span.low <= number_in(record, field) <= span.high })
+      and (any record in records { number_in(record, field) == span.low })
+      and any record in records { number_in(record, field) == span.high }
+  }
+}
+
+proof fn fits_means_candidates(left: Group, right: Group, pass: Pass) {
+  require left.is_summary(pass), right.is_summary(pass)
+
+  claim fits(left, right, pass.tolerances) == are_candidates(left.records, right.records, pass)
+
+  prove has_values(left.records[0], pass.equal, left.key)
+    and has_values(right.records[0], pass.equal, right.key)
+  prove every at, tolerance in pass.tolerances {
+    keeps_to(left.records, right.records, tolerance)
+      == (tolerance.least <= right.spans[at].low - left.spans[at].high
+        and right.spans[at].high - left.spans[at].low <= tolerance.most)
+  }
+}
+
+proof fn links_are_candidates(graph: Graph, pass: Pass) {
+  require are_summaries(graph.left, pass), are_summaries(graph.right, pass)
+  require identical(graph.tolerances, pass.tolerances)
+
+  claim every i, ours in graph.left {
+    every j, theirs in graph.right {
+      graph.links(i, j) == are_candidates(ours.records, theirs.records, pass)
+    }
+  } by {
+    fits_means_candidates(ours, theirs, pass)
+  }
+
+  claim every i in 0..graph.left.size {
+    every j in 0..graph.right.size {
+      graph.links_only(i, j) == are_sole_candidates(graph.left, i, graph.right, j, pass)
+    }
+  }
+}
