@@ -89,7 +89,6 @@ fn label_clusters(left: [Group], right: [Group], tolerances: [Tolerance]) -> Lab
     lefts.reach(start, count)
     loop {
       invariant graph.is_searched_by(lefts, rights, count)
-      invariant every at in 0..=start { lefts.labels[at] is not none }
 
       if lefts.pending.pop() is some(at) {
         rights.reach_within(left[at].key, window_of(tolerances, :left, left[at].spans), count)

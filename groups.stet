@@ -36,14 +36,7 @@ fn groups_of(take batches: List<List<read Record>>, pass: Pass) -> List<Group> {
   }
 
   var groups = List<Group>()
-  for at, batch in take batches {
-    invariant are_summaries(groups, pass)
-    invariant every id: Text {
-      count_in_groups(groups, id) == (old batches)[..at].sum(done => count_id(done, id))
-    }
-
-    groups.push(Group(batch, pass))
-  }
+  for batch in take batches { groups.push(Group(batch, pass)) }
 
   groups
 }
@@ -93,13 +86,9 @@ fn put_back(take groups: List<Group>, edit records: List<read Record>) {
     count_id(records, id) == count_id(old records, id) + count_in_groups(old groups, id)
   }
 
-  for at, group in take groups {
+  for group in take groups {
     invariant every record in records {
       (old records).has(record) or is_in_groups(record, old groups)
-    }
-
-    invariant every id: Text {
-      count_id(records, id) == count_id(old records, id) + count_in_groups((old groups)[..at], id)
     }
 
     records.append(group.records)

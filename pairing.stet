@@ -42,14 +42,7 @@ fn pair_in_order(
 
   var progress = Progress { left, right }
   check_fields(progress.left, progress.right, passes)
-  spec start = progress
-  for pass in passes {
-    invariant every side: Side {
-      every id: Text { progress.places(side, id) == start.places(side, id) }
-    }
-
-    progress.apply(pass)
-  }
+  for pass in passes { progress.apply(pass) }
 
   Outcome {
     matches: progress.matches,

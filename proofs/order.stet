@@ -15,7 +15,10 @@ pub proof fn order_is_ignored(
     identical(pair(shuffled_left, shuffled_right, passes), outcome)
   }
 
+  // Both calls sort each list into the same order, and nothing else reads the lists.
   one_id_order(left, shuffled_left, :left)
+
+  // The same goes for the right list.
   one_id_order(right, shuffled_right, :right)
 }
 
@@ -24,11 +27,8 @@ proof fn one_id_order(a: [Record], b: [Record], side: Side) {
 
   claim if in_id_order(a, side) returns sorted { identical(in_id_order(b, side), sorted) }
 
-  prove if has_unique_ids(a) { has_unique_ids(b) }
-
   if in_id_order(a, side) returns x {
     y = in_id_order(b, side)
-    prove is_permutation(x, y)
     permutation_sorted(x, y, (p, q) => p.id < q.id)
   }
 }

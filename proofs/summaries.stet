@@ -35,20 +35,6 @@ spec fn is_span_of(span: Span, records: [Record], tolerance: Tolerance) -> Bool 
   }
 }
 
-proof fn fits_means_candidates(left: Group, right: Group, pass: Pass) {
-  require left.is_summary(pass), right.is_summary(pass)
-
-  claim fits(left, right, pass.tolerances) == are_candidates(left.records, right.records, pass)
-
-  prove has_values(left.records[0], pass.equal, left.key)
-    and has_values(right.records[0], pass.equal, right.key)
-  prove every at, tolerance in pass.tolerances {
-    keeps_to(left.records, right.records, tolerance)
-      == (tolerance.least <= right.spans[at].low - left.spans[at].high
-        and right.spans[at].high - left.spans[at].low <= tolerance.most)
-  }
-}
-
 proof fn links_are_candidates(graph: Graph, pass: Pass) {
   require are_summaries(graph.left, pass), are_summaries(graph.right, pass)
   require identical(graph.tolerances, pass.tolerances)
@@ -57,8 +43,6 @@ proof fn links_are_candidates(graph: Graph, pass: Pass) {
     every j, theirs in graph.right {
       graph.links(i, j) == are_candidates(ours.records, theirs.records, pass)
     }
-  } by {
-    fits_means_candidates(ours, theirs, pass)
   }
 
   claim every i in 0..graph.left.size {

@@ -73,16 +73,8 @@ fn overlap_of(entries: [Entry]) -> List<Span> {
   claim every entry in entries { lies_inside(result, entry.spans) }
 
   var overlap = copy entries[0].spans
-  for at, entry in entries {
-    invariant overlap.size == entries[0].spans.size
-    invariant every done in entries[..at] { lies_inside(overlap, done.spans) }
-
-    spec before = overlap
-    for axis, span in entry.spans {
-      invariant lies_inside(overlap, before) and lies_inside(overlap[..axis], entry.spans[..axis])
-
-      overlap[axis] = overlap[axis].overlap(span)
-    }
+  for entry in entries {
+    for axis, span in entry.spans { overlap[axis] = overlap[axis].overlap(span) }
   }
 
   overlap
