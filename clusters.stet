@@ -78,6 +78,7 @@ fn label_clusters(left: [Group], right: [Group], tolerances: [Tolerance]) -> Lab
   spec graph = Graph { left, right, tolerances }
 
   claim graph.is_labeled_by(result)
+  claim terminates
 
   var lefts = Search(left, tolerances), rights = Search(right, tolerances), count: Size = 0
   for start in 0..left.size {
@@ -89,6 +90,7 @@ fn label_clusters(left: [Group], right: [Group], tolerances: [Tolerance]) -> Lab
     lefts.reach(start, count)
     loop {
       invariant graph.is_searched_by(lefts, rights, count)
+      decreases lefts.unfinished() + rights.unfinished()
 
       if lefts.pending.pop() is some(at) {
         rights.reach_within(left[at].key, window_of(tolerances, :left, left[at].spans), count)

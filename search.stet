@@ -75,6 +75,7 @@ fn Search.reach_within(edit self, key: [Value], window: [Span], label: Size) {
   proved require @is_sound()
 
   claim @is_sound() and identical(@groups, old @groups)
+  claim @unfinished() == (old self).unfinished()
   claim every at, group in @groups {
     if old @labels[at] is none and group.key == key and lies_inside(group.spans, window) {
       @labels[at] == label and @pending.has(at)
@@ -103,6 +104,7 @@ fn Search.reach_within(edit self, key: [Value], window: [Span], label: Size) {
     invariant identical(@index, taken.index)
       and identical(@groups, taken.groups)
       and @labels.size == @groups.size
+    invariant @unfinished() == taken.unfinished()
     invariant every at in @pending { at < @groups.size }
     invariant every at in 0..@groups.size {
       if old @labels[at] is none and found[..done].has(at) {

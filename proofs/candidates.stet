@@ -93,6 +93,9 @@ spec fn Search.is_at(self, current: Int) -> Bool {
   }
 }
 
+// The number of groups whose candidates haven't been looked up.
+spec fn Search.unfinished(self) -> Int { @labels.count(label => label is none) + @pending.size }
+
 spec fn Search.is_done(self, at: Int) -> Bool {
   0 <= at < @labels.size and @labels[at] is not none and not @pending.has(at)
 }
