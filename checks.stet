@@ -46,11 +46,13 @@ fn check_passes(passes: [Pass]) fails Problem {
 // All later steps see the records in this order alone, which is why the caller's can't matter.
 fn in_id_order(records: [Record], side: Side) -> List<read Record> fails Problem {
   claim succeeds == has_unique_ids(records)
-  claim if succeeds { is_permutation(result, records) and ids_rise(result) }
+  claim if succeeds {
+    is_permutation(result, borrowed(records)) and ids_rise(result)
+  }
 
   var sorted = List<read Record>()
   for at, record in records {
-    invariant identical(sorted, records[..at])
+    invariant identical(sorted, borrowed(records)[..at])
 
     sorted.push(record)
   }

@@ -33,13 +33,17 @@ proof fn one_id_order(a: [Record], b: [Record], side: Side) {
   }
 }
 
+// The same records. A claim that takes a list of borrows for a list of records can't be run in
+// tests.
+spec fn borrowed(records: [Record]) -> [read Record] { records.map(record => record) }
+
 spec fn has_unique_ids(records: [Record]) -> Bool {
   every i in 0..records.size {
     every j in 0..i { records[j].id != records[i].id }
   }
 }
 
-spec fn ids_rise(records: [Record]) -> Bool {
+spec fn ids_rise(records: [read Record]) -> Bool {
   every i in 0..records.size {
     every j in 0..i { records[j].id < records[i].id }
   }

@@ -2,7 +2,9 @@
 
 part of pairing
 
-spec fn count_id(records: [Record], id: Str) -> Int { records.count(record => record.id == id) }
+spec fn count_id(records: [read Record], id: Str) -> Int {
+  records.count(record => record.id == id)
+}
 
 spec fn count_in_groups(groups: [Group], id: Str) -> Int {
   groups.sum(group => count_id(group.records, id))

@@ -3,7 +3,7 @@
 
 part of pairing
 
-spec fn are_candidates(left: [Record], right: [Record], pass: Pass) -> Bool {
+spec fn are_candidates(left: [read Record], right: [read Record], pass: Pass) -> Bool {
   opaque
 
   (every field in pass.equal {
@@ -13,7 +13,7 @@ spec fn are_candidates(left: [Record], right: [Record], pass: Pass) -> Bool {
   }) and every tolerance in pass.tolerances { keeps_to(left, right, tolerance) }
 }
 
-spec fn keeps_to(left: [Record], right: [Record], tolerance: Tolerance) -> Bool {
+spec fn keeps_to(left: [read Record], right: [read Record], tolerance: Tolerance) -> Bool {
   field = tolerance.field
   match tolerance.measure {
     :amount => tolerance.least <= total(right, field) - total(left, field) <= tolerance.most
@@ -27,8 +27,8 @@ spec fn keeps_to(left: [Record], right: [Record], tolerance: Tolerance) -> Bool 
 
 spec fn is_residual(
   residual: Residual,
-  left: [Record],
-  right: [Record],
+  left: [read Record],
+  right: [read Record],
   tolerance: Tolerance,
 ) -> Bool {
   field = tolerance.field
@@ -47,7 +47,7 @@ spec fn is_residual(
   }
 }
 
-spec fn total(records: [Record], field: Str) -> Int {
+spec fn total(records: [read Record], field: Str) -> Int {
   records.sum(record => number_in(record, field))
 }
 
@@ -59,7 +59,7 @@ spec fn number_in(record: Record, field: Str) -> Int {
   }
 }
 
-spec fn Match.reports(self, left: [Record], right: [Record], pass: Pass) -> Bool {
+spec fn Match.reports(self, left: [read Record], right: [read Record], pass: Pass) -> Bool {
   opaque
 
   @pass == pass.name

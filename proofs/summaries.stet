@@ -19,13 +19,13 @@ spec fn has_values(record: Record, fields: [Text], values: [Value]) -> Bool {
 }
 
 // Whether the records could form a group.
-spec fn is_batch(records: [Record], pass: Pass) -> Bool {
+spec fn is_batch(records: [read Record], pass: Pass) -> Bool {
   records.size > 0 and every record in records {
     every field in pass.equal { record.fields.get(field) == records[0].fields.get(field) }
   }
 }
 
-spec fn is_span_of(span: Span, records: [Record], tolerance: Tolerance) -> Bool {
+spec fn is_span_of(span: Span, records: [read Record], tolerance: Tolerance) -> Bool {
   field = tolerance.field
   match tolerance.measure {
     :amount => span.low == total(records, field) and span.high == span.low
