@@ -16,3 +16,16 @@
    the residual that's reported is the true one.
 5. Nothing is passed over: a record that has a candidate in a pass is matched or contested there,
    and no looser pass gets it.
+
+## Other rules
+- Ids are sorted as text, byte by byte, so "10" comes before "9". Matches and contests are listed by
+  pass, and then by their first left id.
+- Input is checked against every pass before any runs, so a mistake in a late pass is refused even if
+  no record would reach it. Fields that no pass names aren't checked.
+- A record with a blank that the pass needs is left out of its group, and the rest of the group is
+  totaled without it.
+- In a pass that groups a list, a record of that list is a candidate only as part of its group. A
+  group that finds no candidate comes apart for the next pass.
+- A pass with no equal fields and no tolerances is allowed, and makes everything a candidate.
+- If the widest gaps between two groups' dates are as wide in both directions, the residual is the
+  positive one.
