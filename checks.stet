@@ -51,11 +51,7 @@ fn in_id_order(records: [Record], side: Side) -> List<read Record> fails Problem
   }
 
   var sorted = List<read Record>()
-  for at, record in records {
-    invariant identical(sorted, borrowed(records)[..at])
-
-    sorted.push(record)
-  }
+  for record in records { sorted.push(record) }
 
   sorted.sort_by(record => record.id[..])
   for at in 1..sorted.size {

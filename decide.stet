@@ -81,10 +81,12 @@ fn settle(take clusters: List<Cluster>, pass: Pass) -> Progress {
   var progress = Progress {}
   for at, cluster in take clusters {
     invariant progress.has_settled(all[..at], pass)
-    invariant every side: Side {
-      every id: Text {
-        progress.places(side, id) == count_in_clusters(all[..at], side, id)
-      }
+    invariant every id: Text {
+      progress.places(:left, id) == count_in_clusters(all[..at], :left, id)
+    }
+
+    invariant every id: Text {
+      progress.places(:right, id) == count_in_clusters(all[..at], :right, id)
     }
 
     match verdict(cluster.left.size, cluster.right.size) {
