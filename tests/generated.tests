@@ -1,5 +1,5 @@
 import pairing {
-  Contest, Grouping, Outcome, Pass, Record, Tolerance, amount_over, days_later, pair,
+  Contest, Grouping, Outcome, Pass, Record, Side, Tolerance, amount_over, days_later, pair,
 }
 import random { Rng }
 import ./helpers { january }
@@ -65,14 +65,15 @@ fn expect_model(world: World) {
 fn expect_contest(contest: Contest, wanted: ExpectedContest) {
   expect contest.pass == wanted.pass
   expect contest.left == wanted.left and contest.right == wanted.right
-  for i, ours in wanted.left {
-    candidates = contest.candidates(:left, ours[0]) else panic("it's in the contest")
-    expect wanted.right.map(theirs => candidates.has(theirs)) == wanted.links[i]
-  }
-
-  for j, theirs in wanted.right {
-    candidates = contest.candidates(:right, theirs[0]) else panic("it's in the contest")
-    expect wanted.left.map(ours => candidates.has(ours)) == wanted.links.map(row => row[j])
+  for side in Side.all {
+    for at, contender in wanted.contenders(side) {
+      candidates = wanted.candidates(side, at)
+      rivals = wanted.rivals(side, at)
+      for id in contender {
+        expect contest.candidates(side, id) == candidates
+        expect contest.rivals(side, id) == rivals
+      }
+    }
   }
 }
 
@@ -109,4 +110,10 @@ test "the generated lists often have each kind of result" {
   expect outcomes.count(o => o.matches.any(m => m.left.size > 1 or m.right.size > 1)) >= 10
   expect outcomes.count(o => o.contests.any(c => c.left.size > 1 and c.right.size > 1)) >= 10
   expect outcomes.count(o => not o.leftovers.left.is_empty()) >= 20
+}
+
+test "the generated contests often have contenders on one side that aren't rivals" {
+  contests =
+    List.filled_by(50, seed => world(u64(seed), 80, 12).outcome().contests).flat_map(c => c)
+  expect contests.count(c => c.rivals(:left, c.left[0][0])?.size != c.left.size - 1) >= 10
 }

@@ -1,7 +1,7 @@
 // A slow version of pairing, written from SPEC.md and NOTES.md. It compares everything with
 // everything, and calls none of the package's functions.
 
-import pairing { Grouping, Leftovers, Match, Pass, Record, Residual, Tolerance, Value }
+import pairing { Grouping, Leftovers, Match, Pass, Record, Residual, Side, Tolerance, Value }
 import time
 
 pub data Expected {
@@ -16,6 +16,37 @@ pub data ExpectedContest {
   right: List<List<Text>>,
   // Whether left[i] and right[j] are candidates, at [i][j].
   links: List<List<Bool>>,
+}
+
+pub fn ExpectedContest.contenders(self, side: Side) -> [List<Text>] {
+  if side == :left { @left } else { @right }
+}
+
+pub fn ExpectedContest.candidates(self, side: Side, at: Int) -> List<List<Text>> {
+  chosen(if side == :left { @right } else { @left }, @links_from(side, at))
+}
+
+pub fn ExpectedContest.rivals(self, side: Side, at: Int) -> List<List<Text>> {
+  ours = @links_from(side, at)
+  are_rivals = List.filled_by(@contenders(side).size, other => {
+    theirs = @links_from(side, other)
+    other != at and any k in 0..ours.size { ours[k] and theirs[k] }
+  })
+
+  chosen(@contenders(side), are_rivals)
+}
+
+fn ExpectedContest.links_from(self, side: Side, at: Int) -> List<Bool> {
+  if side == :left { @links[at] } else { @links.map(row => row[at]) }
+}
+
+fn chosen(contenders: [List<Text>], is_chosen: [Bool]) -> List<List<Text>> {
+  var found = List<List<Text>>()
+  for at, contender in contenders {
+    if is_chosen[at] { found.push(contender) }
+  }
+
+  found
 }
 
 pub fn expected(all_left: [Record], all_right: [Record], passes: [Pass]) -> Expected {
