@@ -1,61 +1,10 @@
-import pairing {
-  Contest, Grouping, Outcome, Pass, Record, Side, Tolerance, amount_over, days_later, pair,
-}
-import random { Rng }
-import ./helpers { january }
+import pairing { Contest, Match, Pass, Side }
 import ./model { ExpectedContest, expected }
+import ./worlds { World, extreme_world, world }
 
-data World { left: List<Record>, right: List<Record>, passes: List<Pass> }
-
-// Values are drawn from about as many choices as `variety`, so that candidates and rivals are both
-// common.
-fn world(seed: u64, most_records: Int, variety: Int) -> World {
-  var rng = random.new(seed)
-  left = records(edit rng, most_records, variety)
-  right = records(edit rng, most_records, variety)
-  World { left, right, passes: List.filled_by(1 + rng.below(4), at => pass(edit rng, "p{at}")) }
-}
-
-fn records(edit rng: Rng, most: Int, variety: Int) -> List<Record> {
-  List.filled_by(rng.below(most + 1), at => {
-    record = Record("{at}")
-      .text("customer", "c{rng.below(2)}")
-      .text("van", "v{rng.below(variety / 2)}")
-      .amount("cents", rng.below(variety * 2) - variety / 2)
-      .amount("grams", rng.below(variety))
-      .date("day", january(1 + rng.below(variety)))
-    if rng.below(6) > 0 { return record }
-    record.blank(["customer", "van", "cents", "grams", "day"][rng.below(5)])
-  })
-}
-
-fn pass(edit rng: Rng, name: Str) -> Pass {
-  equal = ["customer", "van", "day"].filter(_ => rng.below(4) == 0).map(field => Text(field))
-  tolerances =
-    ["cents", "grams", "day"].filter(_ => rng.below(2) > 0).map(field => tolerance(edit rng, field))
-  Pass { name, equal, tolerances, left: grouping(edit rng), right: grouping(edit rng) }
-}
-
-fn tolerance(edit rng: Rng, field: Str) -> Tolerance {
-  least = rng.below(5) - 3
-  most = least + rng.below(6)
-  if field == "day" { days_later(field, least, most) } else { amount_over(field, least, most) }
-}
-
-fn grouping(edit rng: Rng) -> Grouping {
-  match rng.below(6) {
-    0 => :totaled
-    1 => :totaled_by(["van"])
-    2 => :totaled_by(["van", "day"])
-    else => :singly
-  }
-}
-
-fn World.outcome(self) -> Outcome { pair(@left, @right, @passes) }
-
-fn expect_model(world: World) {
-  outcome = world.outcome()
-  wanted = expected(world.left, world.right, world.passes)
+fn expect_model(given: World) {
+  outcome = given.outcome()
+  wanted = expected(given.left, given.right, given.passes)
   expect outcome.matches == wanted.matches
   expect outcome.leftovers == wanted.leftovers
   expect outcome.contests.size == wanted.contests.size
@@ -83,6 +32,11 @@ test "short lists agree with the model" (seed: u64) {
 
 test "longer lists agree with the model" (seed: u64) { expect_model(world(seed, 80, 12)) }
 
+test "amounts, dates and tolerances at the ends of their ranges agree with the model" (seed: u64) {
+  for step in 0..10 { expect_model(extreme_world(seed +% u64(step), 8)) }
+  expect_model(extreme_world(seed, 40))
+}
+
 test "every record ends up in exactly one place" (seed: u64) {
   given = world(seed, 30, 6)
   outcome = given.outcome()
@@ -98,10 +52,7 @@ test "every record ends up in exactly one place" (seed: u64) {
 
 test "shuffling either list changes nothing" (seed: u64, order: u64) {
   given = world(seed, 30, 6)
-  var shuffled = copy given, rng = random.new(order)
-  rng.shuffle(edit shuffled.left)
-  rng.shuffle(edit shuffled.right)
-  expect shuffled.outcome() == given.outcome()
+  expect given.shuffled(order).outcome() == given.outcome()
 }
 
 test "the generated lists often have each kind of result" {
@@ -116,4 +67,27 @@ test "the generated contests often have contenders on one side that aren't rival
   contests =
     List.filled_by(50, seed => world(u64(seed), 80, 12).outcome().contests).flat_map(c => c)
   expect contests.count(c => c.rivals(:left, c.left[0][0])?.size != c.left.size - 1) >= 10
+}
+
+// How many of the worlds have a match that passes the test, given its pass.
+fn count_with_match(worlds: [World], is_wanted: fn(Match, Pass) -> Bool) -> Int {
+  worlds.count(
+    given => given.outcome().matches
+      .any(found => given.passes.any(pass => pass.name == found.pass and is_wanted(found, pass)))
+  )
+}
+
+test "the generated matches often have an equal amount, or two tolerances on one field" {
+  worlds = List.filled_by(400, seed => world(u64(seed), 8, 4))
+  expect count_with_match(worlds, (_, pass) => pass.equal.has("grams")) >= 10
+  expect count_with_match(worlds, (m, _) => m.residuals.count(r => r.field == "cents") > 1) >= 10
+}
+
+test "the extreme matches often have a huge residual, or total several records" {
+  worlds = List.filled_by(400, seed => extreme_world(u64(seed), 8))
+  expect count_with_match(worlds, (m, _) => m.residuals.any(r => r.difference > 1 << 62)) >= 10
+  expect count_with_match(
+    worlds,
+    (m, _) => m.left.size + m.right.size > 2 and m.residual("cents") is not none,
+  ) >= 10
 }
