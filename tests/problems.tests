@@ -54,6 +54,17 @@ test "a pass that totals records can't ask for an amount to be equal" {
   ]) fails :equal_amount_in_group("split", "cents")
 }
 
+test "a tolerance shows that an equal field is an amount, even with no records" {
+  pass = Pass {
+    name: "split",
+    equal: ["cents"],
+    tolerances: [amount_within("cents", 0)],
+    right: :totaled,
+  }
+
+  expect pair([], [], [pass]) fails :equal_amount_in_group("split", "cents")
+}
+
 test "the problem that's reported doesn't depend on the order of the records" {
   left = each([Record("a"), Record("b")], [Record("b"), Record("a")])
   expect pair(left, [], by_order) fails :missing_field(Cell { id: "a", .. })

@@ -1,0 +1,146 @@
+// Spoils generated input, and compares what `pair` refuses with a plain list of the mistakes in it.
+
+import pairing { Cell, Kind, Pass, Problem, Record, Side, Tolerance, Value, days_within, pair }
+import random { Rng }
+import ./helpers { january }
+import ./worlds { World, fields, world }
+
+// Not every change is a mistake, since it may be to a field that no pass names.
+fn spoiled_world(seed: u64) -> World {
+  var given = world(seed, 6, 4), rng = random.new(~seed)
+  for _ in 0..=rng.below(3) {
+    match rng.below(3) {
+      0 => spoil_record(edit given.left, edit rng)
+      1 => spoil_record(edit given.right, edit rng)
+      else => spoil_pass(edit given.passes, edit rng)
+    }
+  }
+
+  given
+}
+
+fn spoil_record(edit records: [Record], edit rng: Rng) {
+  if records.is_empty() { return }
+  edit record = records[rng.below(records.size)]
+  field = fields[rng.below(fields.size)]
+  match rng.below(5) {
+    0 => record.id = "{rng.below(3)}"
+    1 => _ = record.fields.swap_remove(field)
+    2 => record.fields[field] = :text("c0")
+    3 => record.fields[field] = :amount(1)
+    else => record.fields[field] = :date(january(1))
+  }
+}
+
+fn spoil_pass(edit passes: [Pass], edit rng: Rng) {
+  edit pass = passes[rng.below(passes.size)]
+  field = fields[rng.below(fields.size)]
+  match rng.below(3) {
+    0 => pass.name = "p{rng.below(3)}"
+    1 => pass.equal.push(field)
+    else => pass.tolerances.push(days_within(field, 1))
+  }
+}
+
+fn refusal(given: World) -> Problem? {
+  _ = pair(given.left, given.right, given.passes) catch problem { return problem }
+  none
+}
+
+// Every problem that it would be true to report.
+fn mistakes(given: World) -> List<Problem> {
+  var found = repeats(given.passes.map(pass => pass.name)).map(name => Problem.repeated_pass(name))
+  for id in repeats(given.left.map(record => record.id)) { found.push(:repeated_id(:left, id)) }
+  for id in repeats(given.right.map(record => record.id)) { found.push(:repeated_id(:right, id)) }
+
+  tolerances = given.passes.flat_map(pass => pass.tolerances)
+  for a in tolerances {
+    if tolerances.any(b => a.field == b.field and a.measure != b.measure) {
+      found.push(:mixed_tolerances(a.field))
+    }
+  }
+
+  named =
+    named_cells(given.left, :left, given.passes) + named_cells(given.right, :right, given.passes)
+  kinds = tolerances.map(kind_needed)
+    + named.filter_map(((cell, value)) => (cell.field, try kind_of(try value)))
+  for (cell, value) in named {
+    if value is none { found.push(:missing_field(cell)) }
+    own = kind_of(value else continue) else continue
+    for (field, kind) in kinds {
+      if field == cell.field and kind != own { found.push(:wrong_kind(cell, kind)) }
+    }
+  }
+
+  for pass in given.passes.filter(pass => pass.left != :singly or pass.right != :singly) {
+    for field in pass.equal {
+      if kinds.has((field, :amount)) { found.push(:equal_amount_in_group(pass.name, field)) }
+    }
+  }
+
+  found
+}
+
+fn repeats(names: [Text]) -> List<Text> {
+  names.filter(name => names.count(other => other == name) > 1)
+}
+
+// The cells that a pass names, each with its value if it has one.
+fn named_cells(records: [Record], side: Side, passes: [Pass]) -> List<(Cell, Value?)> {
+  var named = List<Text>()
+  for pass in passes {
+    named += pass.equal + pass.tolerances.map(tolerance => tolerance.field)
+    grouping = if side == :left { pass.left } else { pass.right }
+    if grouping is :totaled_by(more) { named += more }
+  }
+
+  var cells = List<(Cell, Value?)>()
+  for record in records {
+    for field in named {
+      cells.push((Cell { side, id: record.id, field }, record.fields.get(field)))
+    }
+  }
+
+  cells
+}
+
+fn kind_of(value: Value) -> Kind? {
+  match value {
+    :blank | :text("") => none
+    :text(_) => :text
+    :amount(_) => :amount
+    :date(_) => :date
+  }
+}
+
+fn kind_needed(tolerance: Tolerance) -> (Text, Kind) {
+  (tolerance.field, if tolerance.measure == :days { :date } else { :amount })
+}
+
+test "input is refused if it has a mistake, and only for one that it has" (seed: u64) {
+  for step in 0..10 {
+    given = spoiled_world(seed +% u64(step))
+    match refusal(given) {
+      some(problem) => expect mistakes(given).has(problem)
+      none => expect mistakes(given) == []
+    }
+  }
+}
+
+test "shuffled input gets the same problem" (seed: u64, order: u64) {
+  for step in 0..10 {
+    given = spoiled_world(seed +% u64(step))
+    expect refusal(given.shuffled(order)) == refusal(given)
+  }
+}
+
+test "the spoiled input often has each problem, and often has none" {
+  refusals = List.filled_by(500, seed => refusal(spoiled_world(u64(seed))))
+  expect refusals.count(problem => problem is none) >= 50
+  expect refusals.count(problem => problem is some(:repeated_pass(_))) >= 10
+  expect refusals.count(problem => problem is some(:repeated_id(_, _))) >= 10
+  expect refusals.count(problem => problem is some(:missing_field(_))) >= 10
+  expect refusals.count(problem => problem is some(:wrong_kind(_, _))) >= 10
+  expect refusals.count(problem => problem is some(:mixed_tolerances(_))) >= 10
+  expect refusals.count(problem => problem is some(:equal_amount_in_group(_, _))) >= 10
+}
