@@ -50,12 +50,21 @@ fn in_id_order(records: [Record], side: Side) -> List<read Record> fails Problem
     is_permutation(result, borrowed(records)) and ids_rise(result)
   }
 
+  claim if fails problem {
+    problem is :repeated_id(list, id) and list == side and is_first_repeat(id, borrowed(records))
+  }
+
   var sorted = List<read Record>()
   for record in records { sorted.push(record) }
 
   sorted.sort_by(record => record.id[..])
   for at in 1..sorted.size {
-    if sorted[at - 1].id == sorted[at].id { fail :repeated_id(side, sorted[at].id) }
+    invariant ids_rise(sorted[..min(at, sorted.size)])
+
+    if sorted[at - 1].id == sorted[at].id {
+      proof first_tie_is_first_repeat(sorted, at)
+      fail :repeated_id(side, sorted[at].id)
+    }
   }
 
   sorted

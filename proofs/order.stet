@@ -1,4 +1,4 @@
-// Shuffling either list never changes the outcome.
+// Shuffling either list never changes the outcome, or the problem that input is refused for.
 
 part of pairing
 
@@ -15,6 +15,10 @@ pub proof fn order_is_ignored(
     identical(pair(shuffled_left, shuffled_right, passes), outcome)
   }
 
+  claim if pair(left, right, passes) fails problem {
+    pair(shuffled_left, shuffled_right, passes) fails problem
+  }
+
   // Both calls sort each list into the same order, and nothing else reads the lists.
   one_id_order(left, shuffled_left, :left)
 
@@ -26,11 +30,35 @@ proof fn one_id_order(a: [Record], b: [Record], side: Side) {
   require is_permutation(a, b)
 
   claim if in_id_order(a, side) returns sorted { identical(in_id_order(b, side), sorted) }
+  claim if in_id_order(a, side) fails problem { in_id_order(b, side) fails problem }
 
   if in_id_order(a, side) returns x {
     y = in_id_order(b, side)
     permutation_sorted(x, y, (p, q) => p.id < q.id)
   }
+
+  prove has_unique_ids(a) == has_unique_ids(b)
+  prove every id: Text { count_id(borrowed(a), id) == count_id(borrowed(b), id) }
+}
+
+proof fn rising_ids_are_unique(records: [read Record]) {
+  require ids_rise(records)
+
+  claim every id: Text { count_id(records, id) <= 1 }
+}
+
+proof fn first_tie_is_first_repeat(sorted: [read Record], at: Int) {
+  require 0 < at < sorted.size, ids_rise(sorted[..at]), sorted[at - 1].id == sorted[at].id
+  require every record in sorted[at..] { sorted[at].id <= record.id }
+
+  claim is_first_repeat(sorted[at].id, sorted)
+
+  rising_ids_are_unique(sorted[..at])
+  prove every id: Text {
+    count_id(sorted, id) == count_id(sorted[..at], id) + count_id(sorted[at..], id)
+  }
+
+  prove every id: Text { id >= sorted[at].id or count_id(sorted[at..], id) == 0 }
 }
 
 // The same records. A claim that takes a list of borrows for a list of records can't be run in
@@ -47,4 +75,8 @@ spec fn ids_rise(records: [read Record]) -> Bool {
   every i in 0..records.size {
     every j in 0..i { records[j].id < records[i].id }
   }
+}
+
+spec fn is_first_repeat(id: Str, records: [read Record]) -> Bool {
+  count_id(records, id) > 1 and every other: Text { other >= id or count_id(records, other) <= 1 }
 }
