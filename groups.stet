@@ -7,6 +7,8 @@ part of pairing
 type Group { records: List<read Record>, key: List<Value>, spans: List<Span> }
 
 fn is_blank_in_any(record: Record, fields: [Text]) -> Bool {
+  claim result == not every field in fields { is_known(record, field) }
+
   fields.any(field => record.value(field).kind() is none)
 }
 
@@ -14,6 +16,8 @@ fn is_blank_in_any(record: Record, fields: [Text]) -> Bool {
 fn take_groups(edit records: List<read Record>, pass: Pass, side: Side) -> List<Group> {
   from records
 
+  claim identical(records_of(result), groups_in(old records, pass, side))
+  claim identical(records, (old records).filter(record => not takes_part(record, pass, side)))
   claim are_summaries(result, pass)
   claim every id: Text {
     count_in_groups(result, id) + count_id(records, id) == count_id(old records, id)
@@ -30,7 +34,7 @@ fn groups_of(take batches: List<List<read Record>>, pass: Pass) -> List<Group> {
 
   proved require every batch in batches { is_batch(batch, pass) }
 
-  claim are_summaries(result, pass)
+  claim identical(records_of(result), old batches) and are_summaries(result, pass)
   claim every id: Text {
     count_in_groups(result, id) == (old batches).sum(batch => count_id(batch, id))
   }
@@ -45,6 +49,7 @@ fn groups_of(take batches: List<List<read Record>>, pass: Pass) -> List<Group> {
 fn batches(records: [read Record], pass: Pass, side: Side) -> List<List<read Record>> {
   from records
 
+  claim identical(result, gathered(records, pass, side))
   claim every batch in result { is_batch(batch, pass) }
   claim every id: Text {
     result.sum(batch => count_id(batch, id)) == count_id(records, id)
@@ -53,18 +58,7 @@ fn batches(records: [read Record], pass: Pass, side: Side) -> List<List<read Rec
   if pass.grouping(side) is :singly { return records.map(record => [record]) }
 
   fields = pass.group_fields(side)
-  by_values = records.group_by(record => values_of(record, fields))
-  prove every id: Text {
-    by_values.entry_list().sum(entry => count_id(entry.value, id)) == count_id(records, id)
-  } by {
-    sum_by_groups(
-      records,
-      record => values_of(record, fields),
-      by_values,
-      record => Int(record.id == id),
-    )
-  }
-
+  by_values = group_by_values(records, fields)
   prove every values, batch in by_values {
     every record in batch { has_values(record, fields, values) }
   }
@@ -75,6 +69,28 @@ fn batches(records: [read Record], pass: Pass, side: Side) -> List<List<read Rec
   }
 
   by_values.values()
+}
+
+// This is `group_by`, whose claims don't say what order its groups are in.
+fn group_by_values(records: [read Record], fields: [Text]) -> Map<List<Value>, List<read Record>> {
+  from records
+
+  claim is_grouping(result, records, fields)
+  claim every id: Text {
+    result.entry_list().sum(entry => count_id(entry.value, id)) == count_id(records, id)
+  }
+
+  var by_values = Map<List<Value>, List<read Record>>()
+  for at, record in records {
+    invariant is_grouping(by_values, records[..at], fields)
+    invariant every id: Text {
+      by_values.entry_list().sum(entry => count_id(entry.value, id)) == count_id(records[..at], id)
+    }
+
+    by_values.get_or_insert(values_of(record, fields), []).push(record)
+  }
+
+  by_values
 }
 
 fn put_back(take groups: List<Group>, edit records: List<read Record>) {
@@ -108,7 +124,7 @@ fn Group.new(take records: List<read Record>, pass: Pass) -> Group {
 }
 
 fn values_of(record: Record, fields: [Text]) -> List<Value> {
-  claim has_values(record, fields, result)
+  claim has_values(record, fields, result) and result == values_in(record, fields)
 
   fields.map(field => record.value(field))
 }

@@ -42,5 +42,7 @@ fn Pass.group_fields(self, side: Side) -> List<Text> {
 
 // Every field that the pass reads from this side's records.
 fn Pass.fields(self, side: Side) -> List<Text> {
+  claim result == named_fields(self, side)
+
   @group_fields(side) + @tolerances.map(tolerance => tolerance.field)
 }

@@ -9,6 +9,8 @@ spec fn Group.is_summary(self, pass: Pass) -> Bool {
     and every at, span in @spans { is_span_of(span, @records, pass.tolerances[at]) }
 }
 
+spec fn records_of(groups: [Group]) -> [[read Record]] { groups.map(group => group.records) }
+
 spec fn are_summaries(groups: [Group], pass: Pass) -> Bool {
   every group in groups { group.is_summary(pass) }
 }
@@ -16,6 +18,20 @@ spec fn are_summaries(groups: [Group], pass: Pass) -> Bool {
 spec fn has_values(record: Record, fields: [Text], values: [Value]) -> Bool {
   values.size == fields.size
     and every at, field in fields { record.fields.get(field) == values[at] }
+}
+
+spec fn is_grouping(
+  by_values: Map<List<Value>, List<read Record>>,
+  records: [read Record],
+  fields: [Text],
+) -> Bool {
+  by_values.entry_list().map(entry => entry.key) == distinct_values(records, fields)
+    and (every record in records { by_values.has(values_in(record, fields)) })
+    and every values, batch in by_values {
+      batch.size > 0
+        and identical(batch, records.filter(record => values_in(record, fields) == values))
+        and every record in batch { has_values(record, fields, values) }
+    }
 }
 
 // Whether the records could form a group.
