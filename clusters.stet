@@ -25,7 +25,7 @@ fn clusters_of(
     count_in_clusters(result, :right, id) == count_in_groups(old right, id)
   }
 
-  claim graph.is_split_into(result)
+  claim graph.is_split_into(result) and graph.keeps_candidates_together(result)
 
   labels = label_clusters(left, right, tolerances)
   var clusters = List.filled(labels.count + 1, Cluster {})
@@ -83,13 +83,17 @@ fn label_clusters(left: [Group], right: [Group], tolerances: [Tolerance]) -> Lab
   var lefts = Search(left, tolerances), rights = Search(right, tolerances), count: Size = 0
   for start in 0..left.size {
     invariant graph.is_searched_by(lefts, rights, count - 1)
+    invariant graph.joins_alike(lefts.labels)
     invariant lefts.pending.is_empty() and rights.pending.is_empty()
     invariant every at in 0..start { lefts.labels[at] is not none }
 
     if lefts.labels[start] is not none { continue }
+    spec earlier = lefts.labels
     lefts.reach(start, count)
+    proof new_label_joins(graph, earlier, lefts.labels, start, count)
     loop {
       invariant graph.is_searched_by(lefts, rights, count)
+      invariant graph.joins_alike(lefts.labels)
       decreases lefts.unfinished() + rights.unfinished()
 
       if lefts.pending.pop() is some(at) {
@@ -102,6 +106,7 @@ fn label_clusters(left: [Group], right: [Group], tolerances: [Tolerance]) -> Lab
 
         spec before = lefts.labels
         lefts.reach_within(right[at].key, window_of(tolerances, :right, right[at].spans), count)
+        proof spreading_joins(graph, before, lefts.labels, at, count)
         prove every i, label in lefts.labels {
           label == before[i] or (before[i] is none and graph.links(i, at))
         }

@@ -18,6 +18,7 @@ pub type Contest {
 Contest is Equal
 
 fn Contest.among(cluster: Cluster, pass: Pass) -> Contest {
+  claim result.is_among(cluster, pass)
   claim every side: Side {
     every id: Text {
       result.places(side, id) == count_in_groups(cluster.groups(side), id)

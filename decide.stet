@@ -17,13 +17,13 @@ fn decide(take left: List<Group>, take right: List<Group>, pass: Pass) -> Progre
 
   spec lefts = old left
   spec rights = old right
+  spec round = Round { pass, left: records_of(lefts), right: records_of(rights) }
 
   // A match is made only between sole candidates, and it has their ids and their true residuals.
   claim every found in result.matches {
     any i, ours in lefts {
       any j, theirs in rights {
-        are_sole_candidates(lefts, i, rights, j, pass)
-          and found.reports(ours.records, theirs.records, pass)
+        round.are_sole_candidates(i, j) and found.reports(ours.records, theirs.records, pass)
       }
     }
   }
@@ -31,11 +31,15 @@ fn decide(take left: List<Group>, take right: List<Group>, pass: Pass) -> Progre
   // Sole candidates are always matched.
   claim every i, ours in lefts {
     every j, theirs in rights {
-      if are_sole_candidates(lefts, i, rights, j, pass) {
+      if round.are_sole_candidates(i, j) {
         any found in result.matches { found.reports(ours.records, theirs.records, pass) }
       }
     }
   }
+
+  // A contest has no bystanders, and isn't two contests in one.
+  claim every contest in result.contests { round.allows_contest(contest) }
+  claim round.has_all_contests(result.contests)
 
   // A record remains for looser passes only if its group had no candidate in this one.
   claim every record in result.left {
@@ -59,7 +63,21 @@ fn decide(take left: List<Group>, take right: List<Group>, pass: Pass) -> Progre
 
   spec graph = Graph { left: lefts, right: rights, tolerances: pass.tolerances }
   proof links_are_candidates(graph, pass)
-  settle(clusters_of(left, right, pass.tolerances), pass)
+  clusters = clusters_of(left, right, pass.tolerances)
+  spec all = clusters
+  decided = settle(clusters, pass)
+  prove every contest in decided.contests {
+    every cluster in all {
+      if cluster.is_contested() and contest.is_among(cluster, pass) {
+        round.allows_contest(contest)
+      }
+    }
+  } by {
+    contest_is_allowed(graph, pass, cluster, contest)
+  }
+
+  proof rivals_are_contested(graph, pass, all, decided.contests)
+  decided
 }
 
 fn settle(take clusters: List<Cluster>, pass: Pass) -> Progress {
@@ -73,7 +91,7 @@ fn settle(take clusters: List<Cluster>, pass: Pass) -> Progress {
 
   spec all = old clusters
 
-  claim result.has_settled(all, pass)
+  claim result.has_settled(all, pass) and are_contests_of(result.contests, all, pass)
   claim every side: Side {
     every id: Text { result.places(side, id) == count_in_clusters(all, side, id) }
   }
@@ -81,6 +99,7 @@ fn settle(take clusters: List<Cluster>, pass: Pass) -> Progress {
   var progress = Progress {}
   for at, cluster in take clusters {
     invariant progress.has_settled(all[..at], pass)
+    invariant are_contests_of(progress.contests, all[..at], pass)
     invariant every id: Text {
       progress.places(:left, id) == count_in_clusters(all[..at], :left, id)
     }

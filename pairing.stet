@@ -5,6 +5,7 @@ pub module
 
 part record, pass, tolerance, outcome, contest, checks, groups, clusters, search, decide
 part proofs/order, proofs/places, proofs/candidates, proofs/rules, proofs/summaries, proofs/harms
+part proofs/contests
 
 import time { Date }
 import ./search/spans { Span, is_inside, lies_inside }

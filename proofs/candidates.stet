@@ -104,6 +104,11 @@ spec fn Graph.is_labeled_by(self, labels: Labels) -> Bool {
   labels.left.size == @left.size
     and labels.right.size == @right.size
     and (every label in labels.left { label < labels.count })
+    and (every a, ours in labels.left {
+      every b, theirs in labels.left {
+        if ours == theirs { @joins(a, b) }
+      }
+    })
     and (every i, ours in labels.left {
       every j, theirs in labels.right {
         if @links(i, j) { ours == theirs }
@@ -130,6 +135,7 @@ spec fn labeled(groups: [Group], labels: [Size], label: Int, end: Int) -> [Group
     any at in 0..end { labels[at] == label and identical(groups[at], group) }
   }
 
+  claim are_at(result, groups, positions_of(labels, label, end))
   claim result.is_empty() == every at in 0..end { labels[at] != label }
   claim (result.size <= 1) == every a in 0..end {
     every b in 0..a { labels[a] != label or labels[b] != label }
@@ -161,8 +167,10 @@ spec fn Graph.allows(self, cluster: Cluster) -> Bool {
           identical(own, group) and every i in 0..@left.size { not @links(i, j) }
         }
       }
+  } else if cluster.is_contested() {
+    @contests(cluster)
   } else {
-    cluster.left.size > 1 or cluster.right.size > 1 or any i in 0..@left.size {
+    any i in 0..@left.size {
       any j in 0..@right.size { @is_pair(cluster, i, j) }
     }
   }
@@ -186,6 +194,21 @@ proof fn labels_split_graph(graph: Graph, labels: Labels, clusters: [Cluster]) {
   }
 
   claim graph.is_split_into(clusters)
+  claim graph.keeps_candidates_together(clusters)
+
+  prove every i, ours in graph.left {
+    every j, theirs in graph.right {
+      if graph.links(i, j) and not graph.links_only(i, j) {
+        clusters[labels.left[i]].contests(ours, theirs)
+      }
+    }
+  }
+
+  prove every label, cluster in clusters {
+    if cluster.is_contested() { graph.contests(cluster) }
+  } by {
+    label_is_contested(graph, labels, label, cluster)
+  }
 
   prove every cluster in clusters { graph.allows(cluster) }
   prove every i in 0..graph.left.size {

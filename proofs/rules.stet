@@ -118,17 +118,105 @@ spec fn Match.reports(self, left: [read Record], right: [read Record], pass: Pas
     and every at, residual in @residuals { is_residual(residual, left, right, pass.tolerances[at]) }
 }
 
-// Whether the groups at i and j are each other's only candidates.
-spec fn are_sole_candidates(left: [Group], i: Int, right: [Group], j: Int, pass: Pass) -> Bool {
-  0 <= i < left.size
-    and 0 <= j < right.size
-    and (every at, group in left {
-      are_candidates(group.records, right[j].records, pass) == (at == i)
+// The groups that one pass compares. Below, i is a left group's position, and j a right one's.
+spec data Round { pass: Pass, left: [[read Record]], right: [[read Record]] }
+
+// Some of a round's groups, by their positions.
+spec data Part { left: [Int], right: [Int] }
+
+spec fn Round.links(self, i: Int, j: Int) -> Bool {
+  0 <= i < @left.size and 0 <= j < @right.size and are_candidates(@left[i], @right[j], @pass)
+}
+
+spec fn Round.are_sole_candidates(self, i: Int, j: Int) -> Bool {
+  @links(i, j)
+    and (every other in 0..@left.size { other == i or not @links(other, j) })
+    and every other in 0..@right.size { other == j or not @links(i, other) }
+}
+
+// Whether the part has every candidate of each of its groups.
+spec fn Round.is_closed(self, part: Part) -> Bool {
+  every i in 0..@left.size {
+    every j in 0..@right.size {
+      if @links(i, j) { part.left.has(i) == part.right.has(j) }
+    }
+  }
+}
+
+// Whether a chain of candidates joins two left groups, so that no closed part can separate them.
+spec fn Round.joins(self, a: Int, b: Int) -> Bool {
+  opaque
+
+  every part: Part {
+    if @is_closed(part) { part.left.has(a) == part.left.has(b) }
+  }
+}
+
+// A contest has more than two groups. Each has a candidate, and all of its candidates are there
+// too. They're all joined, so it couldn't be split into two contests.
+spec fn Round.is_contested(self, part: Part) -> Bool {
+  opaque
+
+  part.left.size + part.right.size > 2
+    and rises(part.left)
+    and rises(part.right)
+    and (every i in part.left {
+      any j in part.right { @links(i, j) }
     })
-    and every at, group in right {
-      are_candidates(left[i].records, group.records, pass) == (at == j)
+    and (every j in part.right {
+      any i in part.left { @links(i, j) }
+    })
+    and @is_closed(part)
+    and every a in part.left {
+      every b in part.left { @joins(a, b) }
     }
 }
+
+spec fn rises(positions: [Int]) -> Bool {
+  every b in 0..positions.size {
+    every a in 0..b { positions[a] < positions[b] }
+  }
+}
+
+spec fn Contest.reports(self, round: Round, part: Part) -> Bool {
+  opaque
+
+  @pass == round.pass.name
+    and names(@left, round.left, part.left)
+    and names(@right, round.right, part.right)
+}
+
+// Whether the contenders are the ids of the groups at these positions.
+spec fn names(contenders: [List<Text>], groups: [[read Record]], positions: [Int]) -> Bool {
+  contenders.size == positions.size and every n, at in positions {
+    0 <= at < groups.size and contenders[n] == ids_in(groups[at])
+  }
+}
+
+spec fn Round.allows_contest(self, contest: Contest) -> Bool {
+  opaque
+
+  any part: Part { @is_contested(part) and contest.reports(self, part) }
+}
+
+// Whether candidates that aren't each other's only ones always share a contest of this pass.
+spec fn Round.has_all_contests(self, contests: [Contest]) -> Bool {
+  opaque
+
+  every i, ours in @left {
+    every j, theirs in @right {
+      if @links(i, j) and not @are_sole_candidates(i, j) {
+        any contest in contests {
+          contest.pass == @pass.name
+            and contest.left.has(ids_in(ours))
+            and contest.right.has(ids_in(theirs))
+        }
+      }
+    }
+  }
+}
+
+spec fn ids_in(records: [read Record]) -> [Text] { records.map(record => record.id) }
 
 // `has` would also accept a record with the same fields in another order, which slows proofs down.
 spec fn is_among(record: Record, records: [read Record]) -> Bool {

@@ -55,15 +55,17 @@ proof fn links_are_candidates(graph: Graph, pass: Pass) {
   require are_summaries(graph.left, pass), are_summaries(graph.right, pass)
   require identical(graph.tolerances, pass.tolerances)
 
-  claim every i, ours in graph.left {
-    every j, theirs in graph.right {
-      graph.links(i, j) == are_candidates(ours.records, theirs.records, pass)
-    }
+  round = graph.round(pass)
+
+  claim every i in 0..graph.left.size {
+    every j in 0..graph.right.size { graph.links(i, j) == round.links(i, j) }
   }
 
   claim every i in 0..graph.left.size {
-    every j in 0..graph.right.size {
-      graph.links_only(i, j) == are_sole_candidates(graph.left, i, graph.right, j, pass)
-    }
+    every j in 0..graph.right.size { graph.links_only(i, j) == round.are_sole_candidates(i, j) }
   }
+}
+
+spec fn Graph.round(self, pass: Pass) -> Round {
+  Round { pass, left: records_of(@left), right: records_of(@right) }
 }

@@ -1,0 +1,233 @@
+// Terms for the proof that a contest has just the groups that chains of candidates join.
+
+part of pairing
+
+spec fn Graph.is_closed(self, part: Part) -> Bool {
+  every i in 0..@left.size {
+    every j in 0..@right.size {
+      if @links(i, j) { part.left.has(i) == part.right.has(j) }
+    }
+  }
+}
+
+spec fn Graph.joins(self, a: Int, b: Int) -> Bool {
+  opaque
+
+  0 <= a < @left.size
+    and 0 <= b < @left.size
+    and @left[a].key == @left[b].key
+    and every part: Part {
+      if @is_closed(part) { part.left.has(a) == part.left.has(b) }
+    }
+}
+
+// Whether the left groups that share a label are joined.
+spec fn Graph.joins_alike(self, labels: [Size?]) -> Bool {
+  opaque
+
+  every a, ours in labels {
+    every b, theirs in labels {
+      if ours is not none and ours == theirs { @joins(a, b) }
+    }
+  }
+}
+
+proof fn new_label_joins(graph: Graph, before: [Size?], after: [Size?], start: Int, label: Size) {
+  require graph.joins_alike(before), before.size == graph.left.size, after.size == before.size
+  require every at, own in before {
+    own != label and after[at] == if at == start { label } else { own }
+  }
+
+  claim graph.joins_alike(after)
+}
+
+// The label spreads to candidates of the right group j, which has a candidate with that label.
+proof fn spreading_joins(graph: Graph, before: [Size?], after: [Size?], j: Int, label: Size) {
+  require graph.joins_alike(before), after.size == before.size
+  require any i, own in before { own == label and graph.links(i, j) }
+  require every i, own in after { own == before[i] or (own == label and graph.links(i, j)) }
+
+  claim graph.joins_alike(after)
+}
+
+proof fn joined_group_has_candidate(graph: Graph, a: Int, b: Int) {
+  require graph.joins(a, b)
+
+  claim a == b or any j in 0..graph.right.size { graph.links(a, j) }
+
+  prove a == b or not graph.is_closed(Part { left: [a], right: [] })
+}
+
+spec fn Graph.is_contested(self, part: Part) -> Bool {
+  part.left.size + part.right.size > 2
+    and rises(part.left)
+    and rises(part.right)
+    and (every i in part.left {
+      any j in part.right { @links(i, j) }
+    })
+    and (every j in part.right {
+      any i in part.left { @links(i, j) }
+    })
+    and @is_closed(part)
+    and every a in part.left {
+      every b in part.left { @joins(a, b) }
+    }
+}
+
+spec fn Graph.contests(self, cluster: Cluster) -> Bool {
+  opaque
+
+  any part: Part { @contests_at(cluster, part) }
+}
+
+spec fn Graph.contests_at(self, cluster: Cluster, part: Part) -> Bool {
+  opaque
+
+  @is_contested(part)
+    and are_at(cluster.left, @left, part.left)
+    and are_at(cluster.right, @right, part.right)
+}
+
+spec fn are_at(chosen: [Group], groups: [Group], positions: [Int]) -> Bool {
+  chosen.size == positions.size
+    and every n, at in positions { 0 <= at < groups.size and identical(chosen[n], groups[at]) }
+}
+
+// The positions below `end` that have this label.
+spec fn positions_of(labels: [Size], label: Int, end: Int) -> [Int] {
+  require 0 <= end <= labels.size
+
+  claim every at in result { 0 <= at < end and labels[at] == label }
+  claim every at in 0..end { result.has(at) == (labels[at] == label) }
+  claim rises(result)
+
+  if end == 0 { return [] }
+  before = positions_of(labels, label, end - 1)
+  if labels[end - 1] == label { before + [end - 1] } else { before }
+}
+
+proof fn label_is_contested(graph: Graph, labels: Labels, label: Int, cluster: Cluster) {
+  require graph.is_labeled_by(labels)
+  require identical(cluster.left, labeled(graph.left, labels.left, label, graph.left.size))
+  require identical(cluster.right, labeled(graph.right, labels.right, label, graph.right.size))
+  require cluster.is_contested()
+
+  claim graph.contests(cluster)
+
+  part = Part {
+    left: positions_of(labels.left, label, graph.left.size),
+    right: positions_of(labels.right, label, graph.right.size),
+  }
+
+  prove every a in part.left {
+    every b in part.left {
+      a == b or any j in 0..graph.right.size { graph.links(a, j) }
+    }
+  } by {
+    joined_group_has_candidate(graph, a, b)
+  }
+
+  prove labels.left[part.left[0]] == label and label < labels.count
+  prove graph.is_closed(part)
+  prove every j in part.right {
+    any i in part.left { graph.links(i, j) }
+  }
+
+  prove if part.left.size == 1 {
+    graph.links(part.left[0], part.right[0])
+  } else {
+    part.left[0] != part.left[1]
+  }
+
+  prove every i in part.left {
+    any j in 0..graph.right.size { graph.links(i, j) }
+  }
+
+  prove every i in part.left {
+    any j in part.right { graph.links(i, j) }
+  }
+
+  prove graph.contests_at(cluster, part)
+}
+
+// Whether candidates that have a rival are always in one contested cluster.
+spec fn Graph.keeps_candidates_together(self, clusters: [Cluster]) -> Bool {
+  opaque
+
+  every i, ours in @left {
+    every j, theirs in @right {
+      if @links(i, j) and not @links_only(i, j) {
+        any cluster in clusters { cluster.contests(ours, theirs) }
+      }
+    }
+  }
+}
+
+spec fn Cluster.contests(self, ours: Group, theirs: Group) -> Bool {
+  @is_contested()
+    and (any group in @left { identical(group, ours) })
+    and any group in @right { identical(group, theirs) }
+}
+
+proof fn rivals_are_contested(graph: Graph, pass: Pass, clusters: [Cluster], contests: [Contest]) {
+  round = graph.round(pass)
+
+  require are_summaries(graph.left, pass), are_summaries(graph.right, pass)
+  require identical(graph.tolerances, pass.tolerances)
+  require graph.keeps_candidates_together(clusters), are_contests_of(contests, clusters, pass)
+
+  claim round.has_all_contests(contests)
+
+  links_are_candidates(graph, pass)
+}
+
+spec fn Cluster.is_contested(self) -> Bool {
+  @left.size > 0 and @right.size > 0 and @left.size + @right.size > 2
+}
+
+spec fn Contest.is_among(self, cluster: Cluster, pass: Pass) -> Bool {
+  opaque
+
+  @pass == pass.name and are_ids_of(@left, cluster.left) and are_ids_of(@right, cluster.right)
+}
+
+spec fn are_ids_of(contenders: [List<Text>], groups: [Group]) -> Bool {
+  contenders.size == groups.size
+    and every at, group in groups { contenders[at] == ids_in(group.records) }
+}
+
+spec fn are_contests_of(contests: [Contest], clusters: [Cluster], pass: Pass) -> Bool {
+  (every contest in contests {
+    any cluster in clusters { cluster.is_contested() and contest.is_among(cluster, pass) }
+  })
+    and every cluster in clusters {
+      if cluster.is_contested() {
+        any contest in contests { contest.is_among(cluster, pass) }
+      }
+    }
+}
+
+proof fn contest_is_allowed(graph: Graph, pass: Pass, cluster: Cluster, contest: Contest) {
+  round = graph.round(pass)
+
+  require every i in 0..graph.left.size {
+    every j in 0..graph.right.size { graph.links(i, j) == round.links(i, j) }
+  }
+
+  require graph.contests(cluster), contest.is_among(cluster, pass)
+
+  claim round.allows_contest(contest)
+
+  prove every part: Part { round.is_closed(part) == graph.is_closed(part) }
+  prove every a in 0..graph.left.size {
+    every b in 0..graph.left.size {
+      if graph.joins(a, b) { round.joins(a, b) }
+    }
+  }
+
+  prove every part: Part {
+    if graph.contests_at(cluster, part) {
+      round.is_contested(part) and contest.reports(round, part)
+    }
+  }
+}
