@@ -26,6 +26,7 @@ fn clusters_of(
   }
 
   claim graph.is_split_into(result) and graph.keeps_candidates_together(result)
+  claim graph.keeps_lone_groups_apart(result)
 
   labels = label_clusters(left, right, tolerances)
   var clusters = List.filled(labels.count + 1, Cluster {})
@@ -62,6 +63,7 @@ fn clusters_of(
   }
 
   proof labels_split_graph(graph, labels, clusters)
+  proof lone_groups_are_apart(graph, labels, clusters)
   clusters
 }
 

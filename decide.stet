@@ -20,40 +20,19 @@ fn decide(take left: List<Group>, take right: List<Group>, pass: Pass) -> Progre
   spec round = Round { pass, left: records_of(lefts), right: records_of(rights) }
 
   // A match is made only between sole candidates, and it has their ids and their true residuals.
-  claim every found in result.matches {
-    any i, ours in lefts {
-      any j, theirs in rights {
-        round.are_sole_candidates(i, j) and found.reports(ours.records, theirs.records, pass)
-      }
-    }
-  }
+  claim every found in result.matches { round.allows_match(found) }
 
   // Sole candidates are always matched.
-  claim every i, ours in lefts {
-    every j, theirs in rights {
-      if round.are_sole_candidates(i, j) {
-        any found in result.matches { found.reports(ours.records, theirs.records, pass) }
-      }
-    }
-  }
+  claim round.has_all_matches(result.matches)
 
   // A contest has no bystanders, and isn't two contests in one.
   claim every contest in result.contests { round.allows_contest(contest) }
   claim round.has_all_contests(result.contests)
 
-  // A record remains for looser passes only if its group had no candidate in this one.
-  claim every record in result.left {
-    any ours in lefts {
-      ours.records.has(record)
-        and every theirs in rights { not are_candidates(ours.records, theirs.records, pass) }
-    }
-  }
-
-  claim every record in result.right {
-    any theirs in rights {
-      theirs.records.has(record)
-        and every ours in lefts { not are_candidates(ours.records, theirs.records, pass) }
-    }
+  // A record remains for looser passes if, and only if, its group had no candidate in this one.
+  claim every record: Record {
+    is_among(record, result.left) == round.leaves_unpaired(:left, record)
+      and is_among(record, result.right) == round.leaves_unpaired(:right, record)
   }
 
   claim every id: Text {
@@ -77,6 +56,7 @@ fn decide(take left: List<Group>, take right: List<Group>, pass: Pass) -> Progre
   }
 
   proof rivals_are_contested(graph, pass, all, decided.contests)
+  proof lone_groups_are_unpaired(graph, pass, all)
   decided
 }
 
@@ -92,6 +72,7 @@ fn settle(take clusters: List<Cluster>, pass: Pass) -> Progress {
   spec all = old clusters
 
   claim result.has_settled(all, pass) and are_contests_of(result.contests, all, pass)
+  claim result.has_put_back(all)
   claim every side: Side {
     every id: Text { result.places(side, id) == count_in_clusters(all, side, id) }
   }
@@ -99,6 +80,7 @@ fn settle(take clusters: List<Cluster>, pass: Pass) -> Progress {
   var progress = Progress {}
   for at, cluster in take clusters {
     invariant progress.has_settled(all[..at], pass)
+    invariant progress.has_put_back(all[..at])
     invariant are_contests_of(progress.contests, all[..at], pass)
     invariant every id: Text {
       progress.places(:left, id) == count_in_clusters(all[..at], :left, id)

@@ -94,17 +94,18 @@ fn group_by_values(records: [read Record], fields: [Text]) -> Map<List<Value>, L
 }
 
 fn put_back(take groups: List<Group>, edit records: List<read Record>) {
-  claim every record in records {
-    (old records).has(record) or is_in_groups(record, old groups)
+  claim every record: Record {
+    is_among(record, records) == (is_among(record, old records) or is_in_groups(record, old groups))
   }
 
   claim every id: Text {
     count_id(records, id) == count_id(old records, id) + count_in_groups(old groups, id)
   }
 
-  for group in take groups {
-    invariant every record in records {
-      (old records).has(record) or is_in_groups(record, old groups)
+  for at, group in take groups {
+    invariant every record: Record {
+      is_among(record, records)
+        == (is_among(record, old records) or is_in_groups(record, (old groups)[..at]))
     }
 
     records.append(group.records)

@@ -5,7 +5,7 @@ pub module
 
 part record, pass, tolerance, outcome, contest, checks, groups, clusters, search, decide
 part proofs/order, proofs/places, proofs/candidates, proofs/rules, proofs/summaries, proofs/harms
-part proofs/contests
+part proofs/contests, proofs/remaining
 
 import time { Date }
 import ./search/spans { Span, is_inside, lies_inside }
@@ -34,6 +34,8 @@ fn pair_in_order(
   take right: List<read Record>,
   passes: [Pass],
 ) -> Outcome fails Problem {
+  proved require ids_rise(left), ids_rise(right)
+
   claim if succeeds {
     every id: Text {
       result.places(:left, id) == count_id(old left, id)
@@ -43,7 +45,11 @@ fn pair_in_order(
 
   var progress = Progress { left, right }
   check_fields(progress.left, progress.right, passes)
-  for pass in passes { progress.apply(pass) }
+  for pass in passes {
+    invariant ids_rise(progress.left) and ids_rise(progress.right)
+
+    progress.apply(pass)
+  }
 
   Outcome {
     matches: progress.matches,
@@ -54,16 +60,25 @@ fn pair_in_order(
 
 // Runs one more pass. The records that remain stay in order of id.
 fn Progress.apply(edit self, pass: Pass) {
+  proved require ids_rise(@left), ids_rise(@right)
+
+  spec before = (old self).remaining()
+  spec round = before.round(pass)
+
+  claim identical(@remaining(), before.after(pass)) and ids_rise(@left) and ids_rise(@right)
   claim every side: Side {
     every id: Text { @places(side, id) == (old self).places(side, id) }
   }
 
   decided =
     decide(take_groups(edit @left, pass, :left), take_groups(edit @right, pass, :right), pass)
+  proof remaining_is_one_place(decided)
   @matches.append(decided.matches)
   @contests.append(decided.contests)
   @left.append(decided.left)
   @right.append(decided.right)
   @left.sort_by(record => record.id[..])
   @right.sort_by(record => record.id[..])
+  proof sorting_restores_order(before.left, @left, round, :left)
+  proof sorting_restores_order(before.right, @right, round, :right)
 }

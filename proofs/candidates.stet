@@ -220,7 +220,7 @@ proof fn labels_split_graph(graph: Graph, labels: Labels, clusters: [Cluster]) {
 
 spec fn Cluster.is_two(self) -> Bool { @left.size == 1 and @right.size == 1 }
 
-// Whether the matches are the clusters of two, and the records that remain are from one-sided ones.
+// Whether the matches are the clusters of two.
 spec fn Progress.has_settled(self, clusters: [Cluster], pass: Pass) -> Bool {
   (every found in @matches {
     any cluster in clusters {
@@ -234,18 +234,4 @@ spec fn Progress.has_settled(self, clusters: [Cluster], pass: Pass) -> Bool {
         }
       }
     })
-    and (every record in @left {
-      any cluster in clusters {
-        cluster.right.is_empty() and is_in_groups(record, cluster.left)
-      }
-    })
-    and every record in @right {
-      any cluster in clusters {
-        cluster.left.is_empty() and is_in_groups(record, cluster.right)
-      }
-    }
-}
-
-spec fn is_in_groups(record: Record, groups: [Group]) -> Bool {
-  any group in groups { group.records.has(record) }
 }

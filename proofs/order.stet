@@ -47,6 +47,23 @@ proof fn rising_ids_are_unique(records: [read Record]) {
   claim every id: Text { count_id(records, id) <= 1 }
 }
 
+proof fn unique_ids_differ(records: [read Record]) {
+  require every id: Text { count_id(records, id) <= 1 }
+
+  claim every b in 0..records.size {
+    every a in 0..b { records[a].id != records[b].id }
+  }
+
+  prove every b in 0..records.size {
+    every a in 0..b { records[a].id != records[b].id }
+  } by {
+    id = records[b].id
+    prove count_id(records, id) == count_id(records[..b], id) + count_id(records[b..], id)
+    prove count_id(records[b..], id) > 0
+    prove count_id(records[..b], records[a].id) > 0
+  }
+}
+
 proof fn first_tie_is_first_repeat(sorted: [read Record], at: Int) {
   require 0 < at < sorted.size, ids_rise(sorted[..at]), sorted[at - 1].id == sorted[at].id
   require every record in sorted[at..] { sorted[at].id <= record.id }

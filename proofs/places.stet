@@ -23,3 +23,10 @@ spec fn Progress.places(self, side: Side, id: Str) -> Int {
     + @contests.sum(contest => contest.places(side, id))
     + count_id(if side == :left { @left } else { @right }, id)
 }
+
+proof fn remaining_is_one_place(progress: Progress) {
+  claim every id: Text {
+    count_id(progress.left, id) <= progress.places(:left, id)
+      and count_id(progress.right, id) <= progress.places(:right, id)
+  }
+}

@@ -3,6 +3,27 @@
 
 part of pairing
 
+// The records that are still to be paired, in order of id.
+spec data Remaining { left: [read Record], right: [read Record] }
+
+// A record outlasts a pass if it sits the pass out, or if its group has no candidate.
+spec fn Remaining.after(self, pass: Pass) -> Remaining {
+  opaque
+
+  round = @round(pass)
+  Remaining { left: outlasting(@left, round, :left), right: outlasting(@right, round, :right) }
+}
+
+spec fn outlasting(records: [read Record], round: Round, side: Side) -> [read Record] {
+  records.filter(
+    record => not takes_part(record, round.pass, side) or round.leaves_unpaired(side, record)
+  )
+}
+
+spec fn Remaining.round(self, pass: Pass) -> Round {
+  Round { pass, left: groups_in(@left, pass, :left), right: groups_in(@right, pass, :right) }
+}
+
 // The groups that a pass makes of one list's records, in the order of their first records.
 spec fn groups_in(records: [read Record], pass: Pass, side: Side) -> [[read Record]] {
   gathered(records.filter(record => takes_part(record, pass, side)), pass, side)
@@ -132,6 +153,42 @@ spec fn Round.are_sole_candidates(self, i: Int, j: Int) -> Bool {
   @links(i, j)
     and (every other in 0..@left.size { other == i or not @links(other, j) })
     and every other in 0..@right.size { other == j or not @links(i, other) }
+}
+
+spec fn Round.allows_match(self, found: Match) -> Bool {
+  opaque
+
+  any i, ours in @left {
+    any j, theirs in @right {
+      @are_sole_candidates(i, j) and found.reports(ours, theirs, @pass)
+    }
+  }
+}
+
+spec fn Round.has_all_matches(self, matches: [Match]) -> Bool {
+  opaque
+
+  every i, ours in @left {
+    every j, theirs in @right {
+      if @are_sole_candidates(i, j) {
+        any found in matches { found.reports(ours, theirs, @pass) }
+      }
+    }
+  }
+}
+
+// Whether the record is in a group that has no candidate.
+spec fn Round.leaves_unpaired(self, side: Side, record: Record) -> Bool {
+  opaque
+
+  match side {
+    :left => any i, group in @left {
+      is_among(record, group) and every j in 0..@right.size { not @links(i, j) }
+    }
+    :right => any j, group in @right {
+      is_among(record, group) and every i in 0..@left.size { not @links(i, j) }
+    }
+  }
 }
 
 // Whether the part has every candidate of each of its groups.
