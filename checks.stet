@@ -50,6 +50,7 @@ fn in_id_order(records: [Record], side: Side) -> List<read Record> fails Problem
     is_permutation(result, borrowed(records)) and ids_rise(result)
   }
 
+  claim if succeeds { identical(result, by_id(records)) }
   claim if fails problem {
     problem is :repeated_id(list, id) and list == side and is_first_repeat(id, borrowed(records))
   }
@@ -67,6 +68,7 @@ fn in_id_order(records: [Record], side: Side) -> List<read Record> fails Problem
     }
   }
 
+  proof sorted_is_by_id(sorted, records)
   sorted
 }
 

@@ -3,8 +3,8 @@
 
 pub module
 
-part record, pass, tolerance, outcome, contest, checks, groups, clusters, search, decide
-part proofs/order, proofs/places, proofs/candidates, proofs/rules, proofs/summaries, proofs/harms
+part record, pass, tolerance, outcome, contest, checks, groups, clusters, search, decide, rules
+part proofs/order, proofs/places, proofs/candidates, proofs/summaries, proofs/harms
 part proofs/contests, proofs/remaining
 
 import time { Date }
@@ -17,12 +17,43 @@ pub type Side = left | right
 // Runs the passes in order, each over the records that no earlier one has matched or contested.
 // The order of the records makes no difference to the outcome.
 pub fn pair(left: [Record], right: [Record], passes: [Pass]) -> Outcome fails Problem {
+  spec start = Remaining.at_start(left, right)
+  spec rounds = start.rounds(passes)
+  spec end = start.after_all(passes)
+
   // Each record is in exactly one place, and the outcome has no other ids.
   claim if succeeds {
     every id: Text {
       result.places(:left, id) == Int(left.any(record => record.id == id))
         and result.places(:right, id) == Int(right.any(record => record.id == id))
     }
+  }
+
+  // Each match is between sole candidates among the records that earlier passes left, and has its
+  // pass's name and the true residuals.
+  claim if succeeds {
+    every found in result.matches {
+      any round in rounds { round.allows_match(found) }
+    }
+  }
+
+  // Each contest has just the groups that chains of candidates join in its pass.
+  claim if succeeds {
+    every contest in result.contests {
+      any round in rounds { round.allows_contest(contest) }
+    }
+  }
+
+  // Nothing is passed over. Candidates are matched or contested in the first pass that finds them.
+  claim if succeeds {
+    every round in rounds {
+      round.has_all_matches(result.matches) and round.has_all_contests(result.contests)
+    }
+  }
+
+  // The leftovers are the records that had no candidate in any pass, in order of id.
+  claim if succeeds {
+    result.leftovers.left == ids_in(end.left) and result.leftovers.right == ids_in(end.right)
   }
 
   check_passes(passes)
@@ -36,6 +67,17 @@ fn pair_in_order(
 ) -> Outcome fails Problem {
   proved require ids_rise(left), ids_rise(right)
 
+  spec start = Remaining { left: old left, right: old right }
+  spec end = start.after_all(passes)
+
+  claim if succeeds {
+    are_results_of(result.matches, result.contests, start.rounds(passes))
+  }
+
+  claim if succeeds {
+    result.leftovers.left == ids_in(end.left) and result.leftovers.right == ids_in(end.right)
+  }
+
   claim if succeeds {
     every id: Text {
       result.places(:left, id) == count_id(old left, id)
@@ -45,10 +87,19 @@ fn pair_in_order(
 
   var progress = Progress { left, right }
   check_fields(progress.left, progress.right, passes)
-  for pass in passes {
+  for at, pass in passes {
+    invariant identical(progress.remaining(), start.after_all(passes[..at]))
+    invariant are_results_of(progress.matches, progress.contests, start.rounds(passes[..at]))
     invariant ids_rise(progress.left) and ids_rise(progress.right)
 
+    spec before = progress
     progress.apply(pass)
+    proof one_more_round(
+      before,
+      progress,
+      start.rounds(passes[..at]),
+      before.remaining().round(pass),
+    )
   }
 
   Outcome {
@@ -66,6 +117,7 @@ fn Progress.apply(edit self, pass: Pass) {
   spec round = before.round(pass)
 
   claim identical(@remaining(), before.after(pass)) and ids_rise(@left) and ids_rise(@right)
+  claim @adds_round(old self, round)
   claim every side: Side {
     every id: Text { @places(side, id) == (old self).places(side, id) }
   }

@@ -41,6 +41,15 @@ proof fn one_id_order(a: [Record], b: [Record], side: Side) {
   prove every id: Text { count_id(borrowed(a), id) == count_id(borrowed(b), id) }
 }
 
+proof fn sorted_is_by_id(sorted: [read Record], records: [Record]) {
+  require is_permutation(sorted, borrowed(records)), ids_rise(sorted), has_unique_ids(records)
+
+  claim identical(sorted, by_id(records))
+
+  permutation_has_same_items(sorted, borrowed(records))
+  same_members_sorted(sorted, by_id(records), (a, b) => a.id < b.id)
+}
+
 proof fn rising_ids_are_unique(records: [read Record]) {
   require ids_rise(records)
 

@@ -1,4 +1,4 @@
-// The proof that just the right records go on to the next pass.
+// The proof that just the right records go on to the next pass, and that the passes add up.
 
 part of pairing
 
@@ -125,4 +125,55 @@ proof fn sorting_restores_order(
   prove every record in after { is_among(record, kept) }
   prove every record in kept { is_among(record, after) }
   same_members_sorted(after, kept, (a, b) => a.id < b.id)
+}
+
+spec fn are_results_of(matches: [Match], contests: [Contest], rounds: [Round]) -> Bool {
+  (every found in matches {
+    any round in rounds { round.allows_match(found) }
+  })
+    and (every contest in contests {
+      any round in rounds { round.allows_contest(contest) }
+    })
+    and every round in rounds {
+      round.has_all_matches(matches) and round.has_all_contests(contests)
+    }
+}
+
+// Whether this keeps all that was decided before, and adds just the round's results.
+spec fn Progress.adds_round(self, before: Progress, round: Round) -> Bool {
+  opaque
+
+  if @matches.size < before.matches.size or @contests.size < before.contests.size { return false }
+  matches = @matches[before.matches.size..]
+  contests = @contests[before.contests.size..]
+  identical(@matches, before.matches + matches)
+    and identical(@contests, before.contests + contests)
+    and (every found in matches { round.allows_match(found) })
+    and (every contest in contests { round.allows_contest(contest) })
+    and round.has_all_matches(matches)
+    and round.has_all_contests(contests)
+}
+
+proof fn one_more_round(before: Progress, after: Progress, rounds: [Round], last: Round) {
+  require are_results_of(before.matches, before.contests, rounds), after.adds_round(before, last)
+
+  claim are_results_of(after.matches, after.contests, rounds + [last])
+
+  matches = after.matches[before.matches.size..]
+  contests = after.contests[before.contests.size..]
+  prove every round in rounds + [last] { round.has_all_matches(after.matches) } by {
+    matches_are_kept(round, before.matches, matches)
+  }
+
+  prove every round in rounds + [last] { round.has_all_contests(after.contests) } by {
+    contests_are_kept(round, before.contests, contests)
+  }
+}
+
+proof fn matches_are_kept(round: Round, a: [Match], b: [Match]) {
+  claim if round.has_all_matches(a) or round.has_all_matches(b) { round.has_all_matches(a + b) }
+}
+
+proof fn contests_are_kept(round: Round, a: [Contest], b: [Contest]) {
+  claim if round.has_all_contests(a) or round.has_all_contests(b) { round.has_all_contests(a + b) }
 }

@@ -1,46 +1,80 @@
-// The rules of a pass, in terms of the records' own fields. Nothing here calls the code that it's
+// The rules of pairing, in terms of the records' own fields. Nothing here calls the code that it's
 // used to check, or knows about keys, spans or trees.
 
 part of pairing
 
 // The records that are still to be paired, in order of id.
-spec data Remaining { left: [read Record], right: [read Record] }
+pub spec data Remaining { left: [read Record], right: [read Record] }
+
+pub spec fn Remaining.at_start(left: [Record], right: [Record]) -> Remaining {
+  Remaining { left: by_id(left), right: by_id(right) }
+}
+
+pub spec fn by_id(records: [Record]) -> [read Record] {
+  claim ids_rise(result)
+  claim every record in result {
+    any own in records { identical(own, record) }
+  }
+
+  claim if has_unique_ids(records) {
+    every record in records { is_among(record, result) }
+  }
+
+  last = records.last() else return []
+  others = by_id(records[..records.size - 1])
+  others.filter(other => other.id < last.id) + [last] + others.filter(other => other.id > last.id)
+}
+
+// Each pass gets the records that the passes before it left.
+pub spec fn Remaining.rounds(self, passes: [Pass]) -> [Round] {
+  claim result.size == passes.size
+  claim every at, pass in passes { identical(result[at], @after_all(passes[..at]).round(pass)) }
+
+  last = passes.last() else return []
+  earlier = passes[..passes.size - 1]
+  @rounds(earlier) + [@after_all(earlier).round(last)]
+}
+
+pub spec fn Remaining.after_all(self, passes: [Pass]) -> Remaining {
+  last = passes.last() else return self
+  @after_all(passes[..passes.size - 1]).after(last)
+}
 
 // A record outlasts a pass if it sits the pass out, or if its group has no candidate.
-spec fn Remaining.after(self, pass: Pass) -> Remaining {
+pub spec fn Remaining.after(self, pass: Pass) -> Remaining {
   opaque
 
   round = @round(pass)
   Remaining { left: outlasting(@left, round, :left), right: outlasting(@right, round, :right) }
 }
 
-spec fn outlasting(records: [read Record], round: Round, side: Side) -> [read Record] {
+pub spec fn outlasting(records: [read Record], round: Round, side: Side) -> [read Record] {
   records.filter(
     record => not takes_part(record, round.pass, side) or round.leaves_unpaired(side, record)
   )
 }
 
-spec fn Remaining.round(self, pass: Pass) -> Round {
+pub spec fn Remaining.round(self, pass: Pass) -> Round {
   Round { pass, left: groups_in(@left, pass, :left), right: groups_in(@right, pass, :right) }
 }
 
 // The groups that a pass makes of one list's records, in the order of their first records.
-spec fn groups_in(records: [read Record], pass: Pass, side: Side) -> [[read Record]] {
+pub spec fn groups_in(records: [read Record], pass: Pass, side: Side) -> [[read Record]] {
   gathered(records.filter(record => takes_part(record, pass, side)), pass, side)
 }
 
-spec fn takes_part(record: Record, pass: Pass, side: Side) -> Bool {
+pub spec fn takes_part(record: Record, pass: Pass, side: Side) -> Bool {
   opaque
 
   every field in named_fields(pass, side) { is_known(record, field) }
 }
 
-spec fn is_known(record: Record, field: Str) -> Bool {
+pub spec fn is_known(record: Record, field: Str) -> Bool {
   record.fields.get(field) is some(value) and value is not :blank | :text("")
 }
 
 // Each record alone, or else all of those that have the same values in the shared fields.
-spec fn gathered(records: [read Record], pass: Pass, side: Side) -> [[read Record]] {
+pub spec fn gathered(records: [read Record], pass: Pass, side: Side) -> [[read Record]] {
   opaque
 
   if grouping_of(pass, side) is :singly { return records.map(record => [record]) }
@@ -49,7 +83,7 @@ spec fn gathered(records: [read Record], pass: Pass, side: Side) -> [[read Recor
     .map(values => records.filter(record => values_in(record, fields) == values))
 }
 
-spec fn distinct_values(records: [read Record], fields: [Text]) -> [[Value]] {
+pub spec fn distinct_values(records: [read Record], fields: [Text]) -> [[Value]] {
   claim every record in records { result.has(values_in(record, fields)) }
 
   last = records.last() else return []
@@ -57,23 +91,23 @@ spec fn distinct_values(records: [read Record], fields: [Text]) -> [[Value]] {
   if before.has(values_in(last, fields)) { before } else { before + [values_in(last, fields)] }
 }
 
-spec fn values_in(record: Record, fields: [Text]) -> [Value] {
+pub spec fn values_in(record: Record, fields: [Text]) -> [Value] {
   fields.map(field => record.fields.get(field) else :blank)
 }
 
-spec fn named_fields(pass: Pass, side: Side) -> [Text] {
+pub spec fn named_fields(pass: Pass, side: Side) -> [Text] {
   shared_fields(pass, side) + pass.tolerances.map(tolerance => tolerance.field)
 }
 
-spec fn shared_fields(pass: Pass, side: Side) -> [Text] {
+pub spec fn shared_fields(pass: Pass, side: Side) -> [Text] {
   if grouping_of(pass, side) is :totaled_by(fields) { pass.equal + fields } else { pass.equal }
 }
 
-spec fn grouping_of(pass: Pass, side: Side) -> Grouping {
+pub spec fn grouping_of(pass: Pass, side: Side) -> Grouping {
   if side == :left { pass.left } else { pass.right }
 }
 
-spec fn are_candidates(left: [read Record], right: [read Record], pass: Pass) -> Bool {
+pub spec fn are_candidates(left: [read Record], right: [read Record], pass: Pass) -> Bool {
   opaque
 
   (every field in pass.equal {
@@ -83,7 +117,7 @@ spec fn are_candidates(left: [read Record], right: [read Record], pass: Pass) ->
   }) and every tolerance in pass.tolerances { keeps_to(left, right, tolerance) }
 }
 
-spec fn keeps_to(left: [read Record], right: [read Record], tolerance: Tolerance) -> Bool {
+pub spec fn keeps_to(left: [read Record], right: [read Record], tolerance: Tolerance) -> Bool {
   field = tolerance.field
   match tolerance.measure {
     :amount => tolerance.least <= total(right, field) - total(left, field) <= tolerance.most
@@ -95,7 +129,7 @@ spec fn keeps_to(left: [read Record], right: [read Record], tolerance: Tolerance
   }
 }
 
-spec fn is_residual(
+pub spec fn is_residual(
   residual: Residual,
   left: [read Record],
   right: [read Record],
@@ -117,11 +151,11 @@ spec fn is_residual(
   }
 }
 
-spec fn total(records: [read Record], field: Str) -> Int {
+pub spec fn total(records: [read Record], field: Str) -> Int {
   records.sum(record => number_in(record, field))
 }
 
-spec fn number_in(record: Record, field: Str) -> Int {
+pub spec fn number_in(record: Record, field: Str) -> Int {
   match record.fields.get(field) {
     some(:amount(units)) => units
     some(:date(date)) => date.day_number()
@@ -129,7 +163,7 @@ spec fn number_in(record: Record, field: Str) -> Int {
   }
 }
 
-spec fn Match.reports(self, left: [read Record], right: [read Record], pass: Pass) -> Bool {
+pub spec fn Match.reports(self, left: [read Record], right: [read Record], pass: Pass) -> Bool {
   opaque
 
   @pass == pass.name
@@ -140,22 +174,22 @@ spec fn Match.reports(self, left: [read Record], right: [read Record], pass: Pas
 }
 
 // The groups that one pass compares. Below, i is a left group's position, and j a right one's.
-spec data Round { pass: Pass, left: [[read Record]], right: [[read Record]] }
+pub spec data Round { pass: Pass, left: [[read Record]], right: [[read Record]] }
 
 // Some of a round's groups, by their positions.
-spec data Part { left: [Int], right: [Int] }
+pub spec data Part { left: [Int], right: [Int] }
 
-spec fn Round.links(self, i: Int, j: Int) -> Bool {
+pub spec fn Round.links(self, i: Int, j: Int) -> Bool {
   0 <= i < @left.size and 0 <= j < @right.size and are_candidates(@left[i], @right[j], @pass)
 }
 
-spec fn Round.are_sole_candidates(self, i: Int, j: Int) -> Bool {
+pub spec fn Round.are_sole_candidates(self, i: Int, j: Int) -> Bool {
   @links(i, j)
     and (every other in 0..@left.size { other == i or not @links(other, j) })
     and every other in 0..@right.size { other == j or not @links(i, other) }
 }
 
-spec fn Round.allows_match(self, found: Match) -> Bool {
+pub spec fn Round.allows_match(self, found: Match) -> Bool {
   opaque
 
   any i, ours in @left {
@@ -165,7 +199,7 @@ spec fn Round.allows_match(self, found: Match) -> Bool {
   }
 }
 
-spec fn Round.has_all_matches(self, matches: [Match]) -> Bool {
+pub spec fn Round.has_all_matches(self, matches: [Match]) -> Bool {
   opaque
 
   every i, ours in @left {
@@ -178,7 +212,7 @@ spec fn Round.has_all_matches(self, matches: [Match]) -> Bool {
 }
 
 // Whether the record is in a group that has no candidate.
-spec fn Round.leaves_unpaired(self, side: Side, record: Record) -> Bool {
+pub spec fn Round.leaves_unpaired(self, side: Side, record: Record) -> Bool {
   opaque
 
   match side {
@@ -192,7 +226,7 @@ spec fn Round.leaves_unpaired(self, side: Side, record: Record) -> Bool {
 }
 
 // Whether the part has every candidate of each of its groups.
-spec fn Round.is_closed(self, part: Part) -> Bool {
+pub spec fn Round.is_closed(self, part: Part) -> Bool {
   every i in 0..@left.size {
     every j in 0..@right.size {
       if @links(i, j) { part.left.has(i) == part.right.has(j) }
@@ -201,7 +235,7 @@ spec fn Round.is_closed(self, part: Part) -> Bool {
 }
 
 // Whether a chain of candidates joins two left groups, so that no closed part can separate them.
-spec fn Round.joins(self, a: Int, b: Int) -> Bool {
+pub spec fn Round.joins(self, a: Int, b: Int) -> Bool {
   opaque
 
   every part: Part {
@@ -211,7 +245,7 @@ spec fn Round.joins(self, a: Int, b: Int) -> Bool {
 
 // A contest has more than two groups. Each has a candidate, and all of its candidates are there
 // too. They're all joined, so it couldn't be split into two contests.
-spec fn Round.is_contested(self, part: Part) -> Bool {
+pub spec fn Round.is_contested(self, part: Part) -> Bool {
   opaque
 
   part.left.size + part.right.size > 2
@@ -229,13 +263,13 @@ spec fn Round.is_contested(self, part: Part) -> Bool {
     }
 }
 
-spec fn rises(positions: [Int]) -> Bool {
+pub spec fn rises(positions: [Int]) -> Bool {
   every b in 0..positions.size {
     every a in 0..b { positions[a] < positions[b] }
   }
 }
 
-spec fn Contest.reports(self, round: Round, part: Part) -> Bool {
+pub spec fn Contest.reports(self, round: Round, part: Part) -> Bool {
   opaque
 
   @pass == round.pass.name
@@ -244,20 +278,20 @@ spec fn Contest.reports(self, round: Round, part: Part) -> Bool {
 }
 
 // Whether the contenders are the ids of the groups at these positions.
-spec fn names(contenders: [List<Text>], groups: [[read Record]], positions: [Int]) -> Bool {
+pub spec fn names(contenders: [List<Text>], groups: [[read Record]], positions: [Int]) -> Bool {
   contenders.size == positions.size and every n, at in positions {
     0 <= at < groups.size and contenders[n] == ids_in(groups[at])
   }
 }
 
-spec fn Round.allows_contest(self, contest: Contest) -> Bool {
+pub spec fn Round.allows_contest(self, contest: Contest) -> Bool {
   opaque
 
   any part: Part { @is_contested(part) and contest.reports(self, part) }
 }
 
 // Whether candidates that aren't each other's only ones always share a contest of this pass.
-spec fn Round.has_all_contests(self, contests: [Contest]) -> Bool {
+pub spec fn Round.has_all_contests(self, contests: [Contest]) -> Bool {
   opaque
 
   every i, ours in @left {
@@ -273,9 +307,9 @@ spec fn Round.has_all_contests(self, contests: [Contest]) -> Bool {
   }
 }
 
-spec fn ids_in(records: [read Record]) -> [Text] { records.map(record => record.id) }
+pub spec fn ids_in(records: [read Record]) -> [Text] { records.map(record => record.id) }
 
 // `has` would also accept a record with the same fields in another order, which slows proofs down.
-spec fn is_among(record: Record, records: [read Record]) -> Bool {
+pub spec fn is_among(record: Record, records: [read Record]) -> Bool {
   any other in records { identical(other, record) }
 }
