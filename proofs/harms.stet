@@ -2,6 +2,98 @@
 
 part of pairing
 
+// Two records are never matched if they differ in one of the pass's equal fields, or are blank in
+// it.
+pub proof fn no_strangers_are_matched(left: [Record], right: [Record], passes: [Pass]) {
+  claim if pair(left, right, passes) returns outcome {
+    every found in outcome.matches {
+      any pass in passes { has_no_strangers(found, left, right, pass) }
+    }
+  }
+
+  start = Remaining.at_start(left, right)
+  if pair(left, right, passes) returns outcome {
+    prove every found in outcome.matches {
+      every at, round in start.rounds(passes) {
+        if round.allows_match(found) { has_no_strangers(found, left, right, passes[at]) }
+      }
+    } by {
+      passes_add_no_record(start, passes[..at])
+      allowed_match_has_no_strangers(found, left, right, start.after_all(passes[..at]), passes[at])
+    }
+  }
+}
+
+pub spec fn has_no_strangers(found: Match, left: [Record], right: [Record], pass: Pass) -> Bool {
+  opaque
+
+  found.pass == pass.name and every left_id in found.left {
+    every right_id in found.right {
+      any ours in left {
+        any theirs in right {
+          ours.id == left_id and theirs.id == right_id and are_alike(ours, theirs, pass)
+        }
+      }
+    }
+  }
+}
+
+pub spec fn are_alike(ours: Record, theirs: Record, pass: Pass) -> Bool {
+  opaque
+
+  every field in pass.equal {
+    is_known(ours, field) and ours.fields.get(field) == theirs.fields.get(field)
+  }
+}
+
+proof fn passes_add_no_record(start: Remaining, passes: [Pass]) {
+  claim every record in start.after_all(passes).left { is_among(record, start.left) }
+  claim every record in start.after_all(passes).right { is_among(record, start.right) }
+
+  if passes.size > 0 { passes_add_no_record(start, passes[..passes.size - 1]) }
+}
+
+proof fn allowed_match_has_no_strangers(
+  found: Match,
+  left: [Record],
+  right: [Record],
+  remaining: Remaining,
+  pass: Pass,
+) {
+  round = remaining.round(pass)
+
+  require every record in remaining.left { is_among(record, by_id(left)) }
+  require every record in remaining.right { is_among(record, by_id(right)) }
+  require round.allows_match(found)
+
+  claim has_no_strangers(found, left, right, pass)
+
+  members_take_part(remaining.left, pass, :left)
+  members_take_part(remaining.right, pass, :right)
+  prove every at, field in pass.equal { named_fields(pass, :left)[at] == field }
+  prove every i, ours in round.left {
+    every j, theirs in round.right {
+      if round.links(i, j) {
+        every a in ours {
+          every b in theirs { are_alike(a, b, pass) }
+        }
+      }
+    }
+  }
+
+  prove every group in round.left {
+    every record in group {
+      any own in left { identical(own, record) }
+    }
+  }
+
+  prove every group in round.right {
+    every record in group {
+      any own in right { identical(own, record) }
+    }
+  }
+}
+
 // No way of grouping can hide a rival.
 pub proof fn no_rival_is_hidden(records: [read Record], pass: Pass, side: Side) {
   groups = groups_in(records, pass, side)
