@@ -51,6 +51,12 @@ fn in_id_order(records: [Record], side: Side) -> List<read Record> fails Problem
   }
 
   claim if succeeds { identical(result, by_id(records)) }
+  claim if succeeds {
+    every id: Text {
+      count_id(result, id) == Int(records.any(record => record.id == id))
+    }
+  }
+
   claim if fails problem {
     problem is :repeated_id(list, id) and list == side and is_first_repeat(id, borrowed(records))
   }
@@ -69,6 +75,7 @@ fn in_id_order(records: [Record], side: Side) -> List<read Record> fails Problem
   }
 
   proof sorted_is_by_id(sorted, records)
+  proof each_id_counts_once(sorted, records)
   sorted
 }
 

@@ -26,6 +26,10 @@ fn clusters_of(
   }
 
   claim graph.is_split_into(result) and graph.keeps_candidates_together(result)
+  claim every cluster in result {
+    are_from(cluster.left, graph.left) and are_from(cluster.right, graph.right)
+  }
+
   claim graph.keeps_lone_groups_apart(result)
 
   labels = label_clusters(left, right, tolerances)

@@ -14,10 +14,15 @@ pub type Contest {
   left_spans: List<List<Span>>,
   right_spans: List<List<Span>>,
 }
+  claim @left_spans.size == @left.size and @right_spans.size == @right.size
+  claim every spans in @left_spans { spans.size == @tolerances.size }
+  claim every spans in @right_spans { spans.size == @tolerances.size }
 
 Contest is Equal
 
 fn Contest.among(cluster: Cluster, pass: Pass) -> Contest {
+  proved require are_summaries(cluster.left, pass), are_summaries(cluster.right, pass)
+
   claim result.is_among(cluster, pass)
   claim every side: Side {
     every id: Text {
@@ -38,6 +43,11 @@ fn Contest.among(cluster: Cluster, pass: Pass) -> Contest {
 // The contenders on the other side that this record, or its group, could be matched with. Returns
 // none if the record isn't in this contest.
 pub fn Contest.candidates(self, side: Side, id: Str) -> List<List<Text>>? {
+  claim match @contenders(side).find_where(ids => ids.has(id)) {
+    some(at) => result is some(found) and found == @chosen(side.other(), @linked_to(side, at))
+    none => result is none
+  }
+
   at = try @position_of(side, id)
   @candidate_positions(side, at).map(other => @contenders(side.other())[other])
 }
@@ -45,11 +55,21 @@ pub fn Contest.candidates(self, side: Side, id: Str) -> List<List<Text>>? {
 // The other contenders on this record's own side that could be matched with one of its candidates.
 // Returns none if the record isn't in this contest.
 pub fn Contest.rivals(self, side: Side, id: Str) -> List<List<Text>>? {
+  claim match @contenders(side).find_where(ids => ids.has(id)) {
+    some(at) => result is some(found) and found == @chosen(side, @competing_with(side, at))
+    none => result is none
+  }
+
   at = try @position_of(side, id)
   wanted = @candidate_positions(side, at)
   var rivals = List<List<Text>>()
   for other, ids in @contenders(side) {
+    invariant rivals
+      == @chosen(side, range_list(0, other).filter(each => @are_rivals(side, at, each)))
+
     window = @window(side, other)
+    prove @are_rivals(side, at, other)
+      == (other != at and any candidate in wanted { @links(side, other, candidate) })
     if other != at and wanted.any(candidate => is_inside(@spans(side.other())[candidate], window)) {
       rivals.push(ids)
     }
@@ -59,14 +79,22 @@ pub fn Contest.rivals(self, side: Side, id: Str) -> List<List<Text>>? {
 }
 
 fn Contest.position_of(self, side: Side, id: Str) -> Int? {
+  claim result == @contenders(side).find_where(ids => ids.has(id))
+
   @contenders(side).find_where(ids => ids.any(each => each == id))
 }
 
 // All of a contest's contenders agree on the equal fields, so only the tolerances are left to test.
 fn Contest.candidate_positions(self, side: Side, at: Int) -> List<Int> {
+  proved require 0 <= at < @contenders(side).size
+
+  claim result == @linked_to(side, at)
+
   window = @window(side, at)
   var positions = List<Int>()
   for other, spans in @spans(side.other()) {
+    invariant positions == range_list(0, other).filter(each => @links(side, at, each))
+
     if is_inside(spans, window) { positions.push(other) }
   }
 
@@ -74,6 +102,13 @@ fn Contest.candidate_positions(self, side: Side, at: Int) -> List<Int> {
 }
 
 fn Contest.window(self, side: Side, at: Int) -> List<Span> {
+  proved require 0 <= at < @contenders(side).size
+
+  claim result.size == @tolerances.size
+  claim every other, spans in @spans(side.other()) {
+    lies_inside(spans, result) == @links(side, at, other)
+  }
+
   window_of(@tolerances, side, @spans(side)[at])
 }
 
@@ -87,4 +122,36 @@ fn Contest.spans(self, side: Side) -> [List<Span>] {
 
 fn Side.other(self) -> Side {
   if self == :left { :right } else { :left }
+}
+
+// Whether the contender at this position on this side is a candidate for one on the other side.
+// `pair` claims that this agrees with the records' own fields.
+pub spec fn Contest.links(self, side: Side, at: Int, other: Int) -> Bool {
+  opaque
+
+  (i, j) = if side == :left { (at, other) } else { (other, at) }
+  0 <= i < @left_spans.size
+    and 0 <= j < @right_spans.size
+    and are_near(@left_spans[i], @right_spans[j], @tolerances)
+}
+
+pub spec fn Contest.linked_to(self, side: Side, at: Int) -> [Int] {
+  range_list(0, @contenders(side.other()).size).filter(other => @links(side, at, other))
+}
+
+// Whether two contenders on one side have a candidate in common.
+pub spec fn Contest.are_rivals(self, side: Side, a: Int, b: Int) -> Bool {
+  opaque
+
+  a != b and any other in 0..@contenders(side.other()).size {
+    @links(side, a, other) and @links(side, b, other)
+  }
+}
+
+pub spec fn Contest.competing_with(self, side: Side, at: Int) -> [Int] {
+  range_list(0, @contenders(side).size).filter(other => @are_rivals(side, at, other))
+}
+
+pub spec fn Contest.chosen(self, side: Side, positions: [Int]) -> [[Text]] {
+  positions.map(at => @contenders(side).get(at) else [])
 }

@@ -64,9 +64,7 @@ fn settle(take clusters: List<Cluster>, pass: Pass) -> Progress {
   from clusters
 
   proved require every cluster in clusters {
-    if cluster.is_two() {
-      cluster.left[0].is_summary(pass) and cluster.right[0].is_summary(pass)
-    }
+    are_summaries(cluster.left, pass) and are_summaries(cluster.right, pass)
   }
 
   spec all = old clusters

@@ -275,6 +275,9 @@ pub spec fn Contest.reports(self, round: Round, part: Part) -> Bool {
   @pass == round.pass.name
     and names(@left, round.left, part.left)
     and names(@right, round.right, part.right)
+    and every a, i in part.left {
+      every b, j in part.right { @links(:left, a, b) == round.links(i, j) }
+    }
 }
 
 // Whether the contenders are the ids of the groups at these positions.

@@ -35,12 +35,15 @@ spec fn have_spans(groups: [Group], tolerances: [Tolerance]) -> Bool {
 spec fn fits(left: Group, right: Group, tolerances: [Tolerance]) -> Bool {
   opaque
 
-  left.key == right.key
-    and left.spans.size == tolerances.size
-    and right.spans.size == tolerances.size
+  left.key == right.key and are_near(left.spans, right.spans, tolerances)
+}
+
+spec fn are_near(left: [Span], right: [Span], tolerances: [Tolerance]) -> Bool {
+  left.size == tolerances.size
+    and right.size == tolerances.size
     and every at, tolerance in tolerances {
-      tolerance.least <= right.spans[at].low - left.spans[at].high
-        and right.spans[at].high - left.spans[at].low <= tolerance.most
+      tolerance.least <= right[at].low - left[at].high
+        and right[at].high - left[at].low <= tolerance.most
     }
 }
 
@@ -144,6 +147,12 @@ spec fn labeled(groups: [Group], labels: [Size], label: Int, end: Int) -> [Group
   if end == 0 { return [] }
   before = labeled(groups, labels, label, end - 1)
   if labels[end - 1] == label { before + [groups[end - 1]] } else { before }
+}
+
+spec fn are_from(chosen: [Group], groups: [Group]) -> Bool {
+  every group in chosen {
+    any own in groups { identical(own, group) }
+  }
 }
 
 spec fn Graph.is_pair(self, cluster: Cluster, i: Int, j: Int) -> Bool {

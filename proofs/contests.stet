@@ -188,7 +188,14 @@ spec fn Cluster.is_contested(self) -> Bool {
 spec fn Contest.is_among(self, cluster: Cluster, pass: Pass) -> Bool {
   opaque
 
-  @pass == pass.name and are_ids_of(@left, cluster.left) and are_ids_of(@right, cluster.right)
+  @pass == pass.name
+    and are_ids_of(@left, cluster.left)
+    and are_ids_of(@right, cluster.right)
+    and every a, ours in cluster.left {
+      every b, theirs in cluster.right {
+        @links(:left, a, b) == are_near(ours.spans, theirs.spans, pass.tolerances)
+      }
+    }
 }
 
 spec fn are_ids_of(contenders: [List<Text>], groups: [Group]) -> Bool {
@@ -215,8 +222,17 @@ proof fn contest_is_allowed(graph: Graph, pass: Pass, cluster: Cluster, contest:
   }
 
   require graph.contests(cluster), contest.is_among(cluster, pass)
+  require identical(graph.tolerances, pass.tolerances)
 
   claim round.allows_contest(contest)
+
+  prove every part: Part {
+    if graph.contests_at(cluster, part) {
+      every i in part.left {
+        every j in part.right { graph.left[i].key == graph.right[j].key }
+      }
+    }
+  }
 
   prove every part: Part { round.is_closed(part) == graph.is_closed(part) }
   prove every a in 0..graph.left.size {

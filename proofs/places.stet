@@ -30,3 +30,14 @@ proof fn remaining_is_one_place(progress: Progress) {
       and count_id(progress.right, id) <= progress.places(:right, id)
   }
 }
+
+proof fn each_id_counts_once(sorted: [read Record], records: [Record]) {
+  require is_permutation(sorted, borrowed(records)), ids_rise(sorted)
+
+  claim every id: Text {
+    count_id(sorted, id) == Int(records.any(record => record.id == id))
+  }
+
+  rising_ids_are_unique(sorted)
+  prove every id: Text { count_id(sorted, id) == count_id(borrowed(records), id) }
+}
