@@ -15,6 +15,11 @@ pub data Residual { field: Text, difference: Int }
 
 // Returns none if the match's pass has no tolerance for the field.
 pub fn Match.residual(self, field: Str) -> Int? {
+  claim match result {
+    some(difference) => @residuals.has(Residual { field, difference })
+    none => every residual in @residuals { residual.field != field }
+  }
+
   @residuals.first_where(residual => residual.field == field)?.difference
 }
 

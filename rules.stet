@@ -129,6 +129,7 @@ pub spec fn keeps_to(left: [read Record], right: [read Record], tolerance: Toler
   }
 }
 
+// The difference of the totals, or the widest gap between dates, which is positive in a tie.
 pub spec fn is_residual(
   residual: Residual,
   left: [read Record],
@@ -145,7 +146,8 @@ pub spec fn is_residual(
     })
       and every ours in left {
         every theirs in right {
-          (number_in(theirs, field) - number_in(ours, field)).abs() <= residual.difference.abs()
+          gap = number_in(theirs, field) - number_in(ours, field)
+          gap.abs() <= residual.difference.abs() and (gap <= 0 or gap != -residual.difference)
         }
       }
   }

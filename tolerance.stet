@@ -12,6 +12,8 @@ pub type Measure = amount | days
 pub fn amount_within(field: Str, units: Int) -> Tolerance {
   require units >= 0
 
+  claim result == Tolerance { field, measure: :amount, least: -units, most: units }
+
   amount_over(field, -units, units)
 }
 
@@ -25,6 +27,8 @@ pub fn amount_over(field: Str, least: Int, most: Int) -> Tolerance {
 // The dates may differ by up to this many days, in either direction.
 pub fn days_within(field: Str, days: Int) -> Tolerance {
   require days >= 0
+
+  claim result == Tolerance { field, measure: :days, least: -days, most: days }
 
   days_later(field, -days, days)
 }
