@@ -36,8 +36,20 @@ Problem is Shown {
 fn Cell.describe(self) -> Text { "the field \"{@field}\" of the {@side} record \"{@id}\"" }
 
 fn check_passes(passes: [Pass]) fails Problem {
+  claim if fails problem {
+    problem is :repeated_pass(name) and passes.count(pass => pass.name == name) > 1
+  }
+
+  claim if succeeds {
+    every name: Text { passes.count(pass => pass.name == name) <= 1 }
+  }
+
   var names = Set<Text>()
-  for pass in passes {
+  for at, pass in passes {
+    invariant every name: Text {
+      passes[..at].count(each => each.name == name) == Int(names.has(name))
+    }
+
     if names.has(pass.name) { fail :repeated_pass(pass.name) }
     names.add(pass.name)
   }
@@ -51,6 +63,7 @@ fn in_id_order(records: [Record], side: Side) -> List<read Record> fails Problem
   }
 
   claim if succeeds { identical(result, by_id(records)) }
+  claim if succeeds { have_same_records(borrowed(records), result) }
   claim if succeeds {
     every id: Text {
       count_id(result, id) == Int(records.any(record => record.id == id))
@@ -82,16 +95,20 @@ fn in_id_order(records: [Record], side: Side) -> List<read Record> fails Problem
 // Checks every record against every pass, so that a mistake in a late pass doesn't stay hidden
 // until the day that some record reaches it.
 fn check_fields(left: [read Record], right: [read Record], passes: [Pass]) fails Problem {
-  var kinds = Map<Text, Kind?>()
-  for tolerance in passes.flat_map(pass => pass.tolerances) {
-    kind = kind_of(tolerance.measure)
-    if kinds.get_or_insert(tolerance.field, kind) != kind {
-      fail :mixed_tolerances(tolerance.field)
+  spec input = Input { left, right, passes }
+
+  claim if fails problem { problem.is_of_fields() and input.has(problem) }
+  claim if succeeds { input.has_sound_fields() }
+
+  var kinds = measured_kinds(passes)
+  check_side(left, :left, passes, edit kinds)
+  check_side(right, :right, passes, edit kinds)
+  prove every field: Text {
+    every kind: Kind {
+      (expected_of(kinds, field) == kind) == input.uses_as(field, kind)
     }
   }
 
-  check_side(left, :left, passes, edit kinds)
-  check_side(right, :right, passes, edit kinds)
   for pass in passes {
     if pass.left is :singly and pass.right is :singly { continue }
     if pass.equal.first_where(field => kinds[field] == :amount) is some(field) {
@@ -100,16 +117,89 @@ fn check_fields(left: [read Record], right: [read Record], passes: [Pass]) fails
   }
 }
 
+// The kind of each field that has a tolerance.
+fn measured_kinds(passes: [Pass]) -> Map<Text, Kind?> fails Problem {
+  claim if fails problem {
+    problem is :mixed_tolerances(field)
+      and is_measured_as(passes, field, :amount)
+      and is_measured_as(passes, field, :date)
+  }
+
+  claim if succeeds {
+    every field: Text {
+      every kind: Kind {
+        (expected_of(result, field) == kind) == is_measured_as(passes, field, kind)
+      }
+    }
+  }
+
+  var kinds = Map<Text, Kind?>()
+  tolerances = passes.flat_map(pass => pass.tolerances)
+  for at, tolerance in tolerances {
+    invariant every _, kind in kinds { kind is not none }
+    invariant every field: Text {
+      every kind: Kind {
+        (expected_of(kinds, field) == kind)
+          == any done in tolerances[..at] { done.field == field and done.needs() == kind }
+      }
+    }
+
+    kind = kind_of(tolerance.measure)
+    if kinds.get_or_insert(tolerance.field, kind) != kind {
+      fail :mixed_tolerances(tolerance.field)
+    }
+  }
+
+  kinds
+}
+
 fn check_side(records: [read Record], side: Side, passes: [Pass], edit kinds: Map<Text, Kind?>)
     fails Problem {
-  for field in Set.of(passes.flat_map(pass => pass.fields(side))) {
+  claim if fails problem {
+    any field: Text {
+      is_named(passes, side, field)
+        and problem.is_in_field(records, side, field, expected_of(old kinds, field))
+    }
+  }
+
+  claim if succeeds {
+    every field: Text {
+      if is_named(passes, side, field) {
+        is_checked(records, field, expected_of(old kinds, field), expected_of(kinds, field))
+      } else {
+        expected_of(kinds, field) == expected_of(old kinds, field)
+      }
+    }
+  }
+
+  named = fields_named(passes, side)
+  for field in named {
+    invariant every each: Text {
+      if named.has(each) and not _rest.has(each) {
+        is_checked(records, each, expected_of(old kinds, each), expected_of(kinds, each))
+      } else {
+        expected_of(kinds, each) == expected_of(old kinds, each)
+      }
+    }
+
     check_field(records, side, field, edit kinds.get_or_insert(field, none))
   }
 }
 
+fn fields_named(passes: [Pass], side: Side) -> Set<Text> {
+  claim every field: Text { result.has(field) == is_named(passes, side, field) }
+
+  Set.of(passes.flat_map(pass => pass.fields(side)))
+}
+
 // If no kind is expected yet, the first value that isn't blank sets it.
 fn check_field(records: [read Record], side: Side, field: Str, edit expected: Kind?) fails Problem {
-  for record in records {
+  claim if fails problem { problem.is_in_field(records, side, field, old expected) }
+  claim if succeeds { is_checked(records, field, old expected, expected) }
+
+  for at, record in records {
+    invariant is_checked(records[..at], field, old expected, expected)
+
     value = record.fields.get(field) else fail :missing_field(Cell { side, id: record.id, field })
     kind = value.kind() else continue
     wanted = expected else kind

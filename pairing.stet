@@ -3,9 +3,10 @@
 
 pub module
 
-part record, pass, tolerance, outcome, contest, checks, groups, clusters, search, decide, rules
+part record, pass, tolerance, outcome, contest, checks, groups, clusters, search, decide
+part rules, mistakes
 part proofs/order, proofs/places, proofs/candidates, proofs/summaries, proofs/harms
-part proofs/contests, proofs/remaining
+part proofs/contests, proofs/remaining, proofs/checks
 
 import time { Date }
 import ./search/spans { Span, is_inside, lies_inside }
@@ -17,9 +18,16 @@ pub type Side = left | right
 // Runs the passes in order, each over the records that no earlier one has matched or contested.
 // The order of the records makes no difference to the outcome.
 pub fn pair(left: [Record], right: [Record], passes: [Pass]) -> Outcome fails Problem {
+  spec input = Input { left: borrowed(left), right: borrowed(right), passes }
   spec start = Remaining.at_start(left, right)
   spec rounds = start.rounds(passes)
   spec end = start.after_all(passes)
+
+  // Input is refused if it has a mistake, and only for a mistake that it has.
+  claim if fails problem { input.has(problem) }
+  claim if succeeds {
+    every problem: Problem { not input.has(problem) }
+  }
 
   // Each record is in exactly one place, and the outcome has no other ids.
   claim if succeeds {
@@ -57,7 +65,10 @@ pub fn pair(left: [Record], right: [Record], passes: [Pass]) -> Outcome fails Pr
   }
 
   check_passes(passes)
-  pair_in_order(in_id_order(left, :left), in_id_order(right, :right), passes)
+  lefts = in_id_order(left, :left)
+  rights = in_id_order(right, :right)
+  proof sorting_keeps_mistakes(input, Input { left: lefts, right: rights, passes })
+  pair_in_order(lefts, rights, passes)
 }
 
 fn pair_in_order(
@@ -67,9 +78,12 @@ fn pair_in_order(
 ) -> Outcome fails Problem {
   proved require ids_rise(left), ids_rise(right)
 
+  spec input = Input { left: old left, right: old right, passes }
   spec start = Remaining { left: old left, right: old right }
   spec end = start.after_all(passes)
 
+  claim if fails problem { problem.is_of_fields() and input.has(problem) }
+  claim if succeeds { input.has_sound_fields() }
   claim if succeeds {
     are_results_of(result.matches, result.contests, start.rounds(passes))
   }

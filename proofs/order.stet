@@ -89,7 +89,7 @@ proof fn first_tie_is_first_repeat(sorted: [read Record], at: Int) {
 
 // The same records. A claim that takes a list of borrows for a list of records can't be run in
 // tests.
-spec fn borrowed(records: [Record]) -> [read Record] { records.map(record => record) }
+pub spec fn borrowed(records: [Record]) -> [read Record] { records.map(record => record) }
 
 spec fn has_unique_ids(records: [Record]) -> Bool {
   every i in 0..records.size {

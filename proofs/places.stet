@@ -2,7 +2,7 @@
 
 part of pairing
 
-spec fn count_id(records: [read Record], id: Str) -> Int {
+pub spec fn count_id(records: [read Record], id: Str) -> Int {
   records.count(record => record.id == id)
 }
 
