@@ -10,7 +10,7 @@ part proofs/contests, proofs/remaining, proofs/checks
 
 import time { Date }
 import ./search/spans { Span, is_inside, lies_inside }
-import ./search/tree { Entry, Tree }
+import ./search/tree { Entry, Tree, most_levels }
 
 // One of the two lists.
 pub type Side = left | right

@@ -16,7 +16,7 @@ fn Search.new(groups: [Group], tolerances: [Tolerance]) -> Search {
 
   proved require every group in groups { group.spans.size == tolerances.size }
 
-  claim result.is_sound() and identical(result.groups, groups)
+  claim result.is_sound(tolerances.size) and identical(result.groups, groups)
   claim result.pending.is_empty() and every label in result.labels { label is none }
 
   widths = tolerances.map(tolerance => F64(tolerance.most) - F64(tolerance.least) + 1.0)
@@ -24,7 +24,8 @@ fn Search.new(groups: [Group], tolerances: [Tolerance]) -> Search {
   by_key = entries_by_key(groups)
   for key, entries in by_key {
     invariant every done, tree in index {
-      tree.is_sound() and every entry in tree.entries() { is_entry_of(groups, done, entry) }
+      tree.is_sound(tolerances.size, most_levels)
+        and every entry in tree.entries() { is_entry_of(groups, done, entry) }
     }
 
     invariant every done, listed in by_key {
@@ -72,9 +73,9 @@ fn Search.reach(edit self, position: Size, label: Size) {
 
 // Reaches every group that has this key and lies inside the window.
 fn Search.reach_within(edit self, key: [Value], window: [Span], label: Size) {
-  proved require @is_sound()
+  proved require @is_sound(window.size)
 
-  claim @is_sound() and identical(@groups, old @groups)
+  claim @is_sound(window.size) and identical(@groups, old @groups)
   claim @unfinished() == (old self).unfinished()
   claim every at, group in @groups {
     if old @labels[at] is none and group.key == key and lies_inside(group.spans, window) {

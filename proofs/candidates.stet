@@ -15,11 +15,12 @@ spec fn entry_for(groups: [Group], position: Size) -> Entry {
 }
 
 // Whether the index holds only true entries, and has one for each group that has no label.
-spec fn Search.is_sound(self) -> Bool {
+spec fn Search.is_sound(self, axes: Int) -> Bool {
   @labels.size == @groups.size
     and (every at in @pending { at < @groups.size })
     and (every key, tree in @index {
-      tree.is_sound() and every entry in tree.entries() { is_entry_of(@groups, key, entry) }
+      tree.is_sound(axes, most_levels)
+        and every entry in tree.entries() { is_entry_of(@groups, key, entry) }
     })
     and every at, group in @groups {
       @labels[at] is not none
@@ -62,8 +63,8 @@ spec fn Graph.links_only(self, i: Int, j: Int) -> Bool {
 
 // What holds while the label `current` is being spread.
 spec fn Graph.is_searched_by(self, lefts: Search, rights: Search, current: Int) -> Bool {
-  lefts.is_sound()
-    and rights.is_sound()
+  lefts.is_sound(@tolerances.size)
+    and rights.is_sound(@tolerances.size)
     and identical(lefts.groups, @left)
     and identical(rights.groups, @right)
     and lefts.is_at(current)
