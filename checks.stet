@@ -111,7 +111,7 @@ fn check_fields(left: [read Record], right: [read Record], passes: [Pass]) fails
 
   for pass in passes {
     if pass.left is :singly and pass.right is :singly { continue }
-    if pass.equal.first_where(field => kinds[field] == :amount) is some(field) {
+    if pass.equal.first_where(field => kinds.get(field) is some(some(:amount))) is some(field) {
       fail :equal_amount_in_group(pass.name, field)
     }
   }

@@ -131,7 +131,7 @@ fn label_clusters(left: [Group], right: [Group], tolerances: [Tolerance]) -> Lab
   }
 
   Labels {
-    left: lefts.labels.map(label => label else panic("every left group was reached")),
+    left: lefts.labels.map(label => label else never),
     right: rights.labels.map(label => label else count),
     count,
   }

@@ -15,8 +15,8 @@ pub type Contest {
   right_spans: List<List<Span>>,
 }
   claim @left_spans.size == @left.size and @right_spans.size == @right.size
-  claim every spans in @left_spans { spans.size == @tolerances.size }
-  claim every spans in @right_spans { spans.size == @tolerances.size }
+  claim every spans in @left_spans { are_spans_for(spans, @tolerances) }
+  claim every spans in @right_spans { are_spans_for(spans, @tolerances) }
 
 Contest is Equal
 

@@ -67,6 +67,10 @@ fn settle(take clusters: List<Cluster>, pass: Pass) -> Progress {
     are_summaries(cluster.left, pass) and are_summaries(cluster.right, pass)
   }
 
+  proved require every cluster in clusters {
+    if cluster.is_two() { fits(cluster.left[0], cluster.right[0], pass.tolerances) }
+  }
+
   spec all = old clusters
 
   claim result.has_settled(all, pass) and are_contests_of(result.contests, all, pass)

@@ -9,12 +9,14 @@ type Group { records: List<read Record>, key: List<Value>, spans: List<Span> }
 fn is_blank_in_any(record: Record, fields: [Text]) -> Bool {
   claim result == not every field in fields { is_known(record, field) }
 
-  fields.any(field => record.value(field).kind() is none)
+  fields.any(field => record.fields.get(field)?.kind() is none)
 }
 
 // Moves the records that take part in the pass into groups, and leaves those that sit it out.
 fn take_groups(edit records: List<read Record>, pass: Pass, side: Side) -> List<Group> {
   from records
+
+  proved require all_suit(records, pass, side)
 
   claim identical(records_of(result), groups_in(old records, pass, side))
   claim identical(records, (old records).filter(record => not takes_part(record, pass, side)))
@@ -26,6 +28,12 @@ fn take_groups(edit records: List<read Record>, pass: Pass, side: Side) -> List<
   fields = pass.fields(side)
   taking_part = records.filter(record => not is_blank_in_any(record, fields))
   records.retain(record => is_blank_in_any(record, fields))
+  prove every record in taking_part {
+    is_comparable(record, pass) and has_fields(record, shared_fields(pass, side))
+  } by {
+    taking_part_is_comparable(record, pass, side)
+  }
+
   groups_of(batches(taking_part, pass, side), pass)
 }
 
@@ -48,6 +56,10 @@ fn groups_of(take batches: List<List<read Record>>, pass: Pass) -> List<Group> {
 // Gathers the records that the pass treats as one.
 fn batches(records: [read Record], pass: Pass, side: Side) -> List<List<read Record>> {
   from records
+
+  proved require every record in records {
+    is_comparable(record, pass) and has_fields(record, shared_fields(pass, side))
+  }
 
   claim identical(result, gathered(records, pass, side))
   claim every batch in result { is_batch(batch, pass) }
@@ -74,6 +86,8 @@ fn batches(records: [read Record], pass: Pass, side: Side) -> List<List<read Rec
 // This is `group_by`, whose claims don't say what order its groups are in.
 fn group_by_values(records: [read Record], fields: [Text]) -> Map<List<Value>, List<read Record>> {
   from records
+
+  proved require every record in records { has_fields(record, fields) }
 
   claim is_grouping(result, records, fields)
   claim every id: Text {
@@ -125,6 +139,8 @@ fn Group.new(take records: List<read Record>, pass: Pass) -> Group {
 }
 
 fn values_of(record: Record, fields: [Text]) -> List<Value> {
+  proved require has_fields(record, fields)
+
   claim has_values(record, fields, result) and result == values_in(record, fields)
 
   fields.map(field => record.value(field))

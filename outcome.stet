@@ -28,6 +28,7 @@ pub data Leftovers { left: List<Text>, right: List<Text> }
 
 fn Match.between(left: Group, right: Group, pass: Pass) -> Match {
   proved require left.is_summary(pass), right.is_summary(pass)
+  proved require fits(left, right, pass.tolerances)
 
   claim result.reports(left.records, right.records, pass)
   claim every id: Text {

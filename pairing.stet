@@ -2,11 +2,13 @@
 // refuses to guess between rivals.
 
 pub module
+must not panic
+must terminate
 
 part record, pass, tolerance, outcome, contest, checks, groups, clusters, search, decide
 part rules, mistakes
 part proofs/order, proofs/places, proofs/candidates, proofs/summaries, proofs/harms
-part proofs/contests, proofs/remaining, proofs/checks
+part proofs/contests, proofs/remaining, proofs/checks, proofs/fields
 
 import time { Date }
 import ./search/spans { Span, is_inside, lies_inside }
@@ -101,12 +103,15 @@ fn pair_in_order(
 
   var progress = Progress { left, right }
   check_fields(progress.left, progress.right, passes)
+  proof sound_fields_suit(input)
   for at, pass in passes {
+    invariant progress.remaining().suit(passes)
     invariant identical(progress.remaining(), start.after_all(passes[..at]))
     invariant are_results_of(progress.matches, progress.contests, start.rounds(passes[..at]))
     invariant ids_rise(progress.left) and ids_rise(progress.right)
 
     spec before = progress
+    proof the_rest_suit(before.remaining(), passes, at)
     progress.apply(pass)
     proof one_more_round(
       before,
@@ -126,6 +131,7 @@ fn pair_in_order(
 // Runs one more pass. The records that remain stay in order of id.
 fn Progress.apply(edit self, pass: Pass) {
   proved require ids_rise(@left), ids_rise(@right)
+  proved require all_suit(@left, pass, :left), all_suit(@right, pass, :right)
 
   spec before = (old self).remaining()
   spec round = before.round(pass)

@@ -46,15 +46,19 @@ fn Value.kind(self) -> Kind? {
 fn Record.value(self, field: Str) -> read Value {
   from self
 
-  @fields.get(field) else panic("check_fields found every field that a pass names")
+  proved require @fields.has(field)
+
+  @fields.get(field) else never
 }
 
 // An amount's units, or a date's day number.
 fn Record.number(self, field: Str) -> Int {
+  proved require has_number(self, field)
+
   match @value(field) {
     :amount(units) => units
     :date(date) => date.day_number()
-    :text(_) | :blank => panic("a record that takes part has a number for each tolerance")
+    :text(_) | :blank => never
   }
 }
 

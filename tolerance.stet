@@ -48,12 +48,14 @@ table kind_of(measure: Measure) -> Kind {
 // A group's total as a single point, or the day numbers from its first date to its last.
 fn Tolerance.span_of(self, records: [read Record]) -> Span {
   require records.size > 0
+  proved require every record in records { has_number(record, @field) }
 
-  claim is_span_of(result, records, self)
+  claim is_span_of(result, records, self) and result.is_small()
 
   var span = Span.point(records[0].number(@field))
   for at in 1..records.size {
     invariant is_span_of(span, records[..at], self)
+    invariant at * Int.min_value() <= span.low <= span.high <= at * Int.max_value()
 
     number = i128(records[at].number(@field))
     span = match @measure {
@@ -67,6 +69,8 @@ fn Tolerance.span_of(self, records: [read Record]) -> Span {
 
 // Where a candidate's span has to lie, for a group on this side that has this span.
 fn Tolerance.window(self, side: Side, span: Span) -> Span {
+  proved require span.is_small()
+
   match side {
     :left => Span { low: span.high + @least, high: span.low + @most }
     :right => Span { low: span.high - @most, high: span.low - @least }
@@ -74,7 +78,7 @@ fn Tolerance.window(self, side: Side, span: Span) -> Span {
 }
 
 fn window_of(tolerances: [Tolerance], side: Side, spans: [Span]) -> List<Span> {
-  require spans.size == tolerances.size
+  proved require are_spans_for(spans, tolerances)
 
   claim result.size == spans.size
   claim every at, tolerance in tolerances {
@@ -92,6 +96,8 @@ fn window_of(tolerances: [Tolerance], side: Side, spans: [Span]) -> List<Span> {
 
 // The difference that's furthest from 0, or the positive one if two are.
 fn widest_difference(left: Span, right: Span) -> i128 {
+  proved require left.is_small(), right.is_small()
+
   least = right.low - left.high
   most = right.high - left.low
   if -least > most { least } else { most }

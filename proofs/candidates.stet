@@ -29,7 +29,7 @@ spec fn Search.is_sound(self, axes: Int) -> Bool {
 }
 
 spec fn have_spans(groups: [Group], tolerances: [Tolerance]) -> Bool {
-  every group in groups { group.spans.size == tolerances.size }
+  every group in groups { are_spans_for(group.spans, tolerances) }
 }
 
 // Whether two groups are candidates, going by their keys and spans.

@@ -4,9 +4,13 @@ part of pairing
 
 spec fn Group.is_summary(self, pass: Pass) -> Bool {
   @records.size > 0
-    and @spans.size == pass.tolerances.size
+    and are_spans_for(@spans, pass.tolerances)
     and (every record in @records { has_values(record, pass.equal, @key) })
     and every at, span in @spans { is_span_of(span, @records, pass.tolerances[at]) }
+}
+
+spec fn are_spans_for(spans: [Span], tolerances: [Tolerance]) -> Bool {
+  spans.size == tolerances.size and every span in spans { span.is_small() }
 }
 
 spec fn records_of(groups: [Group]) -> [[read Record]] { groups.map(group => group.records) }
@@ -37,7 +41,8 @@ spec fn is_grouping(
 // Whether the records could form a group.
 spec fn is_batch(records: [read Record], pass: Pass) -> Bool {
   records.size > 0 and every record in records {
-    every field in pass.equal { record.fields.get(field) == records[0].fields.get(field) }
+    is_comparable(record, pass)
+      and every field in pass.equal { record.fields.get(field) == records[0].fields.get(field) }
   }
 }
 

@@ -5,6 +5,9 @@ pub data Span { low: i128, high: i128 }
 
 pub fn Span.point(at: i128) -> Span { Span { low: at, high: at } }
 
+// Whether there's room to subtract another such span's ends from these, or to add an Int.
+pub spec fn Span.is_small(self) -> Bool { -(1 << 126) < @low <= @high < 1 << 126 }
+
 // Whether each span lies inside the one at the same position in the window.
 pub fn is_inside(spans: [Span], window: [Span]) -> Bool {
   require spans.size == window.size

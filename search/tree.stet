@@ -1,7 +1,5 @@
 // A k-d tree, which finds and removes the entries inside a window without looking at all the rest.
 
-must not panic
-
 import ./spans { Span, is_inside, lies_inside }
 
 const most_in_leaf = 8
