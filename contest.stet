@@ -43,8 +43,8 @@ fn Contest.among(cluster: Cluster, pass: Pass) -> Contest {
 // The contenders on the other side that this record, or its group, could be matched with. Returns
 // none if the record isn't in this contest.
 pub fn Contest.candidates(self, side: Side, id: Str) -> List<List<Text>>? {
-  claim match @contenders(side).find_where(ids => ids.has(id)) {
-    some(at) => result is some(found) and found == @chosen(side.other(), @linked_to(side, at))
+  claim match @listed(side).find_where(ids => ids.has(id)) {
+    some(at) => result is some(found) and found == @chosen(side.opposite(), @linked_to(side, at))
     none => result is none
   }
 
@@ -55,7 +55,7 @@ pub fn Contest.candidates(self, side: Side, id: Str) -> List<List<Text>>? {
 // The other contenders on this record's own side that could be matched with one of its candidates.
 // Returns none if the record isn't in this contest.
 pub fn Contest.rivals(self, side: Side, id: Str) -> List<List<Text>>? {
-  claim match @contenders(side).find_where(ids => ids.has(id)) {
+  claim match @listed(side).find_where(ids => ids.has(id)) {
     some(at) => result is some(found) and found == @chosen(side, @competing_with(side, at))
     none => result is none
   }
@@ -79,7 +79,7 @@ pub fn Contest.rivals(self, side: Side, id: Str) -> List<List<Text>>? {
 }
 
 fn Contest.position_of(self, side: Side, id: Str) -> Int? {
-  claim result == @contenders(side).find_where(ids => ids.has(id))
+  claim result == @listed(side).find_where(ids => ids.has(id))
 
   @contenders(side).find_where(ids => ids.any(each => each == id))
 }
@@ -122,36 +122,4 @@ fn Contest.spans(self, side: Side) -> [List<Span>] {
 
 fn Side.other(self) -> Side {
   if self == :left { :right } else { :left }
-}
-
-// Whether the contender at this position on this side is a candidate for one on the other side.
-// `pair` claims that this agrees with the records' own fields.
-pub spec fn Contest.links(self, side: Side, at: Int, other: Int) -> Bool {
-  opaque
-
-  (i, j) = if side == :left { (at, other) } else { (other, at) }
-  0 <= i < @left_spans.size
-    and 0 <= j < @right_spans.size
-    and are_near(@left_spans[i], @right_spans[j], @tolerances)
-}
-
-pub spec fn Contest.linked_to(self, side: Side, at: Int) -> [Int] {
-  range_list(0, @contenders(side.other()).size).filter(other => @links(side, at, other))
-}
-
-// Whether two contenders on one side have a candidate in common.
-pub spec fn Contest.are_rivals(self, side: Side, a: Int, b: Int) -> Bool {
-  opaque
-
-  a != b and any other in 0..@contenders(side.other()).size {
-    @links(side, a, other) and @links(side, b, other)
-  }
-}
-
-pub spec fn Contest.competing_with(self, side: Side, at: Int) -> [Int] {
-  range_list(0, @contenders(side).size).filter(other => @are_rivals(side, at, other))
-}
-
-pub spec fn Contest.chosen(self, side: Side, positions: [Int]) -> [[Text]] {
-  positions.map(at => @contenders(side).get(at) else [])
 }

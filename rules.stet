@@ -1,5 +1,6 @@
 // The rules of pairing, in terms of the records' own fields. Nothing here calls the code that it's
-// used to check, or knows about keys, spans or trees.
+// used to check. Only `Contest.links` knows about spans, and `Contest.reports` ties it to the
+// fields.
 
 part of pairing
 
@@ -310,6 +311,47 @@ pub spec fn Round.has_all_contests(self, contests: [Contest]) -> Bool {
       }
     }
   }
+}
+
+// Whether the contender at this position on this side is a candidate for one on the other side.
+// `pair` claims that this agrees with the records' own fields.
+pub spec fn Contest.links(self, side: Side, at: Int, other: Int) -> Bool {
+  opaque
+
+  (i, j) = if side == :left { (at, other) } else { (other, at) }
+  0 <= i < @left_spans.size
+    and 0 <= j < @right_spans.size
+    and are_near(@left_spans[i], @right_spans[j], @tolerances)
+}
+
+pub spec fn Contest.linked_to(self, side: Side, at: Int) -> [Int] {
+  range_list(0, @listed(side.opposite()).size).filter(other => @links(side, at, other))
+}
+
+// Whether two contenders on one side have a candidate in common.
+pub spec fn Contest.are_rivals(self, side: Side, a: Int, b: Int) -> Bool {
+  opaque
+
+  a != b and any other in 0..@listed(side.opposite()).size {
+    @links(side, a, other) and @links(side, b, other)
+  }
+}
+
+pub spec fn Contest.competing_with(self, side: Side, at: Int) -> [Int] {
+  range_list(0, @listed(side).size).filter(other => @are_rivals(side, at, other))
+}
+
+pub spec fn Contest.chosen(self, side: Side, positions: [Int]) -> [[Text]] {
+  listed = @listed(side)
+  positions.map(at => if 0 <= at < listed.size { listed[at] } else { [] })
+}
+
+pub spec fn Contest.listed(self, side: Side) -> [List<Text>] {
+  if side == :left { @left } else { @right }
+}
+
+pub spec fn Side.opposite(self) -> Side {
+  if self == :left { :right } else { :left }
 }
 
 pub spec fn ids_in(records: [read Record]) -> [Text] { records.map(record => record.id) }
