@@ -84,7 +84,6 @@ fn label_clusters(left: [Group], right: [Group], tolerances: [Tolerance]) -> Lab
   spec graph = Graph { left, right, tolerances }
 
   claim graph.is_labeled_by(result)
-  claim terminates
 
   var lefts = Search(left, tolerances), rights = Search(right, tolerances), count: Size = 0
   for start in 0..left.size {
@@ -97,10 +96,13 @@ fn label_clusters(left: [Group], right: [Group], tolerances: [Tolerance]) -> Lab
     spec earlier = lefts.labels
     lefts.reach(start, count)
     proof new_label_joins(graph, earlier, lefts.labels, start, count)
-    loop {
+
+    // Each turn finishes a group, so none is pending by the last. With this bound, a program that
+    // imports the package can see that the loop ends, without proving our claims.
+    for turn in 0..left.size + right.size {
       invariant graph.is_searched_by(lefts, rights, count)
       invariant graph.joins_alike(lefts.labels)
-      decreases lefts.unfinished() + rights.unfinished()
+      invariant turn + lefts.unfinished() + rights.unfinished() <= left.size + right.size
 
       if lefts.pending.pop() is some(at) {
         rights.reach_within(left[at].key, window_of(tolerances, :left, left[at].spans), count)

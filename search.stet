@@ -66,7 +66,7 @@ fn entries_by_key(groups: [Group]) -> Map<List<Value>, List<Entry>> {
 
 // Labels the group, unless it has a label already.
 fn Search.reach(edit self, position: Size, label: Size) {
-  require position < @labels.size
+  proved require position < @labels.size
 
   if @labels[position] is not none { return }
   @labels[position] = label

@@ -47,7 +47,7 @@ table kind_of(measure: Measure) -> Kind {
 
 // A group's total as a single point, or the day numbers from its first date to its last.
 fn Tolerance.span_of(self, records: [read Record]) -> Span {
-  require records.size > 0
+  proved require records.size > 0
   proved require every record in records { has_number(record, @field) }
 
   claim is_span_of(result, records, self) and result.is_small()

@@ -10,10 +10,9 @@ pub spec fn Span.is_small(self) -> Bool { -(1 << 126) < @low <= @high < 1 << 126
 
 // Whether each span lies inside the one at the same position in the window.
 pub fn is_inside(spans: [Span], window: [Span]) -> Bool {
-  require spans.size == window.size
-
   claim result == lies_inside(spans, window)
 
+  if spans.size != window.size { return false }
   for at, span in spans {
     if span.low < window[at].low or span.high > window[at].high { return false }
   }

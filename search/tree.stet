@@ -78,7 +78,7 @@ pub fn Tree.take_inside(
 fn Tree.is_empty(self) -> Bool { self is :leaf([]) }
 
 fn overlap_of(entries: [Entry]) -> List<Span> {
-  require entries.size > 0
+  proved require entries.size > 0
   proved require every entry in entries { entry.spans.size == entries[0].spans.size }
 
   claim every entry in entries { lies_inside(result, entry.spans) }
@@ -93,7 +93,7 @@ fn overlap_of(entries: [Entry]) -> List<Span> {
 
 // The axis on which the entries are spread over the most windows, so that a split rules out most.
 fn widest_axis(overlap: [Span], widths: [F64]) -> Size {
-  require overlap.size == widths.size, widths.size > 0
+  proved require overlap.size == widths.size, widths.size > 0
 
   claim result < widths.size
 
