@@ -79,8 +79,6 @@ fn in_id_order(records: [Record], side: Side) -> List<read Record> fails Problem
 
   sorted.sort_by(record => record.id[..])
   for at in 1..sorted.size {
-    invariant ids_rise(sorted[..min(at, sorted.size)])
-
     if sorted[at - 1].id == sorted[at].id {
       proof first_tie_is_first_repeat(sorted, at)
       fail :repeated_id(side, sorted[at].id)

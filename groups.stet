@@ -116,14 +116,7 @@ fn put_back(take groups: List<Group>, edit records: List<read Record>) {
     count_id(records, id) == count_id(old records, id) + count_in_groups(old groups, id)
   }
 
-  for at, group in take groups {
-    invariant every record: Record {
-      is_among(record, records)
-        == (is_among(record, old records) or is_in_groups(record, (old groups)[..at]))
-    }
-
-    records.append(group.records)
-  }
+  for group in take groups { records.append(group.records) }
 }
 
 fn Group.new(take records: List<read Record>, pass: Pass) -> Group {

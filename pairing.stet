@@ -105,9 +105,12 @@ fn pair_in_order(
   check_fields(progress.left, progress.right, passes)
   proof sound_fields_suit(input)
   for at, pass in passes {
-    invariant progress.remaining().suit(passes)
+    // What remains, and what's decided, is just what the rules say of the passes so far.
     invariant identical(progress.remaining(), start.after_all(passes[..at]))
     invariant are_results_of(progress.matches, progress.contests, start.rounds(passes[..at]))
+
+    // What the checks found of all the records is still true of the remaining ones.
+    invariant progress.remaining().suit(passes)
     invariant ids_rise(progress.left) and ids_rise(progress.right)
 
     spec before = progress

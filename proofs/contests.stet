@@ -127,16 +127,9 @@ proof fn label_is_contested(graph: Graph, labels: Labels, label: Int, cluster: C
     joined_group_has_candidate(graph, a, b)
   }
 
-  prove labels.left[part.left[0]] == label and label < labels.count
   prove graph.is_closed(part)
   prove every j in part.right {
     any i in part.left { graph.links(i, j) }
-  }
-
-  prove if part.left.size == 1 {
-    graph.links(part.left[0], part.right[0])
-  } else {
-    part.left[0] != part.left[1]
   }
 
   prove every i in part.left {
@@ -234,7 +227,6 @@ proof fn contest_is_allowed(graph: Graph, pass: Pass, cluster: Cluster, contest:
     }
   }
 
-  prove every part: Part { round.is_closed(part) == graph.is_closed(part) }
   prove every a in 0..graph.left.size {
     every b in 0..graph.left.size {
       if graph.joins(a, b) { round.joins(a, b) }

@@ -73,7 +73,6 @@ proof fn sound_record_suits(input: Input, record: Record, pass: Pass, side: Side
     has_number(record, tolerance.field) or not is_known(record, tolerance.field)
   } by {
     cell = Cell { side, id: record.id, field: tolerance.field }
-    prove is_named(input.passes, side, tolerance.field)
     prove not input.has(:wrong_kind(cell, tolerance.needs()))
   }
 }

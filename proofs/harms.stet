@@ -70,7 +70,6 @@ proof fn allowed_match_has_no_strangers(
 
   members_take_part(remaining.left, pass, :left)
   members_take_part(remaining.right, pass, :right)
-  prove every at, field in pass.equal { named_fields(pass, :left)[at] == field }
   prove every i, ours in round.left {
     every j, theirs in round.right {
       if round.links(i, j) {
@@ -124,11 +123,7 @@ pub proof fn no_rival_is_hidden(records: [read Record], pass: Pass, side: Side) 
   fields = shared_fields(pass, side)
   present = records.filter(record => takes_part(record, pass, side))
   values_decide_agreement(present, fields)
-  prove every group in groups {
-    every member in group { is_among(member, present) }
-  }
 
-  prove every record in records { takes_part(record, pass, side) == is_among(record, present) }
   if grouping_of(pass, side) is not :singly { members_share_values(present, pass, side) }
 }
 

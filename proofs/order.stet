@@ -37,7 +37,6 @@ proof fn one_id_order(a: [Record], b: [Record], side: Side) {
     permutation_sorted(x, y, (p, q) => p.id < q.id)
   }
 
-  prove has_unique_ids(a) == has_unique_ids(b)
   prove every id: Text { count_id(borrowed(a), id) == count_id(borrowed(b), id) }
 }
 
@@ -46,7 +45,6 @@ proof fn sorted_is_by_id(sorted: [read Record], records: [Record]) {
 
   claim identical(sorted, by_id(records))
 
-  permutation_has_same_items(sorted, borrowed(records))
   same_members_sorted(sorted, by_id(records), (a, b) => a.id < b.id)
 }
 
@@ -68,8 +66,6 @@ proof fn unique_ids_differ(records: [read Record]) {
   } by {
     id = records[b].id
     prove count_id(records, id) == count_id(records[..b], id) + count_id(records[b..], id)
-    prove count_id(records[b..], id) > 0
-    prove count_id(records[..b], records[a].id) > 0
   }
 }
 
@@ -80,11 +76,6 @@ proof fn first_tie_is_first_repeat(sorted: [read Record], at: Int) {
   claim is_first_repeat(sorted[at].id, sorted)
 
   rising_ids_are_unique(sorted[..at])
-  prove every id: Text {
-    count_id(sorted, id) == count_id(sorted[..at], id) + count_id(sorted[at..], id)
-  }
-
-  prove every id: Text { id >= sorted[at].id or count_id(sorted[at..], id) == 0 }
 }
 
 // The same records. A claim that takes a list of borrows for a list of records can't be run in

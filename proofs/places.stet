@@ -39,5 +39,4 @@ proof fn each_id_counts_once(sorted: [read Record], records: [Record]) {
   }
 
   rising_ids_are_unique(sorted)
-  prove every id: Text { count_id(sorted, id) == count_id(borrowed(records), id) }
 }

@@ -65,11 +65,6 @@ proof fn lone_groups_are_apart(graph: Graph, labels: Labels, clusters: [Cluster]
     (any j in 0..graph.right.size { graph.links(i, j) })
       or clusters[labels.left[i]].has_lone(ours, :left)
   }
-
-  prove every j, theirs in graph.right {
-    (any i in 0..graph.left.size { graph.links(i, j) })
-      or clusters[labels.count].has_lone(theirs, :right)
-  }
 }
 
 proof fn lone_groups_are_unpaired(graph: Graph, pass: Pass, clusters: [Cluster]) {
@@ -118,12 +113,9 @@ proof fn sorting_restores_order(
 
   rising_ids_are_unique(before)
   unique_ids_differ(after)
-  prove ids_rise(after)
   members_take_part(before, round.pass, side)
   kept = outlasting(before, round, side)
-  prove ids_rise(kept)
   prove every record in after { is_among(record, kept) }
-  prove every record in kept { is_among(record, after) }
   same_members_sorted(after, kept, (a, b) => a.id < b.id)
 }
 
@@ -158,22 +150,4 @@ proof fn one_more_round(before: Progress, after: Progress, rounds: [Round], last
   require are_results_of(before.matches, before.contests, rounds), after.adds_round(before, last)
 
   claim are_results_of(after.matches, after.contests, rounds + [last])
-
-  matches = after.matches[before.matches.size..]
-  contests = after.contests[before.contests.size..]
-  prove every round in rounds + [last] { round.has_all_matches(after.matches) } by {
-    matches_are_kept(round, before.matches, matches)
-  }
-
-  prove every round in rounds + [last] { round.has_all_contests(after.contests) } by {
-    contests_are_kept(round, before.contests, contests)
-  }
-}
-
-proof fn matches_are_kept(round: Round, a: [Match], b: [Match]) {
-  claim if round.has_all_matches(a) or round.has_all_matches(b) { round.has_all_matches(a + b) }
-}
-
-proof fn contests_are_kept(round: Round, a: [Contest], b: [Contest]) {
-  claim if round.has_all_contests(a) or round.has_all_contests(b) { round.has_all_contests(a + b) }
 }
