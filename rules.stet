@@ -11,6 +11,7 @@ pub spec fn Remaining.at_start(left: [Record], right: [Record]) -> Remaining {
   Remaining { left: by_id(left), right: by_id(right) }
 }
 
+// An insertion sort. It borrows the last record too, or `stet test --coverage` couldn't run it.
 pub spec fn by_id(records: [Record]) -> [read Record] {
   claim ids_rise(result)
   claim every record in result {
@@ -23,7 +24,9 @@ pub spec fn by_id(records: [Record]) -> [read Record] {
 
   last = records.last() else return []
   others = by_id(records[..records.size - 1])
-  others.filter(other => other.id < last.id) + [last] + others.filter(other => other.id > last.id)
+  others.filter(other => other.id < last.id)
+    + borrowed(records[records.size - 1..])
+    + others.filter(other => other.id > last.id)
 }
 
 // Each pass gets the records that the passes before it left.
