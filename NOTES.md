@@ -11,11 +11,14 @@
 ## Rules that must always hold
 1. Every record ends up in exactly one match, one contest or the leftovers.
 2. A match is made only when each side is the other's sole candidate in that pass.
-3. Shuffling either list never changes the result.
+3. Shuffling either list never changes the result, or the problem that input is refused for.
 4. A match keeps to its pass: the fields are equal, the differences are within the tolerances, and
    the residual that's reported is the true one.
 5. Nothing is passed over: a record that has a candidate in a pass is matched or contested there,
    and no looser pass gets it.
+6. A contest has just the groups that chains of candidates join. A record with no candidate goes on
+   to the next pass.
+7. Input is refused if it has a mistake, and only for one that it has. No input makes `pair` panic.
 
 ## Other rules
 - Ids are sorted as text, byte by byte, so "10" comes before "9". Matches and contests are listed by
@@ -29,3 +32,7 @@
 - A pass with no equal fields and no tolerances is allowed, and makes everything a candidate.
 - If the widest gaps between two groups' dates are as wide in both directions, the residual is the
   positive one.
+- If a pass has two tolerances on one field, both apply, and each gets a residual.
+- A field that has an amount tolerance in any pass is an amount, even if there are no records. So a
+  pass that totals can't have it in `equal`.
+- Input with several mistakes is refused for just one of them.

@@ -83,20 +83,44 @@ the records. That includes lists with no equal field to go by, and lists whose r
 alike. `stet build bench/main.stet -o tmp/bench && tmp/bench 1000000` times those shapes.
 
 ## What's proved
-These hold for every call that returns an outcome.
-- Every record is in exactly one match, one contest or the leftovers, and no other id appears.
-- Shuffling either list gives the identical outcome.
+These hold for every call of `pair`. A lone record counts as a group of one.
+- **One place each.** Every record is in exactly one match, one contest or the leftovers, and no
+  other id appears.
+- **Shuffling** either list gives the identical outcome, or the same `Problem`.
+- **The passes run in order.** Each gets just the records that had no candidate in any earlier one,
+  and the leftovers are those that had none in any.
+- **Groups.** A record sits out a pass if, and only if, it's blank in a field that the pass names
+  for its list. The others stand alone, or if the pass totals, with all of those that agree with
+  them.
+- **Matches.** Two groups are matched if, and only if, each is the other's sole candidate in that
+  pass. Candidates have equal fields and are within every tolerance. A match has the right pass and
+  ids, and its residuals are the exact differences between totals and the widest gaps between dates.
+- **Contests.** All other candidates share a contest of their pass. A contest has just the groups
+  that chains of candidates join, so it has no bystander and isn't two contests in one. Its
+  `candidates` and `rivals` list exactly the right groups.
+- **Refusals.** Input is refused if, and only if, it has one of the mistakes above, and the `Problem`
+  names a mistake that it really has.
+- **No function of the package panics or loops forever,** whatever the amounts and dates.
 
-These hold for each pass, given the groups that it formed, where a lone record is a group of one.
-- Two groups are matched if, and only if, each is the other's sole candidate. Candidates have equal
-  fields and are within every tolerance.
-- A match has the right pass and ids. Its residuals are the exact differences between totals, and the
-  widest gaps between dates.
-- A group that has a candidate doesn't go on to a later pass.
+The claims are at the top of `pair`, of `candidates` and `rivals`, and in proofs/order.stet and
+proofs/harms.stet. They're worded in the terms of rules.stet and mistakes.stet.
+
+### Where the proofs stop
+- They start from the `Record` and `Pass` values that `pair` is given. Building those is only tested,
+  apart from `amount_within` and `days_within`.
+- A negative tolerance, or a range that ends before it starts, is checked at run time where it's
+  made, and panics there.
+- They say nothing about time or memory. The package recurses at most 65 calls deep, and the caller
+  has to leave stack for that.
+- They trust Stet's standard library, a few of whose claims are assumed.
+- A program that has its own `must not panic` line can't call `pair`, since its build doesn't accept
+  the guards that are proved from this package's claims. `must only panic explicitly` and
+  `must terminate` both work.
 
 ## What's only tested
-A slow model that compares everything with everything checks the whole outcome on generated lists.
-It covers what the proofs don't: which records sit out a pass or form a group, that the passes run in
-order, who shares a contest, a contest's `candidates`, and the order of the results. Examples test
-`rivals`, the four ways to make a tolerance, and which input is refused. That `pair` never panics
-isn't proved: its indexes and sums are checked at run time where the compiler couldn't prove them.
+- The order in which matches and contests are listed. A slow model that compares everything with
+  everything checks the whole outcome, that order included, on generated lists. Those have blanks,
+  empty texts, equal amounts, several tolerances on a field, and values at the ends of their ranges.
+- The methods that build a `Record`, `amount_over` and `days_later`, and a `Problem`'s wording.
+- That large lists of awkward shapes are paired quickly.
+- The demo.
