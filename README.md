@@ -74,8 +74,9 @@ are formed from the records that remain, and no search is made for a subset that
 
 `pair` fails with a `Problem` if an id or a pass's name is repeated, if a record lacks a field that a
 pass names, or if such a field holds values of the wrong kind or of mixed kinds. It also fails if a
-pass that totals has an amount in `equal`, where a tolerance of 0 is what compares totals. A negative
-tolerance, or a range that ends before it starts, is a mistake in the calling code, and panics.
+field has tolerances both as an amount and as a date, or if a pass that totals has an amount in
+`equal`, where a tolerance of 0 is what compares totals. A negative tolerance, or a range that ends
+before it starts, is a mistake in the calling code, and panics.
 
 ## Speed
 With a million records in each list, one pass took 2 to 15 seconds on one core, in about 2 GB with
@@ -100,7 +101,7 @@ These hold for every call of `pair`. A lone record counts as a group of one.
   `candidates` and `rivals` list exactly the right groups.
 - **Refusals.** Input is refused if, and only if, it has one of the mistakes above, and the `Problem`
   names a mistake that it really has.
-- **No function of the package panics or loops forever,** whatever the amounts and dates.
+- **It never panics or loops forever,** whatever the amounts and dates. Nor do the outcome's methods.
 
 The claims are at the top of `pair`, of `candidates` and `rivals`, and in proofs/order.stet and
 proofs/harms.stet. They're worded in the terms of rules.stet and mistakes.stet.
