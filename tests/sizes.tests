@@ -1,8 +1,9 @@
 // Shapes that would run out of time if pairing looked at every pair.
 
-import pairing { Pass, Record, amount_within, pair }
+import pairing { Pass, Record, amount_over, amount_within, days_later, days_within, pair }
+import ./helpers { january }
 
-const size = 30_000
+const size = 100_000
 const near: List<Pass> = [Pass { name: "near", tolerances: [amount_within("cents", 5)] }]
 
 fn spaced(first: Int, step: Int) -> List<Record> {
@@ -20,4 +21,45 @@ test "many records are matched with no equal field to narrow the search" {
   outcome = pair(spaced(0, 11), spaced(5, 11), near)
   expect outcome.matches.size == size
   expect outcome.matches.all(m => m.left == m.right and m.residual("cents") == 5)
+}
+
+fn line(id: Int, cents: Int, day: Int) -> Record {
+  Record("{id}").amount("cents", cents).date("day", january(day))
+}
+
+// Each van brings two parcels, and the parcels take turns at these days. Every order is of day 10.
+fn parcels_left_over(days: [Int]) -> Int {
+  orders = List.filled_by(size, at => line(at, 100, 10))
+  parcels = List.filled_by(size, at => line(at, 50, days[at % days.size]).text("van", "{at / 2}"))
+  tolerances = [amount_within("cents", 0), days_within("day", 3)]
+  pass = Pass { name: "by van", tolerances, right: :totaled_by(["van"]) }
+  pair(orders, parcels, [pass]).leftovers.right.size
+}
+
+test "many groups end too late, among many that are on time" {
+  expect parcels_left_over([10, 10, 10, 20]) == size / 2
+}
+
+test "many groups start too early, among many that end too late" {
+  expect parcels_left_over([6, 10, 10, 14]) == size
+}
+
+test "many records are ruled out by tolerances that have no upper limit" {
+  orders = List.filled_by(size, at => line(at, at, 10).amount("grams", 500))
+
+  // Each delivery is either a day early or a gram short.
+  deliveries = List.filled_by(size, at => line(at, at, 9 + at % 2).amount("grams", 500 - at % 2))
+  tolerances = [
+    amount_within("cents", size),
+    days_later("day", 0, Int.max_value()),
+    amount_over("grams", 0, Int.max_value()),
+  ]
+  expect pair(orders, deliveries, [Pass { name: "open", tolerances }]).leftovers.right.size == size
+}
+
+test "many amounts are too large for a float to tell apart" {
+  left = List.filled_by(size, at => line(at, Int.max_value() - at % 200 * 2, 10))
+  right = List.filled_by(size, at => line(at, Int.max_value() - at % 200 * 2 - 1, 10))
+  tolerances = [days_within("day", 3), amount_within("cents", 0)]
+  expect pair(left, right, [Pass { name: "exact", tolerances }]).leftovers.right.size == size
 }
