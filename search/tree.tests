@@ -23,3 +23,55 @@ test "a tree gives up the same entries as a plain list" (seed: u64, size: u8) {
     expect tree.is_empty() == rest.is_empty()
   }
 }
+
+// How the entries lie on one axis, and how wide the windows are there.
+data Layout { first: i128, variety: Int, longest: Int, width: Int }
+
+fn random_layout(edit rng: Rng) -> Layout {
+  Layout {
+    first: [0, Int.max_value()][rng.below(2)],
+    variety: [1, 2, 50, 1_000_000][rng.below(4)],
+    longest: [1, 1, 5, 1_000][rng.below(4)],
+    width: [1, 8, 1_000_000, Int.max_value()][rng.below(4)],
+  }
+}
+
+fn Layout.span(self, edit rng: Rng) -> Span {
+  low = @first + rng.below(@variety)
+  Span { low, high: low + rng.below(@longest) }
+}
+
+// One end of the window is among the entries.
+fn Layout.window(self, edit rng: Rng) -> Span {
+  span = @span(edit rng)
+  low = if rng.below(2) == 0 { span.low } else { span.high - @width + 1 }
+  Span { low, high: low + @width - 1 }
+}
+
+// The number of entries that no fork rules out, and that a search would have to look at.
+fn Tree.exposed_to(self, window: [Span]) -> Int {
+  match self {
+    :leaf(entries) => entries.size
+    :fork(overlap, lower, upper) if is_inside(overlap, window) =>
+      lower.exposed_to(window) + upper.exposed_to(window)
+    :fork(_, _, _) => 0
+  }
+}
+
+test "a search that finds nothing looks at few of the entries, however they lie" (seed: u64) {
+  var rng = random.new(seed)
+  size = 32_768  // This makes the tree deep enough to split twice on each end of three axes.
+  layouts = List.filled_by(1 + rng.below(3), _ => random_layout(edit rng))
+  entries = List.filled_by(size, position => Entry {
+    position,
+    spans: layouts.map(layout => layout.span(edit rng)),
+  })
+
+  var tree = Tree(entries, layouts.map(layout => F64(layout.width)))
+  for _ in 0..10 {
+    window = layouts.map(layout => layout.window(edit rng))
+    var found = List<Size>()
+    tree.take_inside(window, edit found)
+    expect tree.exposed_to(window) <= size / 8
+  }
+}
