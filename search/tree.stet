@@ -10,7 +10,7 @@ pub const most_levels = 64
 
 pub data Entry { position: Size, spans: List<Span> }
 
-// A fork keeps the overlap of the entries that it was built from. A window that doesn't hold the
+// A fork keeps the overlap of the entries that are still below it. A window that doesn't hold the
 // overlap can't hold any of them.
 pub type Tree = leaf(List<Entry>) | fork(overlap: List<Span>, lower: Tree, upper: Tree)
 
@@ -24,10 +24,10 @@ pub fn Tree.new(take entries: List<Entry>, widths: [F64], levels: u8 = most_leve
 
   if entries.size <= most_in_leaf or widths.is_empty() or levels == 0 { return :leaf(entries) }
 
-  overlap = overlap_of(entries)
-  axis = widest_axis(overlap, widths)
+  overlap = List.filled_by(widths.size, axis => overlap_of(entries, axis))
+  end = end_to_split(overlap, widths, levels)
   var lower = take entries
-  lower.sort_by(entry => entry.spans[axis].low)
+  lower.sort_by(entry => end.of(entry))
   upper = lower.split_off(lower.size / 2)
   :fork(overlap, Tree(lower, widths, levels - 1), Tree(upper, widths, levels - 1))
 }
@@ -66,10 +66,16 @@ pub fn Tree.take_inside(
     }
     :fork(overlap, lower, upper) => {
       if not is_inside(overlap, window) { return }
+      found_before = found.size
       lower.take_inside(window, edit found, levels - 1)
       upper.take_inside(window, edit found, levels - 1)
+      if found.size == found_before { return }
 
-      // Without this, each later search would walk through all the empty forks again.
+      // Without this, each later search would come looking for the entries that have gone.
+      for axis in 0..overlap.size {
+        overlap[axis] = lower.overlap_on(axis).overlap(upper.overlap_on(axis))
+      }
+
       if lower.is_empty() and upper.is_empty() { self = :leaf([]) }
     }
   }
@@ -77,25 +83,46 @@ pub fn Tree.take_inside(
 
 fn Tree.is_empty(self) -> Bool { self is :leaf([]) }
 
-fn overlap_of(entries: [Entry]) -> List<Span> {
-  proved require entries.size > 0
-  proved require every entry in entries { entry.spans.size == entries[0].spans.size }
-
-  claim every entry in entries { lies_inside(result, entry.spans) }
-
-  var overlap = copy entries[0].spans
-  for entry in entries {
-    for axis, span in entry.spans { overlap[axis] = overlap[axis].overlap(span) }
+fn Tree.overlap_on(self, axis: Size) -> Span {
+  proved require any axes: Int {
+    any levels: Int { axis < axes and @is_sound(axes, levels) }
   }
+
+  claim every entry in @entries() { entry.covers(result, axis) }
+
+  match self {
+    :leaf(entries) => overlap_of(entries, axis)
+    :fork(overlap, _, _) => overlap[axis]
+  }
+}
+
+fn overlap_of(entries: [Entry], axis: Size) -> Span {
+  proved require every entry in entries { axis < entry.spans.size }
+
+  claim every entry in entries { entry.covers(result, axis) }
+
+  var overlap = Span { low: i128.min_value(), high: i128.max_value() }
+  for entry in entries { overlap = overlap.overlap(entry.spans[axis]) }
 
   overlap
 }
 
-// The axis on which the entries are spread over the most windows, so that a split rules out most.
-fn widest_axis(overlap: [Span], widths: [F64]) -> Size {
+// One end of the spans on one axis.
+data End { axis: Size, is_high: Bool }
+
+fn End.of(self, entry: Entry) -> i128 {
+  proved require @axis < entry.spans.size
+
+  if @is_high { entry.spans[@axis].high } else { entry.spans[@axis].low }
+}
+
+// A split rules out most on the axis where the entries are spread over the most windows. Once they
+// would fit in one window, any of its edges may be the one that cuts through them, so the ends take
+// turns.
+fn end_to_split(overlap: [Span], widths: [F64], turn: Size) -> End {
   proved require overlap.size == widths.size, widths.size > 0
 
-  claim result < widths.size
+  claim result.axis < widths.size
 
   spreads = List.filled_by(
     widths.size,
@@ -106,7 +133,12 @@ fn widest_axis(overlap: [Span], widths: [F64]) -> Size {
     if spread > spreads[widest] { widest = axis }
   }
 
-  widest
+  if spreads[widest] >= 1.0 { return End { axis: widest, is_high: false } }
+  End { axis: turn % widths.size, is_high: turn / widths.size % 2 == 1 }
+}
+
+spec fn Entry.covers(self, span: Span, axis: Size) -> Bool {
+  axis < @spans.size and @spans[axis].low <= span.low and span.high <= @spans[axis].high
 }
 
 pub spec fn Tree.entries(self) -> [Entry] {
