@@ -63,3 +63,17 @@ test "many amounts are too large for a float to tell apart" {
   tolerances = [days_within("day", 3), amount_within("cents", 0)]
   expect pair(left, right, [Pass { name: "exact", tolerances }]).leftovers.right.size == size
 }
+
+test "one record's rivals are found among many contenders that aren't" {
+  // Record 1 is all that joins a crowd at 0 and 5 to another at 15 and 20.
+  left = List.filled_by(size * 2, at => line(at, if at == 1 { 10 } else { at % 2 * 20 }, 10))
+  right = List.filled_by(size * 2, at => line(at, 5 + at % 2 * 10, 10))
+  contest = pair(left, right, near).contests[0]
+  expect contest.left.size == size * 2
+  expect contest.rivals(:left, "0")?.size == size
+}
+
+test "the rivals of every record in a long chain can be listed" {
+  contest = pair(spaced(0, 10), spaced(5, 10), near).contests[0]
+  for at in 1..size - 1 { expect contest.rivals(:left, "{at}")?.size == 2 }
+}
