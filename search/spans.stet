@@ -31,3 +31,20 @@ pub spec fn lies_inside(spans: [Span], window: [Span]) -> Bool {
 pub fn Span.overlap(self, other: Span) -> Span {
   Span { low: max(@low, other.low), high: min(@high, other.high) }
 }
+
+// The smallest window that has all of these inside it.
+pub fn around(windows: [List<Span>], axes: Size) -> List<Span> {
+  proved require every window in windows { window.size == axes }
+
+  claim result.size == axes and every window in windows { lies_inside(window, result) }
+
+  var outer = List.filled(axes, Span { low: i128.max_value(), high: i128.min_value() })
+  for window in windows {
+    for axis, span in window {
+      outer[axis].low = min(outer[axis].low, span.low)
+      outer[axis].high = max(outer[axis].high, span.high)
+    }
+  }
+
+  outer
+}

@@ -1,4 +1,4 @@
-// A k-d tree, which finds and removes the entries inside a window without looking at all the rest.
+// A k-d tree, which finds or removes the entries inside a window without looking at all the rest.
 
 import ./spans { Span, is_inside, lies_inside }
 
@@ -77,6 +77,27 @@ pub fn Tree.take_inside(
       }
 
       if lower.is_empty() and upper.is_empty() { self = :leaf([]) }
+    }
+  }
+}
+
+// Adds the entries that are inside the window to `found`, and leaves them in the tree.
+pub fn Tree.copy_inside(self, window: [Span], edit found: List<Entry>, levels: u8 = most_levels) {
+  proved require @is_sound(window.size, levels)
+
+  claim every entry: Entry {
+    found.has(entry)
+      == ((old found).has(entry) or (@entries().has(entry) and lies_inside(entry.spans, window)))
+  }
+
+  decreases levels
+
+  match self {
+    :leaf(entries) => found.append(entries.filter(entry => is_inside(entry.spans, window)))
+    :fork(overlap, lower, upper) => {
+      if not is_inside(overlap, window) { return }
+      lower.copy_inside(window, edit found, levels - 1)
+      upper.copy_inside(window, edit found, levels - 1)
     }
   }
 }

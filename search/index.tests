@@ -1,0 +1,33 @@
+import random { Rng }
+import ./spans { is_inside }
+
+fn random_spans(edit rng: Rng, axes: Size, longest: Int) -> List<Span> {
+  List.filled_by(axes, _ => {
+    low = rng.below(40)
+    Span { low, high: low + rng.below(longest) }
+  })
+}
+
+fn plain_search(listed: [List<Span>], windows: [List<Span>]) -> List<Size> {
+  var found = List<Size>()
+  for at, own in listed {
+    if windows.any(window => is_inside(own, window)) { found.push(at) }
+  }
+
+  found
+}
+
+test "an index finds the same positions as a plain search, again and again" (seed: u64, size: u8) {
+  var rng = random.new(seed)
+  axes = rng.below(4)
+  widths = List.filled(axes, 10.0)
+  listed = List.filled_by(size, _ => random_spans(edit rng, axes, 3))
+  index = Index(listed, widths)
+  for _ in 0..10 {
+    windows = List.filled_by(rng.below(5), _ => random_spans(edit rng, axes, 20))
+    expect index.inside_any(windows, widths) == plain_search(listed, windows)
+    for window in windows {
+      expect index.inside(window) == plain_search(listed, [window])
+    }
+  }
+}
