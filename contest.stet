@@ -11,14 +11,48 @@ pub type Contest {
   pub readonly right: List<List<Text>>,
   // Candidates are worked out from these on request, since n records can make n * n pairs.
   tolerances: List<Tolerance>,
-  left_spans: List<List<Span>>,
-  right_spans: List<List<Span>>,
+  left_lookup: Lookup,
+  right_lookup: Lookup,
 }
-  claim @left_spans.size == @left.size and @right_spans.size == @right.size
-  claim every spans in @left_spans { are_spans_for(spans, @tolerances) }
-  claim every spans in @right_spans { are_spans_for(spans, @tolerances) }
+  claim @left_lookup.is_for(@left, @tolerances) and @right_lookup.is_for(@right, @tolerances)
 
 Contest is Equal
+
+// Finds one side's contenders by a record's id, or by their spans.
+data Lookup { positions: Map<Text, Size>, index: Index }
+
+fn Lookup.new(contenders: [List<Text>], groups: [Group], tolerances: [Tolerance]) -> Lookup {
+  proved require contenders.size == groups.size, have_spans(groups, tolerances)
+
+  claim result.is_for(contenders, tolerances)
+  claim every at, group in groups { identical(result.index.spans[at], group.spans) }
+
+  Lookup {
+    positions: positions_by_id(contenders),
+    index: Index(groups.map(group => group.spans), widths_of(tolerances)),
+  }
+}
+
+fn positions_by_id(contenders: [List<Text>]) -> Map<Text, Size> {
+  claim locates(result, contenders)
+
+  var positions = Map<Text, Size>()
+  for at, ids in contenders {
+    invariant locates(positions, contenders[..at])
+
+    spec before = positions
+    for done, id in ids {
+      invariant every each: Text {
+        positions.get(each)
+          == if not before.has(each) and ids[..done].has(each) { at } else { before.get(each) }
+      }
+
+      _ = positions.get_or_insert(id, at)
+    }
+  }
+
+  positions
+}
 
 fn Contest.among(cluster: Cluster, pass: Pass) -> Contest {
   proved require are_summaries(cluster.left, pass), are_summaries(cluster.right, pass)
@@ -30,14 +64,11 @@ fn Contest.among(cluster: Cluster, pass: Pass) -> Contest {
     }
   }
 
-  Contest {
-    pass: pass.name,
-    left: cluster.left.map(group => ids_of(group.records)),
-    right: cluster.right.map(group => ids_of(group.records)),
-    tolerances: pass.tolerances,
-    left_spans: cluster.left.map(group => group.spans),
-    right_spans: cluster.right.map(group => group.spans),
-  }
+  left = cluster.left.map(group => ids_of(group.records))
+  right = cluster.right.map(group => ids_of(group.records))
+  left_lookup = Lookup(left, cluster.left, pass.tolerances)
+  right_lookup = Lookup(right, cluster.right, pass.tolerances)
+  Contest { pass: pass.name, left, right, tolerances: pass.tolerances, left_lookup, right_lookup }
 }
 
 // The contenders on the other side that this record, or its group, could be matched with. Returns
@@ -61,43 +92,48 @@ pub fn Contest.rivals(self, side: Side, id: Str) -> List<List<Text>>? {
   }
 
   at = try @position_of(side, id)
-  wanted = @candidate_positions(side, at)
-  var rivals = List<List<Text>>()
-  for other, ids in @contenders(side) {
-    invariant rivals
-      == @chosen(side, range_list(0, other).filter(each => @are_rivals(side, at, each)))
-
-    window = @window(side, other)
-    prove @are_rivals(side, at, other)
-      == (other != at and any candidate in wanted { @links(side, other, candidate) })
-    if other != at and wanted.any(candidate => is_inside(@spans(side.other())[candidate], window)) {
-      rivals.push(ids)
-    }
-  }
-
-  rivals
+  @rival_positions(side, at).map(other => @contenders(side)[other])
 }
 
 fn Contest.position_of(self, side: Side, id: Str) -> Int? {
   claim result == @listed(side).find_where(ids => ids.has(id))
 
-  @contenders(side).find_where(ids => ids.any(each => each == id))
+  @lookup(side).positions.get(id)
 }
 
 // All of a contest's contenders agree on the equal fields, so only the tolerances are left to test.
-fn Contest.candidate_positions(self, side: Side, at: Int) -> List<Int> {
+fn Contest.candidate_positions(self, side: Side, at: Int) -> List<Size> {
   proved require 0 <= at < @contenders(side).size
 
   claim result == @linked_to(side, at)
 
-  window = @window(side, at)
-  var positions = List<Int>()
-  for other, spans in @spans(side.other()) {
-    invariant positions == range_list(0, other).filter(each => @links(side, at, each))
+  positions = @lookup(side.other()).index.inside(@window(side, at))
+  prove every other in positions { @links(side, at, other) and @linked_to(side, at).has(other) }
+  prove every other in @linked_to(side, at) { positions.has(other) }
+  proof same_members_sorted(positions, @linked_to(side, at), (a, b) => a < b)
+  positions
+}
 
-    if is_inside(spans, window) { positions.push(other) }
+// The candidates of this contender's candidates, apart from itself.
+fn Contest.rival_positions(self, side: Side, at: Int) -> List<Size> {
+  proved require 0 <= at < @contenders(side).size
+
+  claim result == @competing_with(side, at)
+
+  windows = @candidate_positions(side, at).map(candidate => @window(side.other(), candidate))
+  reached = @lookup(side).index.inside_any(windows, widths_of(@tolerances))
+  positions = reached.filter(other => other != at)
+  prove every other in 0..@contenders(side).size {
+    reached.has(other) == any candidate in @linked_to(side, at) { @links(side, other, candidate) }
   }
 
+  prove every other in 0..@contenders(side).size {
+    positions.has(other) == @are_rivals(side, at, other)
+  }
+
+  prove every other in positions { @competing_with(side, at).has(other) }
+  prove every other in @competing_with(side, at) { positions.has(other) }
+  proof same_members_sorted(positions, @competing_with(side, at), (a, b) => a < b)
   positions
 }
 
@@ -116,9 +152,11 @@ fn Contest.contenders(self, side: Side) -> [List<Text>] {
   if side == :left { @left } else { @right }
 }
 
-fn Contest.spans(self, side: Side) -> [List<Span>] {
-  if side == :left { @left_spans } else { @right_spans }
+fn Contest.lookup(self, side: Side) -> read Lookup {
+  if side == :left { @left_lookup } else { @right_lookup }
 }
+
+fn Contest.spans(self, side: Side) -> [List<Span>] { @lookup(side).index.spans }
 
 fn Side.other(self) -> Side {
   if self == :left { :right } else { :left }

@@ -11,6 +11,7 @@ part proofs/order, proofs/places, proofs/candidates, proofs/summaries, proofs/ha
 part proofs/contests, proofs/remaining, proofs/checks, proofs/fields
 
 import time { Date }
+import ./search/index { Index }
 import ./search/spans { Span, is_inside, lies_inside }
 import ./search/tree { Entry, Tree, most_levels }
 

@@ -322,12 +322,15 @@ pub spec fn Contest.links(self, side: Side, at: Int, other: Int) -> Bool {
   opaque
 
   (i, j) = if side == :left { (at, other) } else { (other, at) }
-  0 <= i < @left_spans.size
-    and 0 <= j < @right_spans.size
-    and are_near(@left_spans[i], @right_spans[j], @tolerances)
+  (left, right) = (@left_lookup.index.spans, @right_lookup.index.spans)
+  0 <= i < left.size and 0 <= j < right.size and are_near(left[i], right[j], @tolerances)
 }
 
 pub spec fn Contest.linked_to(self, side: Side, at: Int) -> [Int] {
+  claim every other in 0..@listed(side.opposite()).size {
+    result.has(other) == @links(side, at, other)
+  }
+
   range_list(0, @listed(side.opposite()).size).filter(other => @links(side, at, other))
 }
 
@@ -341,6 +344,8 @@ pub spec fn Contest.are_rivals(self, side: Side, a: Int, b: Int) -> Bool {
 }
 
 pub spec fn Contest.competing_with(self, side: Side, at: Int) -> [Int] {
+  claim every other in 0..@listed(side).size { result.has(other) == @are_rivals(side, at, other) }
+
   range_list(0, @listed(side).size).filter(other => @are_rivals(side, at, other))
 }
 

@@ -19,7 +19,7 @@ fn Search.new(groups: [Group], tolerances: [Tolerance]) -> Search {
   claim result.is_sound(tolerances.size) and identical(result.groups, groups)
   claim result.pending.is_empty() and every label in result.labels { label is none }
 
-  widths = tolerances.map(tolerance => F64(tolerance.most) - F64(tolerance.least) + 1.0)
+  widths = widths_of(tolerances)
   var index = Map<List<Value>, Tree>()
   by_key = entries_by_key(groups)
   for key, entries in by_key {

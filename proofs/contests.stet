@@ -191,6 +191,21 @@ spec fn Contest.is_among(self, cluster: Cluster, pass: Pass) -> Bool {
     }
 }
 
+spec fn Lookup.is_for(self, contenders: [List<Text>], tolerances: [Tolerance]) -> Bool {
+  locates(@positions, contenders)
+    and @index.axes == tolerances.size
+    and @index.spans.size == contenders.size
+    and every spans in @index.spans { are_spans_for(spans, tolerances) }
+}
+
+spec fn locates(positions: Map<Text, Size>, contenders: [List<Text>]) -> Bool {
+  opaque
+
+  every id: Text {
+    positions.get(id) == contenders.find_where(ids => ids.has(id))
+  }
+}
+
 spec fn are_ids_of(contenders: [List<Text>], groups: [Group]) -> Bool {
   contenders.size == groups.size
     and every at, group in groups { contenders[at] == ids_in(group.records) }

@@ -9,6 +9,8 @@ pub type Index { pub readonly spans: List<List<Span>>, pub readonly axes: Size, 
   claim every entry in @tree.entries() { is_listed(entry, @spans) }
   claim every position, spans in @spans { @tree.entries().has(Entry { position, spans }) }
 
+Index is Equal
+
 // `widths` says about how wide the windows will be on each axis. It only affects the speed.
 pub fn Index.new(take spans: List<List<Span>>, widths: [F64]) -> Index {
   proved require every own in spans { own.size == widths.size }
