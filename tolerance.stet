@@ -21,6 +21,8 @@ pub fn amount_within(field: Str, units: Int) -> Tolerance {
 pub fn amount_over(field: Str, least: Int, most: Int) -> Tolerance {
   require least <= most
 
+  claim result == Tolerance { field, measure: :amount, least, most }
+
   Tolerance { field, measure: :amount, least, most }
 }
 
@@ -36,6 +38,8 @@ pub fn days_within(field: Str, days: Int) -> Tolerance {
 // The right date is later than the left by least to most days. Below 0, it's earlier.
 pub fn days_later(field: Str, least: Int, most: Int) -> Tolerance {
   require least <= most
+
+  claim result == Tolerance { field, measure: :days, least, most }
 
   Tolerance { field, measure: :days, least, most }
 }
