@@ -3,7 +3,7 @@
 import pairing { Cell, Kind, Pass, Problem, Record, Side, Tolerance, Value, days_within, pair }
 import random { Rng }
 import ./helpers { january }
-import ./worlds { World, fields, world }
+import ./worlds { World, fields, pass_names, world }
 
 // Not every change is a mistake, since it may be to a field that no pass names.
 fn spoiled_world(seed: u64) -> World {
@@ -36,7 +36,7 @@ fn spoil_pass(edit passes: [Pass], edit rng: Rng) {
   edit pass = passes[rng.below(passes.size)]
   field = fields[rng.below(fields.size)]
   match rng.below(3) {
-    0 => pass.name = "p{rng.below(3)}"
+    0 => pass.name = pass_names[rng.below(3)]
     1 => pass.equal.push(field)
     else => pass.tolerances.push(days_within(field, 1))
   }

@@ -7,6 +7,9 @@ import ./helpers { january }
 
 pub const fields: List<Text> = ["customer", "van", "cents", "grams", "day"]
 
+// These are out of order, so that listing results by name differs from listing them by pass.
+pub const pass_names: List<Text> = ["p2", "p0", "p3", "p1"]
+
 pub data World { left: List<Record>, right: List<Record>, passes: List<Pass> }
 
 // Values are drawn from about as many choices as `variety`, so that candidates and rivals are both
@@ -15,7 +18,8 @@ pub fn world(seed: u64, most_records: Int, variety: Int) -> World {
   var rng = random.new(seed)
   left = records(edit rng, most_records, variety)
   right = records(edit rng, most_records, variety)
-  World { left, right, passes: List.filled_by(1 + rng.below(4), at => pass(edit rng, "p{at}")) }
+  passes = List.filled_by(1 + rng.below(4), at => pass(edit rng, pass_names[at]))
+  World { left, right, passes }
 }
 
 fn records(edit rng: Rng, most: Int, variety: Int) -> List<Record> {
