@@ -26,6 +26,14 @@ test "a tolerance includes both of its ends, and the residual is right minus lef
     == if 1 <= difference <= 5 { difference } else { none }
 }
 
+test "a range can lie wholly below 0" {
+  difference = each(-5..=1)
+  left = [cents("a", 100).date("day", january(10))]
+  right = [cents("x", 100 + difference).date("day", january(10 + difference))]
+  expect residual(left, right, each(amount_over("cents", -4, -2), days_later("day", -4, -2)))
+    == if -4 <= difference <= -2 { difference } else { none }
+}
+
 test "every tolerance has to be met, and each gets a residual" {
   pass = Pass { name: "p", tolerances: [days_within("day", 1), amount_within("cents", 5)] }
   right = [
