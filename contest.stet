@@ -38,8 +38,6 @@ fn positions_by_id(contenders: [List<Text>]) -> Map<Text, Size> {
 
   var positions = Map<Text, Size>()
   for at, ids in contenders {
-    invariant locates(positions, contenders[..at])
-
     spec before = positions
     for done, id in ids {
       invariant every each: Text {

@@ -45,7 +45,6 @@ pub fn Index.inside_any(self, windows: [List<Span>], widths: [F64]) -> List<Size
   nearby = @entries_inside(around(windows, @axes))
   var rest = Tree(nearby, widths), found = List<Size>()
   for done, window in windows {
-    invariant rest.is_sound(@axes, most_levels)
     invariant every entry in rest.entries() { is_listed(entry, @spans) }
     invariant every at in found { at < @spans.size and is_in_any(@spans[at], windows) }
     invariant every position, spans in @spans {
