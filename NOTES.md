@@ -7,6 +7,15 @@
   between. The price is that a later pass can't break a tie, so a tie-breaker has to come first.
 - **What is a group?** Here it's all the remaining records of one list that agree on some fields.
   The package doesn't search for a subset that happens to add up, since that would be a guess.
+- **May a group be matched without a record that's blank?** Here it may. Say an order of 100 has
+  deliveries of 100 and 50, and the second has no date. A pass that totals them and compares dates
+  matches the first with a residual of 0, and leaves the second over. The alternative is for the
+  whole group to sit the pass out.
+- **Must a field have one kind in both lists, even if they're never compared on it?** Here it must,
+  so grouping each list by its own "batch", a text in one and a date in the other, is refused. The
+  alternative is to check a field that's only in `totaled_by` within each list.
+- **Should a backwards tolerance be a `Problem`?** Here it panics where it's made, so a program that
+  reads its tolerances from a file has to check them first.
 
 ## Rules that must always hold
 1. Every record ends up in exactly one match, one contest or the leftovers.
@@ -25,8 +34,6 @@
   pass, and then by their first left id.
 - Input is checked against every pass before any runs, so a mistake in a late pass is refused even if
   no record would reach it. Fields that no pass names aren't checked.
-- A record with a blank that the pass needs is left out of its group, and the rest of the group is
-  totaled without it.
 - In a pass that groups a list, a record of that list is a candidate only as part of its group. A
   group that finds no candidate comes apart for the next pass.
 - A pass with no equal fields and no tolerances is allowed, and makes everything a candidate.

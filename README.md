@@ -60,7 +60,8 @@ A record has an id, which is unique in its list, and named fields that you set w
 
 `left` groups the other list in the same way, and a pass can group both. A group's amounts are
 totaled, and each of its dates must be within the tolerance of each date on the other side. Groups
-are formed from the records that remain, and no search is made for a subset that adds up.
+are formed from the records that remain, and no search is made for a subset that adds up. A record
+that sits the pass out isn't in its group's total, even if only its date is blank.
 
 ## The outcome
 - **`matches`** have their pass's name, the ids on each side, and a residual for each tolerance.
@@ -79,9 +80,13 @@ field has tolerances both as an amount and as a date, or if a pass that totals h
 before it starts, is a mistake in the calling code, and panics.
 
 ## Speed
-With a million records in each list, one pass took 2 to 15 seconds on one core, in about 2 GB with
+With a million records in each list, one pass took 2 to 15 seconds on one core, in 2 to 3 GB with
 the records. That includes lists with no equal field to go by, and lists whose records are all
 alike. `stet build bench/main.stet -o tmp/bench && tmp/bench 1000000` times those shapes.
+
+A contest keeps an index, so `candidates` and `rivals` look only at the contenders that are near the
+record. Asking both for each of a million records, with about a dozen answers each, took 11 seconds.
+If all n contenders are each other's rivals, each answer is n long, so print the contest itself.
 
 ## What's proved
 These hold for every call of `pair`. A lone record counts as a group of one.
@@ -101,14 +106,16 @@ These hold for every call of `pair`. A lone record counts as a group of one.
   `candidates` and `rivals` list exactly the right groups.
 - **Refusals.** Input is refused if, and only if, it has one of the mistakes above, and the `Problem`
   names a mistake that it really has.
-- **It never panics or loops forever,** whatever the amounts and dates. Nor do the outcome's methods.
+- **Records and tolerances** hold just the ids, values and limits that you built them with. Setting
+  a field leaves the others alone.
+- **`pair` never panics or loops forever,** whatever the amounts and dates. Nor do the outcome's
+  methods.
 
-The claims are at the top of `pair`, of `candidates` and `rivals`, and in proofs/order.stet and
-proofs/harms.stet. They're worded in the terms of rules.stet and mistakes.stet.
+The claims are at the top of the public functions, and in proofs/order.stet and proofs/harms.stet.
+Most of their terms are defined in rules.stet and mistakes.stet.
 
 ### Where the proofs stop
-- They start from the `Record` and `Pass` values that `pair` is given. Building those is only tested,
-  apart from `amount_within` and `days_within`.
+- The one on shuffling supposes that each record keeps its id.
 - A negative tolerance, or a range that ends before it starts, is checked at run time where it's
   made, and panics there.
 - They say nothing about time or memory. The package recurses at most 65 calls deep, and the caller
@@ -122,6 +129,7 @@ proofs/harms.stet. They're worded in the terms of rules.stet and mistakes.stet.
 - The order in which matches and contests are listed. A slow model that compares everything with
   everything checks the whole outcome, that order included, on generated lists. Those have blanks,
   empty texts, equal amounts, several tolerances on a field, and values at the ends of their ranges.
-- The methods that build a `Record`, `amount_over` and `days_later`, and a `Problem`'s wording.
-- That large lists of awkward shapes are paired quickly.
+- That changing the ids, or swapping the two lists, doesn't change who is paired with whom.
+- A `Problem`'s wording.
+- That large lists of awkward shapes are paired quickly, and that large contests answer quickly.
 - The demo.
