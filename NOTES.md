@@ -1,21 +1,7 @@
 # Notes
 
 ## Open questions
-- **Does a contested record go on to later passes?** SPEC.md says that passes run "over whatever
-  remains", and not whether a contested record remains. Here it doesn't. A looser pass could
-  otherwise give it to a worse candidate than the ones that a stricter pass refused to choose
-  between. The price is that a later pass can't break a tie, so a tie-breaker has to come first.
-- **What is a group?** Here it's all the remaining records of one list that agree on some fields.
-  The package doesn't search for a subset that happens to add up, since that would be a guess.
-- **May a group be matched without a record that's blank?** Here it may. Say an order of 100 has
-  deliveries of 100 and 50, and the second has no date. A pass that totals them and compares dates
-  matches the first with a residual of 0, and leaves the second over. The alternative is for the
-  whole group to sit the pass out.
-- **Must a field have one kind in both lists, even if they're never compared on it?** Here it must,
-  so grouping each list by its own "batch", a text in one and a date in the other, is refused. The
-  alternative is to check a field that's only in `totaled_by` within each list.
-- **Should a backwards tolerance be a `Problem`?** Here it panics where it's made, so a program that
-  reads its tolerances from a file has to check them first.
+None.
 
 ## Rules that must always hold
 1. Every record ends up in exactly one match, one contest or the leftovers.
@@ -28,8 +14,22 @@
 6. A contest has just the groups that chains of candidates join. A record with no candidate goes on
    to the next pass.
 7. Input is refused if it has a mistake, and only for one that it has. No input makes `pair` panic.
+8. A totaled group in a match or a contest has every remaining record that agrees with it on the
+   grouping fields, which are the pass's equal fields and any that its list is totaled by. No blank
+   ever makes a total leave one out.
 
 ## Other rules
+- If any record of a totaled group is blank in a field that has a tolerance in the pass, the whole
+  group sits the pass out. It's nobody's candidate or rival, and it comes apart for the next pass.
+- A record that's blank in a grouping field belongs to no group. It sits out alone and holds nothing
+  back, even if that field also has a tolerance. Nor is a group held back by a record that an
+  earlier pass matched or contested, or by a blank in a field that the pass doesn't name.
+- A totaled group is the whole group. No search is made for a subset that happens to add up, since
+  that would be a guess.
+- A contested record doesn't go on to later passes, where a looser one could give it to a worse
+  candidate. So a tie-breaker has to come first.
+- A field that a pass names has one kind in both lists, even if it's only in `totaled_by`.
+- A backwards tolerance is a mistake in the calling code, and panics where it's made.
 - Ids are sorted as text, byte by byte, so "10" comes before "9". Matches and contests are listed by
   pass, and then by their first left id.
 - Input is checked against every pass before any runs, so a mistake in a late pass is refused even if
