@@ -19,36 +19,54 @@ fn take_groups(edit records: List<read Record>, pass: Pass, side: Side) -> List<
   proved require all_suit(records, pass, side)
 
   claim identical(records_of(result), groups_in(old records, pass, side))
-  claim identical(records, (old records).filter(record => not takes_part(record, pass, side)))
+  claim every record: Record {
+    is_among(record, records)
+      == (is_among(record, old records) and not takes_part(record, old records, pass, side))
+  }
+
   claim are_summaries(result, pass)
   claim every id: Text {
     count_in_groups(result, id) + count_id(records, id) == count_id(old records, id)
   }
 
-  fields = pass.fields(side)
-  taking_part = records.filter(record => not is_blank_in_any(record, fields))
+  fields = pass.group_fields(side)
+  groupable = records.filter(record => not is_blank_in_any(record, fields))
   records.retain(record => is_blank_in_any(record, fields))
-  prove every record in taking_part {
-    is_comparable(record, pass) and has_fields(record, shared_fields(pass, side))
-  } by {
-    taking_part_is_comparable(record, pass, side)
-  }
-
-  groups_of(batches(taking_part, pass, side), pass)
+  groups_of(batches(groupable, pass, side), pass, edit records)
 }
 
-fn groups_of(take batches: List<List<read Record>>, pass: Pass) -> List<Group> {
+// A batch sits out whole if any of it is blank in a field that has a tolerance. Totaling the rest
+// would hide a real difference.
+fn groups_of(
+  take batches: List<List<read Record>>,
+  pass: Pass,
+  edit sitting_out: List<read Record>,
+) -> List<Group> {
   from batches
 
   proved require every batch in batches { is_batch(batch, pass) }
 
-  claim identical(records_of(result), old batches) and are_summaries(result, pass)
-  claim every id: Text {
-    count_in_groups(result, id) == (old batches).sum(batch => count_id(batch, id))
+  claim identical(records_of(result), (old batches).filter(batch => is_complete(batch, pass)))
+  claim are_summaries(result, pass)
+  claim every record: Record {
+    is_among(record, sitting_out)
+      == (is_among(record, old sitting_out) or is_held_back(record, old batches, pass))
   }
 
+  claim every id: Text {
+    count_in_groups(result, id) + count_id(sitting_out, id)
+      == (old batches).sum(batch => count_id(batch, id)) + count_id(old sitting_out, id)
+  }
+
+  fields = pass.tolerance_fields()
   var groups = List<Group>()
-  for batch in take batches { groups.push(Group(batch, pass)) }
+  for batch in take batches {
+    if batch.any(record => is_blank_in_any(record, fields)) {
+      sitting_out.append(batch)
+    } else {
+      groups.push(Group(batch, pass))
+    }
+  }
 
   groups
 }
@@ -122,7 +140,7 @@ fn put_back(take groups: List<Group>, edit records: List<read Record>) {
 fn Group.new(take records: List<read Record>, pass: Pass) -> Group {
   from records
 
-  proved require is_batch(records, pass)
+  proved require is_batch(records, pass), is_complete(records, pass)
 
   claim identical(result.records, old records) and result.is_summary(pass)
 

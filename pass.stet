@@ -3,7 +3,8 @@
 part of pairing
 
 // One rule. A left record and a right one are candidates for each other if they meet all of it. A
-// record sits out any pass that names a field in which it's blank.
+// record sits out any pass that names a field in which it's blank. If that field has a tolerance,
+// and isn't one that the record is grouped by, its whole group sits out too.
 pub data Pass {
   // The outcome refers to the pass by this name.
   name: Text,
@@ -40,9 +41,11 @@ fn Pass.group_fields(self, side: Side) -> List<Text> {
   }
 }
 
+fn Pass.tolerance_fields(self) -> List<Text> { @tolerances.map(tolerance => tolerance.field) }
+
 // Every field that the pass reads from this side's records.
 fn Pass.fields(self, side: Side) -> List<Text> {
   claim result == named_fields(self, side)
 
-  @group_fields(side) + @tolerances.map(tolerance => tolerance.field)
+  @group_fields(side) + @tolerance_fields()
 }

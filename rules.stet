@@ -54,7 +54,8 @@ pub spec fn Remaining.after(self, pass: Pass) -> Remaining {
 
 pub spec fn outlasting(records: [read Record], round: Round, side: Side) -> [read Record] {
   records.filter(
-    record => not takes_part(record, round.pass, side) or round.leaves_unpaired(side, record)
+    record => not takes_part(record, records, round.pass, side)
+      or round.leaves_unpaired(side, record)
   )
 }
 
@@ -62,15 +63,48 @@ pub spec fn Remaining.round(self, pass: Pass) -> Round {
   Round { pass, left: groups_in(@left, pass, :left), right: groups_in(@right, pass, :right) }
 }
 
-// The groups that a pass makes of one list's records, in the order of their first records.
+// The groups that a pass compares from one list's records, in the order of their first records.
 pub spec fn groups_in(records: [read Record], pass: Pass, side: Side) -> [[read Record]] {
-  gathered(records.filter(record => takes_part(record, pass, side)), pass, side)
+  gathered(records.filter(record => is_groupable(record, pass, side)), pass, side)
+    .filter(group => is_complete(group, pass))
 }
 
-pub spec fn takes_part(record: Record, pass: Pass, side: Side) -> Bool {
+// A record that's blank in a grouping field belongs to no group.
+pub spec fn is_groupable(record: Record, pass: Pass, side: Side) -> Bool {
   opaque
 
-  every field in named_fields(pass, side) { is_known(record, field) }
+  every field in shared_fields(pass, side) { is_known(record, field) }
+}
+
+// Whether none of the group is blank in a field that has a tolerance.
+pub spec fn is_complete(group: [read Record], pass: Pass) -> Bool {
+  opaque
+
+  every record in group { is_measurable(record, pass) }
+}
+
+pub spec fn is_measurable(record: Record, pass: Pass) -> Bool {
+  opaque
+
+  every tolerance in pass.tolerances { is_known(record, tolerance.field) }
+}
+
+// Whether one of these remaining records is in a group that the pass compares. Its own blanks keep
+// it out, and in a list that's totaled, so do those of the records that agree with it.
+pub spec fn takes_part(record: Record, records: [read Record], pass: Pass, side: Side) -> Bool {
+  opaque
+
+  is_groupable(record, pass, side)
+    and is_measurable(record, pass)
+    and (grouping_of(pass, side) is :singly or every other in records {
+      if agree(other, record, shared_fields(pass, side)) { is_measurable(other, pass) }
+    })
+}
+
+pub spec fn agree(a: Record, b: Record, fields: [Text]) -> Bool {
+  opaque
+
+  every field in fields { a.fields.get(field) == b.fields.get(field) }
 }
 
 pub spec fn is_known(record: Record, field: Str) -> Bool {

@@ -22,12 +22,13 @@ spec fn all_suit(records: [read Record], pass: Pass, side: Side) -> Bool {
   every record in records { suits(record, pass, side) }
 }
 
-// Whether the record has all that a group's key and spans are made of.
+// Whether the record has all that a group's key and spans are made of, unless it's blank there.
 spec fn is_comparable(record: Record, pass: Pass) -> Bool {
   opaque
 
-  has_fields(record, pass.equal)
-    and every tolerance in pass.tolerances { has_number(record, tolerance.field) }
+  has_fields(record, pass.equal) and every tolerance in pass.tolerances {
+    has_number(record, tolerance.field) or not is_known(record, tolerance.field)
+  }
 }
 
 spec fn Remaining.suit(self, passes: [Pass]) -> Bool {
@@ -75,10 +76,4 @@ proof fn sound_record_suits(input: Input, record: Record, pass: Pass, side: Side
     cell = Cell { side, id: record.id, field: tolerance.field }
     prove not input.has(:wrong_kind(cell, tolerance.needs()))
   }
-}
-
-proof fn taking_part_is_comparable(record: Record, pass: Pass, side: Side) {
-  require suits(record, pass, side), takes_part(record, pass, side)
-
-  claim is_comparable(record, pass) and has_fields(record, shared_fields(pass, side))
 }

@@ -97,9 +97,9 @@ proof fn allowed_match_has_no_strangers(
 pub proof fn no_rival_is_hidden(records: [read Record], pass: Pass, side: Side) {
   groups = groups_in(records, pass, side)
 
-  // No record sits out without a blank, or takes part with one.
+  // No record sits out without a blank in it or its group, or takes part with one.
   claim every record in records {
-    takes_part(record, pass, side) == any group in groups { is_among(record, group) }
+    takes_part(record, records, pass, side) == any group in groups { is_among(record, group) }
   }
 
   // Records aren't lumped together in a pass that takes them singly.
@@ -112,8 +112,7 @@ pub proof fn no_rival_is_hidden(records: [read Record], pass: Pass, side: Side) 
     every group in groups {
       every member in group {
         every other in records {
-          is_among(other, group)
-            == (takes_part(other, pass, side) and agree(other, member, shared_fields(pass, side)))
+          is_among(other, group) == agree(other, member, shared_fields(pass, side))
         }
       }
     }
@@ -121,7 +120,7 @@ pub proof fn no_rival_is_hidden(records: [read Record], pass: Pass, side: Side) 
 
   members_take_part(records, pass, side)
   fields = shared_fields(pass, side)
-  present = records.filter(record => takes_part(record, pass, side))
+  present = records.filter(record => is_groupable(record, pass, side))
   values_decide_agreement(present, fields)
 
   if grouping_of(pass, side) is not :singly { members_share_values(present, pass, side) }
@@ -131,11 +130,13 @@ proof fn members_take_part(records: [read Record], pass: Pass, side: Side) {
   groups = groups_in(records, pass, side)
 
   claim every group in groups {
-    every member in group { is_among(member, records) and takes_part(member, pass, side) }
+    every member in group {
+      is_among(member, records) and takes_part(member, records, pass, side)
+    }
   }
 
   claim every record in records {
-    if takes_part(record, pass, side) {
+    if takes_part(record, records, pass, side) {
       any group in groups { is_among(record, group) }
     }
   }
@@ -165,10 +166,4 @@ proof fn values_decide_agreement(records: [read Record], fields: [Text]) {
       (values_in(a, fields) == values_in(b, fields)) == agree(a, b, fields)
     }
   }
-}
-
-spec fn agree(a: Record, b: Record, fields: [Text]) -> Bool {
-  opaque
-
-  every field in fields { a.fields.get(field) == b.fields.get(field) }
 }

@@ -8,6 +8,10 @@ spec fn is_in_groups(record: Record, groups: [Group]) -> Bool {
   any group in groups { is_among(record, group.records) }
 }
 
+spec fn is_held_back(record: Record, batches: [[read Record]], pass: Pass) -> Bool {
+  any batch in batches { is_among(record, batch) and not is_complete(batch, pass) }
+}
+
 // Whether the record is in a cluster that has no group on the other side.
 spec fn is_one_sided(record: Record, clusters: [Cluster], side: Side) -> Bool {
   any cluster in clusters {
@@ -105,7 +109,7 @@ proof fn sorting_restores_order(
   require every id: Text { count_id(after, id) <= count_id(before, id) }
   require every record: Record {
     is_among(record, after)
-      == ((is_among(record, before) and not takes_part(record, round.pass, side))
+      == ((is_among(record, before) and not takes_part(record, before, round.pass, side))
         or round.leaves_unpaired(side, record))
   }
 

@@ -96,11 +96,10 @@ fn agree(a: Record, b: Record, fields: [Text]) -> Bool {
 fn groups(records: [Record], pass: Pass, grouping: Grouping) -> List<List<Record>> {
   var shared = copy pass.equal
   if grouping is :totaled_by(fields) { shared += fields }
-  needed = shared + pass.tolerances.map(tolerance => tolerance.field)
 
   var found = List<List<Record>>()
   for record in records {
-    if needed.any(field => record.fields[field] is :blank | :text("")) { continue }
+    if shared.any(field => is_blank(record, field)) { continue }
     if grouping is not :singly
         and found.find_where(group => agree(group[0], record, shared)) is some(at) {
       found[at].push(record)
@@ -109,8 +108,14 @@ fn groups(records: [Record], pass: Pass, grouping: Grouping) -> List<List<Record
     }
   }
 
+  for tolerance in pass.tolerances {
+    found.retain(group => not group.any(record => is_blank(record, tolerance.field)))
+  }
+
   found
 }
+
+fn is_blank(record: Record, field: Str) -> Bool { record.fields[field] is :blank | :text("") }
 
 // The groups on each side that can be reached from a left one, going from candidate to candidate.
 fn linked_to(

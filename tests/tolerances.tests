@@ -60,9 +60,11 @@ test "a record with one candidate is contested if that candidate has another" {
     == "p: c = z; p: a,b ? x,y; leftovers: d /"
 }
 
-test "amounts are totaled, with returns and without blanks" {
-  right = [cents("w", 70), cents("x", 40), cents("y", -11), Record("z").blank("cents")]
-  expect residual([cents("a", 60), cents("b", 40)], right, amount_within("cents", 1)) == -1
+test "amounts are totaled, with returns, unless one is blank" {
+  left = [cents("a", 60), cents("b", 40)]
+  right = [cents("w", 70), cents("x", 40), cents("y", -11)]
+  expect residual(left, right, amount_within("cents", 1)) == -1
+  expect residual(left, right + [Record("z").blank("cents")], amount_within("cents", 1)) is none
 }
 
 test "a grouped record isn't a candidate by itself" {
