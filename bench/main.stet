@@ -17,6 +17,8 @@ type Shape =
   | crowded
   // Each list has ten groups.
   | batches
+  // The records form groups of two, and one group in four has a blank date.
+  | blanks
 
 type UsageError {}
 
@@ -49,14 +51,16 @@ fn record(shape: Shape, at: Int, offset: Int, edit rng: Rng) -> Record {
     :chain => (0, at * 10 + offset * 5, 0)
     :crowded => if at % 2 == 0 { (0, -999, at) } else { (0, at * 10, -99) }
     :batches => (at % 10, 999, offset)
+    :blanks => (at / 2, 999, offset)
   }
 
   date = Date.from_day_number(day % 2_000_000)
-  Record("{at}").text("reference", "R{reference}").amount("cents", cents).date("day", date)
+  undated = Record("{at}").text("reference", "R{reference}").amount("cents", cents)
+  if shape == :blanks and at % 8 == 0 { undated.blank("day") } else { undated.date("day", date) }
 }
 
 fn pass(shape: Shape) -> Pass {
   tolerances = [amount_within("cents", 5), days_within("day", 1)]
   near = Pass { name: "near", equal: ["reference"], tolerances }
-  if shape == :batches { Pass { ..near, left: :totaled, right: :totaled } } else { near }
+  if shape is :batches | :blanks { Pass { ..near, left: :totaled, right: :totaled } } else { near }
 }

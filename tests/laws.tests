@@ -1,6 +1,6 @@
 // Laws that follow from refusing to guess. They need neither the model nor rules.stet to be right.
 
-import pairing { Outcome, Pass, Tolerance }
+import pairing { Outcome, Pass, Record, Side, Tolerance }
 import ./worlds { World, world }
 
 // A match, a contest or the leftovers, with nothing left of the order in which it was listed.
@@ -50,4 +50,39 @@ test "neither list is favored" (seed: u64) {
     == places(given.outcome(), id => id)
       .map(place => Place { ..place, left: place.right, right: place.left })
       .sorted()
+}
+
+// One side's groups in the matches and contests of a pass.
+fn decided_groups(outcome: Outcome, pass: Pass, side: Side) -> List<List<Text>> {
+  matches = outcome.matches.filter(m => m.pass == pass.name)
+  contests = outcome.contests.filter(c => c.pass == pass.name)
+  match side {
+    :left => matches.map(m => m.left) + contests.flat_map(c => c.left)
+    :right => matches.map(m => m.right) + contests.flat_map(c => c.right)
+  }
+}
+
+fn expect_whole_groups(given: World, side: Side) {
+  outcome = given.outcome()
+  var remaining: List<Record> = if side == :left { copy given.left } else { copy given.right }
+  for pass in given.passes {
+    groups = decided_groups(outcome, pass, side)
+    grouping = if side == :left { pass.left } else { pass.right }
+    fields = if grouping is :totaled_by(more) { pass.equal + more } else { pass.equal }
+    if grouping is not :singly {
+      for ids in groups {
+        first = remaining.first_where(record => record.id == ids[0]) else panic("it remained")
+        alike = remaining.filter(other => fields.all(f => other.fields[f] == first.fields[f]))
+        expect ids == alike.map(record => record.id).sorted()
+      }
+    }
+
+    remaining.retain(record => not groups.any(ids => ids.has(record.id)))
+  }
+}
+
+test "a total never leaves out a remaining record that agrees with it" (seed: u64) {
+  for step in 0..10 {
+    for side in Side.all { expect_whole_groups(world(seed +% u64(step), 12, 4), side) }
+  }
 }

@@ -44,6 +44,23 @@ test "many groups start too early, among many that end too late" {
   expect parcels_left_over([6, 10, 10, 14]) == size
 }
 
+test "many blanks hold back many small groups, or a few large ones" {
+  group_size = each(2, size / 4)
+
+  // In every other group, all but the first record are undated.
+  records = List.filled_by(size, at => {
+    group = at / group_size
+    record = line(at, 50, 10).text("van", "{group}")
+    if group % 2 == 0 and at % group_size > 0 { record.blank("day") } else { record }
+  })
+
+  tolerances = [amount_within("cents", 0), days_within("day", 3)]
+  pass = Pass { name: "by van", equal: ["van"], tolerances, left: :totaled, right: :totaled }
+  outcome = pair(records, records, [pass])
+  expect outcome.matches.size == size / group_size / 2
+  expect outcome.leftovers.left.size == size / 2 and outcome.leftovers.right.size == size / 2
+}
+
 test "many records are ruled out by tolerances that have no upper limit" {
   orders = List.filled_by(size, at => line(at, at, 10).amount("grams", 500))
 
