@@ -32,6 +32,12 @@ fn take_groups(edit records: List<read Record>, pass: Pass, side: Side) -> List<
   fields = pass.group_fields(side)
   groupable = records.filter(record => not is_blank_in_any(record, fields))
   records.retain(record => is_blank_in_any(record, fields))
+  prove identical(groupable, (old records).filter(record => is_groupable(record, pass, side)))
+  prove every record in groupable {
+    is_comparable(record, pass) and has_fields(record, shared_fields(pass, side))
+  }
+
+  proof completeness_decides(old records, pass, side)
   groups_of(batches(groupable, pass, side), pass, edit records)
 }
 
@@ -46,7 +52,7 @@ fn groups_of(
 
   proved require every batch in batches { is_batch(batch, pass) }
 
-  claim identical(records_of(result), (old batches).filter(batch => is_complete(batch, pass)))
+  claim identical(records_of(result), complete_groups(old batches, pass))
   claim are_summaries(result, pass)
   claim every record: Record {
     is_among(record, sitting_out)
@@ -60,7 +66,23 @@ fn groups_of(
 
   fields = pass.tolerance_fields()
   var groups = List<Group>()
-  for batch in take batches {
+  for at, batch in take batches {
+    invariant identical(records_of(groups), complete_groups((old batches)[..at], pass))
+    invariant are_summaries(groups, pass)
+    invariant every record: Record {
+      is_among(record, sitting_out)
+        == (is_among(record, old sitting_out) or is_held_back(record, (old batches)[..at], pass))
+    }
+
+    invariant every id: Text {
+      count_in_groups(groups, id) + count_id(sitting_out, id)
+        == (old batches)[..at].sum(done => count_id(done, id)) + count_id(old sitting_out, id)
+    }
+
+    prove is_complete(batch, pass) == every record in batch {
+      every field in fields { is_known(record, field) }
+    }
+
     if batch.any(record => is_blank_in_any(record, fields)) {
       sitting_out.append(batch)
     } else {

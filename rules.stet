@@ -65,8 +65,26 @@ pub spec fn Remaining.round(self, pass: Pass) -> Round {
 
 // The groups that a pass compares from one list's records, in the order of their first records.
 pub spec fn groups_in(records: [read Record], pass: Pass, side: Side) -> [[read Record]] {
-  gathered(records.filter(record => is_groupable(record, pass, side)), pass, side)
-    .filter(group => is_complete(group, pass))
+  groupable = records.filter(record => is_groupable(record, pass, side))
+  complete_groups(gathered(groupable, pass, side), pass)
+}
+
+// This is a `filter`, which can't be given lists that have no size limit.
+pub spec fn complete_groups(groups: [[read Record]], pass: Pass) -> [[read Record]] {
+  claim every kept in result {
+    is_complete(kept, pass) and any group in groups { identical(group, kept) }
+  }
+
+  claim every group in groups {
+    if is_complete(group, pass) {
+      any kept in result { identical(kept, group) }
+    }
+  }
+
+  if groups.size == 0 { return [] }
+  last = groups[groups.size - 1]
+  before = complete_groups(groups[..groups.size - 1], pass)
+  if is_complete(last, pass) { before + [last] } else { before }
 }
 
 // A record that's blank in a grouping field belongs to no group.

@@ -119,11 +119,7 @@ pub proof fn no_rival_is_hidden(records: [read Record], pass: Pass, side: Side) 
   }
 
   members_take_part(records, pass, side)
-  fields = shared_fields(pass, side)
-  present = records.filter(record => is_groupable(record, pass, side))
-  values_decide_agreement(present, fields)
-
-  if grouping_of(pass, side) is not :singly { members_share_values(present, pass, side) }
+  if grouping_of(pass, side) is not :singly { members_agree(records, pass, side) }
 }
 
 proof fn members_take_part(records: [read Record], pass: Pass, side: Side) {
@@ -139,6 +135,69 @@ proof fn members_take_part(records: [read Record], pass: Pass, side: Side) {
     if takes_part(record, records, pass, side) {
       any group in groups { is_among(record, group) }
     }
+  }
+
+  completeness_decides(records, pass, side)
+}
+
+// Each record that can be grouped is gathered, and takes part just if its batch is complete.
+proof fn completeness_decides(records: [read Record], pass: Pass, side: Side) {
+  all = gathered(records.filter(record => is_groupable(record, pass, side)), pass, side)
+
+  claim every batch in all {
+    every member in batch {
+      is_among(member, records)
+        and takes_part(member, records, pass, side) == is_complete(batch, pass)
+    }
+  }
+
+  claim every record in records {
+    if is_groupable(record, pass, side) {
+      any batch in all { is_among(record, batch) }
+    }
+  }
+
+  prove every batch in all {
+    every member in batch {
+      is_among(member, records) and is_groupable(member, pass, side)
+    }
+  }
+
+  if grouping_of(pass, side) is not :singly { members_agree(records, pass, side) }
+}
+
+proof fn members_agree(records: [read Record], pass: Pass, side: Side) {
+  require grouping_of(pass, side) is not :singly
+
+  groupable = records.filter(record => is_groupable(record, pass, side))
+  fields = shared_fields(pass, side)
+
+  claim every batch in gathered(groupable, pass, side) {
+    every member in batch {
+      every other in records { is_among(other, batch) == agree(other, member, fields) }
+    }
+  }
+
+  values_decide_agreement(groupable, fields)
+  members_share_values(groupable, pass, side)
+  prove every member in groupable {
+    every other in records {
+      if agree(other, member, fields) { is_groupable(other, pass, side) }
+    }
+  }
+
+  prove every batch in gathered(groupable, pass, side) {
+    every member in batch { is_among(member, groupable) }
+  }
+
+  prove every batch in gathered(groupable, pass, side) {
+    every member in batch {
+      every other in groupable { is_among(other, batch) == agree(other, member, fields) }
+    }
+  }
+
+  prove every other in records {
+    is_among(other, groupable) == is_groupable(other, pass, side)
   }
 }
 
