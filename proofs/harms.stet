@@ -93,6 +93,121 @@ proof fn allowed_match_has_no_strangers(
   }
 }
 
+// No total in a match or a contest leaves out a remaining record that agrees with it, whatever is
+// blank.
+pub proof fn no_total_is_partial(left: [Record], right: [Record], passes: [Pass]) {
+  start = Remaining.at_start(left, right)
+
+  claim if pair(left, right, passes) returns outcome {
+    every found in outcome.matches {
+      any at, pass in passes { found.has_whole_groups(start.after_all(passes[..at]), pass) }
+    }
+  }
+
+  claim if pair(left, right, passes) returns outcome {
+    every contest in outcome.contests {
+      any at, pass in passes {
+        contest.has_whole_groups(start.after_all(passes[..at]), pass)
+      }
+    }
+  }
+
+  prove every at, round in start.rounds(passes) {
+    (every found: Match {
+      if round.allows_match(found) {
+        found.has_whole_groups(start.after_all(passes[..at]), passes[at])
+      }
+    })
+      and every contest: Contest {
+        if round.allows_contest(contest) {
+          contest.has_whole_groups(start.after_all(passes[..at]), passes[at])
+        }
+      }
+  } by {
+    allowed_groups_are_whole(start.after_all(passes[..at]), passes[at])
+  }
+}
+
+pub spec fn Match.has_whole_groups(self, remaining: Remaining, pass: Pass) -> Bool {
+  opaque
+
+  @pass == pass.name
+    and is_whole(@left, remaining.left, pass, :left)
+    and is_whole(@right, remaining.right, pass, :right)
+}
+
+pub spec fn Contest.has_whole_groups(self, remaining: Remaining, pass: Pass) -> Bool {
+  opaque
+
+  @pass == pass.name
+    and (every ids in @left { is_whole(ids, remaining.left, pass, :left) })
+    and every ids in @right { is_whole(ids, remaining.right, pass, :right) }
+}
+
+// Whether each id is of a record that has no blank for a tolerance to meet and, if the list is
+// totaled, is listed with all of those that agree with it.
+pub spec fn is_whole(ids: [Text], records: [read Record], pass: Pass, side: Side) -> Bool {
+  opaque
+
+  every id in ids {
+    any member in records {
+      member.id == id
+        and (every tolerance in pass.tolerances { is_known(member, tolerance.field) })
+        and (grouping_of(pass, side) is :singly or every other in records {
+          if agree(other, member, shared_fields(pass, side)) { ids.has(other.id) }
+        })
+    }
+  }
+}
+
+proof fn allowed_groups_are_whole(remaining: Remaining, pass: Pass) {
+  round = remaining.round(pass)
+
+  claim every found: Match {
+    if round.allows_match(found) { found.has_whole_groups(remaining, pass) }
+  }
+
+  claim every contest: Contest {
+    if round.allows_contest(contest) { contest.has_whole_groups(remaining, pass) }
+  }
+
+  groups_are_whole(remaining.left, pass, :left)
+  groups_are_whole(remaining.right, pass, :right)
+}
+
+proof fn groups_are_whole(records: [read Record], pass: Pass, side: Side) {
+  claim every group in groups_in(records, pass, side) {
+    is_whole(ids_in(group), records, pass, side)
+  }
+
+  members_take_part(records, pass, side)
+  no_rival_is_hidden(records, pass, side)
+  prove every group in groups_in(records, pass, side) {
+    is_whole(ids_in(group), records, pass, side)
+  } by {
+    group_is_whole(group, records, pass, side)
+  }
+}
+
+proof fn group_is_whole(group: [read Record], records: [read Record], pass: Pass, side: Side) {
+  require is_complete(group, pass), every member in group { is_among(member, records) }
+  require grouping_of(pass, side) is :singly or every member in group {
+    every other in records {
+      if agree(other, member, shared_fields(pass, side)) { is_among(other, group) }
+    }
+  }
+
+  claim is_whole(ids_in(group), records, pass, side)
+
+  prove every other in records {
+    if is_among(other, group) { ids_in(group).has(other.id) }
+  }
+
+  prove every member in group {
+    every tolerance in pass.tolerances { is_known(member, tolerance.field) }
+  }
+}
+
 // No way of grouping can hide a rival.
 pub proof fn no_rival_is_hidden(records: [read Record], pass: Pass, side: Side) {
   groups = groups_in(records, pass, side)
