@@ -67,16 +67,9 @@ fn groups_of(
   fields = pass.tolerance_fields()
   var groups = List<Group>()
   for at, batch in take batches {
-    invariant identical(records_of(groups), complete_groups((old batches)[..at], pass))
-    invariant are_summaries(groups, pass)
     invariant every record: Record {
       is_among(record, sitting_out)
         == (is_among(record, old sitting_out) or is_held_back(record, (old batches)[..at], pass))
-    }
-
-    invariant every id: Text {
-      count_in_groups(groups, id) + count_id(sitting_out, id)
-        == (old batches)[..at].sum(done => count_id(done, id)) + count_id(old sitting_out, id)
     }
 
     prove is_complete(batch, pass) == every record in batch {

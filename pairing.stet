@@ -106,13 +106,14 @@ fn pair_in_order(
   check_fields(progress.left, progress.right, passes)
   proof sound_fields_suit(input)
   for at, pass in passes {
-    // What remains, and what's decided, is just what the rules say of the passes so far.
+    // What remains is just what the rules say of the passes so far.
     invariant identical(progress.remaining(), start.after_all(passes[..at]))
+
+    // So is what's decided.
     invariant are_results_of(progress.matches, progress.contests, start.rounds(passes[..at]))
 
     // What the checks found of all the records is still true of the remaining ones.
     invariant progress.remaining().suit(passes)
-    invariant ids_rise(progress.left) and ids_rise(progress.right)
 
     spec before = progress
     proof the_rest_suit(before.remaining(), passes, at)

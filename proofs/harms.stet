@@ -181,7 +181,6 @@ proof fn groups_are_whole(records: [read Record], pass: Pass, side: Side) {
   }
 
   members_take_part(records, pass, side)
-  no_rival_is_hidden(records, pass, side)
   prove every group in groups_in(records, pass, side) {
     is_whole(ids_in(group), records, pass, side)
   } by {
@@ -198,14 +197,6 @@ proof fn group_is_whole(group: [read Record], records: [read Record], pass: Pass
   }
 
   claim is_whole(ids_in(group), records, pass, side)
-
-  prove every other in records {
-    if is_among(other, group) { ids_in(group).has(other.id) }
-  }
-
-  prove every member in group {
-    every tolerance in pass.tolerances { is_known(member, tolerance.field) }
-  }
 }
 
 // No way of grouping can hide a rival.
