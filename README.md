@@ -60,8 +60,13 @@ A record has an id, which is unique in its list, and named fields that you set w
 
 `left` groups the other list in the same way, and a pass can group both. A group's amounts are
 totaled, and each of its dates must be within the tolerance of each date on the other side. Groups
-are formed from the records that remain, and no search is made for a subset that adds up. A record
-that sits the pass out isn't in its group's total, even if only its date is blank.
+are formed from the records that remain, and no search is made for a subset that adds up.
+
+**A group with a blank in it sits out whole.** If any of its records is blank in a field that has a
+tolerance in the pass, the group is nobody's candidate or rival, and comes apart for the next pass.
+So an undated delivery can't make the rest of its order look exact. But a record that's blank in a
+grouping field, which is one in `equal` or in its list's `totaled_by`, belongs to no group. It sits
+out alone and holds nothing back, even if that field also has a tolerance.
 
 ## The outcome
 - **`matches`** have their pass's name, the ids on each side, and a residual for each tolerance.
@@ -96,8 +101,12 @@ These hold for every call of `pair`. A lone record counts as a group of one.
 - **The passes run in order.** Each gets just the records that had no candidate in any earlier one,
   and the leftovers are those that had none in any.
 - **Groups.** A record sits out a pass if, and only if, it's blank in a field that the pass names
-  for its list. The others stand alone, or if the pass totals, with all of those that agree with
-  them.
+  for its list, or the pass totals that list and a remaining record that agrees with it on the
+  grouping fields is blank in a field that has a tolerance. The others stand alone, or if the pass
+  totals, with just those that agree with them.
+- **No partial totals.** A totaled group in a match or a contest has every remaining record that
+  agrees with it on the grouping fields, and none of them is blank in a field that has a tolerance
+  in that pass.
 - **Matches.** Two groups are matched if, and only if, each is the other's sole candidate in that
   pass. Candidates have equal fields and are within every tolerance. A match has the right pass and
   ids, and its residuals are the exact differences between totals and the widest gaps between dates.

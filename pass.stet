@@ -3,8 +3,8 @@
 part of pairing
 
 // One rule. A left record and a right one are candidates for each other if they meet all of it. A
-// record sits out any pass that names a field in which it's blank. If that field has a tolerance,
-// and isn't one that the record is grouped by, its whole group sits out too.
+// record sits out any pass that names a field in which it's blank, and so does the rest of its
+// group. One that's blank in a field that it would be grouped by has no group.
 pub data Pass {
   // The outcome refers to the pass by this name.
   name: Text,
