@@ -6,10 +6,12 @@ part of pairing
 type Cluster { left: List<Group> = [], right: List<Group> = [] }
 
 // Each group goes in one cluster. The clusters are in the order of their first left groups.
+// Without links, candidates are found by their keys and spans.
 fn clusters_of(
   take left: List<Group>,
   take right: List<Group>,
   tolerances: [Tolerance],
+  links: Links?,
 ) -> List<Cluster> {
   from left, right
 
@@ -32,7 +34,7 @@ fn clusters_of(
 
   claim graph.keeps_lone_groups_apart(result)
 
-  labels = label_clusters(left, right, tolerances)
+  labels = label_clusters(left, right, tolerances, links)
   var clusters = List.filled(labels.count + 1, Cluster {})
   for at, group in take left {
     invariant clusters.size == labels.count + 1
@@ -78,7 +80,7 @@ type Labels { left: List<Size>, right: List<Size>, count: Size }
 // Starts from each left group in turn, and spreads its label to its candidates, to theirs, and so
 // on. A group leaves the index when it's found, so n identical records on each side take about n
 // steps, although there are n * n pairs of candidates.
-fn label_clusters(left: [Group], right: [Group], tolerances: [Tolerance]) -> Labels {
+fn label_clusters(left: [Group], right: [Group], tolerances: [Tolerance], links: Links?) -> Labels {
   proved require have_spans(left, tolerances), have_spans(right, tolerances)
 
   spec graph = Graph { left, right, tolerances }
@@ -105,7 +107,7 @@ fn label_clusters(left: [Group], right: [Group], tolerances: [Tolerance]) -> Lab
       invariant turn + lefts.unfinished() + rights.unfinished() <= left.size + right.size
 
       if lefts.pending.pop() is some(at) {
-        rights.reach_within(left[at].key, window_of(tolerances, :left, left[at].spans), count)
+        rights.reach_candidates(:left, left, at, tolerances, links, count)
       } else if rights.pending.pop() is some(at) {
         // A right group with just one candidate was reached from it, so it adds nothing.
         prove every i, label in lefts.labels {
@@ -113,7 +115,7 @@ fn label_clusters(left: [Group], right: [Group], tolerances: [Tolerance]) -> Lab
         }
 
         spec before = lefts.labels
-        lefts.reach_within(right[at].key, window_of(tolerances, :right, right[at].spans), count)
+        lefts.reach_candidates(:right, right, at, tolerances, links, count)
         proof spreading_joins(graph, before, lefts.labels, at, count)
         prove every i, label in lefts.labels {
           label == before[i] or (before[i] is none and graph.links(i, at))

@@ -42,7 +42,8 @@ fn decide(take left: List<Group>, take right: List<Group>, pass: Pass) -> Progre
 
   spec graph = Graph { left: lefts, right: rights, tolerances: pass.tolerances }
   proof links_are_candidates(graph, pass)
-  clusters = clusters_of(left, right, pass.tolerances)
+  links = pass.combining()?.links(left, right, pass.tolerances)
+  clusters = clusters_of(left, right, pass.tolerances, links)
   spec all = clusters
   decided = settle(clusters, pass)
   prove every contest in decided.contests {
@@ -94,7 +95,10 @@ fn settle(take clusters: List<Cluster>, pass: Pass) -> Progress {
 
     match verdict(cluster.left.size, cluster.right.size) {
       :matched => progress.matches.push(Match.between(cluster.left[0], cluster.right[0], pass))
-      :contested => progress.contests.push(Contest.among(cluster, pass))
+      :contested => match cluster.sole_fit(pass) {
+        some(found) => progress.matches.push(found)
+        none => progress.contests.push(Contest.among(cluster, pass))
+      }
       :unpaired => {
         put_back(cluster.left, edit progress.left)
         put_back(cluster.right, edit progress.right)
@@ -107,7 +111,7 @@ fn settle(take clusters: List<Cluster>, pass: Pass) -> Progress {
 
 type Verdict = matched | contested | unpaired
 
-// What becomes of a cluster that has this many groups on each side.
+// What becomes of a cluster that has this many groups on each side, unless they make up one fit.
 table verdict(left: Size, right: Size) -> Verdict {
   0 | _ => :unpaired
   _ | 0 => :unpaired

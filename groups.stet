@@ -100,7 +100,7 @@ fn batches(records: [read Record], pass: Pass, side: Side) -> List<List<read Rec
     result.sum(batch => count_id(batch, id)) == count_id(records, id)
   }
 
-  if pass.grouping(side) is :singly { return records.map(record => [record]) }
+  if pass.grouping(side) is :singly | :combined_up_to(_) { return records.map(record => [record]) }
 
   fields = pass.group_fields(side)
   by_values = group_by_values(records, fields)

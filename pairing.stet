@@ -6,11 +6,13 @@ must not panic
 must terminate
 
 part record, pass, tolerance, outcome, contest, checks, groups, clusters, search, decide
+part pools, combinations
 part rules, mistakes
 part proofs/order, proofs/places, proofs/candidates, proofs/summaries, proofs/harms
 part proofs/contests, proofs/remaining, proofs/checks, proofs/fields
 
 import time { Date }
+import ./search/choices { choices }
 import ./search/index { Index }
 import ./search/spans { Span, is_inside, lies_inside }
 import ./search/tree { Entry, Tree, most_levels }

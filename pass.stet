@@ -17,7 +17,7 @@ pub data Pass {
   right: Grouping = :singly,
 }
 
-// A group is compared as a whole. It may have just one record, but it's never split up.
+// A totaled group is compared as a whole. It may have just one record, but it's never split up.
 pub type Grouping =
   // Each record stands alone.
   | singly
@@ -25,6 +25,9 @@ pub type Grouping =
   | totaled
   // They also have to agree on these fields, which only this list needs to have.
   | totaled_by(List<Text>)
+  // Any 1 to this many of the records that agree on the equal fields can be totaled, but they're
+  // matched only if there's no other way.
+  | combined_up_to(Int)
 
 fn Pass.grouping(self, side: Side) -> read Grouping {
   match side {
@@ -36,7 +39,7 @@ fn Pass.grouping(self, side: Side) -> read Grouping {
 // The fields on which the records of one group agree.
 fn Pass.group_fields(self, side: Side) -> List<Text> {
   match @grouping(side) {
-    :singly | :totaled => @equal
+    :singly | :totaled | :combined_up_to(_) => @equal
     :totaled_by(fields) => @equal + fields
   }
 }

@@ -73,6 +73,23 @@ fn Search.reach(edit self, position: Size, label: Size) {
   @pending.push(position)
 }
 
+// Reaches the candidates of one of the other list's groups, which are on `side`.
+fn Search.reach_candidates(
+  edit self,
+  side: Side,
+  others: [Group],
+  at: Size,
+  tolerances: [Tolerance],
+  links: Links?,
+  label: Size,
+) {
+  match links {
+    some(listed) =>
+      @reach_all(if side == :left { listed.left[at] } else { listed.right[at] }, label)
+    none => @reach_within(others[at].key, window_of(tolerances, side, others[at].spans), label)
+  }
+}
+
 // Reaches every group that has this key and lies inside the window.
 fn Search.reach_within(edit self, key: [Value], window: [Span], label: Size) {
   proved require @is_sound(window.size)
@@ -90,7 +107,6 @@ fn Search.reach_within(edit self, key: [Value], window: [Span], label: Size) {
   edit tree = @index.get(key) else return
   var found = List<Size>()
   tree.take_inside(window, edit found)
-  spec taken = self
   prove every position in found {
     position < @groups.size
       and @groups[position].key == key
@@ -103,20 +119,22 @@ fn Search.reach_within(edit self, key: [Value], window: [Span], label: Size) {
     }
   }
 
-  for done, position in found {
-    invariant identical(@index, taken.index)
-      and identical(@groups, taken.groups)
-      and @labels.size == @groups.size
-    invariant @unfinished() == taken.unfinished()
-    invariant every at in @pending { at < @groups.size }
-    invariant every at in 0..@groups.size {
-      if old @labels[at] is none and found[..done].has(at) {
-        @labels[at] == label and @pending.has(at)
-      } else {
-        @labels[at] == old @labels[at] and @pending.has(at) == (old @pending).has(at)
-      }
-    }
+  @reach_all(found, label)
+}
 
-    @reach(position, label)
+fn Search.reach_all(edit self, positions: [Size], label: Size) {
+  proved require every at in positions { at < @labels.size }
+
+  claim identical(@index, old @index) and identical(@groups, old @groups)
+  claim @labels.size == old @labels.size and @unfinished() == (old self).unfinished()
+  claim every at in @pending { (old @pending).has(at) or at < @labels.size }
+  claim every at in 0..@labels.size {
+    if old @labels[at] is none and positions.has(at) {
+      @labels[at] == label and @pending.has(at)
+    } else {
+      @labels[at] == old @labels[at] and @pending.has(at) == (old @pending).has(at)
+    }
   }
+
+  for position in positions { @reach(position, label) }
 }

@@ -102,6 +102,21 @@ pub fn Tree.copy_inside(self, window: [Span], edit found: List<Entry>, levels: u
   }
 }
 
+// Whether any entry is inside the window.
+pub fn Tree.has_inside(self, window: [Span], levels: u8 = most_levels) -> Bool {
+  proved require @is_sound(window.size, levels)
+
+  claim result == any entry in @entries() { lies_inside(entry.spans, window) }
+
+  decreases levels
+
+  match self {
+    :leaf(entries) => entries.any(entry => is_inside(entry.spans, window))
+    :fork(overlap, lower, upper) => is_inside(overlap, window)
+      and (lower.has_inside(window, levels - 1) or upper.has_inside(window, levels - 1))
+  }
+}
+
 fn Tree.is_empty(self) -> Bool { self is :leaf([]) }
 
 fn Tree.overlap_on(self, axis: Size) -> Span {

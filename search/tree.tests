@@ -15,6 +15,7 @@ test "a tree gives up the same entries as a plain list" (seed: u64, size: u8) {
   var tree = Tree(rest, List.filled(axes, 10.0))
   for _ in 0..30 {
     window = random_spans(edit rng, axes, 20)
+    expect tree.has_inside(window) == rest.any(entry => is_inside(entry.spans, window))
     var found = List<Size>()
     tree.take_inside(window, edit found)
     expect found.sorted()

@@ -1,0 +1,105 @@
+// A pass can combine a few records of one list to fit a record or a group of the other.
+
+import pairing { Outcome, Pass, Record, amount_over, amount_within, days_later, pair }
+import time { Date }
+import ./helpers { brief }
+
+const lump = Pass {
+  name: "lump",
+  equal: ["customer"],
+  tolerances: [amount_within("cents", 0), days_later("day", 0, 10)],
+  left: :combined_up_to(3),
+}
+
+const rest = Pass { name: "rest", equal: ["customer"], tolerances: [amount_within("cents", 5)] }
+
+// The day is in March 2027.
+fn line(id: Str, customer: Str, cents: Int, day: Int = 1) -> Record {
+  date = Date.of(2027, 3, day) else panic("March has that day")
+  Record(id).text("customer", customer).amount("cents", cents).date("day", date)
+}
+
+// Customer A's records, which are numbered from 1.
+fn numbered(prefix: Str, amounts: [Int], day: Int) -> List<Record> {
+  List.filled_by(amounts.size, at => line("{prefix}{at + 1}", "A", amounts[at], day))
+}
+
+fn invoices(amounts: [Int]) -> List<Record> { numbered("i", amounts, 1) }
+fn payments(amounts: [Int]) -> List<Record> { numbered("p", amounts, 2) }
+
+fn residuals(outcome: Outcome) -> List<List<Int>> {
+  outcome.matches.map(found => found.residuals.map(residual => residual.difference))
+}
+
+fn with_credit_note() -> List<Record> {
+  [
+    line("i1", "A", 100, 1),
+    line("i2", "A", 250, 3),
+    line("i3", "A", 70, 4),
+    line("i4", "A", -20, 5),
+    line("i5", "B", 330, 5),
+  ]
+}
+
+test "a lump payment is matched with the few records that add up to it" {
+  outcome = pair(with_credit_note(), [line("p1", "A", 330, 8)], [lump])
+  expect brief(outcome) == "lump: i1+i2+i4 = p1; leftovers: i3,i5 /"
+  expect residuals(outcome) == [[0, 7]]
+}
+
+test "being smaller wins nothing, and what's in no fit goes on to the next pass" {
+  outcome = pair(invoices([100, 60, 40, 7]), payments([100, 9]), [lump, rest])
+  expect brief(outcome) == "rest: i4 = p2; lump: i1,i2,i3 ? p1"
+  expect residuals(outcome) == [[2]]
+}
+
+test "fits that share a record are contested, and the others in their pool are matched" {
+  outcome = pair(invoices([10, 20, 45, 200, 400]), payments([30, 65, 600]), [lump])
+  expect brief(outcome) == "lump: i4+i5 = p3; lump: i1,i2,i3 ? p1,p2"
+  expect residuals(outcome) == [[0, 1]]
+}
+
+test "every date has to be near enough, and a blank sits out alone" {
+  left = [
+    line("i1", "A", 60, 5),
+    line("i2", "A", 40, 12),
+    line("i3", "A", 40, 4),
+    line("i4", "A", 40).blank("day"),
+    line("i5", "A", 40, 16),
+  ]
+  outcome = pair(left, [line("p1", "A", 100, 15)], [lump])
+  expect brief(outcome) == "lump: i1+i2 = p1; leftovers: i3,i4,i5 /"
+  expect residuals(outcome) == [[0, 10]]
+}
+
+test "the right list can be combined, to fit a totaled group" {
+  pass = Pass {
+    name: "parts",
+    equal: ["customer"],
+    tolerances: [amount_over("cents", -2, 0)],
+    left: :totaled,
+    right: :combined_up_to(2),
+  }
+
+  left = invoices([70, 30]) + [line("i3", "B", 90)]
+  right = [line("p1", "A", 55, 2), line("p2", "A", 43, 3), line("p3", "A", 20, 3)]
+    + ["p4", "p5", "p6"].map(id => line(id, "B", 30, 2))
+  outcome = pair(left, right, [pass])
+  expect brief(outcome) == "parts: i1+i2 = p1+p2; leftovers: i3 / p3,p4,p5,p6"
+  expect residuals(outcome) == [[-2]]
+}
+
+test "a zero, or two amounts that cancel out, make a second way" {
+  expect brief(pair(invoices([100, 0]), payments([100]), [lump])) == "lump: i1,i2 ? p1"
+  expect brief(pair(invoices([100, 5, -5]), payments([100]), [lump])) == "lump: i1,i2,i3 ? p1"
+}
+
+test "one combination that fits two partners is contested" {
+  expect brief(pair(invoices([60, 40]), payments([100, 100]), [lump])) == "lump: i1,i2 ? p1,p2"
+}
+
+test "a total can be too large for an Int on its way" {
+  (most, least) = (Int.max_value(), Int.min_value())
+  expect brief(pair(invoices([most, most, least]), payments([most - 1]), [lump]))
+    == "lump: i1+i2+i3 = p1"
+}
