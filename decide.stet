@@ -8,6 +8,7 @@ type Progress {
   right: List<read Record> = [],
   matches: List<Match> = [],
   contests: List<Contest> = [],
+  unsearched: List<Unsearched> = [],
 }
 
 fn decide(take left: List<Group>, take right: List<Group>, pass: Pass) -> Progress {

@@ -4,7 +4,13 @@ part of pairing
 
 // Every record is in exactly one match, one contest or the leftovers. Matches and contests are in
 // the order of their passes, and then of their first left ids.
-pub data Outcome { matches: List<Match>, contests: List<Contest>, leftovers: Leftovers }
+pub data Outcome {
+  matches: List<Match>,
+  contests: List<Contest>,
+  leftovers: Leftovers,
+  // These are only notices, in the order of their passes and then of their first ids.
+  unsearched: List<Unsearched> = [],
+}
 
 // Records that were each other's sole candidates in the pass of this name.
 pub data Match { pass: Text, left: List<Text>, right: List<Text>, residuals: List<Residual> }
@@ -25,6 +31,9 @@ pub fn Match.residual(self, field: Str) -> Int? {
 
 // The records that had no candidate in any pass.
 pub data Leftovers { left: List<Text>, right: List<Text> }
+
+// A pool that sat out the pass of this name, because it has too many combinations to search.
+pub data Unsearched { pass: Text, side: Side, ids: List<Text> }
 
 fn Match.between(left: Group, right: Group, pass: Pass) -> Match {
   proved require left.is_summary(pass), right.is_summary(pass)

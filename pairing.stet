@@ -12,7 +12,7 @@ part proofs/order, proofs/places, proofs/candidates, proofs/summaries, proofs/ha
 part proofs/contests, proofs/remaining, proofs/checks, proofs/fields
 
 import time { Date }
-import ./search/choices { choices }
+import ./search/choices { choices, has_more_choices }
 import ./search/index { Index }
 import ./search/spans { Span, is_inside, lies_inside }
 import ./search/tree { Entry, Tree, most_levels }
@@ -131,6 +131,7 @@ fn pair_in_order(
   Outcome {
     matches: progress.matches,
     contests: progress.contests,
+    unsearched: progress.unsearched,
     leftovers: Leftovers { left: ids_of(progress.left), right: ids_of(progress.right) },
   }
 }
@@ -149,8 +150,10 @@ fn Progress.apply(edit self, pass: Pass) {
     every id: Text { @places(side, id) == (old self).places(side, id) }
   }
 
-  decided =
-    decide(take_groups(edit @left, pass, :left), take_groups(edit @right, pass, :right), pass)
+  left = take_groups(edit @left, pass, :left)
+  right = take_groups(edit @right, pass, :right)
+  @unsearched.append(unsearched_pools(left, right, pass))
+  decided = decide(left, right, pass)
   proof remaining_is_one_place(decided)
   @matches.append(decided.matches)
   @contests.append(decided.contests)

@@ -2,6 +2,26 @@
 
 part of pairing
 
+// A pool that has more combinations than this sits the pass out.
+const most_combinations = 100_000
+
+fn Combining.is_too_large(self, pool: [Int]) -> Bool {
+  has_more_choices(pool.size, @most, most_combinations)
+}
+
+fn unsearched_pools(left: [Group], right: [Group], pass: Pass) -> List<Unsearched> {
+  combining = pass.combining() else return []
+  singles = if combining.side == :left { left } else { right }
+  var unsearched = List<Unsearched>()
+  for _, pool in pools_of(singles) {
+    if not combining.is_too_large(pool) { continue }
+    ids = pool.map(at => singles[at].records[0].id)
+    unsearched.push(Unsearched { pass: pass.name, side: combining.side, ids })
+  }
+
+  unsearched
+}
+
 // Each group's candidates, by their positions. In a pass that combines, each combined record is a
 // group of its own, and it's a candidate for the partners that it's in a fit with.
 data Links { left: List<List<Size>>, right: List<List<Size>> }
@@ -27,6 +47,7 @@ fn Combining.partners_of_each(
   trees = Search(partners, tolerances).index
   var found = List.filled(singles.size, List<Size>())
   for key, pool in pools_of(singles) {
+    if @is_too_large(pool) { continue }
     tree = trees.get(key) else continue
     var fitting = @combinations(pool, spans, tolerances)
     fitting.retain(each => tree.has_inside(each.window))

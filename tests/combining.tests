@@ -103,3 +103,61 @@ test "a total can be too large for an Int on its way" {
   expect brief(pair(invoices([most, most, least]), payments([most - 1]), [lump]))
     == "lump: i1+i2+i3 = p1"
 }
+
+// Two records that add up to 90, and then records of 1000.
+fn large_pool(size: Int, prefix: Str = "i", customer: Str = "A") -> List<Record> {
+  List.filled_by(
+    size,
+    at => line("{prefix}{(at + 1).zero_pad(2)}", customer, [30, 60].get(at) else 1000),
+  )
+}
+
+fn listed(records: [Record]) -> Text { records.map(record => record.id).join(",") }
+
+test "a pool that's just under the limit is searched" {
+  left = large_pool(84)
+  outcome = pair(left, payments([90]), [lump])
+  expect brief(outcome) == "lump: i01+i02 = p1; leftovers: {listed(left[2..])} /"
+  expect residuals(outcome) == [[0, 1]]
+}
+
+test "a pool that's over the limit is reported, and goes on to the next pass" {
+  pool = large_pool(85)
+  left = pool + [line("j1", "B", 5), line("j2", "B", 6)]
+  right = [line("p1", "A", 90, 2), line("p2", "B", 11, 2), line("p3", "A", 31, 2)]
+  outcome = pair(left, right, [lump, rest])
+  expect brief(outcome)
+    == "lump: j1+j2 = p2; rest: i01 = p3; lump: unsearched left {listed(pool)}; leftovers: {listed(pool[1..])} / p1"
+  expect residuals(outcome) == [[0, 1], [1]]
+}
+
+test "the largest pool that's searched depends on N" {
+  (most, largest) = each((2, 446), (3, 84), (4, 39), (5, 26), (Int.max_value(), 16))
+  passes = [Pass { ..lump, left: :combined_up_to(most) }]
+  searched = pair(large_pool(largest), payments([90]), passes)
+  expect searched.matches.size == 1 and searched.unsearched.is_empty()
+  skipped = pair(large_pool(largest + 1), payments([90]), passes)
+  expect skipped.matches.is_empty() and skipped.unsearched.size == 1
+}
+
+test "a record that's blank, or was matched earlier, doesn't count toward the limit" {
+  left = large_pool(84) + [line("x", "A", 500).blank("day"), line("y", "A", 700)]
+  outcome = pair(left, payments([90, 700]), [rest, lump])
+  expect outcome.matches.map(found => found.left) == [["y"], ["i01", "i02"]]
+  expect outcome.unsearched.is_empty()
+}
+
+test "pools are reported by pass and then by first id, even with no partner in sight" {
+  (a, b, c) = (large_pool(40, "a", "Z"), large_pool(85, "b", "Y"), large_pool(85, "c", "X"))
+  first = Pass { ..lump, name: "threes", left: :singly, right: :combined_up_to(3) }
+  second = Pass { ..first, name: "fours", right: :combined_up_to(4) }
+  expect pair([], c + b + a, [first, second]).unsearched
+      .map(pool => "{pool.pass} {pool.side} {pool.ids[0]} {pool.ids.size}")
+    == [
+      "threes right b01 85",
+      "threes right c01 85",
+      "fours right a01 40",
+      "fours right b01 85",
+      "fours right c01 85",
+    ]
+}

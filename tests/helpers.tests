@@ -11,6 +11,10 @@ pub fn brief(outcome: Outcome) -> Text {
     parts.push("{contest.pass}: {contenders(contest.left)} ? {contenders(contest.right)}")
   }
 
+  for pool in outcome.unsearched {
+    parts.push("{pool.pass}: unsearched {pool.side} {pool.ids.join(",")}")
+  }
+
   leftovers = outcome.leftovers
   if not leftovers.left.is_empty() or not leftovers.right.is_empty() {
     parts.push("leftovers: {leftovers.left.join(",")} / {leftovers.right.join(",")}".trim_end())
