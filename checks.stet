@@ -13,9 +13,15 @@ pub type Problem =
   | wrong_kind(Cell, Kind)
   // This field has a tolerance as an amount, and another as a date.
   | mixed_tolerances(Text)
-  // A pass that totals records has an amount among its equal fields. That would compare each
+  // A pass that totals or combines has an amount among its equal fields. That would compare each
   // record's amount and not the total, and so match two deliveries of 100 with one order of 100.
   | equal_amount_in_group(pass: Text, field: Text)
+  // The pass of this name combines both lists, so neither has partners for the other.
+  | both_combined(Text)
+  // The pass of this name combines up to fewer than 2 records.
+  | too_few_combined(Text)
+  // The pass of this name combines records, but has no amount for them to add up to.
+  | combined_without_amount(Text)
 
 // One field of one record.
 pub data Cell { side: Side, id: Text, field: Text }
@@ -29,6 +35,10 @@ Problem is Shown {
       :wrong_kind(cell, kind) => "{cell.describe()} should be of the kind {kind}"
       :mixed_tolerances(field) => "the field \"{field}\" has tolerances as an amount and as a date"
       :equal_amount_in_group(pass, field) => "the pass \"{pass}\" totals records, so give the amount \"{field}\" a tolerance, which may be 0"
+      :both_combined(pass) => "the pass \"{pass}\" combines both lists, but can combine only one"
+      :too_few_combined(pass) => "the pass \"{pass}\" has to combine up to 2 records or more"
+      :combined_without_amount(pass) =>
+        "the pass \"{pass}\" combines records, so give an amount a tolerance, which may be 0"
     }
   }
 }
@@ -52,6 +62,30 @@ fn check_passes(passes: [Pass]) fails Problem {
 
     if names.has(pass.name) { fail :repeated_pass(pass.name) }
     names.add(pass.name)
+  }
+}
+
+fn check_combining(passes: [Pass]) fails Problem {
+  claim if fails problem {
+    any pass in passes { pass.combines_badly(problem) }
+  }
+
+  claim if succeeds {
+    every pass in passes {
+      every problem: Problem { not pass.combines_badly(problem) }
+    }
+  }
+
+  for pass in passes {
+    combining = pass.combining() else continue
+    if pass.grouping(combining.side.other()) is :combined_up_to(_) {
+      fail :both_combined(pass.name)
+    }
+
+    if combining.most < 2 { fail :too_few_combined(pass.name) }
+    if not pass.tolerances.any(tolerance => tolerance.measure == :amount) {
+      fail :combined_without_amount(pass.name)
+    }
   }
 }
 

@@ -25,6 +25,23 @@ pub spec fn Input.has(self, problem: Problem) -> Bool {
         and (pass.left is not :singly or pass.right is not :singly)
         and pass.equal.has(field)
     }
+    :both_combined(_) | :too_few_combined(_) | :combined_without_amount(_) => any pass in @passes {
+      pass.combines_badly(problem)
+    }
+  }
+}
+
+pub spec fn Pass.combines_badly(self, problem: Problem) -> Bool {
+  match problem {
+    :both_combined(name) =>
+      name == @name and @left is :combined_up_to(_) and @right is :combined_up_to(_)
+    :too_few_combined(name) => name == @name
+      and ((@left is :combined_up_to(most) and most < 2)
+        or (@right is :combined_up_to(most) and most < 2))
+    :combined_without_amount(name) => name == @name
+      and (@left is :combined_up_to(_) or @right is :combined_up_to(_))
+      and every tolerance in @tolerances { tolerance.measure != :amount }
+    else => false
   }
 }
 

@@ -28,7 +28,12 @@ spec fn Problem.is_in_field(
   }
 }
 
-spec fn Problem.is_of_fields(self) -> Bool { self is not :repeated_pass(_) | :repeated_id(_, _) }
+spec fn Problem.is_of_fields(self) -> Bool {
+  self is :missing_field(_)
+    | :wrong_kind(_, _)
+    | :mixed_tolerances(_)
+    | :equal_amount_in_group(_, _)
+}
 
 spec fn Input.has_sound_fields(self) -> Bool {
   every problem: Problem { not (problem.is_of_fields() and @has(problem)) }

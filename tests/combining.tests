@@ -161,3 +161,21 @@ test "pools are reported by pass and then by first id, even with no partner in s
       "fours right c01 85",
     ]
 }
+
+test "a pass that combines badly is refused, with or without records" {
+  has_records = each(true, false)
+  left = with_credit_note().filter(_ => has_records)
+  right = [line("p1", "A", 330, 8)].filter(_ => has_records)
+  expect pair(left, right, [Pass { ..lump, right: :combined_up_to(2) }]) fails :both_combined(
+    "lump"
+  )
+  expect pair(left, right, [
+    Pass { ..lump, left: :combined_up_to(each(1, 0, -1)) },
+  ]) fails :too_few_combined("lump")
+  expect pair(left, right, [
+    Pass { ..lump, tolerances: [days_later("day", 0, 10)] },
+  ]) fails :combined_without_amount("lump")
+  expect pair(left, right, [
+    Pass { ..lump, equal: ["customer", "cents"] },
+  ]) fails :equal_amount_in_group("lump", "cents")
+}

@@ -82,4 +82,10 @@ test "a problem says what's wrong, and where" {
     == `the field "day" has tolerances as an amount and as a date`
   expect "{Problem.equal_amount_in_group("split", "cents")}"
     == `the pass "split" totals records, so give the amount "cents" a tolerance, which may be 0`
+  expect "{Problem.both_combined("lump")}"
+    == `the pass "lump" combines both lists, but can combine only one`
+  expect "{Problem.too_few_combined("lump")}"
+    == `the pass "lump" has to combine up to 2 records or more`
+  expect "{Problem.combined_without_amount("lump")}"
+    == `the pass "lump" combines records, so give an amount a tolerance, which may be 0`
 }

@@ -16,7 +16,19 @@ fn spoiled_world(seed: u64) -> World {
     }
   }
 
+  if rng.below(5) == 0 {
+    spoil_combining(edit given.passes[rng.below(given.passes.size)], edit rng)
+  }
+
   given
+}
+
+fn spoil_combining(edit pass: Pass, edit rng: Rng) {
+  if rng.below(2) == 0 { pass.left = :combined_up_to(rng.below(5)) }
+  if rng.below(2) == 0 { pass.right = :combined_up_to(rng.below(5)) }
+  if rng.below(2) == 0 {
+    pass.tolerances.retain(tolerance => tolerance.measure == :days)
+  }
 }
 
 fn spoil_record(edit records: [Record], edit rng: Rng) {
@@ -76,6 +88,19 @@ fn mistakes(given: World) -> List<Problem> {
     for field in pass.equal {
       if kinds.has((field, :amount)) { found.push(:equal_amount_in_group(pass.name, field)) }
     }
+  }
+
+  found + given.passes.flat_map(mistakes_in_combining)
+}
+
+fn mistakes_in_combining(pass: Pass) -> List<Problem> {
+  var found = List<Problem>()
+  limits =
+    [pass.left, pass.right].filter_map(how => if how is :combined_up_to(n) { n } else { none })
+  if limits.size == 2 { found.push(:both_combined(pass.name)) }
+  if limits.any(most => most < 2) { found.push(:too_few_combined(pass.name)) }
+  if limits.size > 0 and pass.tolerances.all(tolerance => tolerance.measure == :days) {
+    found.push(:combined_without_amount(pass.name))
   }
 
   found
@@ -143,4 +168,7 @@ test "the spoiled input often has each problem, and often has none" {
   expect refusals.count(problem => problem is some(:wrong_kind(_, _))) >= 10
   expect refusals.count(problem => problem is some(:mixed_tolerances(_))) >= 10
   expect refusals.count(problem => problem is some(:equal_amount_in_group(_, _))) >= 10
+  expect refusals.count(problem => problem is some(:both_combined(_))) >= 10
+  expect refusals.count(problem => problem is some(:too_few_combined(_))) >= 10
+  expect refusals.count(problem => problem is some(:combined_without_amount(_))) >= 10
 }
