@@ -3,7 +3,8 @@
 part of pairing
 
 // A contest holds every candidate of each of its contenders, and no later pass sees any of them.
-// A contender is a list of ids, which has more than one only if the pass grouped its records.
+// A contender is a list of ids, which has more than one only if the pass totaled its records.
+// Each combined record is a contender of its own.
 pub type Contest {
   // The name of the pass.
   pub readonly pass: Text,
@@ -11,6 +12,7 @@ pub type Contest {
   pub readonly right: List<List<Text>>,
   // Candidates are worked out from these on request, since n records can make n * n pairs.
   tolerances: List<Tolerance>,
+  combining: Combining?,
   left_lookup: Lookup,
   right_lookup: Lookup,
 }
@@ -66,11 +68,20 @@ fn Contest.among(cluster: Cluster, pass: Pass) -> Contest {
   right = cluster.right.map(group => ids_of(group.records))
   left_lookup = Lookup(left, cluster.left, pass.tolerances)
   right_lookup = Lookup(right, cluster.right, pass.tolerances)
-  Contest { pass: pass.name, left, right, tolerances: pass.tolerances, left_lookup, right_lookup }
+  Contest {
+    pass: pass.name,
+    left,
+    right,
+    tolerances: pass.tolerances,
+    combining: pass.combining(),
+    left_lookup,
+    right_lookup,
+  }
 }
 
-// The contenders on the other side that this record, or its group, could be matched with. Returns
-// none if the record isn't in this contest.
+// The contenders on the other side that this record, or its group, could be matched with. For a
+// partner in a pass that combines, they're the combinations that fit it. Returns none if the record
+// isn't in this contest.
 pub fn Contest.candidates(self, side: Side, id: Str) -> List<List<Text>>? {
   claim match @listed(side).find_where(ids => ids.has(id)) {
     some(at) => result is some(found) and found == @chosen(side.opposite(), @linked_to(side, at))
@@ -78,11 +89,14 @@ pub fn Contest.candidates(self, side: Side, id: Str) -> List<List<Text>>? {
   }
 
   at = try @position_of(side, id)
+  if @combining is some(combining) { return @combined_candidates(combining, side, at) }
   @candidate_positions(side, at).map(other => @contenders(side.other())[other])
 }
 
 // The other contenders on this record's own side that could be matched with one of its candidates.
-// Returns none if the record isn't in this contest.
+// For a combined record, they're the combinations without it that fit one of its partners. For a
+// partner, they're those whose fits share a record with one of its own. Returns none if the record
+// isn't in this contest.
 pub fn Contest.rivals(self, side: Side, id: Str) -> List<List<Text>>? {
   claim match @listed(side).find_where(ids => ids.has(id)) {
     some(at) => result is some(found) and found == @chosen(side, @competing_with(side, at))
@@ -90,6 +104,7 @@ pub fn Contest.rivals(self, side: Side, id: Str) -> List<List<Text>>? {
   }
 
   at = try @position_of(side, id)
+  if @combining is some(combining) { return @combined_rivals(combining, side, at) }
   @rival_positions(side, at).map(other => @contenders(side)[other])
 }
 

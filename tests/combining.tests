@@ -31,6 +31,10 @@ fn residuals(outcome: Outcome) -> List<List<Int>> {
   outcome.matches.map(found => found.residuals.map(residual => residual.difference))
 }
 
+fn written(answer: List<List<Text>>?) -> Text {
+  (answer else return "absent").map(ids => ids.join("+")).join(",")
+}
+
 fn with_credit_note() -> List<Record> {
   [
     line("i1", "A", 100, 1),
@@ -51,12 +55,33 @@ test "being smaller wins nothing, and what's in no fit goes on to the next pass"
   outcome = pair(invoices([100, 60, 40, 7]), payments([100, 9]), [lump, rest])
   expect brief(outcome) == "rest: i4 = p2; lump: i1,i2,i3 ? p1"
   expect residuals(outcome) == [[2]]
+
+  contest = outcome.contests[0]
+  expect written(contest.candidates(:right, "p1")) == "i1,i2+i3"
+  expect written(contest.rivals(:right, "p1")) == ""
+  expect written(contest.rivals(:left, "i1")) == "i2+i3"
+  expect written(contest.candidates(:left, "i2")) == "p1"
+  expect written(contest.rivals(:left, "i2")) == "i1"
+  expect contest.candidates(:left, "i4") is none and contest.rivals(:right, "p2") is none
 }
 
 test "fits that share a record are contested, and the others in their pool are matched" {
   outcome = pair(invoices([10, 20, 45, 200, 400]), payments([30, 65, 600]), [lump])
   expect brief(outcome) == "lump: i4+i5 = p3; lump: i1,i2,i3 ? p1,p2"
   expect residuals(outcome) == [[0, 1]]
+
+  contest = outcome.contests[0]
+  expect written(contest.candidates(:right, "p1")) == "i1+i2"
+  expect written(contest.rivals(:right, "p1")) == "p2"
+  expect written(contest.candidates(:left, "i2")) == "p1,p2"
+  expect written(contest.rivals(:left, "i2")) == ""
+}
+
+test "answers are sorted id by id, with a combination before any that extends it" {
+  contest = pair(invoices([5, 0, 0, 5]), payments([5, 5]), [lump]).contests[0]
+  expect written(contest.candidates(:right, "p2"))
+    == "i1,i1+i2,i1+i2+i3,i1+i3,i2+i3+i4,i2+i4,i3+i4,i4"
+  expect written(contest.rivals(:left, "i2")) == "i1,i1+i3,i3+i4,i4"
 }
 
 test "every date has to be near enough, and a blank sits out alone" {
