@@ -1,12 +1,13 @@
 import pairing { Contest, Match, Pass, Side }
 import ./model { ExpectedContest, expected }
-import ./worlds { World, extreme_world, world }
+import ./worlds { World, combining_world, extreme_world, world }
 
 fn expect_model(given: World) {
   outcome = given.outcome()
   wanted = expected(given.left, given.right, given.passes)
   expect outcome.matches == wanted.matches
   expect outcome.leftovers == wanted.leftovers
+  expect outcome.unsearched == wanted.unsearched
   expect outcome.contests.size == wanted.contests.size
   for at, contest in outcome.contests { expect_contest(contest, wanted.contests[at]) }
 }
@@ -37,8 +38,23 @@ test "amounts, dates and tolerances at the ends of their ranges agree with the m
   expect_model(extreme_world(seed, 40))
 }
 
+test "passes that combine agree with the model" (seed: u64) {
+  for step in 0..10 { expect_model(combining_world(seed +% u64(step))) }
+  for step in 0..5 {
+    expect_model(extreme_world(seed +% u64(step), 6).combining(seed))
+  }
+}
+
+test "pools that are too large agree with the model" (seed: u64) {
+  expect_model(world(seed, 6, 6).combining(seed).crowded())
+}
+
 test "every record ends up in exactly one place" (seed: u64) {
-  given = world(seed, 30, 6)
+  expect_one_place_each(world(seed, 30, 6))
+  expect_one_place_each(world(seed, 20, 12).combining(seed))
+}
+
+fn expect_one_place_each(given: World) {
   outcome = given.outcome()
   left = outcome.matches.flat_map(m => m.left)
     + outcome.contests.flat_map(c => c.left.flat_map(ids => ids))
@@ -53,6 +69,8 @@ test "every record ends up in exactly one place" (seed: u64) {
 test "shuffling either list changes nothing" (seed: u64, order: u64) {
   given = world(seed, 30, 6)
   expect given.shuffled(order).outcome() == given.outcome()
+  combining = world(seed, 20, 12).combining(seed)
+  expect combining.shuffled(order).outcome() == combining.outcome()
 }
 
 test "the generated lists often have each kind of result" {
@@ -90,4 +108,17 @@ test "the extreme matches often have a huge residual, or total several records" 
     worlds,
     (m, _) => m.left.size + m.right.size > 2 and m.residual("cents") is not none,
   ) >= 10
+}
+
+test "the generated combinations are often matched, contested or too many" {
+  worlds = List.filled_by(1000, seed => combining_world(u64(seed)))
+  expect count_with_match(worlds, (m, pass) => pass.left is :combined_up_to(_) and m.left.size > 1)
+    >= 10
+  expect count_with_match(
+    worlds,
+    (m, pass) => pass.right is :combined_up_to(_) and m.right.size > 1,
+  ) >= 10
+  contests = worlds.flat_map(given => expected(given.left, given.right, given.passes).contests)
+  expect contests.count(c => c.combined is not none and c.left.size > 1 and c.right.size > 1) >= 50
+  expect worlds[..50].count(given => not given.crowded().outcome().unsearched.is_empty()) >= 10
 }

@@ -1,7 +1,7 @@
 // Laws that follow from refusing to guess. They need neither the model nor rules.stet to be right.
 
 import pairing { Outcome, Pass, Record, Side, Tolerance }
-import ./worlds { World, world }
+import ./worlds { World, combining_world, world }
 
 // A match, a contest or the leftovers, with nothing left of the order in which it was listed.
 data Place { pass: Text, left: List<Text>, right: List<Text> }
@@ -29,7 +29,11 @@ fn counted_down(id: Str) -> Text {
 
 // A caller who uses row numbers as ids changes them by shuffling the rows.
 test "ids never decide who is paired with whom" (seed: u64) {
-  given = world(seed, 30, 6)
+  expect_ids_ignored(world(seed, 30, 6))
+  expect_ids_ignored(combining_world(seed))
+}
+
+fn expect_ids_ignored(given: World) {
   var renamed = copy given
   for edit record in renamed.left { record.id = counted_down(record.id) }
   for edit record in renamed.right { record.id = counted_down(record.id) }
@@ -44,7 +48,11 @@ fn mirrored(pass: Pass) -> Pass {
 }
 
 test "neither list is favored" (seed: u64) {
-  given = world(seed, 30, 6)
+  expect_sides_ignored(world(seed, 30, 6))
+  expect_sides_ignored(combining_world(seed))
+}
+
+fn expect_sides_ignored(given: World) {
   swapped = World { left: given.right, right: given.left, passes: given.passes.map(mirrored) }
   expect places(swapped.outcome(), id => id)
     == places(given.outcome(), id => id)
@@ -69,7 +77,7 @@ fn expect_whole_groups(given: World, side: Side) {
     groups = decided_groups(outcome, pass, side)
     grouping = if side == :left { pass.left } else { pass.right }
     fields = if grouping is :totaled_by(more) { pass.equal + more } else { pass.equal }
-    if grouping is not :singly {
+    if grouping is :totaled | :totaled_by(_) {
       for ids in groups {
         first = remaining.first_where(record => record.id == ids[0]) else panic("it remained")
         alike = remaining.filter(other => fields.all(f => other.fields[f] == first.fields[f]))
@@ -83,6 +91,9 @@ fn expect_whole_groups(given: World, side: Side) {
 
 test "a total never leaves out a remaining record that agrees with it" (seed: u64) {
   for step in 0..10 {
-    for side in Side.all { expect_whole_groups(world(seed +% u64(step), 12, 4), side) }
+    for side in Side.all {
+      expect_whole_groups(world(seed +% u64(step), 12, 4), side)
+      expect_whole_groups(combining_world(seed +% u64(step)), side)
+    }
   }
 }

@@ -1,13 +1,16 @@
 // A slow version of pairing, written from SPEC.md and NOTES.md. It compares everything with
 // everything, and calls none of the package's functions.
 
-import pairing { Grouping, Leftovers, Match, Pass, Record, Residual, Side, Tolerance, Value }
+import pairing {
+  Grouping, Leftovers, Match, Pass, Record, Residual, Side, Tolerance, Unsearched, Value,
+}
 import time
 
 pub data Expected {
   matches: List<Match> = [],
   contests: List<ExpectedContest> = [],
   leftovers: Leftovers = Leftovers { left: [], right: [] },
+  unsearched: List<Unsearched> = [],
 }
 
 pub data ExpectedContest {
@@ -15,7 +18,16 @@ pub data ExpectedContest {
   left: List<List<Text>>,
   right: List<List<Text>>,
   // Whether left[i] and right[j] are candidates, at [i][j].
-  links: List<List<Bool>>,
+  links: List<List<Bool>> = [],
+  // A pass that combines has these in place of links.
+  combined: Side? = none,
+  fits: List<Fit> = [],
+}
+
+pub data Fit { combination: List<Text>, partner: List<Text> }
+
+fn Fit.touches(self, other: Fit) -> Bool {
+  @partner == other.partner or @combination.any(id => other.combination.has(id))
 }
 
 pub fn ExpectedContest.contenders(self, side: Side) -> [List<Text>] {
@@ -23,10 +35,32 @@ pub fn ExpectedContest.contenders(self, side: Side) -> [List<Text>] {
 }
 
 pub fn ExpectedContest.candidates(self, side: Side, at: Int) -> List<List<Text>> {
+  if @combined is some(combined) {
+    own = @contenders(side)[at]
+    if side == combined {
+      return tidy(@fits.filter(fit => fit.combination.has(own[0])).map(fit => fit.partner))
+    }
+
+    return tidy(@fits.filter(fit => fit.partner == own).map(fit => fit.combination))
+  }
+
   chosen(if side == :left { @right } else { @left }, @links_from(side, at))
 }
 
 pub fn ExpectedContest.rivals(self, side: Side, at: Int) -> List<List<Text>> {
+  if @combined is some(combined) {
+    own = @contenders(side)[at]
+    candidates = @candidates(side, at)
+    if side == combined {
+      without = @fits.filter(fit => candidates.has(fit.partner) and not fit.combination.has(own[0]))
+      return tidy(without.map(fit => fit.combination))
+    }
+
+    shared = Set.of(candidates.flat_map(combination => combination))
+    others = @fits.filter(fit => fit.partner != own and fit.combination.any(id => shared.has(id)))
+    return tidy(others.map(fit => fit.partner))
+  }
+
   ours = @links_from(side, at)
   are_rivals = List.filled_by(@contenders(side).size, other => {
     theirs = @links_from(side, other)
@@ -35,6 +69,8 @@ pub fn ExpectedContest.rivals(self, side: Side, at: Int) -> List<List<Text>> {
 
   chosen(@contenders(side), are_rivals)
 }
+
+fn tidy(lists: [List<Text>]) -> List<List<Text>> { Set.of(lists).keys().sorted() }
 
 fn ExpectedContest.links_from(self, side: Side, at: Int) -> List<Bool> {
   if side == :left { @links[at] } else { @links.map(row => row[at]) }
@@ -54,6 +90,16 @@ pub fn expected(all_left: [Record], all_right: [Record], passes: [Pass]) -> Expe
   var right = all_right.sorted_by(record => record.id)
   var outcome = Expected {}
   for pass in passes {
+    if pass.left is :combined_up_to(most) {
+      combine(edit left, edit right, pass, :left, most, edit outcome)
+      continue
+    }
+
+    if pass.right is :combined_up_to(most) {
+      combine(edit right, edit left, pass, :right, most, edit outcome)
+      continue
+    }
+
     left_groups = groups(left, pass, pass.left)
     right_groups = groups(right, pass, pass.right)
     for group in left_groups {
@@ -77,6 +123,90 @@ pub fn expected(all_left: [Record], all_right: [Record], passes: [Pass]) -> Expe
   }
 
   Expected { ..outcome, leftovers: Leftovers { left: ids(left), right: ids(right) } }
+}
+
+// Runs a pass that combines `records`, which are the list on `side`.
+fn combine(
+  edit records: List<Record>,
+  edit others: List<Record>,
+  pass: Pass,
+  side: Side,
+  most: Int,
+  edit outcome: Expected,
+) {
+  partners = groups(others, pass, if side == :left { pass.right } else { pass.left })
+  known = records.filter(record => not pass.tolerances.any(near => is_blank(record, near.field)))
+  var fits = List<Fit>(), reports = List<Match>()
+  for pool in groups(known, pass, :totaled) {
+    if count_of_combinations(pool.size, most) > 100_000 {
+      outcome.unsearched.push(Unsearched { pass: pass.name, side, ids: ids(pool) })
+      continue
+    }
+
+    for combination in combinations(pool, most) {
+      for partner in partners {
+        (left, right) = if side == :left { (combination, partner) } else { (partner, combination) }
+        if not are_candidates(left, right, pass) { continue }
+        fits.push(Fit { combination: ids(combination), partner: ids(partner) })
+        reports.push(match_of(left, right, pass))
+      }
+    }
+  }
+
+  var matches = List<Match>(), contests = List<ExpectedContest>()
+  for at, fit in fits {
+    if contests.any(contest => contest.fits.has(fit)) { continue }
+    chain = joined_to(fit, fits)
+    if chain.size == 1 {
+      matches.push(reports[at])
+    } else {
+      contests.push(contest_of(chain, pass, side))
+    }
+  }
+
+  outcome.matches += matches.sorted_by(found => found.left[0])
+  outcome.contests += contests.sorted_by(contest => contest.left[0][0])
+  records.retain(record => not fits.any(fit => fit.combination.has(record.id)))
+  others.retain(record => not fits.any(fit => fit.partner.has(record.id)))
+}
+
+// Adds up a row of Pascal's triangle.
+fn count_of_combinations(size: Int, most: Int) -> i128 {
+  var by_size = List.filled(size + 1, i128(0))
+  by_size[0] = 1
+  for _ in 0..size {
+    for members in reverse 1..min(size, most) + 1 { by_size[members] += by_size[members - 1] }
+  }
+
+  by_size[1..].sum()
+}
+
+fn combinations(pool: [Record], most: Int) -> List<List<Record>> {
+  var found = List<List<Record>>()
+  if most == 0 { return found }
+  for at, first in pool {
+    found.push([first])
+    for rest in combinations(pool[at + 1..], most - 1) { found.push([first] + rest) }
+  }
+
+  found
+}
+
+// The fits that chains of shared partners or shared records join to this one.
+fn joined_to(start: Fit, fits: [Fit]) -> List<Fit> {
+  var chain: List<Fit> = [start]
+  loop {
+    more = fits.filter(fit => chain.any(other => fit.touches(other)))
+    if more.size == chain.size { return chain }
+    chain = more
+  }
+}
+
+fn contest_of(fits: [Fit], pass: Pass, side: Side) -> ExpectedContest {
+  records = tidy(fits.flat_map(fit => fit.combination).map(id => [id]))
+  partners = tidy(fits.map(fit => fit.partner))
+  (left, right) = if side == :left { (records, partners) } else { (partners, records) }
+  ExpectedContest { pass: pass.name, left, right, combined: side, fits }
 }
 
 fn are_candidates(left: [Record], right: [Record], pass: Pass) -> Bool {

@@ -68,6 +68,56 @@ fn grouping(edit rng: Rng) -> Grouping {
 
 pub fn World.outcome(self) -> Outcome { pair(@left, @right, @passes) }
 
+// Has about two passes in three combine one list or the other, up to 2 to 4 records.
+pub fn World.combining(self, seed: u64) -> World {
+  var changed = copy self, rng = random.new(seed ^ 0x5eed)
+  for edit each in changed.passes {
+    if rng.below(3) == 0 { continue }
+    each.equal.retain(field => field != "grams")
+
+    // With fewer conditions to meet, more of the fits have several records.
+    if rng.below(2) == 0 {
+      each.equal.retain(field => field == "customer")
+      each.tolerances.truncate(1)
+    }
+
+    if each.tolerances.all(near => near.measure == :days) {
+      each.tolerances.push(tolerance(edit rng, "cents"))
+    }
+
+    combined = Grouping.combined_up_to(2 + rng.below(3))
+    if rng.below(2) == 0 { each.left = combined } else { each.right = combined }
+  }
+
+  changed
+}
+
+// Adds 20 alike records to each list, and lifts the limit on a combination's size, so that a pool
+// which has them is too large to search.
+pub fn World.crowded(self) -> World {
+  var changed = copy self
+  crowd = List.filled_by(
+    20,
+    at => Record("x{at}")
+      .text("customer", "c0")
+      .text("van", "v0")
+      .amount("cents", 50)
+      .amount("grams", 50)
+      .date("day", january(1)),
+  )
+  changed.left += crowd
+  changed.right += crowd
+  for edit each in changed.passes {
+    if each.left is :combined_up_to(_) { each.left = :combined_up_to(99) }
+    if each.right is :combined_up_to(_) { each.right = :combined_up_to(99) }
+  }
+
+  changed
+}
+
+// Short lists, with amounts that vary enough for some combinations to be the only way.
+pub fn combining_world(seed: u64) -> World { world(seed, 9, 4 + Int(seed % 24)).combining(seed) }
+
 pub fn World.shuffled(self, seed: u64) -> World {
   var shuffled = copy self, rng = random.new(seed)
   rng.shuffle(edit shuffled.left)
