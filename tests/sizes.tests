@@ -94,3 +94,35 @@ test "the rivals of every record in a long chain can be listed" {
   contest = pair(spaced(0, 10), spaced(5, 10), near).contests[0]
   for at in 1..size - 1 { expect contest.rivals(:left, "{at}")?.size == 2 }
 }
+
+fn lump(most: Int, cents: Int) -> List<Pass> {
+  tolerances = [amount_within("cents", cents), days_later("day", 0, 10)]
+  [Pass { name: "lump", equal: ["customer"], tolerances, left: :combined_up_to(most) }]
+}
+
+test "many customers each pay a few of their ten invoices at once, three times" {
+  // A customer's amounts are powers of 2, so each sum has just one combination.
+  invoices = List.filled_by(size, at => line(at, 1 << (at % 10), 1).text("customer", "{at / 10}"))
+  sums = [0b11, 0b11100, 0b111100000]
+  payments =
+    List.filled_by(size / 10 * 3, at => line(at, sums[at % 3], 5).text("customer", "{at / 3}"))
+  outcome = pair(invoices, payments, lump(4, 0))
+  expect outcome.matches.size == payments.size and outcome.leftovers.left.size == size / 10
+}
+
+test "every combination of the largest pool fits each of many partners" {
+  invoices = List.filled_by(84, at => line(at, at, 1).text("customer", "A"))
+  payments = List.filled_by(30_000, at => line(at, at % 100, 5).text("customer", "A"))
+  [contest] = pair(invoices, payments, lump(3, 1000)).contests else panic("they're all joined")
+  expect contest.left.size == 84 and contest.right.size == 30_000
+  expect contest.candidates(:right, "0")?.size == 98_854
+  expect contest.rivals(:right, "0")?.size == 29_999
+  expect contest.candidates(:left, "0")?.size == 30_000
+  expect contest.rivals(:left, "0")?.size == 95_367
+}
+
+test "many pools that are too large, or one that's huge, are passed over quickly" {
+  pool_size = each(20, size)
+  records = List.filled_by(size, at => line(at, at, 1).text("customer", "{at / pool_size}"))
+  expect pair(records, records, lump(Int.max_value(), 0)).unsearched.size == size / pool_size
+}
