@@ -19,6 +19,9 @@ type Shape =
   | batches
   // The records form groups of two, and one group in four has a blank date.
   | blanks
+  // Ten left records share each reference, and up to four are combined. One right record in five
+  // has a fit.
+  | lumps
 
 type UsageError {}
 
@@ -52,6 +55,8 @@ fn record(shape: Shape, at: Int, offset: Int, edit rng: Rng) -> Record {
     :crowded => if at % 2 == 0 { (0, -999, at) } else { (0, at * 10, -99) }
     :batches => (at % 10, 999, offset)
     :blanks => (at / 2, 999, offset)
+    :lumps if offset == 0 => (at / 10, 100 << (at % 10), 0)
+    :lumps => (at / 10, [700, 12_000].get(at % 10) else 50, 1)
   }
 
   date = Date.from_day_number(day % 2_000_000)
@@ -62,5 +67,6 @@ fn record(shape: Shape, at: Int, offset: Int, edit rng: Rng) -> Record {
 fn pass(shape: Shape) -> Pass {
   tolerances = [amount_within("cents", 5), days_within("day", 1)]
   near = Pass { name: "near", equal: ["reference"], tolerances }
+  if shape is :lumps { return Pass { ..near, left: :combined_up_to(4) } }
   if shape is :batches | :blanks { Pass { ..near, left: :totaled, right: :totaled } } else { near }
 }
