@@ -6,6 +6,11 @@ part of pairing
 data Combining { side: Side, most: Int }
 
 fn Pass.combining(self) -> Combining? {
+  claim match result {
+    some(combining) => combining.is_of(self)
+    none => combined_side(self) is none
+  }
+
   if @left is :combined_up_to(most) { return Combining { side: :left, most } }
   if @right is :combined_up_to(most) { return Combining { side: :right, most } }
   none
@@ -21,23 +26,72 @@ fn Combining.combinations(
   spans: [List<Span>],
   tolerances: [Tolerance],
 ) -> List<Combination> {
+  proved require rises(pool), are_in_range(pool, spans.size), are_single_spans(spans, tolerances)
+
+  claim every each in result {
+    is_choice(each.members, pool, @most) and each.has_window(@side, spans, tolerances)
+  }
+
+  claim every choice: Choice {
+    if is_choice(choice.members, pool, @most) {
+      any each in result { each.members == choice.members }
+    }
+  }
+
+  all = choices(pool, @most)
+  spec listed = all
   var combinations = List<Combination>()
-  for members in take choices(pool, @most) {
-    window = window_of(tolerances, @side, spans_together(members, spans, tolerances))
-    combinations.push(Combination { members, window })
+  for at, members in take all {
+    invariant combinations.size == at
+    invariant every done, each in combinations {
+      each.members == listed[done] and each.has_window(@side, spans, tolerances)
+    }
+
+    combinations.push(Combination(members, @side, spans, tolerances))
   }
 
   combinations
 }
 
+fn Combination.new(
+  take members: List<Int>,
+  side: Side,
+  spans: [List<Span>],
+  tolerances: [Tolerance],
+) -> Combination {
+  proved require members.size > 0, are_in_range(members, spans.size)
+  proved require are_single_spans(spans, tolerances)
+
+  claim result.members == old members and result.has_window(side, spans, tolerances)
+
+  window = window_of(tolerances, side, spans_together(members, spans, tolerances))
+  Combination { members, window }
+}
+
 // The spans that these records would have as a totaled group.
 fn spans_together(members: [Int], spans: [List<Span>], tolerances: [Tolerance]) -> List<Span> {
+  proved require members.size > 0, are_in_range(members, spans.size)
+  proved require are_single_spans(spans, tolerances)
+
+  claim are_spans_for(result, tolerances)
+  claim every axis, span in result {
+    extent_of(members, spans, axis, tolerances[axis].measure).equals(span)
+  }
+
   List.filled_by(tolerances.size, axis => tolerances[axis].span_together(members, spans, axis))
 }
 
 fn Tolerance.span_together(self, members: [Int], spans: [List<Span>], axis: Size) -> Span {
+  proved require members.size > 0, are_in_range(members, spans.size)
+  proved require every own in spans { axis < own.size and is_single(own[axis]) }
+
+  claim extent_of(members, spans, axis, @measure).equals(result) and result.is_small()
+
   var span = spans[members[0]][axis]
   for at in 1..members.size {
+    invariant extent_of(members[..at], spans, axis, @measure).equals(span)
+    invariant at * Int.min_value() <= span.low <= span.high <= at * Int.max_value()
+
     next = spans[members[at]][axis]
     span = match @measure {
       :amount => Span.point(span.low + next.low)
@@ -48,40 +102,101 @@ fn Tolerance.span_together(self, members: [Int], spans: [List<Span>], axis: Size
   span
 }
 
-fn positions_below(size: Size) -> List<Int> { List.filled_by(size, at => at) }
+fn positions_below(size: Size) -> List<Int> {
+  claim result == range_list(0, size)
+
+  List.filled_by(size, at => at)
+}
 
 // Returns none unless the pass combines, and the cluster has just one fit.
 fn Cluster.sole_fit(self, pass: Pass) -> Match? {
+  proved require @is_contested(), @suits(pass)
+  proved require are_summaries(@left, pass), are_summaries(@right, pass)
+
+  claim (result is not none) == @has_one_fit(pass)
+  claim if result is some(found) {
+    found.reports(all_records(@left), all_records(@right), pass) and every id: Text {
+      found.places(:left, id) == count_in_groups(@left, id)
+        and found.places(:right, id) == count_in_groups(@right, id)
+    }
+  }
+
   combining = try pass.combining()
   singles = if combining.side == :left { @left } else { @right }
   partners = if combining.side == :left { @right } else { @left }
-  if not combining.is_sole_way(singles, partners, pass.tolerances) { return none }
-  group = joined(singles, pass.tolerances)
+  proof singles_have_single_spans(singles, pass)
+  if not combining.fits_only_whole(singles, partners, pass.tolerances) { return none }
+  group = joined(singles, pass)
+  proof one_group_is_all(partners)
   match combining.side {
     :left => Match.between(group, partners[0], pass)
     :right => Match.between(partners[0], group, pass)
   }
 }
 
-// Each record of a cluster is in a fit, so if no fit leaves one out, there's only one fit.
-fn Combining.is_sole_way(
+// Whether there's one partner, which these records fit all together, and in no other way.
+fn Combining.fits_only_whole(
   self,
   singles: [Group],
   partners: [Group],
   tolerances: [Tolerance],
 ) -> Bool {
-  if partners.size != 1 { return false }
-  @combinations(positions_below(singles.size), singles.map(single => single.spans), tolerances)
-    .all(each => each.members.size == singles.size or not is_inside(partners[0].spans, each.window))
+  proved require singles.size > 0, are_single_spans(spans_of(singles), tolerances)
+
+  spec outline = @outline(singles, partners, tolerances)
+
+  claim result == outline.has_one_fit()
+  claim if result { outline.fits(range_list(0, singles.size), 0) }
+
+  if partners.size != 1 or singles.size > @most { return false }
+  whole = positions_below(singles.size)
+  all = @combinations(whole, singles.map(single => single.spans), tolerances)
+  prove every each in all {
+    lies_inside(partners[0].spans, each.window) == outline.fits(each.members, 0)
+  }
+
+  prove is_choice(Choice { members: whole }.members, whole, @most)
+  all.all(each => is_inside(partners[0].spans, each.window) == (each.members == whole))
 }
 
-fn joined(singles: [Group], tolerances: [Tolerance]) -> Group {
+fn joined(singles: [Group], pass: Pass) -> Group {
   from singles
 
-  spans = singles.map(single => single.spans)
-  Group {
-    records: singles.flat_map(single => single.records),
-    key: singles[0].key,
-    spans: spans_together(positions_below(singles.size), spans, tolerances),
+  proved require singles.size > 0, are_summaries(singles, pass)
+  proved require are_single_spans(spans_of(singles), pass.tolerances)
+  proved require every single in singles { single.key == singles[0].key }
+
+  claim identical(result.records, all_records(singles)) and result.is_summary(pass)
+  claim result.key == singles[0].key
+  claim every id: Text { count_id(result.records, id) == count_in_groups(singles, id) }
+  claim every axis, span in result.spans {
+    extent_of(range_list(0, singles.size), spans_of(singles), axis, pass.tolerances[axis].measure)
+      .equals(span)
   }
+
+  whole = positions_below(singles.size)
+  proof extents_are_true(singles, whole, pass)
+  proof all_records_count(singles, singles.size)
+  Group {
+    records: records_in(singles, whole),
+    key: singles[0].key,
+    spans: spans_together(whole, singles.map(single => single.spans), pass.tolerances),
+  }
+}
+
+fn records_in(groups: [Group], positions: [Int]) -> List<read Record> {
+  from groups
+
+  proved require are_in_range(positions, groups.size)
+
+  claim identical(result, records_at(records_of(groups), positions))
+
+  var records = List<read Record>()
+  for done, at in positions {
+    invariant identical(records, records_at(records_of(groups), positions[..done]))
+
+    records.extend(groups[at].records)
+  }
+
+  records
 }

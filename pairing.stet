@@ -10,9 +10,10 @@ part pools, combinations, combined_contest
 part rules, mistakes
 part proofs/order, proofs/places, proofs/candidates, proofs/summaries, proofs/harms
 part proofs/contests, proofs/remaining, proofs/checks, proofs/fields
+part proofs/extents, proofs/fits
 
 import time { Date }
-import ./search/choices { choices, has_more_choices }
+import ./search/choices { Choice, choice_count, choices, has_more_choices, is_choice, rises }
 import ./search/index { Index }
 import ./search/spans { Span, is_inside, lies_inside }
 import ./search/tree { Entry, Tree, most_levels }

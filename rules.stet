@@ -114,7 +114,7 @@ pub spec fn takes_part(record: Record, records: [read Record], pass: Pass, side:
 
   is_groupable(record, pass, side)
     and is_measurable(record, pass)
-    and (grouping_of(pass, side) is :singly or every other in records {
+    and (not is_totaled(pass, side) or every other in records {
       if agree(other, record, shared_fields(pass, side)) { is_measurable(other, pass) }
     })
 }
@@ -133,7 +133,7 @@ pub spec fn is_known(record: Record, field: Str) -> Bool {
 pub spec fn gathered(records: [read Record], pass: Pass, side: Side) -> [[read Record]] {
   opaque
 
-  if grouping_of(pass, side) is :singly { return records.map(record => [record]) }
+  if not is_totaled(pass, side) { return records.map(record => [record]) }
   fields = shared_fields(pass, side)
   distinct_values(records, fields)
     .map(values => records.filter(record => values_in(record, fields) == values))
@@ -161,6 +161,21 @@ pub spec fn shared_fields(pass: Pass, side: Side) -> [Text] {
 
 pub spec fn grouping_of(pass: Pass, side: Side) -> Grouping {
   if side == :left { pass.left } else { pass.right }
+}
+
+pub spec fn is_totaled(pass: Pass, side: Side) -> Bool {
+  grouping_of(pass, side) is :totaled | :totaled_by(_)
+}
+
+// A pass that combines both lists is refused, so it doesn't matter what these say of one.
+pub spec fn combined_side(pass: Pass) -> Side? {
+  if pass.left is :combined_up_to(_) { return :left }
+  if pass.right is :combined_up_to(_) { :right } else { none }
+}
+
+pub spec fn most_combined(pass: Pass) -> Int {
+  if pass.left is :combined_up_to(most) { return most }
+  if pass.right is :combined_up_to(most) { most } else { 0 }
 }
 
 pub spec fn are_candidates(left: [read Record], right: [read Record], pass: Pass) -> Bool {
@@ -321,12 +336,6 @@ pub spec fn Round.is_contested(self, part: Part) -> Bool {
     }
 }
 
-pub spec fn rises(positions: [Int]) -> Bool {
-  every b in 0..positions.size {
-    every a in 0..b { positions[a] < positions[b] }
-  }
-}
-
 pub spec fn Contest.reports(self, round: Round, part: Part) -> Bool {
   opaque
 
@@ -412,6 +421,27 @@ pub spec fn Contest.listed(self, side: Side) -> [List<Text>] {
 
 pub spec fn Side.opposite(self) -> Side {
   if self == :left { :right } else { :left }
+}
+
+pub spec fn are_in_range(positions: [Int], size: Int) -> Bool {
+  every at in positions { 0 <= at < size }
+}
+
+// All the records of the groups at these positions.
+pub spec fn records_at(groups: [[read Record]], positions: [Int]) -> [read Record] {
+  claim every record in result {
+    any at in positions { 0 <= at < groups.size and is_among(record, groups[at]) }
+  }
+
+  claim every at in positions {
+    if 0 <= at < groups.size {
+      every record in groups[at] { is_among(record, result) }
+    }
+  }
+
+  last = positions.last() else return []
+  before = records_at(groups, positions[..positions.size - 1])
+  if 0 <= last < groups.size { before + groups[last] } else { before }
 }
 
 pub spec fn ids_in(records: [read Record]) -> [Text] { records.map(record => record.id) }

@@ -153,7 +153,7 @@ pub spec fn is_whole(ids: [Text], records: [read Record], pass: Pass, side: Side
     any member in records {
       member.id == id
         and (every tolerance in pass.tolerances { is_known(member, tolerance.field) })
-        and (grouping_of(pass, side) is :singly or every other in records {
+        and (not is_totaled(pass, side) or every other in records {
           if agree(other, member, shared_fields(pass, side)) { ids.has(other.id) }
         })
     }
@@ -190,7 +190,7 @@ proof fn groups_are_whole(records: [read Record], pass: Pass, side: Side) {
 
 proof fn group_is_whole(group: [read Record], records: [read Record], pass: Pass, side: Side) {
   require is_complete(group, pass), every member in group { is_among(member, records) }
-  require grouping_of(pass, side) is :singly or every member in group {
+  require not is_totaled(pass, side) or every member in group {
     every other in records {
       if agree(other, member, shared_fields(pass, side)) { is_among(other, group) }
     }
@@ -209,12 +209,12 @@ pub proof fn no_rival_is_hidden(records: [read Record], pass: Pass, side: Side) 
   }
 
   // Records aren't lumped together in a pass that takes them singly.
-  claim if grouping_of(pass, side) is :singly {
+  claim if not is_totaled(pass, side) {
     every group in groups { group.size == 1 }
   }
 
   // No group is split in two, or has a record that disagrees with the rest.
-  claim if grouping_of(pass, side) is not :singly {
+  claim if is_totaled(pass, side) {
     every group in groups {
       every member in group {
         every other in records {
@@ -225,7 +225,7 @@ pub proof fn no_rival_is_hidden(records: [read Record], pass: Pass, side: Side) 
   }
 
   members_take_part(records, pass, side)
-  if grouping_of(pass, side) is not :singly { members_agree(records, pass, side) }
+  if is_totaled(pass, side) { members_agree(records, pass, side) }
 }
 
 proof fn members_take_part(records: [read Record], pass: Pass, side: Side) {
@@ -269,11 +269,11 @@ proof fn completeness_decides(records: [read Record], pass: Pass, side: Side) {
     }
   }
 
-  if grouping_of(pass, side) is not :singly { members_agree(records, pass, side) }
+  if is_totaled(pass, side) { members_agree(records, pass, side) }
 }
 
 proof fn members_agree(records: [read Record], pass: Pass, side: Side) {
-  require grouping_of(pass, side) is not :singly
+  require is_totaled(pass, side)
 
   groupable = records.filter(record => is_groupable(record, pass, side))
   fields = shared_fields(pass, side)
@@ -308,7 +308,7 @@ proof fn members_agree(records: [read Record], pass: Pass, side: Side) {
 }
 
 proof fn members_share_values(records: [read Record], pass: Pass, side: Side) {
-  require grouping_of(pass, side) is not :singly
+  require is_totaled(pass, side)
 
   fields = shared_fields(pass, side)
 

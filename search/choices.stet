@@ -17,7 +17,10 @@ pub fn choices(positions: [Int], most: Int) -> List<List<Int>> {
   var all = List<List<Int>>(), open: List<List<Int>> = [[]]
   for at, position in positions {
     invariant every chosen in all { is_choice(chosen, positions[..at], most) }
-    invariant every chosen in open { chosen.size < most and is_drawn_from(chosen, positions[..at]) }
+    invariant every chosen in open {
+      chosen.size < most and is_drawn_from(chosen, positions[..at])
+    }
+
     invariant lists_all(all, positions[..at], 1, most)
     invariant lists_all(open, positions[..at], 0, most - 1)
 
