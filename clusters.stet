@@ -16,8 +16,9 @@ fn clusters_of(
   from left, right
 
   proved require have_spans(left, tolerances), have_spans(right, tolerances)
+  proved require if links is some(listed) { listed.is_for(left, right) }
 
-  spec graph = Graph { left: old left, right: old right, tolerances }
+  spec graph = Graph { left: old left, right: old right, tolerances, listed: links }
 
   claim every id: Text {
     count_in_clusters(result, :left, id) == count_in_groups(old left, id)
@@ -32,7 +33,7 @@ fn clusters_of(
     are_from(cluster.left, graph.left) and are_from(cluster.right, graph.right)
   }
 
-  claim graph.keeps_lone_groups_apart(result)
+  claim graph.keeps_lone_groups_apart(result) and graph.is_covered_by(result)
 
   labels = label_clusters(left, right, tolerances, links)
   var clusters = List.filled(labels.count + 1, Cluster {})
@@ -70,6 +71,7 @@ fn clusters_of(
 
   proof labels_split_graph(graph, labels, clusters)
   proof lone_groups_are_apart(graph, labels, clusters)
+  proof labels_cover_graph(graph, labels, clusters)
   clusters
 }
 
@@ -82,8 +84,9 @@ type Labels { left: List<Size>, right: List<Size>, count: Size }
 // steps, although there are n * n pairs of candidates.
 fn label_clusters(left: [Group], right: [Group], tolerances: [Tolerance], links: Links?) -> Labels {
   proved require have_spans(left, tolerances), have_spans(right, tolerances)
+  proved require if links is some(listed) { listed.is_for(left, right) }
 
-  spec graph = Graph { left, right, tolerances }
+  spec graph = Graph { left, right, tolerances, listed: links }
 
   claim graph.is_labeled_by(result)
 

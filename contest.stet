@@ -17,6 +17,12 @@ pub type Contest {
   right_lookup: Lookup,
 }
   claim @left_lookup.is_for(@left, @tolerances) and @right_lookup.is_for(@right, @tolerances)
+  claim if @combining is some(combining) {
+    are_single_spans(
+      if combining.side == :left { @left_lookup.index.spans } else { @right_lookup.index.spans },
+      @tolerances,
+    )
+  }
 
 Contest is Equal
 
@@ -56,6 +62,7 @@ fn positions_by_id(contenders: [List<Text>]) -> Map<Text, Size> {
 
 fn Contest.among(cluster: Cluster, pass: Pass) -> Contest {
   proved require are_summaries(cluster.left, pass), are_summaries(cluster.right, pass)
+  proved require cluster.suits(pass)
 
   claim result.is_among(cluster, pass)
   claim every side: Side {
@@ -68,6 +75,16 @@ fn Contest.among(cluster: Cluster, pass: Pass) -> Contest {
   right = cluster.right.map(group => ids_of(group.records))
   left_lookup = Lookup(left, cluster.left, pass.tolerances)
   right_lookup = Lookup(right, cluster.right, pass.tolerances)
+  prove identical(left_lookup.index.spans, spans_of(cluster.left))
+  prove identical(right_lookup.index.spans, spans_of(cluster.right))
+  prove every side: Side {
+    if combined_side(pass) == side {
+      are_single_spans(spans_of(cluster.groups(side)), pass.tolerances)
+    }
+  } by {
+    singles_have_single_spans(cluster.groups(side), pass)
+  }
+
   Contest {
     pass: pass.name,
     left,
@@ -84,7 +101,7 @@ fn Contest.among(cluster: Cluster, pass: Pass) -> Contest {
 // isn't in this contest.
 pub fn Contest.candidates(self, side: Side, id: Str) -> List<List<Text>>? {
   claim match @listed(side).find_where(ids => ids.has(id)) {
-    some(at) => result is some(found) and found == @chosen(side.opposite(), @linked_to(side, at))
+    some(at) => result is some(found) and @are_candidates_of(side, at, found)
     none => result is none
   }
 
@@ -99,7 +116,7 @@ pub fn Contest.candidates(self, side: Side, id: Str) -> List<List<Text>>? {
 // isn't in this contest.
 pub fn Contest.rivals(self, side: Side, id: Str) -> List<List<Text>>? {
   claim match @listed(side).find_where(ids => ids.has(id)) {
-    some(at) => result is some(found) and found == @chosen(side, @competing_with(side, at))
+    some(at) => result is some(found) and @are_rivals_of(side, at, found)
     none => result is none
   }
 
@@ -116,7 +133,7 @@ fn Contest.position_of(self, side: Side, id: Str) -> Int? {
 
 // All of a contest's contenders agree on the equal fields, so only the tolerances are left to test.
 fn Contest.candidate_positions(self, side: Side, at: Int) -> List<Size> {
-  proved require 0 <= at < @contenders(side).size
+  proved require 0 <= at < @contenders(side).size, @combining is none
 
   claim result == @linked_to(side, at)
 
@@ -129,7 +146,7 @@ fn Contest.candidate_positions(self, side: Side, at: Int) -> List<Size> {
 
 // The candidates of this contender's candidates, apart from itself.
 fn Contest.rival_positions(self, side: Side, at: Int) -> List<Size> {
-  proved require 0 <= at < @contenders(side).size
+  proved require 0 <= at < @contenders(side).size, @combining is none
 
   claim result == @competing_with(side, at)
 
@@ -151,7 +168,7 @@ fn Contest.rival_positions(self, side: Side, at: Int) -> List<Size> {
 }
 
 fn Contest.window(self, side: Side, at: Int) -> List<Span> {
-  proved require 0 <= at < @contenders(side).size
+  proved require 0 <= at < @contenders(side).size, @combining is none
 
   claim result.size == @tolerances.size
   claim every other, spans in @spans(side.other()) {

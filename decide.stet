@@ -15,6 +15,7 @@ fn decide(take left: List<Group>, take right: List<Group>, pass: Pass) -> Progre
   from left, right
 
   proved require are_summaries(left, pass), are_summaries(right, pass)
+  proved require stand_alone(left, right, pass)
 
   spec lefts = old left
   spec rights = old right
@@ -41,23 +42,15 @@ fn decide(take left: List<Group>, take right: List<Group>, pass: Pass) -> Progre
       and result.places(:right, id) == count_in_groups(rights, id)
   }
 
-  spec graph = Graph { left: lefts, right: rights, tolerances: pass.tolerances }
+  links = links_of(left, right, pass)
+  spec graph = Graph { left: lefts, right: rights, tolerances: pass.tolerances, listed: links }
   proof links_are_candidates(graph, pass)
-  links = pass.combining()?.links(left, right, pass.tolerances)
   clusters = clusters_of(left, right, pass.tolerances, links)
   spec all = clusters
+  proof clusters_suit(graph, pass, all)
   decided = settle(clusters, pass)
-  prove every contest in decided.contests {
-    every cluster in all {
-      if cluster.is_contested() and contest.is_among(cluster, pass) {
-        round.allows_contest(contest)
-      }
-    }
-  } by {
-    contest_is_allowed(graph, pass, cluster, contest)
-  }
-
-  proof rivals_are_contested(graph, pass, all, decided.contests)
+  proof plain_clusters_follow_rules(graph, pass, all, decided)
+  proof combined_clusters_follow_rules(graph, pass, all, decided)
   proof lone_groups_are_unpaired(graph, pass, all)
   decided
 }
@@ -71,6 +64,10 @@ fn settle(take clusters: List<Cluster>, pass: Pass) -> Progress {
 
   proved require every cluster in clusters {
     if cluster.is_two() { fits(cluster.left[0], cluster.right[0], pass.tolerances) }
+  }
+
+  proved require every cluster in clusters {
+    if cluster.is_contested() { cluster.suits(pass) }
   }
 
   spec all = old clusters

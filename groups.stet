@@ -25,6 +25,7 @@ fn take_groups(edit records: List<read Record>, pass: Pass, side: Side) -> List<
   }
 
   claim are_summaries(result, pass)
+  claim is_totaled(pass, side) or are_singles(result)
   claim every id: Text {
     count_in_groups(result, id) + count_id(records, id) == count_id(old records, id)
   }
@@ -38,6 +39,7 @@ fn take_groups(edit records: List<read Record>, pass: Pass, side: Side) -> List<
   }
 
   proof completeness_decides(old records, pass, side)
+  proof no_rival_is_hidden(old records, pass, side)
   groups_of(batches(groupable, pass, side), pass, edit records)
 }
 

@@ -7,10 +7,10 @@ must terminate
 
 part record, pass, tolerance, outcome, contest, checks, groups, clusters, search, decide
 part pools, combinations, combined_contest
-part rules, mistakes
+part rules, combined_rules, mistakes
 part proofs/order, proofs/places, proofs/candidates, proofs/summaries, proofs/harms
 part proofs/contests, proofs/remaining, proofs/checks, proofs/fields
-part proofs/extents, proofs/fits
+part proofs/extents, proofs/pools, proofs/fits
 
 import time { Date }
 import ./search/choices { Choice, choice_count, choices, has_more_choices, is_choice, rises }
@@ -44,7 +44,7 @@ pub fn pair(left: [Record], right: [Record], passes: [Pass]) -> Outcome fails Pr
   }
 
   // Each match is between sole candidates among the records that earlier passes left, and has its
-  // pass's name and the true residuals.
+  // pass's name and the true residuals. In a pass that combines, it's a fit that's the only way.
   claim if succeeds {
     every found in result.matches {
       any round in rounds { round.allows_match(found) }
@@ -63,6 +63,17 @@ pub fn pair(left: [Record], right: [Record], passes: [Pass]) -> Outcome fails Pr
     every round in rounds {
       round.has_all_matches(result.matches) and round.has_all_contests(result.contests)
     }
+  }
+
+  // A pool is reported as unsearched if, and only if, it has too many combinations.
+  claim if succeeds {
+    every pool in result.unsearched {
+      any round in rounds { round.allows_unsearched(pool) }
+    }
+  }
+
+  claim if succeeds {
+    every round in rounds { round.has_all_unsearched(result.unsearched) }
   }
 
   // The leftovers are the records that had no candidate in any pass, in order of id.
@@ -95,6 +106,8 @@ fn pair_in_order(
     are_results_of(result.matches, result.contests, start.rounds(passes))
   }
 
+  claim if succeeds { are_notices_of(result.unsearched, start.rounds(passes)) }
+
   claim if succeeds {
     result.leftovers.left == ids_in(end.left) and result.leftovers.right == ids_in(end.right)
   }
@@ -115,6 +128,7 @@ fn pair_in_order(
 
     // So is what's decided.
     invariant are_results_of(progress.matches, progress.contests, start.rounds(passes[..at]))
+    invariant are_notices_of(progress.unsearched, start.rounds(passes[..at]))
 
     // What the checks found of all the records is still true of the remaining ones.
     invariant progress.remaining().suit(passes)
@@ -147,14 +161,17 @@ fn Progress.apply(edit self, pass: Pass) {
   spec round = before.round(pass)
 
   claim identical(@remaining(), before.after(pass)) and ids_rise(@left) and ids_rise(@right)
-  claim @adds_round(old self, round)
+  claim @adds_round(old self, round) and @adds_notices(old self, round)
   claim every side: Side {
     every id: Text { @places(side, id) == (old self).places(side, id) }
   }
 
   left = take_groups(edit @left, pass, :left)
   right = take_groups(edit @right, pass, :right)
-  @unsearched.append(unsearched_pools(left, right, pass))
+  unsearched = unsearched_pools(left, right, pass)
+  spec notices = unsearched
+  @unsearched.append(unsearched)
+  prove identical(@unsearched[old @unsearched.size..], notices)
   decided = decide(left, right, pass)
   proof remaining_is_one_place(decided)
   @matches.append(decided.matches)

@@ -6,17 +6,45 @@ part of pairing
 const most_combinations = 100_000
 
 fn Combining.is_too_large(self, pool: [Int]) -> Bool {
+  claim result == (choice_count(pool.size, @most) > 100_000)
+
   has_more_choices(pool.size, @most, most_combinations)
 }
 
 fn unsearched_pools(left: [Group], right: [Group], pass: Pass) -> List<Unsearched> {
+  proved require are_summaries(left, pass), are_summaries(right, pass)
+
+  spec round = round_of(left, right, pass)
+
+  claim every pool in result { round.allows_unsearched(pool) }
+  claim round.has_all_unsearched(result)
+
   combining = pass.combining() else return []
   singles = if combining.side == :left { left } else { right }
   var unsearched = List<Unsearched>()
-  for _, pool in pools_of(singles) {
+  pools = pools_of(singles)
+  proof keys_decide_pools(round, combining.side, singles)
+  for key, pool in pools {
+    invariant every each in unsearched { round.allows_unsearched(each) }
+    invariant every at, single in singles {
+      if round.is_over_limit(combining.side, at) and not _rest.has(single.key) {
+        any each in unsearched { each.reports(round, at) }
+      }
+    }
+
     if not combining.is_too_large(pool) { continue }
-    ids = pool.map(at => singles[at].records[0].id)
-    unsearched.push(Unsearched { pass: pass.name, side: combining.side, ids })
+    notice = Unsearched {
+      pass: pass.name,
+      side: combining.side,
+      ids: ids_of(records_in(singles, pool)),
+    }
+
+    prove every at, single in singles {
+      if single.key == key { notice.reports(round, at) }
+    }
+
+    prove round.is_over_limit(combining.side, pool[0]) and notice.reports(round, pool[0])
+    unsearched.push(notice)
   }
 
   unsearched
@@ -26,13 +54,37 @@ fn unsearched_pools(left: [Group], right: [Group], pass: Pass) -> List<Unsearche
 // group of its own, and it's a candidate for the partners that it's in a fit with.
 data Links { left: List<List<Size>>, right: List<List<Size>> }
 
-fn Combining.links(self, left: [Group], right: [Group], tolerances: [Tolerance]) -> Links {
-  if @side == :left {
-    partners = @partners_of_each(left, right, tolerances)
-    Links { right: transposed(partners, right.size), left: partners }
-  } else {
-    partners = @partners_of_each(right, left, tolerances)
-    Links { left: transposed(partners, left.size), right: partners }
+// Returns none if the pass doesn't combine.
+fn links_of(left: [Group], right: [Group], pass: Pass) -> Links? {
+  proved require are_summaries(left, pass),
+    are_summaries(right, pass),
+    stand_alone(left, right, pass)
+
+  spec round = round_of(left, right, pass)
+
+  claim (result is not none) == round.combines()
+  claim if result is some(links) {
+    links.is_for(left, right) and every i in 0..left.size {
+      every j in 0..right.size { links.left[i].has(j) == round.share_a_fit(i, j) }
+    }
+  }
+
+  combining = try pass.combining()
+  singles = if combining.side == :left { left } else { right }
+  partners = if combining.side == :left { right } else { left }
+  proof singles_have_single_spans(singles, pass)
+  proof pools_decide_links(round, Pools {
+    combining,
+    singles,
+    partners,
+    tolerances: pass.tolerances,
+  })
+
+  by_record = combining.partners_of_each(singles, partners, pass.tolerances)
+  by_partner = transposed(by_record, partners.size)
+  match combining.side {
+    :left => Links { left: by_record, right: by_partner }
+    :right => Links { left: by_partner, right: by_record }
   }
 }
 
@@ -43,15 +95,44 @@ fn Combining.partners_of_each(
   partners: [Group],
   tolerances: [Tolerance],
 ) -> List<List<Size>> {
+  proved require are_single_spans(spans_of(singles), tolerances), have_spans(partners, tolerances)
+
+  spec all = Pools { combining: self, singles, partners, tolerances }
+
+  claim result.size == singles.size and every at, found in result { all.are_partners_of(at, found) }
+
   spans = singles.map(single => single.spans)
   trees = Search(partners, tolerances).index
+  pools = pools_of(singles)
   var found = List.filled(singles.size, List<Size>())
-  for key, pool in pools_of(singles) {
+  for key, pool in pools {
+    invariant found.size == singles.size
+    invariant every at, single in singles {
+      if _rest.has(single.key) { found[at].is_empty() } else { all.are_partners_of(at, found[at]) }
+    }
+
+    proof idle_pool_has_no_fit(all, key)
     if @is_too_large(pool) { continue }
     tree = trees.get(key) else continue
+    prove is_tree_for(tree, partners, key, tolerances.size)
     var fitting = @combinations(pool, spans, tolerances)
+    spec every_one = fitting
     fitting.retain(each => tree.has_inside(each.window))
-    for at in pool { found[at] = partners_of(at, fitting, tree) }
+    proof fitting_are_enough(all, key, tree, every_one, fitting)
+    spec before = found
+    prove are_in_range(pool, singles.size)
+    for done, at in pool {
+      invariant found.size == singles.size
+      invariant every other in 0..singles.size {
+        if pool[..done].has(other) {
+          all.are_partners_of(other, found[other])
+        } else {
+          found[other] == before[other]
+        }
+      }
+
+      found[at] = partners_of(at, fitting, tree)
+    }
   }
 
   found
@@ -59,8 +140,17 @@ fn Combining.partners_of_each(
 
 // The positions of the records that have each key.
 fn pools_of(singles: [Group]) -> Map<List<Value>, List<Int>> {
+  claim every key, pool in result { pool.size > 0 and pool == keyed(singles, key, singles.size) }
+  claim every single in singles { result.has(single.key) }
+
   var pools = Map<List<Value>, List<Int>>()
-  for at, single in singles { pools.get_or_insert(single.key, []).push(at) }
+  for at, single in singles {
+    invariant every key, pool in pools { pool.size > 0 and pool == keyed(singles, key, at) }
+    invariant every done in singles[..at] { pools.has(done.key) }
+
+    prove pools.has(single.key) or keyed(singles, single.key, at).is_empty()
+    pools.get_or_insert(single.key, []).push(at)
+  }
 
   pools
 }
@@ -68,8 +158,26 @@ fn pools_of(singles: [Group]) -> Map<List<Value>, List<Int>> {
 // A partner leaves the tree when it's found, so it's found just once, however many combinations
 // fit.
 fn partners_of(record: Int, combinations: [Combination], take partners: Tree) -> List<Size> {
+  spec axes = combinations.first()?.window.size else 0
+
+  proved require every each in combinations { each.window.size == axes }
+  proved require combinations.is_empty() or partners.is_sound(axes, most_levels)
+
+  spec entries = (old partners).entries()
+
+  claim every position: Size {
+    result.has(position) == is_reached(position, record, combinations, entries)
+  }
+
   var found = List<Size>()
-  for each in combinations {
+  for done, each in combinations {
+    invariant combinations.is_empty() or partners.is_sound(axes, most_levels)
+    invariant every entry in partners.entries() { entries.has(entry) }
+    invariant every entry in entries { partners.entries().has(entry) or found.has(entry.position) }
+    invariant every position: Size {
+      found.has(position) == is_reached(position, record, combinations[..done], entries)
+    }
+
     if each.members.has(record) { partners.take_inside(each.window, edit found) }
   }
 
@@ -77,10 +185,34 @@ fn partners_of(record: Int, combinations: [Combination], take partners: Tree) ->
 }
 
 fn transposed(lists: [List<Size>], size: Size) -> List<List<Size>> {
-  var result = List.filled(size, List<Size>())
-  for at, list in lists {
-    for other in list { result[other].push(at) }
+  proved require every list in lists {
+    every other in list { other < size }
   }
 
-  result
+  claim result.size == size
+  claim every other, list in result {
+    every at: Size { list.has(at) == (at < lists.size and lists[at].has(other)) }
+  }
+
+  var turned = List.filled(size, List<Size>())
+  for at, list in lists {
+    invariant turned.size == size
+    invariant every other, own in turned {
+      every each: Size { own.has(each) == (each < at and lists[each].has(other)) }
+    }
+
+    for done, position in list {
+      invariant turned.size == size
+      invariant every other, own in turned {
+        every each: Size {
+          own.has(each)
+            == ((each < at and lists[each].has(other)) or (each == at and list[..done].has(other)))
+        }
+      }
+
+      turned[position].push(at)
+    }
+  }
+
+  turned
 }

@@ -1,6 +1,6 @@
 // The rules of pairing, in terms of the records' own fields. Nothing here calls the code that it's
 // used to check. Only `Contest.links` knows about spans, and `Contest.reports` ties it to the
-// fields.
+// fields. The rules for a pass that combines are in combined_rules.stet.
 
 part of pairing
 
@@ -167,17 +167,6 @@ pub spec fn is_totaled(pass: Pass, side: Side) -> Bool {
   grouping_of(pass, side) is :totaled | :totaled_by(_)
 }
 
-// A pass that combines both lists is refused, so it doesn't matter what these say of one.
-pub spec fn combined_side(pass: Pass) -> Side? {
-  if pass.left is :combined_up_to(_) { return :left }
-  if pass.right is :combined_up_to(_) { :right } else { none }
-}
-
-pub spec fn most_combined(pass: Pass) -> Int {
-  if pass.left is :combined_up_to(most) { return most }
-  if pass.right is :combined_up_to(most) { most } else { 0 }
-}
-
 pub spec fn are_candidates(left: [read Record], right: [read Record], pass: Pass) -> Bool {
   opaque
 
@@ -247,13 +236,24 @@ pub spec fn Match.reports(self, left: [read Record], right: [read Record], pass:
 }
 
 // The groups that one pass compares. Below, i is a left group's position, and j a right one's.
+// Each record of a combined list is a group of its own.
 pub spec data Round { pass: Pass, left: [[read Record]], right: [[read Record]] }
 
 // Some of a round's groups, by their positions.
 pub spec data Part { left: [Int], right: [Int] }
 
+pub spec fn Round.groups(self, side: Side) -> [[read Record]] {
+  if side == :left { @left } else { @right }
+}
+
+pub spec fn Part.on(self, side: Side) -> [Int] {
+  if side == :left { @left } else { @right }
+}
+
 pub spec fn Round.links(self, i: Int, j: Int) -> Bool {
-  0 <= i < @left.size and 0 <= j < @right.size and are_candidates(@left[i], @right[j], @pass)
+  0 <= i < @left.size
+    and 0 <= j < @right.size
+    and if @combines() { @share_a_fit(i, j) } else { are_candidates(@left[i], @right[j], @pass) }
 }
 
 pub spec fn Round.are_sole_candidates(self, i: Int, j: Int) -> Bool {
@@ -265,6 +265,10 @@ pub spec fn Round.are_sole_candidates(self, i: Int, j: Int) -> Bool {
 pub spec fn Round.allows_match(self, found: Match) -> Bool {
   opaque
 
+  if @combines() {
+    return any fit: Part { @is_only_way(fit) and found.reports_fit(self, fit) }
+  }
+
   any i, ours in @left {
     any j, theirs in @right {
       @are_sole_candidates(i, j) and found.reports(ours, theirs, @pass)
@@ -274,6 +278,14 @@ pub spec fn Round.allows_match(self, found: Match) -> Bool {
 
 pub spec fn Round.has_all_matches(self, matches: [Match]) -> Bool {
   opaque
+
+  if @combines() {
+    return every fit: Part {
+      if @is_only_way(fit) {
+        any found in matches { found.reports_fit(self, fit) }
+      }
+    }
+  }
 
   every i, ours in @left {
     every j, theirs in @right {
@@ -317,11 +329,12 @@ pub spec fn Round.joins(self, a: Int, b: Int) -> Bool {
 }
 
 // A contest has more than two groups. Each has a candidate, and all of its candidates are there
-// too. They're all joined, so it couldn't be split into two contests.
+// too. They're all joined, so it couldn't be split into two contests. Nor are they one fit.
 pub spec fn Round.is_contested(self, part: Part) -> Bool {
   opaque
 
   part.left.size + part.right.size > 2
+    and not @is_only_way(part)
     and rises(part.left)
     and rises(part.right)
     and (every i in part.left {
@@ -342,9 +355,11 @@ pub spec fn Contest.reports(self, round: Round, part: Part) -> Bool {
   @pass == round.pass.name
     and names(@left, round.left, part.left)
     and names(@right, round.right, part.right)
-    and every a, i in part.left {
+    and (every a, i in part.left {
       every b, j in part.right { @links(:left, a, b) == round.links(i, j) }
-    }
+    })
+    and @combined_side() == combined_side(round.pass)
+    and if round.combines() { @has_fits_of(round, part) } else { true }
 }
 
 // Whether the contenders are the ids of the groups at these positions.
@@ -364,6 +379,14 @@ pub spec fn Round.allows_contest(self, contest: Contest) -> Bool {
 pub spec fn Round.has_all_contests(self, contests: [Contest]) -> Bool {
   opaque
 
+  if @combines() {
+    return every fit: Part {
+      if @is_fit(fit) and not @is_only_way(fit) {
+        any contest in contests { contest.lists(self, fit) }
+      }
+    }
+  }
+
   every i, ours in @left {
     every j, theirs in @right {
       if @links(i, j) and not @are_sole_candidates(i, j) {
@@ -381,6 +404,10 @@ pub spec fn Round.has_all_contests(self, contests: [Contest]) -> Bool {
 // `pair` claims that this agrees with the records' own fields.
 pub spec fn Contest.links(self, side: Side, at: Int, other: Int) -> Bool {
   opaque
+
+  if @combined_side() is some(combined) {
+    return if side == combined { @share_a_fit(at, other) } else { @share_a_fit(other, at) }
+  }
 
   (i, j) = if side == :left { (at, other) } else { (other, at) }
   (left, right) = (@left_lookup.index.spans, @right_lookup.index.spans)
@@ -410,6 +437,19 @@ pub spec fn Contest.competing_with(self, side: Side, at: Int) -> [Int] {
   range_list(0, @listed(side).size).filter(other => @are_rivals(side, at, other))
 }
 
+pub spec fn Contest.are_candidates_of(self, side: Side, at: Int, found: [List<Text>]) -> Bool {
+  if @combined_side() == side.opposite() {
+    return @are_combinations_fitting(side.opposite(), at, found)
+  }
+
+  found == @chosen(side.opposite(), @linked_to(side, at))
+}
+
+pub spec fn Contest.are_rivals_of(self, side: Side, at: Int, found: [List<Text>]) -> Bool {
+  if @combined_side() == side { return @are_combinations_against(side, at, found) }
+  found == @chosen(side, @competing_with(side, at))
+}
+
 pub spec fn Contest.chosen(self, side: Side, positions: [Int]) -> [[Text]] {
   listed = @listed(side)
   positions.map(at => if 0 <= at < listed.size { listed[at] } else { [] })
@@ -421,27 +461,6 @@ pub spec fn Contest.listed(self, side: Side) -> [List<Text>] {
 
 pub spec fn Side.opposite(self) -> Side {
   if self == :left { :right } else { :left }
-}
-
-pub spec fn are_in_range(positions: [Int], size: Int) -> Bool {
-  every at in positions { 0 <= at < size }
-}
-
-// All the records of the groups at these positions.
-pub spec fn records_at(groups: [[read Record]], positions: [Int]) -> [read Record] {
-  claim every record in result {
-    any at in positions { 0 <= at < groups.size and is_among(record, groups[at]) }
-  }
-
-  claim every at in positions {
-    if 0 <= at < groups.size {
-      every record in groups[at] { is_among(record, result) }
-    }
-  }
-
-  last = positions.last() else return []
-  before = records_at(groups, positions[..positions.size - 1])
-  if 0 <= last < groups.size { before + groups[last] } else { before }
 }
 
 pub spec fn ids_in(records: [read Record]) -> [Text] { records.map(record => record.id) }

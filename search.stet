@@ -83,6 +83,28 @@ fn Search.reach_candidates(
   links: Links?,
   label: Size,
 ) {
+  spec graph = if side == :left {
+    Graph { left: others, right: old @groups, tolerances, listed: links }
+  } else {
+    Graph { left: old @groups, right: others, tolerances, listed: links }
+  }
+
+  proved require @is_sound(tolerances.size), at < others.size, have_spans(others, tolerances)
+  proved require if links is some(listed) {
+    if side == :left { listed.is_for(others, @groups) } else { listed.is_for(@groups, others) }
+  }
+
+  claim @is_sound(tolerances.size) and identical(@groups, old @groups)
+  claim @unfinished() == (old self).unfinished()
+  claim every own in 0..@groups.size {
+    if old @labels[own] is none
+        and (if side == :left { graph.links(at, own) } else { graph.links(own, at) }) {
+      @labels[own] == label and @pending.has(own)
+    } else {
+      @labels[own] == old @labels[own] and @pending.has(own) == (old @pending).has(own)
+    }
+  }
+
   match links {
     some(listed) =>
       @reach_all(if side == :left { listed.left[at] } else { listed.right[at] }, label)
@@ -136,5 +158,21 @@ fn Search.reach_all(edit self, positions: [Size], label: Size) {
     }
   }
 
-  for position in positions { @reach(position, label) }
+  spec before = self
+  for done, position in positions {
+    invariant identical(@index, before.index)
+      and identical(@groups, before.groups)
+      and @labels.size == before.labels.size
+    invariant @unfinished() == before.unfinished()
+    invariant every at in @pending { before.pending.has(at) or at < @labels.size }
+    invariant every at in 0..@labels.size {
+      if old @labels[at] is none and positions[..done].has(at) {
+        @labels[at] == label and @pending.has(at)
+      } else {
+        @labels[at] == old @labels[at] and @pending.has(at) == (old @pending).has(at)
+      }
+    }
+
+    @reach(position, label)
+  }
 }

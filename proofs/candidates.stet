@@ -49,10 +49,26 @@ spec fn are_near(left: [Span], right: [Span], tolerances: [Tolerance]) -> Bool {
 }
 
 // The groups of one pass, which are linked if they're candidates.
-spec data Graph { left: [Group], right: [Group], tolerances: [Tolerance] }
+spec data Graph { left: [Group], right: [Group], tolerances: [Tolerance], listed: Links? }
 
 spec fn Graph.links(self, i: Int, j: Int) -> Bool {
-  0 <= i < @left.size and 0 <= j < @right.size and fits(@left[i], @right[j], @tolerances)
+  0 <= i < @left.size
+    and 0 <= j < @right.size
+    and are_linked(@left[i], i, @right[j], j, @tolerances, @listed)
+}
+
+spec fn are_linked(
+  left: Group,
+  i: Int,
+  right: Group,
+  j: Int,
+  tolerances: [Tolerance],
+  listed: Links?,
+) -> Bool {
+  opaque
+
+  links = listed else return fits(left, right, tolerances)
+  left.key == right.key and 0 <= i < links.left.size and any other in links.left[i] { other == j }
 }
 
 spec fn Graph.links_only(self, i: Int, j: Int) -> Bool {
@@ -230,18 +246,70 @@ proof fn labels_split_graph(graph: Graph, labels: Labels, clusters: [Cluster]) {
 
 spec fn Cluster.is_two(self) -> Bool { @left.size == 1 and @right.size == 1 }
 
-// Whether the matches are the clusters of two.
+spec fn Cluster.is_matched(self, pass: Pass) -> Bool {
+  @is_two() or (@is_contested() and @has_one_fit(pass))
+}
+
+spec fn Match.is_of(self, cluster: Cluster, pass: Pass) -> Bool {
+  if cluster.is_two() {
+    @reports(cluster.left[0].records, cluster.right[0].records, pass)
+  } else {
+    @reports(all_records(cluster.left), all_records(cluster.right), pass)
+  }
+}
+
+// Whether the matches are the clusters of two, and those that have one fit.
 spec fn Progress.has_settled(self, clusters: [Cluster], pass: Pass) -> Bool {
   (every found in @matches {
-    any cluster in clusters {
-      cluster.is_two() and found.reports(cluster.left[0].records, cluster.right[0].records, pass)
-    }
+    any cluster in clusters { cluster.is_matched(pass) and found.is_of(cluster, pass) }
   })
-    and (every cluster in clusters {
-      if cluster.is_two() {
-        any found in @matches {
-          found.reports(cluster.left[0].records, cluster.right[0].records, pass)
+    and every cluster in clusters {
+      if cluster.is_matched(pass) {
+        any found in @matches { found.is_of(cluster, pass) }
+      }
+    }
+}
+
+// Whether the pass has just the matches and contests that the rules give it.
+spec fn Progress.follows(self, round: Round) -> Bool {
+  (every found in @matches { round.allows_match(found) })
+    and round.has_all_matches(@matches)
+    and (every contest in @contests { round.allows_contest(contest) })
+    and round.has_all_contests(@contests)
+}
+
+proof fn plain_clusters_follow_rules(
+  graph: Graph,
+  pass: Pass,
+  clusters: [Cluster],
+  decided: Progress,
+) {
+  round = graph.round(pass)
+
+  require graph.is_for(pass),
+    graph.is_split_into(clusters),
+    graph.keeps_candidates_together(clusters)
+  require decided.has_settled(clusters, pass), are_contests_of(decided.contests, clusters, pass)
+
+  claim round.combines() or decided.follows(round)
+
+  if not round.combines() {
+    prove every i in 0..graph.left.size {
+      every j in 0..graph.right.size { graph.links_only(i, j) == round.are_sole_candidates(i, j) }
+    }
+
+    prove every contest in decided.contests {
+      every cluster in clusters {
+        if cluster.is_contested() and contest.is_among(cluster, pass) {
+          round.allows_contest(contest)
         }
       }
-    })
+    } by {
+      contest_is_allowed(graph, pass, cluster, contest)
+    }
+
+    rivals_are_contested(graph, pass, clusters, decided.contests)
+    prove every found in decided.matches { round.allows_match(found) }
+    prove round.has_all_matches(decided.matches)
+  }
 }

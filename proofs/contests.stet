@@ -114,10 +114,19 @@ proof fn label_is_contested(graph: Graph, labels: Labels, label: Int, cluster: C
 
   claim graph.contests(cluster)
 
-  part = Part {
-    left: positions_of(labels.left, label, graph.left.size),
-    right: positions_of(labels.right, label, graph.right.size),
-  }
+  label_is_cluster(graph, labels, label, cluster)
+  prove graph.contests_at(cluster, labels.part(label))
+}
+
+proof fn label_is_cluster(graph: Graph, labels: Labels, label: Int, cluster: Cluster) {
+  require graph.is_labeled_by(labels)
+  require identical(cluster.left, labeled(graph.left, labels.left, label, graph.left.size))
+  require identical(cluster.right, labeled(graph.right, labels.right, label, graph.right.size))
+  require cluster.is_two_sided()
+
+  part = labels.part(label)
+
+  claim graph.has_cluster_at(cluster, part)
 
   prove every a in part.left {
     every b in part.left {
@@ -139,8 +148,6 @@ proof fn label_is_contested(graph: Graph, labels: Labels, label: Int, cluster: C
   prove every i in part.left {
     any j in part.right { graph.links(i, j) }
   }
-
-  prove graph.contests_at(cluster, part)
 }
 
 // Whether candidates that have a rival are always in one contested cluster.
@@ -165,13 +172,14 @@ spec fn Cluster.contests(self, ours: Group, theirs: Group) -> Bool {
 proof fn rivals_are_contested(graph: Graph, pass: Pass, clusters: [Cluster], contests: [Contest]) {
   round = graph.round(pass)
 
-  require are_summaries(graph.left, pass), are_summaries(graph.right, pass)
-  require identical(graph.tolerances, pass.tolerances)
+  require graph.is_for(pass), not round.combines()
   require graph.keeps_candidates_together(clusters), are_contests_of(contests, clusters, pass)
 
   claim round.has_all_contests(contests)
 
-  links_are_candidates(graph, pass)
+  prove every i in 0..graph.left.size {
+    every j in 0..graph.right.size { graph.links_only(i, j) == round.are_sole_candidates(i, j) }
+  }
 }
 
 spec fn Cluster.is_contested(self) -> Bool {
@@ -184,9 +192,13 @@ spec fn Contest.is_among(self, cluster: Cluster, pass: Pass) -> Bool {
   @pass == pass.name
     and are_ids_of(@left, cluster.left)
     and are_ids_of(@right, cluster.right)
-    and every a, ours in cluster.left {
-      every b, theirs in cluster.right {
-        @links(:left, a, b) == are_near(ours.spans, theirs.spans, pass.tolerances)
+    and @combined_side() == combined_side(pass)
+    and match @combining {
+      some(combining) => identical(@outline(combining), cluster.outline(combining.side, pass))
+      none => every a, ours in cluster.left {
+        every b, theirs in cluster.right {
+          @links(:left, a, b) == are_near(ours.spans, theirs.spans, pass.tolerances)
+        }
       }
     }
 }
@@ -211,12 +223,16 @@ spec fn are_ids_of(contenders: [List<Text>], groups: [Group]) -> Bool {
     and every at, group in groups { contenders[at] == ids_in(group.records) }
 }
 
+spec fn Cluster.is_in_doubt(self, pass: Pass) -> Bool { @is_contested() and not @has_one_fit(pass) }
+
 spec fn are_contests_of(contests: [Contest], clusters: [Cluster], pass: Pass) -> Bool {
   (every contest in contests {
-    any cluster in clusters { cluster.is_contested() and contest.is_among(cluster, pass) }
+    any cluster in clusters {
+      cluster.is_in_doubt(pass) and contest.is_among(cluster, pass)
+    }
   })
     and every cluster in clusters {
-      if cluster.is_contested() {
+      if cluster.is_in_doubt(pass) {
         any contest in contests { contest.is_among(cluster, pass) }
       }
     }
@@ -225,12 +241,8 @@ spec fn are_contests_of(contests: [Contest], clusters: [Cluster], pass: Pass) ->
 proof fn contest_is_allowed(graph: Graph, pass: Pass, cluster: Cluster, contest: Contest) {
   round = graph.round(pass)
 
-  require every i in 0..graph.left.size {
-    every j in 0..graph.right.size { graph.links(i, j) == round.links(i, j) }
-  }
-
+  require graph.is_for(pass), not round.combines()
   require graph.contests(cluster), contest.is_among(cluster, pass)
-  require identical(graph.tolerances, pass.tolerances)
 
   claim round.allows_contest(contest)
 
@@ -242,15 +254,24 @@ proof fn contest_is_allowed(graph: Graph, pass: Pass, cluster: Cluster, contest:
     }
   }
 
-  prove every a in 0..graph.left.size {
-    every b in 0..graph.left.size {
-      if graph.joins(a, b) { round.joins(a, b) }
-    }
-  }
+  joins_carry_over(graph, pass)
+  prove every part: Part { not round.is_only_way(part) }
 
   prove every part: Part {
     if graph.contests_at(cluster, part) {
       round.is_contested(part) and contest.reports(round, part)
+    }
+  }
+}
+
+proof fn joins_carry_over(graph: Graph, pass: Pass) {
+  round = graph.round(pass)
+
+  require graph.is_for(pass)
+
+  claim every a in 0..graph.left.size {
+    every b in 0..graph.left.size {
+      if graph.joins(a, b) { round.joins(a, b) }
     }
   }
 }

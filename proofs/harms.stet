@@ -70,14 +70,8 @@ proof fn allowed_match_has_no_strangers(
 
   members_take_part(remaining.left, pass, :left)
   members_take_part(remaining.right, pass, :right)
-  prove every i, ours in round.left {
-    every j, theirs in round.right {
-      if round.links(i, j) {
-        every a in ours {
-          every b in theirs { are_alike(a, b, pass) }
-        }
-      }
-    }
+  prove every group in round.left {
+    every record in group { is_groupable(record, pass, :left) }
   }
 
   prove every group in round.left {
@@ -90,6 +84,57 @@ proof fn allowed_match_has_no_strangers(
     every record in group {
       any own in right { identical(own, record) }
     }
+  }
+
+  if round.combines() {
+    prove every fit: Part {
+      if round.is_fit(fit) and found.reports_fit(round, fit) {
+        has_no_strangers(found, left, right, pass)
+      }
+    } by {
+      candidates_are_no_strangers(
+        found,
+        left,
+        right,
+        records_at(round.left, fit.left),
+        records_at(round.right, fit.right),
+        pass,
+      )
+    }
+  } else {
+    prove every ours in round.left {
+      every theirs in round.right {
+        if are_candidates(ours, theirs, pass) and found.reports(ours, theirs, pass) {
+          has_no_strangers(found, left, right, pass)
+        }
+      }
+    } by {
+      candidates_are_no_strangers(found, left, right, ours, theirs, pass)
+    }
+  }
+}
+
+proof fn candidates_are_no_strangers(
+  found: Match,
+  left: [Record],
+  right: [Record],
+  ours: [read Record],
+  theirs: [read Record],
+  pass: Pass,
+) {
+  require are_candidates(ours, theirs, pass), found.reports(ours, theirs, pass)
+  require every record in ours {
+    is_groupable(record, pass, :left) and any own in left { identical(own, record) }
+  }
+
+  require every record in theirs {
+    any own in right { identical(own, record) }
+  }
+
+  claim has_no_strangers(found, left, right, pass)
+
+  prove every a in ours {
+    every b in theirs { are_alike(a, b, pass) }
   }
 }
 
@@ -173,6 +218,39 @@ proof fn allowed_groups_are_whole(remaining: Remaining, pass: Pass) {
 
   groups_are_whole(remaining.left, pass, :left)
   groups_are_whole(remaining.right, pass, :right)
+  prove every fit: Part {
+    if round.is_fit(fit) {
+      is_whole(ids_in(records_at(round.left, fit.left)), remaining.left, pass, :left)
+        and is_whole(ids_in(records_at(round.right, fit.right)), remaining.right, pass, :right)
+    }
+  } by {
+    whole_groups_add_up(round.left, fit.left, remaining.left, pass, :left)
+    whole_groups_add_up(round.right, fit.right, remaining.right, pass, :right)
+  }
+}
+
+proof fn whole_groups_add_up(
+  groups: [[read Record]],
+  positions: [Int],
+  records: [read Record],
+  pass: Pass,
+  side: Side,
+) {
+  require every group in groups { is_whole(ids_in(group), records, pass, side) }
+
+  all = records_at(groups, positions)
+
+  claim is_whole(ids_in(all), records, pass, side)
+
+  prove every at in positions {
+    if 0 <= at < groups.size {
+      every id in ids_in(groups[at]) { ids_in(all).has(id) }
+    }
+  }
+
+  prove every id in ids_in(all) {
+    any at in positions { 0 <= at < groups.size and ids_in(groups[at]).has(id) }
+  }
 }
 
 proof fn groups_are_whole(records: [read Record], pass: Pass, side: Side) {

@@ -150,8 +150,26 @@ spec fn Progress.adds_round(self, before: Progress, round: Round) -> Bool {
     and round.has_all_contests(contests)
 }
 
+spec fn are_notices_of(pools: [Unsearched], rounds: [Round]) -> Bool {
+  (every pool in pools {
+    any round in rounds { round.allows_unsearched(pool) }
+  }) and every round in rounds { round.has_all_unsearched(pools) }
+}
+
+spec fn Progress.adds_notices(self, before: Progress, round: Round) -> Bool {
+  opaque
+
+  if @unsearched.size < before.unsearched.size { return false }
+  pools = @unsearched[before.unsearched.size..]
+  identical(@unsearched, before.unsearched + pools)
+    and (every pool in pools { round.allows_unsearched(pool) })
+    and round.has_all_unsearched(pools)
+}
+
 proof fn one_more_round(before: Progress, after: Progress, rounds: [Round], last: Round) {
   require are_results_of(before.matches, before.contests, rounds), after.adds_round(before, last)
+  require are_notices_of(before.unsearched, rounds), after.adds_notices(before, last)
 
   claim are_results_of(after.matches, after.contests, rounds + [last])
+  claim are_notices_of(after.unsearched, rounds + [last])
 }

@@ -62,13 +62,41 @@ proof fn links_are_candidates(graph: Graph, pass: Pass) {
 
   round = graph.round(pass)
 
-  claim every i in 0..graph.left.size {
-    every j in 0..graph.right.size { graph.links(i, j) == round.links(i, j) }
+  require (graph.listed is not none) == round.combines()
+  require if graph.listed is some(links) {
+    links.is_for(graph.left, graph.right) and every i in 0..graph.left.size {
+      every j in 0..graph.right.size {
+        (any other in links.left[i] { other == j }) == round.share_a_fit(i, j)
+      }
+    }
   }
 
-  claim every i in 0..graph.left.size {
-    every j in 0..graph.right.size { graph.links_only(i, j) == round.are_sole_candidates(i, j) }
+  claim graph.is_for(pass)
+
+  prove every ours in graph.left {
+    every theirs in graph.right {
+      fits(ours, theirs, pass.tolerances) == are_candidates(ours.records, theirs.records, pass)
+    }
+  } by {
+    summaries_decide(ours, theirs, pass)
   }
+}
+
+proof fn summaries_decide(left: Group, right: Group, pass: Pass) {
+  require left.is_summary(pass), right.is_summary(pass)
+
+  claim fits(left, right, pass.tolerances) == are_candidates(left.records, right.records, pass)
+}
+
+// Whether the graph links just the groups that the rules do.
+spec fn Graph.is_for(self, pass: Pass) -> Bool {
+  are_summaries(@left, pass)
+    and are_summaries(@right, pass)
+    and identical(@tolerances, pass.tolerances)
+    and (@listed is not none) == @round(pass).combines()
+    and every i in 0..@left.size {
+      every j in 0..@right.size { @links(i, j) == @round(pass).links(i, j) }
+    }
 }
 
 spec fn Graph.round(self, pass: Pass) -> Round {
