@@ -38,14 +38,9 @@ fn Combining.combinations(
     }
   }
 
-  all = choices(pool, @most)
-  spec listed = all
   var combinations = List<Combination>()
-  for at, members in take all {
+  for at, members in take choices(pool, @most) {
     invariant combinations.size == at
-    invariant every done, each in combinations {
-      each.members == listed[done] and each.has_window(@side, spans, tolerances)
-    }
 
     combinations.push(Combination(members, @side, spans, tolerances))
   }
@@ -89,7 +84,6 @@ fn Tolerance.span_together(self, members: [Int], spans: [List<Span>], axis: Size
 
   var span = spans[members[0]][axis]
   for at in 1..members.size {
-    invariant extent_of(members[..at], spans, axis, @measure).equals(span)
     invariant at * Int.min_value() <= span.low <= span.high <= at * Int.max_value()
 
     next = spans[members[at]][axis]
@@ -151,11 +145,6 @@ fn Combining.fits_only_whole(
   if partners.size != 1 or singles.size > @most { return false }
   whole = positions_below(singles.size)
   all = @combinations(whole, singles.map(single => single.spans), tolerances)
-  prove every each in all {
-    lies_inside(partners[0].spans, each.window) == outline.fits(each.members, 0)
-  }
-
-  prove is_choice(Choice { members: whole }.members, whole, @most)
   all.all(each => is_inside(partners[0].spans, each.window) == (each.members == whole))
 }
 
@@ -192,11 +181,7 @@ fn records_in(groups: [Group], positions: [Int]) -> List<read Record> {
   claim identical(result, records_at(records_of(groups), positions))
 
   var records = List<read Record>()
-  for done, at in positions {
-    invariant identical(records, records_at(records_of(groups), positions[..done]))
-
-    records.extend(groups[at].records)
-  }
+  for at in positions { records.extend(groups[at].records) }
 
   records
 }

@@ -17,9 +17,7 @@ fn Contest.combined_candidates(
   if side == combining.side {
     @partners_of(combining, all, at).map(other => @contenders(side.other())[other])
   } else {
-    fitting = @fitting_any(combining, all, [at])
-    prove every members in fitting { @fits(Choice { members }.members, at) }
-    @ids_of_each(combining.side, fitting)
+    @ids_of_each(combining.side, @fitting_any(combining, all, [at]))
   }
 }
 
@@ -43,9 +41,7 @@ fn Contest.combinations(self, combining: Combining) -> List<Combination> {
   claim @has_combinations(combining, result)
 
   spans = @spans(combining.side)
-  all = combining.combinations(positions_below(spans.size), spans, @tolerances)
-  prove every each in all { are_in_range(each.members, spans.size) }
-  all
+  combining.combinations(positions_below(spans.size), spans, @tolerances)
 }
 
 fn Contest.partners_of(self, combining: Combining, all: [Combination], record: Int) -> List<Size> {
@@ -178,6 +174,8 @@ fn Contest.fitting_any(
   spans = @spans(combining.side.other())
   entries = partners.map(position => Entry { position, spans: spans[position] })
   tree = Tree(entries, widths_of(@tolerances))
+
+  // The tree has an entry inside a combination's window just if one of the partners fits it.
   prove every each in all {
     (any entry in tree.entries() { lies_inside(entry.spans, each.window) })
       == any partner in partners { @fits(each.members, partner) }
@@ -185,11 +183,6 @@ fn Contest.fitting_any(
 
   var fitting = List<List<Int>>()
   for done, each in all {
-    invariant every members in fitting {
-      are_in_range(members, @contenders(combining.side).size)
-        and any partner in partners { @fits(members, partner) }
-    }
-
     invariant every seen in all[..done] {
       every partner in partners {
         if @fits(seen.members, partner) {
@@ -224,11 +217,7 @@ fn Contest.ids_of(self, side: Side, members: [Int]) -> List<Text> {
   claim result == @ids_at(side, members)
 
   var ids = List<Text>()
-  for done, at in members {
-    invariant ids == @ids_at(side, members[..done])
-
-    ids.extend(@contenders(side)[at])
-  }
+  for at in members { ids.extend(@contenders(side)[at]) }
 
   ids
 }

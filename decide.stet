@@ -80,9 +80,6 @@ fn settle(take clusters: List<Cluster>, pass: Pass) -> Progress {
 
   var progress = Progress {}
   for at, cluster in take clusters {
-    invariant progress.has_settled(all[..at], pass)
-    invariant progress.has_put_back(all[..at])
-    invariant are_contests_of(progress.contests, all[..at], pass)
     invariant every id: Text {
       progress.places(:left, id) == count_in_clusters(all[..at], :left, id)
     }

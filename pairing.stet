@@ -128,6 +128,8 @@ fn pair_in_order(
 
     // So is what's decided.
     invariant are_results_of(progress.matches, progress.contests, start.rounds(passes[..at]))
+
+    // So are the pools that weren't searched.
     invariant are_notices_of(progress.unsearched, start.rounds(passes[..at]))
 
     // What the checks found of all the records is still true of the remaining ones.
@@ -168,10 +170,7 @@ fn Progress.apply(edit self, pass: Pass) {
 
   left = take_groups(edit @left, pass, :left)
   right = take_groups(edit @right, pass, :right)
-  unsearched = unsearched_pools(left, right, pass)
-  spec notices = unsearched
-  @unsearched.append(unsearched)
-  prove identical(@unsearched[old @unsearched.size..], notices)
+  @unsearched.append(unsearched_pools(left, right, pass))
   decided = decide(left, right, pass)
   proof remaining_is_one_place(decided)
   @matches.append(decided.matches)

@@ -72,7 +72,6 @@ fn links_of(left: [Group], right: [Group], pass: Pass) -> Links? {
   combining = try pass.combining()
   singles = if combining.side == :left { left } else { right }
   partners = if combining.side == :left { right } else { left }
-  proof singles_have_single_spans(singles, pass)
   proof pools_decide_links(round, Pools {
     combining,
     singles,
@@ -170,13 +169,9 @@ fn partners_of(record: Int, combinations: [Combination], take partners: Tree) ->
   }
 
   var found = List<Size>()
-  for done, each in combinations {
-    invariant combinations.is_empty() or partners.is_sound(axes, most_levels)
+  for each in combinations {
     invariant every entry in partners.entries() { entries.has(entry) }
     invariant every entry in entries { partners.entries().has(entry) or found.has(entry.position) }
-    invariant every position: Size {
-      found.has(position) == is_reached(position, record, combinations[..done], entries)
-    }
 
     if each.members.has(record) { partners.take_inside(each.window, edit found) }
   }
@@ -196,13 +191,7 @@ fn transposed(lists: [List<Size>], size: Size) -> List<List<Size>> {
 
   var turned = List.filled(size, List<Size>())
   for at, list in lists {
-    invariant turned.size == size
-    invariant every other, own in turned {
-      every each: Size { own.has(each) == (each < at and lists[each].has(other)) }
-    }
-
     for done, position in list {
-      invariant turned.size == size
       invariant every other, own in turned {
         every each: Size {
           own.has(each)

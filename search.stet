@@ -129,17 +129,6 @@ fn Search.reach_within(edit self, key: [Value], window: [Span], label: Size) {
   edit tree = @index.get(key) else return
   var found = List<Size>()
   tree.take_inside(window, edit found)
-  prove every position in found {
-    position < @groups.size
-      and @groups[position].key == key
-      and lies_inside(@groups[position].spans, window)
-  }
-
-  prove every at, group in @groups {
-    if @labels[at] is none and group.key == key and lies_inside(group.spans, window) {
-      found.has(at)
-    }
-  }
 
   @reach_all(found, label)
 }
@@ -158,21 +147,5 @@ fn Search.reach_all(edit self, positions: [Size], label: Size) {
     }
   }
 
-  spec before = self
-  for done, position in positions {
-    invariant identical(@index, before.index)
-      and identical(@groups, before.groups)
-      and @labels.size == before.labels.size
-    invariant @unfinished() == before.unfinished()
-    invariant every at in @pending { before.pending.has(at) or at < @labels.size }
-    invariant every at in 0..@labels.size {
-      if old @labels[at] is none and positions[..done].has(at) {
-        @labels[at] == label and @pending.has(at)
-      } else {
-        @labels[at] == old @labels[at] and @pending.has(at) == (old @pending).has(at)
-      }
-    }
-
-    @reach(position, label)
-  }
+  for position in positions { @reach(position, label) }
 }

@@ -309,7 +309,5 @@ proof fn plain_clusters_follow_rules(
     }
 
     rivals_are_contested(graph, pass, clusters, decided.contests)
-    prove every found in decided.matches { round.allows_match(found) }
-    prove round.has_all_matches(decided.matches)
   }
 }

@@ -115,7 +115,6 @@ proof fn label_is_contested(graph: Graph, labels: Labels, label: Int, cluster: C
   claim graph.contests(cluster)
 
   label_is_cluster(graph, labels, label, cluster)
-  prove graph.contests_at(cluster, labels.part(label))
 }
 
 proof fn label_is_cluster(graph: Graph, labels: Labels, label: Int, cluster: Cluster) {

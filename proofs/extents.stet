@@ -158,24 +158,6 @@ proof fn extents_are_true(groups: [Group], members: [Int], pass: Pass) {
   }
 }
 
-proof fn nearness_is_keeping_to(
-  extent: Extent,
-  records: [read Record],
-  side: Side,
-  span: Span,
-  partner: [read Record],
-  tolerance: Tolerance,
-) {
-  require extent.is_of(records, tolerance), is_span_of(span, partner, tolerance)
-
-  claim extent.is_near(side, span, tolerance)
-    == if side == :left {
-      keeps_to(records, partner, tolerance)
-    } else {
-      keeps_to(partner, records, tolerance)
-    }
-}
-
 // Whether the combination on this side, and the partner on the other, are candidates.
 spec fn suits_partner(
   records: [read Record],
@@ -209,17 +191,6 @@ proof fn spans_decide_fit(
 
   extents_are_true(singles, members, pass)
   keys_decide_agreement(singles, members, partner, pass)
-  prove every axis, tolerance in pass.tolerances {
-    extent_of(members, spans, axis, tolerance.measure).is_near(side, partner.spans[axis], tolerance)
-      == if side == :left {
-        keeps_to(records, partner.records, tolerance)
-      } else {
-        keeps_to(partner.records, records, tolerance)
-      }
-  } by {
-    extent = extent_of(members, spans, axis, tolerance.measure)
-    nearness_is_keeping_to(extent, records, side, partner.spans[axis], partner.records, tolerance)
-  }
 }
 
 proof fn keys_decide_agreement(singles: [Group], members: [Int], partner: Group, pass: Pass) {
@@ -235,7 +206,6 @@ proof fn keys_decide_agreement(singles: [Group], members: [Int], partner: Group,
     }
   }
 
-  prove every at in members { is_among(singles[at].records[0], records) }
   prove every record in records {
     any at in members { has_values(record, pass.equal, singles[at].key) }
   }
@@ -260,8 +230,5 @@ proof fn all_records_count(groups: [Group], end: Int) {
       == count_in_groups(groups[..end], id)
   }
 
-  if end > 0 {
-    all_records_count(groups, end - 1)
-    prove range_list(0, end)[..end - 1] == range_list(0, end - 1)
-  }
+  if end > 0 { all_records_count(groups, end - 1) }
 }

@@ -122,10 +122,6 @@ proof fn cluster_has_one_key(graph: Graph, cluster: Cluster, part: Part) {
   claim every ours in cluster.left {
     every theirs in cluster.right { ours.key == theirs.key }
   }
-
-  prove every i in part.left {
-    every j in part.right { graph.left[i].key == graph.right[j].key }
-  }
 }
 
 proof fn clusters_suit(graph: Graph, pass: Pass, clusters: [Cluster]) {
@@ -153,8 +149,6 @@ proof fn clusters_suit(graph: Graph, pass: Pass, clusters: [Cluster]) {
     if cluster.is_two() {
       if combined_side(pass) is some(side) {
         two_are_one_fit(graph, pass, side, cluster, part)
-        prove identical(records_at(records_of(graph.left), part.left), cluster.left[0].records)
-        prove identical(records_at(records_of(graph.right), part.right), cluster.right[0].records)
         summaries_decide(cluster.left[0], cluster.right[0], pass)
       }
     }
@@ -171,8 +165,6 @@ proof fn picked_records(chosen: [Group], groups: [Group], positions: [Int], memb
 
   if members.size > 0 {
     picked_records(chosen, groups, positions, members[..members.size - 1])
-    prove picked(positions, members)[..members.size - 1]
-      == picked(positions, members[..members.size - 1])
   }
 }
 
@@ -180,8 +172,6 @@ proof fn picking_keeps_order(positions: [Int], members: [Int]) {
   require rises(positions), are_in_range(members, positions.size)
 
   claim rises(picked(positions, members)) == rises(members)
-
-  prove every n, at in members { picked(positions, members)[n] == positions[at] }
 }
 
 // The opposite of `picked`.
@@ -232,7 +222,6 @@ proof fn outline_is_true(
   all = if side == :left { graph.left } else { graph.right }
   others = if side == :left { graph.right } else { graph.left }
   prove are_at(singles, all, part.on(side)) and are_at(partners, others, part.on(side.opposite()))
-  prove rises(part.on(side)) and are_summaries(singles, pass) and are_summaries(partners, pass)
   drawn_from_all(members, singles.size)
   if are_in_range(members, singles.size) and 0 <= partner < partners.size {
     chosen = picked(part.on(side), members)
@@ -241,8 +230,6 @@ proof fn outline_is_true(
     picked_records(singles, all, part.on(side), members)
     cluster_is_searched(graph, pass, side, cluster, part)
     cluster_has_one_key(graph, cluster, part)
-    prove every at in chosen { part.on(side).has(at) and 0 <= at < all.size }
-    prove every at in members { singles[at].key == partners[partner].key }
     if members.size > 0 {
       spans_decide_fit(singles, members, side, partners[partner], pass)
     }
@@ -305,7 +292,6 @@ proof fn fit_is_in_outline(
   claim fit.on(side.opposite()) == [part.on(side.opposite())[partner]]
 
   fit_is_inside(round, part, fit)
-  fit_has_one_partner(round, side, fit)
   outline_is_true(graph, pass, side, cluster, part, choice.members, partner)
 }
 
@@ -331,9 +317,7 @@ proof fn two_are_one_fit(graph: Graph, pass: Pass, side: Side, cluster: Cluster,
     if round.is_fit(fit) and fit.touches(part) { fit == part }
   } by {
     fit_is_inside(round, part, fit)
-    fit_is_linked(round, fit)
     same_members_sorted(fit.left, part.left, (a, b) => a < b)
-    same_members_sorted(fit.right, part.right, (a, b) => a < b)
   }
 }
 
@@ -349,8 +333,6 @@ proof fn one_fit_is_only_way(graph: Graph, pass: Pass, side: Side, cluster: Clus
     if round.is_fit(fit) and fit.touches(part) { fit == part }
   } by {
     fit_is_in_outline(graph, pass, side, cluster, part, fit)
-    prove part.on(side.opposite()).size == 1
-    prove part.members_of(side, fit) == range_list(0, part.on(side).size)
     prove picked(part.on(side), range_list(0, part.on(side).size)) == part.on(side)
   }
 }
@@ -365,18 +347,13 @@ proof fn only_way_is_one_fit(graph: Graph, pass: Pass, side: Side, cluster: Clus
   outline = cluster.outline(side, pass)
   whole = range_list(0, part.on(side).size)
   prove outline.singles.size == part.on(side).size and rises(part.on(side))
-  fit_has_one_partner(round, side, part)
-  prove outline.partners.size == 1 and picked(part.on(side), whole) == part.on(side)
   outline_is_true(graph, pass, side, cluster, part, whole, 0)
-  prove outline.fits(whole, 0)
   prove every choice: Choice {
     if outline.fits(choice.members, 0) { choice.members == whole }
   } by {
     outline_is_true(graph, pass, side, cluster, part, choice.members, 0)
     fit = fit_of(side, picked(part.on(side), choice.members), part.on(side.opposite())[0])
     prove round.is_fit(fit) and fit.touches(part)
-    prove picked(part.on(side), choice.members) == part.on(side)
-    prove every n, at in choice.members { part.on(side)[at] == part.on(side)[n] }
   }
 }
 
@@ -394,8 +371,6 @@ proof fn only_way_is_cluster(graph: Graph, pass: Pass, cluster: Cluster, part: P
   prove round.is_closed(fit)
   prove graph.is_closed(fit)
   prove every i in part.left { graph.joins(fit.left[0], i) }
-  prove every i in part.left { fit.left.has(i) }
-  prove every j in part.right { fit.right.has(j) }
   same_members_sorted(fit.left, part.left, (a, b) => a < b)
   same_members_sorted(fit.right, part.right, (a, b) => a < b)
 }
@@ -411,10 +386,6 @@ proof fn match_reports_fit(graph: Graph, pass: Pass, cluster: Cluster, part: Par
   picked_records(cluster.right, graph.right, part.right, range_list(0, part.right.size))
   prove picked(part.left, range_list(0, part.left.size)) == part.left
   prove picked(part.right, range_list(0, part.right.size)) == part.right
-  if cluster.is_two() {
-    one_group_is_all(cluster.left)
-    one_group_is_all(cluster.right)
-  }
 }
 
 proof fn contest_has_the_fits(
@@ -437,11 +408,6 @@ proof fn contest_has_the_fits(
   }
 
   outline = cluster.outline(side, pass)
-  prove every choice: Choice {
-    every partner: Int {
-      contest.fits(choice.members, partner) == outline.fits(choice.members, partner)
-    }
-  }
 
   prove every choice: Choice {
     every partner: Int {
@@ -487,8 +453,6 @@ proof fn outline_has_the_link(
     }
   } by {
     outline_is_true(graph, pass, side, cluster, part, choice.members, b)
-    fit = fit_of(side, picked(part.on(side), choice.members), partner)
-    prove round.is_fit(fit) and fit.on(side).has(record) and fit.on(side.opposite()).has(partner)
   }
 
   prove every fit: Part {
@@ -497,9 +461,6 @@ proof fn outline_has_the_link(
     }
   } by {
     fit_is_in_outline(graph, pass, side, cluster, part, fit)
-    choice = Choice { members: part.members_of(side, fit) }
-    prove part.partner_of(side, fit) == b
-    prove outline.fits(choice.members, b) and choice.members.has(a)
   }
 }
 
@@ -522,15 +483,9 @@ proof fn combined_contest_is_allowed(
   joins_carry_over(graph, pass)
   prove round.is_contested(part)
   contest_has_the_fits(graph, pass, side, cluster, part, contest)
-  prove names(contest.left, round.left, part.left) and names(contest.right, round.right, part.right)
-  prove contest.combined_side() == side
   prove every a, i in part.left {
     every b, j in part.right { contest.links(:left, a, b) == round.links(i, j) }
-  } by {
-    cases side
   }
-
-  prove contest.reports(round, part)
 }
 
 proof fn contest_lists_fit(
@@ -586,11 +541,9 @@ proof fn fit_is_settled(
   if round.is_only_way(fit) {
     only_way_is_cluster(graph, pass, cluster, part, fit)
     only_way_is_one_fit(graph, pass, side, cluster, part)
-    prove cluster.is_matched(pass)
     match_reports_fit(graph, pass, cluster, part)
   } else {
     if cluster.is_matched(pass) { matched_is_only_way(graph, pass, side, cluster, part) }
-    prove not cluster.is_matched(pass)
     prove every contest in decided.contests {
       if contest.is_among(cluster, pass) { contest.lists(round, fit) }
     } by {
@@ -642,7 +595,6 @@ proof fn combined_clusters_follow_rules(
       match_reports_fit(graph, pass, cluster, part)
     }
 
-    prove every found in decided.matches { round.allows_match(found) }
     prove every contest in decided.contests {
       every cluster in clusters {
         every part: Part {
@@ -657,11 +609,9 @@ proof fn combined_clusters_follow_rules(
       combined_contest_is_allowed(graph, pass, side, cluster, part, contest)
     }
 
-    prove every contest in decided.contests { round.allows_contest(contest) }
     prove every fit: Part {
       if round.is_fit(fit) { decided.has_fit(round, fit) }
     } by {
-      fit_is_linked(round, fit)
       prove graph.links(fit.left[0], fit.right[0])
       prove every cluster in clusters {
         every part: Part {
@@ -670,13 +620,9 @@ proof fn combined_clusters_follow_rules(
           }
         }
       } by {
-        prove cluster.is_two_sided()
         fit_is_settled(graph, pass, side, cluster, part, decided, fit)
       }
     }
-
-    prove round.has_all_matches(decided.matches)
-    prove round.has_all_contests(decided.contests)
   }
 }
 

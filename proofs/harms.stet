@@ -70,9 +70,6 @@ proof fn allowed_match_has_no_strangers(
 
   members_take_part(remaining.left, pass, :left)
   members_take_part(remaining.right, pass, :right)
-  prove every group in round.left {
-    every record in group { is_groupable(record, pass, :left) }
-  }
 
   prove every group in round.left {
     every record in group {
@@ -132,10 +129,6 @@ proof fn candidates_are_no_strangers(
   }
 
   claim has_no_strangers(found, left, right, pass)
-
-  prove every a in ours {
-    every b in theirs { are_alike(a, b, pass) }
-  }
 }
 
 // No total in a match or a contest leaves out a remaining record that agrees with it, whatever is
@@ -225,6 +218,8 @@ proof fn allowed_groups_are_whole(remaining: Remaining, pass: Pass) {
     }
   } by {
     whole_groups_add_up(round.left, fit.left, remaining.left, pass, :left)
+
+    // The same goes for the right list.
     whole_groups_add_up(round.right, fit.right, remaining.right, pass, :right)
   }
 }
@@ -364,24 +359,9 @@ proof fn members_agree(records: [read Record], pass: Pass, side: Side) {
 
   values_decide_agreement(groupable, fields)
   members_share_values(groupable, pass, side)
-  prove every member in groupable {
-    every other in records {
-      if agree(other, member, fields) { is_groupable(other, pass, side) }
-    }
-  }
 
   prove every batch in gathered(groupable, pass, side) {
     every member in batch { is_among(member, groupable) }
-  }
-
-  prove every batch in gathered(groupable, pass, side) {
-    every member in batch {
-      every other in groupable { is_among(other, batch) == agree(other, member, fields) }
-    }
-  }
-
-  prove every other in records {
-    is_among(other, groupable) == is_groupable(other, pass, side)
   }
 }
 

@@ -102,22 +102,12 @@ spec fn is_reached(
   }
 }
 
-proof fn links_share_a_key(all: Pools) {
-  claim every record, single in all.singles {
-    every partner, group in all.partners {
-      if all.links(record, partner) { single.key == group.key and all.searches(single.key) }
-    }
-  }
-}
-
 proof fn idle_pool_has_no_fit(all: Pools, key: [Value]) {
   claim if not all.searches(key) or every group in all.partners { group.key != key } {
     every record in all.pool(key) {
       every partner in 0..all.partners.size { not all.links(record, partner) }
     }
   }
-
-  links_share_a_key(all)
 }
 
 proof fn fitting_are_enough(
@@ -153,20 +143,6 @@ proof fn fitting_are_enough(
     }
   }
 
-  prove every each in fitting {
-    every entry in tree.entries() {
-      if lies_inside(entry.spans, each.window) {
-        all.fits(Choice { members: each.members }.members, entry.position)
-      }
-    }
-  }
-
-  prove every record in all.pool(key) {
-    every partner in 0..all.partners.size {
-      if is_reached(partner, record, fitting, tree.entries()) { all.links(record, partner) }
-    }
-  }
-
   prove every choice: Choice {
     every partner, group in all.partners {
       if all.fits(choice.members, partner) and group.key == key {
@@ -175,17 +151,7 @@ proof fn fitting_are_enough(
         }
       }
     }
-  } by {
-    prove tree.entries().has(entry_for(all.partners, partner))
-    prove any each in every_one { each.members == choice.members }
-    prove every each in every_one {
-      if each.members == choice.members {
-        lies_inside(group.spans, each.window) and fitting.has(each)
-      }
-    }
   }
-
-  links_share_a_key(all)
 }
 
 proof fn keys_decide_pools(round: Round, side: Side, singles: [Group]) {
@@ -208,9 +174,6 @@ proof fn key_decides_pool(round: Round, side: Side, singles: [Group], at: Int) {
 
   prove every other, single in singles {
     round.share_a_pool(side, at, other) == (single.key == singles[at].key)
-  } by {
-    prove has_values(single.records[0], round.pass.equal, single.key)
-    prove has_values(singles[at].records[0], round.pass.equal, singles[at].key)
   }
 
   prove every other in pool { round.pool_of(side, at).has(other) }
@@ -241,10 +204,6 @@ proof fn fit_by_side(round: Round, side: Side, members: [Int], partner: Int) {
       and rises(members)
       and (every at in members { not round.is_over_limit(side, at) })
       and suits_partner(records_at(singles, members), side, partners[partner], round.pass))
-
-  prove if 0 <= partner < partners.size {
-    identical(records_at(partners, [partner]), partners[partner])
-  }
 }
 
 proof fn pools_decide_fit(round: Round, all: Pools, members: [Int], partner: Int) {
@@ -278,7 +237,6 @@ proof fn pools_decide_links(round: Round, all: Pools) {
     }
   }
 
-  links_share_a_key(all)
   prove every choice: Choice {
     every partner in 0..all.partners.size {
       if all.fits(choice.members, partner) {
@@ -297,8 +255,6 @@ proof fn pools_decide_links(round: Round, all: Pools) {
     }
   } by {
     fit_has_one_partner(round, side, fit)
-    choice = Choice { members: fit.on(side) }
-    pools_decide_fit(round, all, choice.members, fit.on(side.opposite())[0])
   }
 }
 

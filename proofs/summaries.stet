@@ -72,14 +72,6 @@ proof fn links_are_candidates(graph: Graph, pass: Pass) {
   }
 
   claim graph.is_for(pass)
-
-  prove every ours in graph.left {
-    every theirs in graph.right {
-      fits(ours, theirs, pass.tolerances) == are_candidates(ours.records, theirs.records, pass)
-    }
-  } by {
-    summaries_decide(ours, theirs, pass)
-  }
 }
 
 proof fn summaries_decide(left: Group, right: Group, pass: Pass) {

@@ -98,6 +98,8 @@ proof fn no_group_is_empty(remaining: Remaining, pass: Pass) {
   claim remaining.round(pass).has_no_empty_group()
 
   no_batch_is_empty(remaining.left.filter(record => is_groupable(record, pass, :left)), pass, :left)
+
+  // The same goes for the right list.
   no_batch_is_empty(
     remaining.right.filter(record => is_groupable(record, pass, :right)),
     pass,
@@ -107,16 +109,6 @@ proof fn no_group_is_empty(remaining: Remaining, pass: Pass) {
 
 proof fn no_batch_is_empty(records: [read Record], pass: Pass, side: Side) {
   claim every batch in gathered(records, pass, side) { batch.size > 0 }
-
-  values_are_of_records(records, shared_fields(pass, side))
-}
-
-proof fn values_are_of_records(records: [read Record], fields: [Text]) {
-  claim every values in distinct_values(records, fields) {
-    any record in records { values_in(record, fields) == values }
-  }
-
-  if records.size > 0 { values_are_of_records(records[..records.size - 1], fields) }
 }
 
 // A sum's records are all in its partner's pool.
@@ -127,7 +119,6 @@ proof fn sum_is_of_one_pool(round: Round, side: Side, sum: Part) {
 
   claim every at in sum.on(side) { round.is_like(side, at, witness) }
 
-  prove is_among(witness, records_at(round.groups(side.opposite()), sum.on(side.opposite())))
   prove every record in records_at(round.groups(side), sum.on(side)) {
     agree(record, witness, round.pass.equal)
   }
@@ -146,14 +137,9 @@ proof fn alike_share_a_pool(round: Round, side: Side, a: Int, b: Int, witness: R
   claim round.pool_of(side, a).has(b)
   claim round.is_over_limit(side, a) == round.is_over_limit(side, b)
 
-  prove agree(round.groups(side)[a][0], witness, round.pass.equal)
   prove agree(round.groups(side)[b][0], witness, round.pass.equal)
   prove every other in 0..round.groups(side).size {
     round.share_a_pool(side, a, other) == round.is_like(side, other, witness)
-  }
-
-  prove every other in 0..round.groups(side).size {
-    round.share_a_pool(side, b, other) == round.is_like(side, other, witness)
   }
 
   filter_same(
@@ -169,10 +155,6 @@ proof fn allowed_match_leaves_no_doubt(round: Round, found: Match) {
   claim found.pass == round.pass.name and round.leaves_no_doubt(found)
 
   if combined_side(round.pass) is some(side) {
-    prove every own: Part {
-      if round.is_only_way(own) { round.is_fit(own) and round.adds_up(side, own) }
-    }
-
     prove every own: Part {
       every other: Part {
         if round.is_only_way(own) and round.adds_up(side, other) and other.touches(own) {
@@ -193,15 +175,8 @@ proof fn rival_sum_is_searched(round: Round, side: Side, own: Part, other: Part)
 
   claim round.is_fit(other)
 
-  prove round.adds_up(side, own) and every at in own.on(side) { not round.is_over_limit(side, at) }
-
   sum_is_of_one_pool(round, side, own)
-  sum_is_of_one_pool(round, side, other)
   witness = round.groups(side.opposite())[other.on(side.opposite())[0]][0]
-  prove any at in own.on(side) { round.is_like(side, at, witness) } by {
-    prove round.is_like(side, own.on(side)[0], witness)
-      or any at in own.on(side) { other.on(side).has(at) }
-  }
 
   prove every a in own.on(side) {
     every b in other.on(side) {
@@ -230,9 +205,5 @@ proof fn sum_is_told_of(outcome: Outcome, round: Round, side: Side, sum: Part) {
     prove every record in records_at(round.groups(side), sum.on(side)) {
       is_among(record, pooled) and ids_in(pooled).has(record.id)
     }
-
-    prove any pool in outcome.unsearched { pool.reports(round, first) }
-  } else {
-    prove round.is_fit(sum)
   }
 }

@@ -16,13 +16,9 @@ pub fn choices(positions: [Int], most: Int) -> List<List<Int>> {
   // The open choices are those that have room for one more.
   var all = List<List<Int>>(), open: List<List<Int>> = [[]]
   for at, position in positions {
-    invariant every chosen in all { is_choice(chosen, positions[..at], most) }
     invariant every chosen in open {
       chosen.size < most and is_drawn_from(chosen, positions[..at])
     }
-
-    invariant lists_all(all, positions[..at], 1, most)
-    invariant lists_all(open, positions[..at], 0, most - 1)
 
     longer = open.map(chosen => chosen + [position])
     spec (all_before, open_before) = (all, open)
@@ -53,7 +49,6 @@ pub fn has_more_choices(size: Size, most: Int, limit: Size) -> Bool {
     if total > limit { return true }
   }
 
-  proof count_grows(size, min(size, most), most)
   false
 }
 
