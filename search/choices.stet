@@ -39,8 +39,9 @@ pub fn has_more_choices(size: Size, most: Int, limit: Size) -> Bool {
 
   var ways: i128 = 1, total: i128 = 0
   for chosen in 0..min(size, most) {
-    invariant ways == binomial(size, chosen) and 0 <= ways <= limit + 1
-    invariant total == choice_count(size, chosen) and 0 <= total <= limit
+    // These bounds stand apart, so that an importer's build can see that nothing overflows.
+    invariant 0 <= ways <= limit + 1 and 0 <= total <= limit
+    invariant ways == binomial(size, chosen) and total == choice_count(size, chosen)
 
     proof next_binomial(size, chosen)
     ways = ways * (size - chosen) / (chosen + 1)
