@@ -31,8 +31,8 @@ None.
 - A totaled group is the whole group, even as the partner of a combination. Only a list that's
   combined is searched for a few records that add up.
 - A pool with more than 100,000 combinations is reported as unsearched by each pass that it sits
-  out, even if it has no would-be partner. Records that are blank, or that an earlier pass matched or
-  contested, don't count toward its size.
+  out, even if it has no would-be partner. Records that are blank, or that an earlier pass matched
+  or contested, don't count toward its size.
 - N has no upper limit. If it's more than a pool's size, the pool has just the combinations that its
   records can make.
 - If a pass combines with no equal fields, the whole list is one pool.
@@ -42,9 +42,9 @@ None.
 - A backwards tolerance is a mistake in the calling code, and panics where it's made.
 - Ids are sorted as text, byte by byte, so "10" comes before "9". Matches and contests are listed by
   pass, and then by their first left id.
-- Input is checked against every pass before any runs, so a mistake in a late pass is refused even if
-  no record would reach it. Fields that no pass names aren't checked.
-- In a pass that groups a list, a record of that list is a candidate only as part of its group. A
+- Input is checked against every pass before any runs, so a mistake in a late pass is refused even
+  if no record would reach it. Fields that no pass names aren't checked.
+- In a pass that totals a list, a record of that list is a candidate only as part of its group. A
   group that finds no candidate comes apart for the next pass.
 - A pass with no equal fields and no tolerances is allowed, and makes everything a candidate.
 - If the widest gaps between two groups' dates are as wide in both directions, the residual is the

@@ -1,6 +1,7 @@
 # pairing
 Pairs two lists of records, such as orders and deliveries, through an ordered table of passes from
-strict to loose. It can group and total records first, and it refuses to guess between rivals.
+strict to loose. It can total whole groups of records, or find the few that add up to one, and it
+refuses to guess between rivals.
 
 Add it to a Stet project with `stet add PATH/TO/pairing local/pairing`, and then:
 
@@ -57,16 +58,63 @@ A record has an id, which is unique in its list, and named fields that you set w
 | `tolerances: [days_later("day", 0, 7)]` | The right date is 0 to 7 days after the left. |
 | `right: :totaled` | The right records that agree on the equal fields are compared as one group. |
 | `right: :totaled_by(["van"])` | A group's records must also agree on these fields. |
+| `right: :combined_up_to(3)` | Any 1 to 3 right records that agree can be totaled, as below. |
 
-`left` groups the other list in the same way, and a pass can group both. A group's amounts are
+`left` groups the other list in the same way, and a pass can total both. A group's amounts are
 totaled, and each of its dates must be within the tolerance of each date on the other side. Groups
-are formed from the records that remain, and no search is made for a subset that adds up.
+are formed from the records that remain, and a totaled group is always the whole group.
 
 **A group with a blank in it sits out whole.** If any of its records is blank in a field that has a
 tolerance in the pass, the group is nobody's candidate or rival, and comes apart for the next pass.
 So an undated delivery can't make the rest of its order look exact. But a record that's blank in a
 grouping field, which is one in `equal` or in its list's `totaled_by`, belongs to no group. It sits
 out alone and holds nothing back, even if that field also has a tolerance.
+
+## Lump payments
+To find the few invoices that one payment settles, combine the invoices:
+
+```stet
+import local/pairing { Pass, Record, amount_within, pair }
+
+fn line(id: Str, cents: Int) -> Record { Record(id).text("customer", "A").amount("cents", cents) }
+
+fn main() {
+  invoices = [line("i1", 100), line("i2", 250), line("i3", 70), line("i4", -20)]
+  lump = Pass {
+    name: "lump",
+    equal: ["customer"],
+    tolerances: [amount_within("cents", 0)],
+    left: :combined_up_to(3),
+  }
+
+  outcome = pair(invoices, [line("p1", 330)], [lump])
+  for found in outcome.matches { Console.print("{found.left} = {found.right}") }
+  for pool in outcome.unsearched { Console.print("too many to search: {pool.ids}") }
+}
+```
+```text
+["i1", "i2", "i4"] = ["p1"]
+```
+A pass can combine either list, up to N records. The other list stands singly or is totaled, and
+each of its records or groups is a *partner*.
+- A *pool* is all the remaining records of the combined list that agree on the equal fields. A
+  record that's blank in a field that the pass names sits out alone.
+- A *combination* is any 1 to N records of one pool, even with zero or negative amounts. It *fits* a
+  partner if it would be that partner's candidate as a totaled group.
+- A fit is a match only if nothing else fits its partner, and none of its records is in another fit.
+  Being smaller or closer wins nothing. All other fits are contested.
+
+**Sums can fit by chance.** The wider the tolerances and the larger the pool, the likelier it is
+that unrelated records add up to a partner. If that's the only fit, it's a match like any other. If
+it isn't, it turns a true match into a contest. So run stricter passes first, keep the tolerances
+tight and N small, and name enough equal fields to keep the pools small.
+
+**The limit is 100,000 combinations in a pool,** counted before any tolerance is applied. A larger
+pool sits the pass out whole, and is listed in `outcome.unsearched`.
+
+| N | 2 | 3 | 4 | 5 | Any |
+|-|-|-|-|-|-|
+| Records that a pool can have | 446 | 84 | 39 | 26 | 16 |
 
 ## The outcome
 - **`matches`** have their pass's name, the ids on each side, and a residual for each tolerance.
@@ -76,13 +124,20 @@ out alone and holds nothing back, even if that field also has a tolerance.
   win a contest, and **later passes don't see contested records**, so put a tie-breaking pass first.
   `contest.candidates(:left, "o2")` lists what a record could be matched with, and
   `contest.rivals(:left, "o2")` lists who else could be matched with those.
+- A contest of a pass that combines lists each partner once, and each combined record on its own. A
+  partner's candidates are the combinations that fit it, and its rivals are the partners whose fits
+  share a record with its own. A combined record's candidates are the partners that it's in a fit
+  with, and its rivals are the combinations without it that fit one of those.
 - **`leftovers`** are the ids of the records that had no candidate in any pass.
+- **`unsearched`** has the pass, the side and the ids of each pool that was over the limit. That's
+  only a notice, and those records are also in a match, a contest or the leftovers.
 
-`pair` fails with a `Problem` if an id or a pass's name is repeated, if a record lacks a field that a
-pass names, or if such a field holds values of the wrong kind or of mixed kinds. It also fails if a
-field has tolerances both as an amount and as a date, or if a pass that totals has an amount in
-`equal`, where a tolerance of 0 is what compares totals. A negative tolerance, or a range that ends
-before it starts, is a mistake in the calling code, and panics.
+`pair` fails with a `Problem` if an id or a pass's name is repeated, if a record lacks a field that
+a pass names, or if such a field holds values of the wrong kind or of mixed kinds. It also fails if
+a field has tolerances both as an amount and as a date, or if a pass that totals or combines has an
+amount in `equal`, where a tolerance of 0 is what compares totals. It fails too if a pass combines
+both lists, has an N below 2, or combines with no amount tolerance. A negative tolerance, or a range
+that ends before it starts, is a mistake in the calling code, and panics.
 
 ## Speed
 With a million records in each list, one pass took 2 to 15 seconds on one core, in 2 to 3 GB with
@@ -93,35 +148,52 @@ A contest keeps an index, so `candidates` and `rivals` look only at the contende
 record. Asking both for each of a million records, with about a dozen answers each, took 11 seconds.
 If all n contenders are each other's rivals, each answer is n long, so print the contest itself.
 
+A pass that combines takes longer the more combinations and partners its pools have. Combining
+100,000 invoices, ten to a customer and up to four at a time, against 30,000 payments took about a
+second. With those invoices in pools of 84 and N of 3, which is at the limit, it took 15 seconds, or
+about 55 if everything fit. One pool of 446 against 100,000 payments that all fit took 8 seconds and
+1 GB.
+
+Its contests don't keep their combinations, but make them again for each call of `candidates` or
+`rivals`. That took about 0.1 ms with ten combined records, and 10 to 100 ms at the limit.
+
 ## What's proved
-These hold for every call of `pair`. A lone record counts as a group of one.
+These hold for every call of `pair`. A lone record counts as a group of one, and so does each record
+of a combined list, whose candidates are the partners that it's in a fit with.
 - **One place each.** Every record is in exactly one match, one contest or the leftovers, and no
   other id appears.
 - **Shuffling** either list gives the identical outcome, or the same `Problem`.
 - **The passes run in order.** Each gets just the records that had no candidate in any earlier one,
   and the leftovers are those that had none in any.
-- **Groups.** A record sits out a pass if, and only if, it's blank in a field that the pass names
-  for its list, or the pass totals that list and a remaining record that agrees with it on the
-  grouping fields is blank in a field that has a tolerance. The others stand alone, or if the pass
-  totals, with just those that agree with them.
+- **Groups.** Apart from the limit on pools, a record sits out a pass if, and only if, it's blank in
+  a field that the pass names for its list, or the pass totals that list and a remaining record that
+  agrees with it on the grouping fields is blank in a field that has a tolerance. The others stand
+  alone, or if the pass totals, with just those that agree with them.
 - **No partial totals.** A totaled group in a match or a contest has every remaining record that
   agrees with it on the grouping fields, and none of them is blank in a field that has a tolerance
   in that pass.
-- **Matches.** Two groups are matched if, and only if, each is the other's sole candidate in that
-  pass. Candidates have equal fields and are within every tolerance. A match has the right pass and
-  ids, and its residuals are the exact differences between totals and the widest gaps between dates.
-- **Contests.** All other candidates share a contest of their pass. A contest has just the groups
-  that chains of candidates join, so it has no bystander and isn't two contests in one. Its
-  `candidates` and `rivals` list exactly the right groups.
-- **Refusals.** Input is refused if, and only if, it has one of the mistakes above, and the `Problem`
-  names a mistake that it really has.
+- **Matches.** In a pass that doesn't combine, two groups are matched if, and only if, each is the
+  other's sole candidate. Candidates have equal fields and are within every tolerance. In any pass,
+  a match has the right pass and ids, and its residuals are the exact differences between totals and
+  the widest gaps between dates.
+- **Combinations.** A fit in a searched pool is matched if, and only if, nothing else fits its
+  partner and none of its records is in another fit. Those are the only matches of such a pass.
+- **Contests.** All other candidates and fits are in a contest of their pass. A contest has just the
+  groups that chains of candidates join, so it has no bystander and isn't two contests in one. Its
+  `candidates` and `rivals` list all the right groups or combinations, and no others.
+- **The limit.** A pool is reported as unsearched, with its pass, side and ids, if and only if it
+  has over 100,000 combinations. So a combination that fits a partner is always matched, contested
+  or reported in that pass, and the limit never hides a match's rival.
+- **Refusals.** Input is refused if, and only if, it has one of the mistakes above, and the
+  `Problem` names a mistake that it really has.
 - **Records and tolerances** hold just the ids, values and limits that you built them with. Setting
   a field leaves the others alone.
 - **`pair` never panics or loops forever,** whatever the amounts and dates. Nor do the outcome's
   methods.
 
-The claims are at the top of the public functions, and in proofs/order.stet and proofs/harms.stet.
-Most of their terms are defined in rules.stet and mistakes.stet.
+The claims are at the top of the public functions, and in proofs/order.stet, proofs/harms.stet and
+proofs/sums.stet. Most of their terms are defined in rules.stet, combined_rules.stet and
+mistakes.stet.
 
 ### Where the proofs stop
 - The one on shuffling supposes that each record keeps its id.
@@ -135,8 +207,9 @@ Most of their terms are defined in rules.stet and mistakes.stet.
   `must terminate` both work.
 
 ## What's only tested
-- The order in which matches and contests are listed. A slow model that compares everything with
-  everything checks the whole outcome, that order included, on generated lists. Those have blanks,
+- The order in which matches, contests, unsearched pools and a contest's combinations are listed,
+  and that no pool or combination is listed twice. A slow model that compares everything with
+  everything checks the whole outcome, those included, on generated lists. The lists have blanks,
   empty texts, equal amounts, several tolerances on a field, and values at the ends of their ranges.
 - That changing the ids, or swapping the two lists, doesn't change who is paired with whom.
 - A `Problem`'s wording.

@@ -4,7 +4,7 @@ part of pairing
 
 // One rule. A left record and a right one are candidates for each other if they meet all of it. A
 // record sits out any pass that names a field in which it's blank, and so does the rest of its
-// group. One that's blank in a field that it would be grouped by has no group.
+// totaled group. One that's blank in a field that it would be grouped by has no group.
 pub data Pass {
   // The outcome refers to the pass by this name.
   name: Text,
