@@ -43,8 +43,8 @@ fn take_groups(edit records: List<read Record>, pass: Pass, side: Side) -> List<
   groups_of(batches(groupable, pass, side), pass, edit records)
 }
 
-// A batch sits out whole if any of it is blank in a field that has a tolerance. Totaling the rest
-// would hide a real difference.
+// A batch sits out whole if any of it is blank in a field that has a tolerance, or is under the
+// floor. Totaling the rest would hide a real difference.
 fn groups_of(
   take batches: List<List<read Record>>,
   pass: Pass,
@@ -75,10 +75,10 @@ fn groups_of(
     }
 
     prove is_complete(batch, pass) == every record in batch {
-      every field in fields { is_known(record, field) }
+      (every field in fields { is_known(record, field) }) and not is_under_floor(record, pass)
     }
 
-    if batch.any(record => is_blank_in_any(record, fields)) {
+    if batch.any(record => is_blank_in_any(record, fields) or pass.is_too_small(record)) {
       sitting_out.append(batch)
     } else {
       groups.push(Group(batch, pass))

@@ -3,8 +3,9 @@
 part of pairing
 
 // One rule. A left record and a right one are candidates for each other if they meet all of it. A
-// record sits out any pass that names a field in which it's blank, and so does the rest of its
-// totaled group. One that's blank in a field that it would be grouped by has no group.
+// record sits out any pass that names a field in which it's blank, or whose floor it's under, and
+// so does the rest of its totaled group. One that's blank in a field that it would be grouped by
+// has no group.
 pub data Pass {
   // The outcome refers to the pass by this name.
   name: Text,
@@ -15,7 +16,12 @@ pub data Pass {
   // Whether each list's records are grouped and totaled before they're compared.
   left: Grouping = :singly,
   right: Grouping = :singly,
+  // Keeps tiny amounts out of the pass, in both lists.
+  floor: Floor? = none,
 }
+
+// A record is under the floor if its own amount in the field is nearer to zero than `units` is.
+pub data Floor { field: Text, units: Int }
 
 // A totaled group is compared as a whole. It may have just one record, but it's never split up.
 pub type Grouping =
@@ -51,4 +57,12 @@ fn Pass.fields(self, side: Side) -> List<Text> {
   claim result == named_fields(self, side)
 
   @group_fields(side) + @tolerance_fields()
+}
+
+fn Pass.is_too_small(self, record: Record) -> Bool {
+  claim result == is_under_floor(record, self)
+
+  floor = @floor else return false
+  record.fields.get(floor.field) is some(:amount(units))
+    and -i128(floor.units) < units < floor.units
 }

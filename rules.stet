@@ -94,7 +94,7 @@ pub spec fn is_groupable(record: Record, pass: Pass, side: Side) -> Bool {
   every field in shared_fields(pass, side) { is_known(record, field) }
 }
 
-// Whether none of the group is blank in a field that has a tolerance.
+// Whether none of the group is blank in a field that has a tolerance, or is under the floor.
 pub spec fn is_complete(group: [read Record], pass: Pass) -> Bool {
   opaque
 
@@ -104,11 +104,22 @@ pub spec fn is_complete(group: [read Record], pass: Pass) -> Bool {
 pub spec fn is_measurable(record: Record, pass: Pass) -> Bool {
   opaque
 
-  every tolerance in pass.tolerances { is_known(record, tolerance.field) }
+  (every tolerance in pass.tolerances { is_known(record, tolerance.field) })
+    and not is_under_floor(record, pass)
 }
 
-// Whether one of these remaining records is in a group that the pass compares. Its own blanks keep
-// it out, and in a list that's totaled, so do those of the records that agree with it.
+// Whether the record's own amount is nearer to zero than the floor is. A blank is never under it.
+pub spec fn is_under_floor(record: Record, pass: Pass) -> Bool {
+  opaque
+
+  pass.floor is some(floor)
+    and record.fields.get(floor.field) is some(:amount(units))
+    and units.abs() < floor.units
+}
+
+// Whether one of these remaining records is in a group that the pass compares. Its own blanks or
+// tiny amount keep it out, and in a list that's totaled, so do those of the records that agree with
+// it.
 pub spec fn takes_part(record: Record, records: [read Record], pass: Pass, side: Side) -> Bool {
   opaque
 

@@ -1,0 +1,156 @@
+// A record whose amount is under a pass's floor sits that pass out.
+
+import pairing { Floor, Outcome, Pass, Record, amount_over, amount_within, pair }
+import ./helpers { brief }
+
+const dollar = Floor { field: "cents", units: 100 }
+const exact = Pass { name: "exact", equal: ["customer"], tolerances: [amount_within("cents", 0)] }
+
+const fee = Pass {
+  ..exact,
+  name: "fee",
+  tolerances: [amount_over("cents", -300, 0)],
+  floor: dollar,
+}
+
+const lump = Pass { ..exact, name: "lump", left: :combined_up_to(3), floor: dollar }
+
+const parts = Pass {
+  name: "parts",
+  equal: ["customer"],
+  tolerances: [amount_within("cents", 300)],
+  right: :totaled,
+  floor: dollar,
+}
+
+fn line(id: Str, customer: Str, cents: Int) -> Record {
+  Record(id).text("customer", customer).amount("cents", cents)
+}
+
+// Customer A's records, which are numbered from 1.
+fn numbered(prefix: Str, amounts: [Int]) -> List<Record> {
+  List.filled_by(amounts.size, at => line("{prefix}{at + 1}", "A", amounts[at]))
+}
+
+fn invoices(amounts: [Int]) -> List<Record> { numbered("i", amounts) }
+fn payments(amounts: [Int]) -> List<Record> { numbered("p", amounts) }
+
+fn residuals(outcome: Outcome) -> List<Int> {
+  outcome.matches.flat_map(found => found.residuals.map(residual => residual.difference))
+}
+
+test "a tiny payment is nobody's rival, and is left over" {
+  outcome = pair(invoices([250]), payments([1, 240]), [fee])
+  expect brief(outcome) == "fee: i1 = p2; leftovers:  / p1"
+  expect residuals(outcome) == [-10]
+}
+
+test "an amount that's nearer to zero than the floor goes on to the next pass" {
+  amounts = [100, 99, -100, -99]
+  left = List.filled_by(4, at => line("i{at + 1}", ["A", "B", "C", "D"][at], amounts[at]))
+  right = List.filled_by(4, at => Record { ..left[at], id: "p{at + 1}" })
+  outcome = pair(left, right, [fee, exact])
+  expect brief(outcome) == "fee: i1 = p1; fee: i3 = p3; exact: i2 = p2; exact: i4 = p4"
+  expect residuals(outcome) == [0, 0, 0, 0]
+}
+
+test "each pass has its own floor" {
+  lower = Pass { ..exact, floor: Floor { ..dollar, units: 1 } }
+  expect brief(pair(invoices([0, 1]), payments([0, 1]), [fee, lower]))
+    == "exact: i2 = p2; leftovers: i1 / p1"
+}
+
+test "a floor reads only its own field" {
+  tolerances = [amount_within("grams", 0), amount_within("cents", 0)]
+  records = [line("a", "A", 500).amount("grams", 1), line("b", "B", 1).amount("grams", 500)]
+  expect brief(pair(records, records, [Pass { ..fee, tolerances }]))
+    == "fee: a = a; leftovers: b / b"
+}
+
+test "the highest floor lets through just the amounts at the ends of Int" {
+  (most, least) = (Int.max_value(), Int.min_value())
+  amounts = [least, -most, most, 1 - most, most - 1]
+  pass = Pass { ..exact, floor: Floor { ..dollar, units: most } }
+  expect brief(pair(invoices(amounts), payments(amounts), [pass]))
+    == "exact: i1 = p1; exact: i2 = p2; exact: i3 = p3; leftovers: i4,i5 / p4,p5"
+}
+
+test "an invoice of zero makes no second way to add up to a payment" {
+  (left, right) = (invoices([600, 400, 0]), payments([1000]))
+  outcome = pair(left, right, [lump])
+  expect brief(outcome) == "lump: i1+i2 = p1; leftovers: i3 /"
+  expect residuals(outcome) == [0]
+  expect brief(pair(left, right, [Pass { ..lump, floor: none }])) == "lump: i1,i2,i3 ? p1"
+}
+
+// Two records that add up to 900, and then records of 10000.
+fn large_pool(size: Int) -> List<Record> {
+  List.filled_by(size, at => line("i{(at + 1).zero_pad(2)}", "A", [300, 600].get(at) else 10_000))
+}
+
+test "a tiny amount doesn't count toward a pool's limit" {
+  left = large_pool(84) + [line("i85", "A", 5)]
+  outcome = pair(left, payments([900]), [lump])
+  rest = left[2..].map(record => record.id).join(",")
+  expect brief(outcome) == "lump: i01+i02 = p1; leftovers: {rest} /"
+  expect residuals(outcome) == [0]
+}
+
+test "a tiny amount isn't listed with a pool that's unsearched" {
+  pool = large_pool(85)
+  outcome = pair(pool + [line("i86", "A", 5)], payments([900]), [lump])
+  expect outcome.unsearched.map(notice => notice.ids) == [pool.map(record => record.id)]
+}
+
+test "a combination's total can be under the floor" {
+  pass = Pass { ..lump, tolerances: [amount_within("cents", 100)], left: :combined_up_to(2) }
+  outcome = pair(invoices([500, -450]), payments([120]), [pass])
+  expect brief(outcome) == "lump: i1+i2 = p1"
+  expect residuals(outcome) == [70]
+}
+
+test "a tiny amount is no partner" {
+  expect brief(pair(invoices([500, -450]), payments([50]), [lump])) == "leftovers: i1,i2 / p1"
+}
+
+test "a tiny invoice is no rival for a totaled group" {
+  outcome = pair(invoices([320, 40]), payments([150, 160]), [parts])
+  expect brief(outcome) == "parts: i1 = p1+p2; leftovers: i2 /"
+  expect residuals(outcome) == [-10]
+}
+
+test "a group's total can be under the floor" {
+  expect brief(pair(invoices([120]), payments([500, -450]), [parts])) == "parts: i1 = p1+p2"
+}
+
+test "a tiny amount holds back its totaled group, so that no total is partial" {
+  pass = each(parts, Pass { ..parts, left: :totaled }, Pass { ..lump, right: :totaled })
+  right = payments([150, 160, each(99, 0, -99)])
+  expect brief(pair(invoices([310]), right, [pass])) == "leftovers: i1 / p1,p2,p3"
+}
+
+test "a later pass gets a group that was held back, whole or apart" {
+  (left, right) = (invoices([310]), payments([310, 40]))
+  outcome = pair(left, right, [parts, Pass { ..parts, name: "all", floor: none }])
+  expect brief(outcome) == "all: i1 = p1+p2"
+  expect residuals(outcome) == [40]
+  expect brief(pair(left, right, [parts, exact])) == "exact: i1 = p1; leftovers:  / p2"
+}
+
+test "a tiny amount that an earlier pass matched holds nothing back" {
+  outcome = pair(invoices([310, 1]), payments([150, 160, 1]), [exact, parts])
+  expect brief(outcome) == "exact: i2 = p3; parts: i1 = p1+p2"
+}
+
+test "a tiny amount in another group, or in none, holds nothing back" {
+  right = payments([150, 160]).map(record => record.text("bank", "X"))
+    + [line("p3", "A", 1).text("bank", each("Y", ""))]
+  outcome = pair(invoices([310]), right, [Pass { ..parts, right: :totaled_by(["bank"]) }])
+  expect brief(outcome) == "parts: i1 = p1+p2; leftovers:  / p3"
+}
+
+test "a blank amount still sits out, alone or with its totaled group" {
+  right = payments([240]) + [line("p2", "A", 0).blank("cents")]
+  expect brief(pair(invoices([250]), right, [fee])) == "fee: i1 = p1; leftovers:  / p2"
+  expect brief(pair(invoices([250]), right, [parts])) == "leftovers: i1 / p1,p2"
+}
