@@ -22,6 +22,10 @@ pub type Problem =
   | too_few_combined(Text)
   // The pass of this name combines records, but has no amount for them to add up to.
   | combined_without_amount(Text)
+  // The pass of this name has a floor below 1, which nothing could be under.
+  | floor_too_low(Text)
+  // A pass has a floor on a field that has no amount tolerance in that pass.
+  | floor_without_tolerance(pass: Text, field: Text)
 
 // One field of one record.
 pub data Cell { side: Side, id: Text, field: Text }
@@ -39,6 +43,9 @@ Problem is Shown {
       :too_few_combined(pass) => "the pass \"{pass}\" has to combine up to 2 records or more"
       :combined_without_amount(pass) =>
         "the pass \"{pass}\" combines records, so give an amount a tolerance, which may be 0"
+      :floor_too_low(pass) => "the pass \"{pass}\" has to have a floor of 1 or more, or none"
+      :floor_without_tolerance(pass, field) =>
+        "the pass \"{pass}\" has a floor on \"{field}\", so give that field an amount tolerance"
     }
   }
 }
@@ -85,6 +92,26 @@ fn check_combining(passes: [Pass]) fails Problem {
     if combining.most < 2 { fail :too_few_combined(pass.name) }
     if not pass.tolerances.any(tolerance => tolerance.measure == :amount) {
       fail :combined_without_amount(pass.name)
+    }
+  }
+}
+
+fn check_floors(passes: [Pass]) fails Problem {
+  claim if fails problem {
+    any pass in passes { pass.has_bad_floor(problem) }
+  }
+
+  claim if succeeds {
+    every pass in passes {
+      every problem: Problem { not pass.has_bad_floor(problem) }
+    }
+  }
+
+  for pass in passes {
+    floor = pass.floor else continue
+    if floor.units < 1 { fail :floor_too_low(pass.name) }
+    if not pass.tolerances.any(near => near.field == floor.field and near.measure == :amount) {
+      fail :floor_without_tolerance(pass.name, floor.field)
     }
   }
 }

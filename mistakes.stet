@@ -28,6 +28,9 @@ pub spec fn Input.has(self, problem: Problem) -> Bool {
     :both_combined(_) | :too_few_combined(_) | :combined_without_amount(_) => any pass in @passes {
       pass.combines_badly(problem)
     }
+    :floor_too_low(_) | :floor_without_tolerance(_, _) => any pass in @passes {
+      pass.has_bad_floor(problem)
+    }
   }
 }
 
@@ -41,6 +44,19 @@ pub spec fn Pass.combines_badly(self, problem: Problem) -> Bool {
     :combined_without_amount(name) => name == @name
       and (@left is :combined_up_to(_) or @right is :combined_up_to(_))
       and every tolerance in @tolerances { tolerance.measure != :amount }
+    else => false
+  }
+}
+
+pub spec fn Pass.has_bad_floor(self, problem: Problem) -> Bool {
+  floor = @floor else return false
+  match problem {
+    :floor_too_low(name) => name == @name and floor.units < 1
+    :floor_without_tolerance(name, field) => name == @name
+      and field == floor.field
+      and every tolerance in @tolerances {
+        tolerance.field != field or tolerance.measure != :amount
+      }
     else => false
   }
 }

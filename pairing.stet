@@ -83,6 +83,7 @@ pub fn pair(left: [Record], right: [Record], passes: [Pass]) -> Outcome fails Pr
 
   check_passes(passes)
   check_combining(passes)
+  check_floors(passes)
   lefts = in_id_order(left, :left)
   rights = in_id_order(right, :right)
   proof sorting_keeps_mistakes(input, Input { left: lefts, right: rights, passes })

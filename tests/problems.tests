@@ -88,4 +88,8 @@ test "a problem says what's wrong, and where" {
     == `the pass "lump" has to combine up to 2 records or more`
   expect "{Problem.combined_without_amount("lump")}"
     == `the pass "lump" combines records, so give an amount a tolerance, which may be 0`
+  expect "{Problem.floor_too_low("fee")}"
+    == `the pass "fee" has to have a floor of 1 or more, or none`
+  expect "{Problem.floor_without_tolerance("fee", "cents")}"
+    == `the pass "fee" has a floor on "cents", so give that field an amount tolerance`
 }

@@ -1,6 +1,8 @@
 // Spoils generated input, and compares what `pair` refuses with a plain list of the mistakes in it.
 
-import pairing { Cell, Kind, Pass, Problem, Record, Side, Tolerance, Value, days_within, pair }
+import pairing {
+  Cell, Floor, Kind, Pass, Problem, Record, Side, Tolerance, Value, days_within, pair,
+}
 import random { Rng }
 import ./helpers { january }
 import ./worlds { World, fields, pass_names, world }
@@ -18,6 +20,11 @@ fn spoiled_world(seed: u64) -> World {
 
   if rng.below(5) == 0 {
     spoil_combining(edit given.passes[rng.below(given.passes.size)], edit rng)
+  }
+
+  if rng.below(5) == 0 {
+    floor = Floor { field: fields[rng.below(fields.size)], units: rng.below(5) - 1 }
+    given.passes[rng.below(given.passes.size)].floor = floor
   }
 
   given
@@ -90,7 +97,7 @@ fn mistakes(given: World) -> List<Problem> {
     }
   }
 
-  found + given.passes.flat_map(mistakes_in_combining)
+  found + given.passes.flat_map(mistakes_in_combining) + given.passes.flat_map(mistakes_in_floor)
 }
 
 fn mistakes_in_combining(pass: Pass) -> List<Problem> {
@@ -101,6 +108,17 @@ fn mistakes_in_combining(pass: Pass) -> List<Problem> {
   if limits.any(most => most < 2) { found.push(:too_few_combined(pass.name)) }
   if limits.size > 0 and pass.tolerances.all(tolerance => tolerance.measure == :days) {
     found.push(:combined_without_amount(pass.name))
+  }
+
+  found
+}
+
+fn mistakes_in_floor(pass: Pass) -> List<Problem> {
+  var found = List<Problem>()
+  floor = pass.floor else return found
+  if floor.units <= 0 { found.push(:floor_too_low(pass.name)) }
+  if not pass.tolerances.map(kind_needed).has((floor.field, :amount)) {
+    found.push(:floor_without_tolerance(pass.name, floor.field))
   }
 
   found
@@ -171,4 +189,6 @@ test "the spoiled input often has each problem, and often has none" {
   expect refusals.count(problem => problem is some(:both_combined(_))) >= 10
   expect refusals.count(problem => problem is some(:too_few_combined(_))) >= 10
   expect refusals.count(problem => problem is some(:combined_without_amount(_))) >= 10
+  expect refusals.count(problem => problem is some(:floor_too_low(_))) >= 10
+  expect refusals.count(problem => problem is some(:floor_without_tolerance(_, _))) >= 10
 }
