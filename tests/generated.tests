@@ -49,9 +49,25 @@ test "pools that are too large agree with the model" (seed: u64) {
   expect_model(world(seed, 6, 6).combining(seed).crowded())
 }
 
+test "passes that have floors agree with the model" (seed: u64) {
+  for step in 0..5 {
+    own = seed +% u64(step)
+    expect_model(world(own, 8, 4).with_floors(own))
+    expect_model(combining_world(own).with_floors(own))
+  }
+
+  extreme_floors = [1, 2, Int.max_value() - 1, Int.max_value()]
+  expect_model(extreme_world(seed, 8).with_floors(seed, extreme_floors))
+  expect_model(extreme_world(seed, 6).combining(seed).with_floors(seed, extreme_floors))
+
+  // The crowd's amounts are 50, so the last floor takes it out of its pool.
+  expect_model(world(seed, 6, 6).combining(seed).crowded().with_floors(seed, [3, 50, 51]))
+}
+
 test "every record ends up in exactly one place" (seed: u64) {
   expect_one_place_each(world(seed, 30, 6))
   expect_one_place_each(world(seed, 20, 12).combining(seed))
+  expect_one_place_each(combining_world(seed).with_floors(seed))
 }
 
 fn expect_one_place_each(given: World) {
@@ -71,6 +87,8 @@ test "shuffling either list changes nothing" (seed: u64, order: u64) {
   expect given.shuffled(order).outcome() == given.outcome()
   combining = world(seed, 20, 12).combining(seed)
   expect combining.shuffled(order).outcome() == combining.outcome()
+  floored = combining.with_floors(seed)
+  expect floored.shuffled(order).outcome() == floored.outcome()
 }
 
 test "the generated lists often have each kind of result" {
@@ -121,4 +139,15 @@ test "the generated combinations are often matched, contested or too many" {
   contests = worlds.flat_map(given => expected(given.left, given.right, given.passes).contests)
   expect contests.count(c => c.combined is not none and c.left.size > 1 and c.right.size > 1) >= 50
   expect worlds[..50].count(given => not given.crowded().outcome().unsearched.is_empty()) >= 10
+}
+
+test "the generated floors often change the outcome, and often leave a match of several records" {
+  plain = List.filled_by(400, seed => combining_world(u64(seed)))
+  floored = List.filled_by(400, seed => plain[seed].with_floors(u64(seed)))
+  expect List.filled_by(400, at => floored[at].outcome() != plain[at].outcome()).count(it => it)
+    >= 50
+  expect count_with_match(
+    floored,
+    (m, pass) => pass.floor is not none and m.left.size + m.right.size > 2,
+  ) >= 10
 }

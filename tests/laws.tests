@@ -31,6 +31,7 @@ fn counted_down(id: Str) -> Text {
 test "ids never decide who is paired with whom" (seed: u64) {
   expect_ids_ignored(world(seed, 30, 6))
   expect_ids_ignored(combining_world(seed))
+  expect_ids_ignored(combining_world(seed).with_floors(seed))
 }
 
 fn expect_ids_ignored(given: World) {
@@ -50,6 +51,7 @@ fn mirrored(pass: Pass) -> Pass {
 test "neither list is favored" (seed: u64) {
   expect_sides_ignored(world(seed, 30, 6))
   expect_sides_ignored(combining_world(seed))
+  expect_sides_ignored(combining_world(seed).with_floors(seed))
 }
 
 fn expect_sides_ignored(given: World) {
@@ -94,6 +96,7 @@ test "a total never leaves out a remaining record that agrees with it" (seed: u6
     for side in Side.all {
       expect_whole_groups(world(seed +% u64(step), 12, 4), side)
       expect_whole_groups(combining_world(seed +% u64(step)), side)
+      expect_whole_groups(world(seed +% u64(step), 12, 4).with_floors(seed), side)
     }
   }
 }

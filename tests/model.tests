@@ -136,8 +136,9 @@ fn combine(
 ) {
   partners = groups(others, pass, if side == :left { pass.right } else { pass.left })
   known = records.filter(record => not pass.tolerances.any(near => is_blank(record, near.field)))
+  pooled = known.filter(record => not is_tiny(record, pass))
   var fits = List<Fit>(), reports = List<Match>()
-  for pool in groups(known, pass, :totaled) {
+  for pool in groups(pooled, pass, :totaled) {
     if count_of_combinations(pool.size, most) > 100_000 {
       outcome.unsearched.push(Unsearched { pass: pass.name, side, ids: ids(pool) })
       continue
@@ -242,10 +243,15 @@ fn groups(records: [Record], pass: Pass, grouping: Grouping) -> List<List<Record
     found.retain(group => not group.any(record => is_blank(record, tolerance.field)))
   }
 
-  found
+  found.filter(group => not group.any(record => is_tiny(record, pass)))
 }
 
 fn is_blank(record: Record, field: Str) -> Bool { record.fields[field] is :blank | :text("") }
+
+fn is_tiny(record: Record, pass: Pass) -> Bool {
+  floor = pass.floor else return false
+  not is_blank(record, floor.field) and number(record.fields[floor.field]).abs() < floor.units
+}
 
 // The groups on each side that can be reached from a left one, going from candidate to candidate.
 fn linked_to(

@@ -1,6 +1,6 @@
 // Generates lists and passes that `pair` has to accept.
 
-import pairing { Grouping, Outcome, Pass, Record, Tolerance, amount_over, days_later, pair }
+import pairing { Floor, Grouping, Outcome, Pass, Record, Tolerance, amount_over, days_later, pair }
 import random { Rng }
 import time { Date }
 import ./helpers { january }
@@ -87,6 +87,19 @@ pub fn World.combining(self, seed: u64) -> World {
 
     combined = Grouping.combined_up_to(2 + rng.below(3))
     if rng.below(2) == 0 { each.left = combined } else { each.right = combined }
+  }
+
+  changed
+}
+
+// Gives most of the passes that have an amount tolerance a floor, of one of these sizes.
+pub fn World.with_floors(self, seed: u64, sizes: [Int] = [1, 2, 3, 4]) -> World {
+  var changed = copy self, rng = random.new(seed ^ 0xf100)
+  for edit each in changed.passes {
+    amounts = each.tolerances.filter(near => near.measure == :amount)
+    if amounts.is_empty() or rng.below(4) == 0 { continue }
+    field = amounts[rng.below(amounts.size)].field
+    each.floor = Floor { field, units: sizes[rng.below(sizes.size)] }
   }
 
   changed
