@@ -1,6 +1,6 @@
 // Times pairing on lists of several shapes. The argument is the number of records in each list.
 
-import pairing { Pass, Record, amount_within, days_within, pair }
+import pairing { Floor, Pass, Record, amount_within, days_within, pair }
 import random { Rng }
 import time { Date }
 
@@ -22,6 +22,8 @@ type Shape =
   // Ten left records share each reference, and up to four are combined. One right record in five
   // has a fit.
   | lumps
+  // The same, with a floor that the two smallest of each ten left records are under.
+  | floored
 
 type UsageError {}
 
@@ -55,8 +57,9 @@ fn record(shape: Shape, at: Int, offset: Int, edit rng: Rng) -> Record {
     :crowded => if at % 2 == 0 { (0, -999, at) } else { (0, at * 10, -99) }
     :batches => (at % 10, 999, offset)
     :blanks => (at / 2, 999, offset)
-    :lumps if offset == 0 => (at / 10, 100 << (at % 10), 0)
+    :lumps | :floored if offset == 0 => (at / 10, 100 << (at % 10), 0)
     :lumps => (at / 10, [700, 12_000].get(at % 10) else 50, 1)
+    :floored => (at / 10, [1_200, 9_600].get(at % 10) else 500, 1)
   }
 
   date = Date.from_day_number(day % 2_000_000)
@@ -67,6 +70,11 @@ fn record(shape: Shape, at: Int, offset: Int, edit rng: Rng) -> Record {
 fn pass(shape: Shape) -> Pass {
   tolerances = [amount_within("cents", 5), days_within("day", 1)]
   near = Pass { name: "near", equal: ["reference"], tolerances }
-  if shape is :lumps { return Pass { ..near, left: :combined_up_to(4) } }
+  lump = Pass { ..near, left: :combined_up_to(4) }
+  if shape is :lumps { return lump }
+  if shape is :floored {
+    return Pass { ..lump, floor: Floor { field: "cents", units: 400 } }
+  }
+
   if shape is :batches | :blanks { Pass { ..near, left: :totaled, right: :totaled } } else { near }
 }

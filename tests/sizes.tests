@@ -1,6 +1,6 @@
 // Shapes that would run out of time if pairing looked at every pair.
 
-import pairing { Pass, Record, amount_over, amount_within, days_later, days_within, pair }
+import pairing { Floor, Pass, Record, amount_over, amount_within, days_later, days_within, pair }
 import ./helpers { january }
 
 const size = 100_000
@@ -125,4 +125,12 @@ test "many pools that are too large, or one that's huge, are passed over quickly
   pool_size = each(20, size)
   records = List.filled_by(size, at => line(at, at, 1).text("customer", "{at / pool_size}"))
   expect pair(records, records, lump(Int.max_value(), 0)).unsearched.size == size / pool_size
+}
+
+test "a few records are combined from among many that are under the floor" {
+  invoices =
+    List.filled_by(size, at => line(at, [300, 600].get(at) else 1, 1).text("customer", "A"))
+  pass = Pass { ..lump(3, 0)[0], floor: Floor { field: "cents", units: 100 } }
+  outcome = pair(invoices, [line(0, 900, 5).text("customer", "A")], [pass])
+  expect outcome.matches.size == 1 and outcome.leftovers.left.size == size - 2
 }
