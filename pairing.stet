@@ -10,7 +10,7 @@ part pools, combinations, combined_contest
 part rules, combined_rules, mistakes
 part proofs/order, proofs/places, proofs/candidates, proofs/summaries, proofs/harms
 part proofs/contests, proofs/remaining, proofs/checks, proofs/fields
-part proofs/extents, proofs/pools, proofs/fits, proofs/sums
+part proofs/extents, proofs/pools, proofs/fits, proofs/sums, proofs/floors
 
 import time { Date }
 import ./search/choices { Choice, choice_count, choices, has_more_choices, is_choice, rises }

@@ -132,7 +132,7 @@ proof fn candidates_are_no_strangers(
 }
 
 // No total in a match or a contest leaves out a remaining record that agrees with it, whatever is
-// blank.
+// blank or under a floor.
 pub proof fn no_total_is_partial(left: [Record], right: [Record], passes: [Pass]) {
   start = Remaining.at_start(left, right)
 
@@ -276,7 +276,7 @@ proof fn group_is_whole(group: [read Record], records: [read Record], pass: Pass
 pub proof fn no_rival_is_hidden(records: [read Record], pass: Pass, side: Side) {
   groups = groups_in(records, pass, side)
 
-  // No record sits out without a blank in it or its group, or takes part with one.
+  // No record sits out without a blank or a tiny amount in its group, or takes part with one.
   claim every record in records {
     takes_part(record, records, pass, side) == any group in groups { is_among(record, group) }
   }

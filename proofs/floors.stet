@@ -1,0 +1,139 @@
+// What must never happen to a tiny amount, worded apart from the rules on who takes part in a pass,
+// in case one of those is wrong.
+
+part of pairing
+
+// A record that's under a pass's floor is never matched, contested or reported as unsearched there.
+pub proof fn no_tiny_amount_is_paired(left: [Record], right: [Record], passes: [Pass]) {
+  claim if pair(left, right, passes) returns outcome {
+    every found in outcome.matches {
+      any pass in passes { found.clears_floor(left, right, pass) }
+    }
+  }
+
+  claim if pair(left, right, passes) returns outcome {
+    every contest in outcome.contests {
+      any pass in passes { contest.clears_floor(left, right, pass) }
+    }
+  }
+
+  claim if pair(left, right, passes) returns outcome {
+    every pool in outcome.unsearched {
+      any pass in passes { pool.clears_floor(left, right, pass) }
+    }
+  }
+
+  start = Remaining.at_start(left, right)
+  prove every at, round in start.rounds(passes) {
+    round.allows_nothing_tiny(left, right) and identical(round.pass, passes[at])
+  } by {
+    passes_add_no_record(start, passes[..at])
+    groups_clear_floor(start.after_all(passes[..at]).left, left, passes[at], :left)
+    groups_clear_floor(start.after_all(passes[..at]).right, right, passes[at], :right)
+    results_clear_floor(round, left, right)
+  }
+}
+
+pub spec fn Match.clears_floor(self, left: [Record], right: [Record], pass: Pass) -> Bool {
+  opaque
+
+  @pass == pass.name and clear_floor(@left, left, pass) and clear_floor(@right, right, pass)
+}
+
+pub spec fn Contest.clears_floor(self, left: [Record], right: [Record], pass: Pass) -> Bool {
+  opaque
+
+  @pass == pass.name
+    and (every ids in @left { clear_floor(ids, left, pass) })
+    and every ids in @right { clear_floor(ids, right, pass) }
+}
+
+pub spec fn Unsearched.clears_floor(self, left: [Record], right: [Record], pass: Pass) -> Bool {
+  opaque
+
+  @pass == pass.name and clear_floor(@ids, if @side == :left { left } else { right }, pass)
+}
+
+// Whether each id is of a record whose amount is at least as far from zero as the pass's floor.
+pub spec fn clear_floor(ids: [Text], records: [Record], pass: Pass) -> Bool {
+  opaque
+
+  floor = pass.floor else return true
+  every id in ids {
+    any record in records {
+      record.id == id
+        and if record.fields.get(floor.field) is some(:amount(units)) {
+          units >= floor.units or units <= -floor.units
+        }
+    }
+  }
+}
+
+spec fn Round.allows_nothing_tiny(self, left: [Record], right: [Record]) -> Bool {
+  (every found: Match {
+    if @allows_match(found) { found.clears_floor(left, right, @pass) }
+  })
+    and (every contest: Contest {
+      if @allows_contest(contest) { contest.clears_floor(left, right, @pass) }
+    })
+    and every pool: Unsearched {
+      if @allows_unsearched(pool) { pool.clears_floor(left, right, @pass) }
+    }
+}
+
+proof fn groups_clear_floor(remaining: [read Record], records: [Record], pass: Pass, side: Side) {
+  require every record in remaining { is_among(record, by_id(records)) }
+
+  claim every group in groups_in(remaining, pass, side) {
+    clear_floor(ids_in(group), records, pass)
+  }
+
+  members_take_part(remaining, pass, side)
+  prove every group in groups_in(remaining, pass, side) {
+    every member in group {
+      not is_under_floor(member, pass) and any own in records { identical(own, member) }
+    }
+  }
+}
+
+proof fn results_clear_floor(round: Round, left: [Record], right: [Record]) {
+  require every group in round.left { clear_floor(ids_in(group), left, round.pass) }
+  require every group in round.right { clear_floor(ids_in(group), right, round.pass) }
+
+  claim round.allows_nothing_tiny(left, right)
+
+  prove every part: Part {
+    clear_floor(ids_in(records_at(round.left, part.left)), left, round.pass)
+      and clear_floor(ids_in(records_at(round.right, part.right)), right, round.pass)
+  } by {
+    joined_groups_clear_floor(round.left, part.left, left, round.pass)
+    joined_groups_clear_floor(round.right, part.right, right, round.pass)
+  }
+
+  prove every side: Side {
+    every at in 0..round.groups(side).size {
+      pooled = records_at(round.groups(side), round.pool_of(side, at))
+      clear_floor(ids_in(pooled), if side == :left { left } else { right }, round.pass)
+    }
+  } by {
+    records = if side == :left { left } else { right }
+    joined_groups_clear_floor(round.groups(side), round.pool_of(side, at), records, round.pass)
+  }
+}
+
+proof fn joined_groups_clear_floor(
+  groups: [[read Record]],
+  positions: [Int],
+  records: [Record],
+  pass: Pass,
+) {
+  require every group in groups { clear_floor(ids_in(group), records, pass) }
+
+  ids = ids_in(records_at(groups, positions))
+
+  claim clear_floor(ids, records, pass)
+
+  prove every id in ids {
+    any at in positions { 0 <= at < groups.size and ids_in(groups[at]).has(id) }
+  }
+}
