@@ -39,9 +39,7 @@ fn Combining.combinations(
   }
 
   var combinations = List<Combination>()
-  for at, members in take choices(pool, @most) {
-    invariant combinations.size == at
-
+  for members in take choices(pool, @most) {
     combinations.push(Combination(members, @side, spans, tolerances))
   }
 

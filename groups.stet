@@ -68,12 +68,7 @@ fn groups_of(
 
   fields = pass.tolerance_fields()
   var groups = List<Group>()
-  for at, batch in take batches {
-    invariant every record: Record {
-      is_among(record, sitting_out)
-        == (is_among(record, old sitting_out) or is_held_back(record, (old batches)[..at], pass))
-    }
-
+  for batch in take batches {
     prove is_complete(batch, pass) == every record in batch {
       (every field in fields { is_known(record, field) }) and not is_under_floor(record, pass)
     }

@@ -206,10 +206,6 @@ proof fn keys_decide_agreement(singles: [Group], members: [Int], partner: Group,
     }
   }
 
-  prove every record in records {
-    any at in members { has_values(record, pass.equal, singles[at].key) }
-  }
-
   prove has_values(partner.records[0], pass.equal, partner.key)
 }
 

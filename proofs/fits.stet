@@ -346,7 +346,6 @@ proof fn only_way_is_one_fit(graph: Graph, pass: Pass, side: Side, cluster: Clus
 
   outline = cluster.outline(side, pass)
   whole = range_list(0, part.on(side).size)
-  prove outline.singles.size == part.on(side).size and rises(part.on(side))
   outline_is_true(graph, pass, side, cluster, part, whole, 0)
   prove every choice: Choice {
     if outline.fits(choice.members, 0) { choice.members == whole }
@@ -384,8 +383,6 @@ proof fn match_reports_fit(graph: Graph, pass: Pass, cluster: Cluster, part: Par
 
   picked_records(cluster.left, graph.left, part.left, range_list(0, part.left.size))
   picked_records(cluster.right, graph.right, part.right, range_list(0, part.right.size))
-  prove picked(part.left, range_list(0, part.left.size)) == part.left
-  prove picked(part.right, range_list(0, part.right.size)) == part.right
 }
 
 proof fn contest_has_the_fits(

@@ -107,6 +107,8 @@ proof fn results_clear_floor(round: Round, left: [Record], right: [Record]) {
       and clear_floor(ids_in(records_at(round.right, part.right)), right, round.pass)
   } by {
     joined_groups_clear_floor(round.left, part.left, left, round.pass)
+
+    // The same goes for the right list.
     joined_groups_clear_floor(round.right, part.right, right, round.pass)
   }
 
@@ -115,9 +117,6 @@ proof fn results_clear_floor(round: Round, left: [Record], right: [Record]) {
       pooled = records_at(round.groups(side), round.pool_of(side, at))
       clear_floor(ids_in(pooled), if side == :left { left } else { right }, round.pass)
     }
-  } by {
-    records = if side == :left { left } else { right }
-    joined_groups_clear_floor(round.groups(side), round.pool_of(side, at), records, round.pass)
   }
 }
 
@@ -132,8 +131,4 @@ proof fn joined_groups_clear_floor(
   ids = ids_in(records_at(groups, positions))
 
   claim clear_floor(ids, records, pass)
-
-  prove every id in ids {
-    any at in positions { 0 <= at < groups.size and ids_in(groups[at]).has(id) }
-  }
 }
