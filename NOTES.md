@@ -2,9 +2,9 @@
 
 ## Open questions
 - Should a record that's under a floor hold back the rest of its totaled group? It does today, so an
-  invoice of zero keeps its whole group out of a pass that totals with a floor. The ticket for floors
-  says only that the record sits out, but totaling the rest would break rule 8, and could make a
-  group look exact when it isn't. If the rest should be totaled, rule 8 needs an exception.
+  invoice of zero keeps its whole group out of a pass that totals with a floor. The ticket says
+  only that the record sits out, but totaling the rest would break rule 8, and could make a group
+  look exact when it isn't. If the rest should be totaled, rule 8 needs an exception.
 
 ## Rules that must always hold
 1. Every record ends up in exactly one match, one contest or the leftovers.

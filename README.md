@@ -59,6 +59,7 @@ A record has an id, which is unique in its list, and named fields that you set w
 | `right: :totaled` | The right records that agree on the equal fields are compared as one group. |
 | `right: :totaled_by(["van"])` | A group's records must also agree on these fields. |
 | `right: :combined_up_to(3)` | Any 1 to 3 right records that agree can be totaled, as below. |
+| `floor: Floor { field: "cents", units: 100 }` | Records of -99 to 99 cents sit the pass out. |
 
 `left` groups the other list in the same way, and a pass can total both. A group's amounts are
 totaled, and each of its dates must be within the tolerance of each date on the other side. Groups
@@ -70,21 +71,36 @@ So an undated delivery can't make the rest of its order look exact. But a record
 grouping field, which is one in `equal` or in its list's `totaled_by`, belongs to no group. It sits
 out alone and holds nothing back, even if that field also has a tolerance.
 
+## Tiny amounts
+In a loose pass, an invoice of zero or a test payment of a cent fits almost anything. A floor keeps
+such records out of that pass alone, so a stricter one can still pair them. Any pass can have one
+floor, and has none unless you give it one.
+- A record in either list is *under the floor* if its own amount in that field is nearer to zero
+  than the floor is. With a floor of 100, the amounts 99, 0 and -99 are under it, and 100 and -100
+  aren't. The total of a group or a combination isn't compared with the floor.
+- Such a record sits the pass out, and is nobody's candidate or rival there. It goes on to the next
+  pass, and is left over if none takes it.
+- **In a list that's totaled, it holds back its whole group,** as a blank does, since a total never
+  leaves a record out. Even an amount of zero does that. To match such a group, follow the pass with
+  one that has no floor.
+- A floor has to be at least 1, and its field needs an amount tolerance in the same pass.
+
 ## Lump payments
 To find the few invoices that one payment settles, combine the invoices:
 
 ```stet
-import local/pairing { Pass, Record, amount_within, pair }
+import local/pairing { Floor, Pass, Record, amount_within, pair }
 
 fn line(id: Str, cents: Int) -> Record { Record(id).text("customer", "A").amount("cents", cents) }
 
 fn main() {
-  invoices = [line("i1", 100), line("i2", 250), line("i3", 70), line("i4", -20)]
+  invoices = [line("i1", 100), line("i2", 250), line("i3", 70), line("i4", -20), line("i5", 0)]
   lump = Pass {
     name: "lump",
     equal: ["customer"],
     tolerances: [amount_within("cents", 0)],
     left: :combined_up_to(3),
+    floor: Floor { field: "cents", units: 10 },
   }
 
   outcome = pair(invoices, [line("p1", 330)], [lump])
@@ -98,7 +114,8 @@ fn main() {
 A pass can combine either list, up to N records. The other list stands singly or is totaled, and
 each of its records or groups is a *partner*.
 - A *pool* is all the remaining records of the combined list that agree on the equal fields. A
-  record that's blank in a field that the pass names sits out alone.
+  record that's blank in a field that the pass names, or is under its floor, sits out alone. It's in
+  no pool, so it doesn't count toward the limit below, and isn't listed as unsearched.
 - A *combination* is any 1 to N records of one pool, even with zero or negative amounts. It *fits* a
   partner if it would be that partner's candidate as a totaled group.
 - A fit is a match only if nothing else fits its partner, and none of its records is in another fit.
@@ -108,6 +125,11 @@ each of its records or groups is a *partner*.
 that unrelated records add up to a partner. If that's the only fit, it's a match like any other. If
 it isn't, it turns a true match into a contest. So run stricter passes first, keep the tolerances
 tight and N small, and name enough equal fields to keep the pools small.
+
+**Give a pass that combines a floor.** An amount of zero, or one that the tolerance absorbs, can join
+almost any combination that has room for it. That makes a second way, and so a contest. A floor of 1
+keeps out just the zeros. A higher one also keeps out small amounts that really are part of a sum,
+so don't set it above those.
 
 **The limit is 100,000 combinations in a pool,** counted before any tolerance is applied. A larger
 pool sits the pass out whole, and is listed in `outcome.unsearched`.
@@ -136,8 +158,9 @@ pool sits the pass out whole, and is listed in `outcome.unsearched`.
 a pass names, or if such a field holds values of the wrong kind or of mixed kinds. It also fails if
 a field has tolerances both as an amount and as a date, or if a pass that totals or combines has an
 amount in `equal`, where a tolerance of 0 is what compares totals. It fails too if a pass combines
-both lists, has an N below 2, or combines with no amount tolerance. A negative tolerance, or a range
-that ends before it starts, is a mistake in the calling code, and panics.
+both lists, has an N below 2, or combines with no amount tolerance, and if a floor is below 1 or its
+field has no amount tolerance in that pass. A negative tolerance, or a range that ends before it
+starts, is a mistake in the calling code, and panics.
 
 ## Speed
 With a million records in each list, one pass took 2 to 15 seconds on one core, in 2 to 3 GB with
@@ -166,9 +189,12 @@ of a combined list, whose candidates are the partners that it's in a fit with.
 - **The passes run in order.** Each gets just the records that had no candidate in any earlier one,
   and the leftovers are those that had none in any.
 - **Groups.** Apart from the limit on pools, a record sits out a pass if, and only if, it's blank in
-  a field that the pass names for its list, or the pass totals that list and a remaining record that
-  agrees with it on the grouping fields is blank in a field that has a tolerance. The others stand
-  alone, or if the pass totals, with just those that agree with them.
+  a field that the pass names for its list, or is under the floor, or the pass totals that list and
+  a remaining record that agrees with it on the grouping fields is under the floor or blank in a
+  field that has a tolerance. The others stand alone, or if the pass totals, with just those that
+  agree with them.
+- **Floors.** A record that's under a pass's floor is never matched, contested or listed as
+  unsearched in that pass.
 - **No partial totals.** A totaled group in a match or a contest has every remaining record that
   agrees with it on the grouping fields, and none of them is blank in a field that has a tolerance
   in that pass.
@@ -191,9 +217,9 @@ of a combined list, whose candidates are the partners that it's in a fit with.
 - **`pair` never panics or loops forever,** whatever the amounts and dates. Nor do the outcome's
   methods.
 
-The claims are at the top of the public functions, and in proofs/order.stet, proofs/harms.stet and
-proofs/sums.stet. Most of their terms are defined in rules.stet, combined_rules.stet and
-mistakes.stet.
+The claims are at the top of the public functions, and in proofs/order.stet, proofs/harms.stet,
+proofs/sums.stet and proofs/floors.stet. Most of their terms are defined in rules.stet,
+combined_rules.stet and mistakes.stet.
 
 ### Where the proofs stop
 - The one on shuffling supposes that each record keeps its id.
@@ -210,7 +236,8 @@ mistakes.stet.
 - The order in which matches, contests, unsearched pools and a contest's combinations are listed,
   and that no pool or combination is listed twice. A slow model that compares everything with
   everything checks the whole outcome, those included, on generated lists. The lists have blanks,
-  empty texts, equal amounts, several tolerances on a field, and values at the ends of their ranges.
+  empty texts, equal amounts, several tolerances on a field, floors, and values at the ends of their
+  ranges.
 - That changing the ids, or swapping the two lists, doesn't change who is paired with whom.
 - A `Problem`'s wording.
 - That large lists of awkward shapes are paired quickly, and that large contests answer quickly.
