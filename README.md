@@ -181,37 +181,39 @@ Its contests don't keep their combinations, but make them again for each call of
 `rivals`. That took about 0.1 ms with ten combined records, and 10 to 100 ms at the limit.
 
 ## What's proved
-These hold for every call of `pair`. A lone record counts as a group of one, and so does each record
-of a combined list, whose candidates are the partners that it's in a fit with.
+These hold for every call of `pair`. Here a lone record counts as a group of one. So does each record
+of a combined list, and its candidates are the partners that it's in a fit with.
 - **One place each.** Every record is in exactly one match, one contest or the leftovers, and no
   other id appears.
 - **Shuffling** either list gives the identical outcome, or the same `Problem`.
 - **The passes run in order.** Each gets just the records that had no candidate in any earlier one,
   and the leftovers are those that had none in any.
-- **Groups.** Apart from the limit on pools, a record sits out a pass if, and only if, it's blank in
-  a field that the pass names for its list, or is under the floor, or the pass totals that list and
-  a remaining record that agrees with it on the grouping fields is under the floor or blank in a
-  field that has a tolerance. The others stand alone, or if the pass totals, with just those that
-  agree with them.
+- **Sitting out.** A record sits out a pass for these reasons, and no others:
+  - It's blank in a field that the pass names for its list, or it's under the floor.
+  - Its list is totaled, and another record of its group is under the floor, or is blank in a field
+    that has a tolerance.
+  - Its pool is over the limit.
+- **Groups.** If a pass totals a list, each group is just the remaining records that agree on the
+  grouping fields. Otherwise each record stands alone.
 - **Floors.** A record that's under a pass's floor is never matched, contested or listed as
   unsearched in that pass.
-- **No partial totals.** A totaled group in a match or a contest has every remaining record that
-  agrees with it on the grouping fields, and none of them is blank in a field that has a tolerance
-  in that pass.
+- **No partial totals.** A totaled group in a match or a contest is the whole group, and none of it
+  is blank in a field that has a tolerance in that pass. A record that an earlier pass took, or
+  that's blank in a grouping field, isn't part of the group.
 - **Matches.** In a pass that doesn't combine, two groups are matched if, and only if, each is the
   other's sole candidate. Candidates have equal fields and are within every tolerance. In any pass,
-  a match has the right pass and ids, and its residuals are the exact differences between totals and
-  the widest gaps between dates.
+  a match names its own pass and records, and its residuals are the exact differences between totals
+  and the widest gaps between dates.
 - **Combinations.** A fit in a searched pool is matched if, and only if, nothing else fits its
   partner and none of its records is in another fit. Those are the only matches of such a pass.
 - **Contests.** All other candidates and fits are in a contest of their pass. A contest has just the
   groups that chains of candidates join, so it has no bystander and isn't two contests in one. Its
-  `candidates` and `rivals` list all the right groups or combinations, and no others.
+  `candidates` and `rivals` leave nothing out, and list nothing that doesn't belong.
 - **The limit.** A pool is reported as unsearched, with its pass, side and ids, if and only if it
   has over 100,000 combinations. So a combination that fits a partner is always matched, contested
-  or reported in that pass, and the limit never hides a match's rival.
-- **Refusals.** Input is refused if, and only if, it has one of the mistakes above, and the
-  `Problem` names a mistake that it really has.
+  or reported in that pass, and the limit never hides a rival of one of that pass's matches.
+- **Refusals.** Input is refused if, and only if, it has one of the mistakes that "The outcome" says
+  `pair` fails for, and the `Problem` names a mistake that it really has.
 - **Records and tolerances** hold just the ids, values and limits that you built them with. Setting
   a field leaves the others alone.
 - **`pair` never panics or loops forever,** whatever the amounts and dates. Nor do the outcome's
@@ -222,11 +224,15 @@ proofs/sums.stet and proofs/floors.stet. Most of their terms are defined in rule
 combined_rules.stet and mistakes.stet.
 
 ### Where the proofs stop
-- The one on shuffling supposes that each record keeps its id.
+- **Candidates, fits and rivals are only found among the records that take part in a pass.** So a
+  match may have had a rival that sat out, and a leftover may have had a partner. A looser pass can
+  also match a record whose true partner sat out a stricter one. Pools over the limit are reported,
+  but records that a blank or a floor keeps out aren't.
+- Shuffling supposes that each record keeps its id, which it doesn't if the ids are row numbers.
 - A negative tolerance, or a range that ends before it starts, is checked at run time where it's
   made, and panics there.
-- They say nothing about time or memory. The package recurses at most 65 calls deep, and the caller
-  has to leave stack for that.
+- The proofs say nothing about time or memory. The package recurses at most 65 calls deep, and the
+  caller has to leave stack for that.
 - They trust Stet's standard library, a few of whose claims are assumed.
 - A program that has its own `must not panic` line can't call `pair`, since its build doesn't accept
   the guards that are proved from this package's claims. `must only panic explicitly` and
