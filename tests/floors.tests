@@ -123,6 +123,50 @@ test "a group's total can be under the floor" {
   expect brief(pair(invoices([120]), payments([500, -450]), [parts])) == "parts: i1 = p1+p2"
 }
 
+const van = Pass { ..exact, name: "van", right: :totaled_by(["van"]), floor: dollar }
+
+// Each delivery is a customer, a van and cents. They're numbered from 1.
+fn deliveries(lines: [(Str, Str, Int)]) -> List<Record> {
+  List.filled_by(lines.size, at => {
+    (customer, name, cents) = lines[at]
+    line("d{at + 1}", customer, cents).text("van", name)
+  })
+}
+
+test "a line of zero doesn't hide its van from a contest" {
+  right =
+    deliveries([("A", "X", 100), ("A", "X", 200), ("A", "Y", 150), ("A", "Y", 150), ("A", "Y", 0)])
+  expect brief(pair([line("o1", "A", 300)], right, [van])) == "van: o1 ? d1+d2,d3+d4+d5"
+}
+
+test "a totaled group sits out only if all of it is under the floor" {
+  left = [line("o1", "A", 300), line("o2", "B", 120), line("o3", "C", 99)]
+  right = deliveries([
+    ("A", "X", 299),
+    ("A", "X", 1),
+    ("B", "X", 60),
+    ("B", "X", 60),
+    ("C", "X", 150),
+    ("C", "X", -51),
+  ])
+  outcome = pair(left, right, [van])
+  expect brief(outcome) == "van: o1 = d1+d2; leftovers: o2,o3 / d3,d4,d5,d6"
+  expect residuals(outcome) == [0]
+}
+
+test "a tiny amount counts toward its group's total" {
+  right = deliveries([("A", "X", 100), ("A", "X", 200), ("A", "X", 50)])
+  expect brief(pair([line("o1", "A", 300)], right, [van])) == "leftovers: o1 / d1,d2,d3"
+}
+
+test "a group with a tiny amount can be the partner of a combination" {
+  left = [line("o1", "A", 600), line("o2", "A", 400), line("o3", "A", 0)]
+  right = deliveries([("A", "X", 990), ("A", "X", 10)])
+  outcome = pair(left, right, [Pass { ..van, left: :combined_up_to(3) }])
+  expect brief(outcome) == "van: o1+o2 = d1+d2; leftovers: o3 /"
+  expect residuals(outcome) == [0]
+}
+
 test "a tiny amount holds back its totaled group, so that no total is partial" {
   pass = each(parts, Pass { ..parts, left: :totaled }, Pass { ..lump, right: :totaled })
   right = payments([150, 160, each(99, 0, -99)])
