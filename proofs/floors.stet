@@ -3,6 +3,24 @@
 
 part of pairing
 
+// A floor hides no rival that has a sizable amount in it. Such a group takes part whole, just as it
+// would with no floor.
+pub proof fn no_floor_hides_a_group(records: [read Record], pass: Pass, side: Side) {
+  claim every group in groups_in(records, Pass { ..pass, floor: none }, side) {
+    if any member in group { is_sizable(member, pass) } {
+      any kept in groups_in(records, pass, side) { identical(kept, group) }
+    }
+  }
+}
+
+// Whether the record's amount is at least as far from zero as the pass's floor.
+pub spec fn is_sizable(record: Record, pass: Pass) -> Bool {
+  floor = pass.floor else return true
+  if record.fields.get(floor.field) is some(:amount(units)) {
+    units >= floor.units or units <= -floor.units
+  }
+}
+
 // A record that's under a pass's floor is never matched, contested or reported as unsearched there.
 pub proof fn no_tiny_amount_is_paired(left: [Record], right: [Record], passes: [Pass]) {
   claim if pair(left, right, passes) returns outcome {

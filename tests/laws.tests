@@ -1,6 +1,6 @@
 // Laws that follow from refusing to guess. They need neither the model nor rules.stet to be right.
 
-import pairing { Outcome, Pass, Record, Side, Tolerance }
+import pairing { Grouping, Outcome, Pass, Record, Side, Tolerance, pair }
 import ./worlds { World, combining_world, world }
 
 // A match, a contest or the leftovers, with nothing left of the order in which it was listed.
@@ -98,5 +98,42 @@ test "a total never leaves out a remaining record that agrees with it" (seed: u6
       expect_whole_groups(combining_world(seed +% u64(step)), side)
       expect_whole_groups(world(seed +% u64(step), 12, 4).with_floors(seed), side)
     }
+  }
+}
+
+// The records that are sizable themselves, or would be totaled with one that is.
+fn worth_pairing(records: [Record], pass: Pass, grouping: Grouping) -> List<Record> {
+  floor = pass.floor else return copy records
+  sizable = records.filter(
+    record => not (record.fields[floor.field] is :amount(units) and units.abs() < floor.units)
+  )
+  fields = if grouping is :totaled_by(more) { pass.equal + more } else { pass.equal }
+  if grouping is :singly | :combined_up_to(_) { return sizable }
+  records.filter(
+    record => sizable.any(other => fields.all(f => other.fields[f] == record.fields[f]))
+  )
+}
+
+fn expect_only_tiny_groups_dropped(given: World) {
+  for pass in given.passes {
+    floored = pair(given.left, given.right, [pass])
+    plain = pair(
+      worth_pairing(given.left, pass, pass.left),
+      worth_pairing(given.right, pass, pass.right),
+      [Pass { ..pass, floor: none }],
+    )
+    expect floored.matches == plain.matches
+    expect floored.contests.map(c => (c.left, c.right))
+      == plain.contests.map(c => (c.left, c.right))
+  }
+}
+
+test "a floor does no more than drop the records that have nothing sizable in their group" (
+  seed: u64,
+) {
+  for step in 0..10 {
+    own = seed +% u64(step)
+    expect_only_tiny_groups_dropped(world(own, 12, 4).with_floors(own))
+    expect_only_tiny_groups_dropped(combining_world(own).with_floors(own))
   }
 }
