@@ -1,10 +1,7 @@
 # Notes
 
 ## Open questions
-- Should a record that's under a floor hold back the rest of its totaled group? It does today, so an
-  invoice of zero keeps its whole group out of a pass that totals with a floor. The ticket says
-  only that the record sits out, but totaling the rest would break rule 8, and could make a group
-  look exact when it isn't. If the rest should be totaled, rule 8 needs an exception.
+None.
 
 ## Rules that must always hold
 1. Every record ends up in exactly one match, one contest or the leftovers.
@@ -24,20 +21,22 @@
 8. A totaled group in a match or a contest has every remaining record that agrees with it on the
    grouping fields, which are the pass's equal fields and any that its list is totaled by. No blank
    or floor ever makes a total leave one out.
-9. A record that's under a pass's floor is never matched or contested in that pass.
+9. A floor never keeps a totaled group out of a pass while one of its records isn't under that floor.
+10. A record that's under a pass's floor is matched or contested there only as part of a totaled
+    group that has a record that isn't.
 
 ## Other rules
-- If any record of a totaled group is blank in a field that has a tolerance in the pass, or is under
-  its floor, the whole group sits the pass out. It's nobody's candidate or rival, and it comes apart
-  for the next pass.
+- If any record of a totaled group is blank in a field that has a tolerance in the pass, or all of
+  them are under its floor, the whole group sits the pass out. It's nobody's candidate or rival, and
+  it comes apart for the next pass.
 - A floor is compared with each record's own amount, in both lists, and never with a total. A record
   is under it if that amount is nearer to zero than the floor is.
 - A floor that's below 1, or whose field has no amount tolerance in its own pass, is refused with a
   problem that names the pass. It doesn't panic, as a backwards tolerance does.
 - A record that's blank in a grouping field belongs to no group. It sits out alone and holds nothing
-  back, even if that field also has a tolerance or the record is under the floor. Nor is a group
-  held back by a record that an earlier pass matched or contested, or by a blank in a field that the
-  pass doesn't name.
+  back, even if that field also has a tolerance. Nor is a group held back by a blank in a field that
+  the pass doesn't name. A record that an earlier pass matched or contested neither holds a group
+  back nor lifts it over a floor.
 - A totaled group is the whole group, even as the partner of a combination. Only a list that's
   combined is searched for a few records that add up.
 - A pool with more than 100,000 combinations is reported as unsearched by each pass that it sits

@@ -59,7 +59,7 @@ A record has an id, which is unique in its list, and named fields that you set w
 | `right: :totaled` | The right records that agree on the equal fields are compared as one group. |
 | `right: :totaled_by(["van"])` | A group's records must also agree on these fields. |
 | `right: :combined_up_to(3)` | Any 1 to 3 right records that agree can be totaled, as below. |
-| `floor: Floor { field: "cents", units: 100 }` | Records of -99 to 99 cents sit the pass out. |
+| `floor: Floor { field: "cents", units: 100 }` | Records of -99 to 99 cents sit out, as below. |
 
 `left` groups the other list in the same way, and a pass can total both. A group's amounts are
 totaled, and each of its dates must be within the tolerance of each date on the other side. Groups
@@ -80,9 +80,9 @@ floor, and has none unless you give it one.
   aren't. The total of a group or a combination isn't compared with the floor.
 - Such a record sits the pass out, and is nobody's candidate or rival there. It goes on to the next
   pass, and is left over if none takes it.
-- **In a list that's totaled, it holds back its whole group,** as a blank does, since a total never
-  leaves a record out. Even an amount of zero does that. To match such a group, follow the pass with
-  one that has no floor.
+- **A totaled group sits out only if all of its records are under the floor.** Any other group takes
+  part whole, with its tiny records, just as it would with no floor. So a free sample doesn't keep
+  its van out. That goes for a group that's the partner of a combination too.
 - A floor has to be at least 1, and its field needs an amount tolerance in the same pass.
 
 ## Lump payments
@@ -189,14 +189,15 @@ of a combined list, and its candidates are the partners that it's in a fit with.
 - **The passes run in order.** Each gets just the records that had no candidate in any earlier one,
   and the leftovers are those that had none in any.
 - **Sitting out.** A record sits out a pass for these reasons, and no others:
-  - It's blank in a field that the pass names for its list, or it's under the floor.
-  - Its list is totaled, and another record of its group is under the floor, or is blank in a field
-    that has a tolerance.
+  - It's blank in a field that the pass names for its list.
+  - It's under the floor and, if its list is totaled, so is the rest of its group.
+  - Its list is totaled, and another record of its group is blank in a field that has a tolerance.
   - Its pool is over the limit.
 - **Groups.** If a pass totals a list, each group is just the remaining records that agree on the
   grouping fields. Otherwise each record stands alone.
-- **Floors.** A record that's under a pass's floor is never matched, contested or listed as
-  unsearched in that pass.
+- **Floors.** A record that's under a pass's floor is matched or contested there only in a totaled
+  group that has a record that isn't, and it's never listed as unsearched. A floor never keeps out a
+  group that has such a record, or changes what's in it.
 - **No partial totals.** A totaled group in a match or a contest is the whole group, and none of it
   is blank in a field that has a tolerance in that pass. A record that an earlier pass took, or
   that's blank in a grouping field, isn't part of the group.

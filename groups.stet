@@ -38,13 +38,14 @@ fn take_groups(edit records: List<read Record>, pass: Pass, side: Side) -> List<
     is_comparable(record, pass) and has_fields(record, shared_fields(pass, side))
   }
 
-  proof completeness_decides(old records, pass, side)
+  proof eligibility_decides(old records, pass, side)
   proof no_rival_is_hidden(old records, pass, side)
   groups_of(batches(groupable, pass, side), pass, edit records)
 }
 
-// A batch sits out whole if any of it is blank in a field that has a tolerance, or is under the
-// floor. Totaling the rest would hide a real difference.
+// A batch takes part whole or not at all, since totaling some of it would hide a real difference.
+// It sits out if any of it is blank in a field that has a tolerance, or all of it is under the
+// floor.
 fn groups_of(
   take batches: List<List<read Record>>,
   pass: Pass,
@@ -54,7 +55,7 @@ fn groups_of(
 
   proved require every batch in batches { is_batch(batch, pass) }
 
-  claim identical(records_of(result), complete_groups(old batches, pass))
+  claim identical(records_of(result), eligible_groups(old batches, pass))
   claim are_summaries(result, pass)
   claim every record: Record {
     is_among(record, sitting_out)
@@ -69,11 +70,12 @@ fn groups_of(
   fields = pass.tolerance_fields()
   var groups = List<Group>()
   for batch in take batches {
-    prove is_complete(batch, pass) == every record in batch {
-      (every field in fields { is_known(record, field) }) and not is_under_floor(record, pass)
+    prove every record in batch {
+      is_measurable(record, pass) == every field in fields { is_known(record, field) }
     }
 
-    if batch.any(record => is_blank_in_any(record, fields) or pass.is_too_small(record)) {
+    if batch.any(record => is_blank_in_any(record, fields))
+        or batch.all(record => pass.is_too_small(record)) {
       sitting_out.append(batch)
     } else {
       groups.push(Group(batch, pass))
@@ -152,7 +154,7 @@ fn put_back(take groups: List<Group>, edit records: List<read Record>) {
 fn Group.new(take records: List<read Record>, pass: Pass) -> Group {
   from records
 
-  proved require is_batch(records, pass), is_complete(records, pass)
+  proved require is_batch(records, pass), is_eligible(records, pass)
 
   claim identical(result.records, old records) and result.is_summary(pass)
 

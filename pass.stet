@@ -3,9 +3,8 @@
 part of pairing
 
 // One rule. A left record and a right one are candidates for each other if they meet all of it. A
-// record sits out any pass that names a field in which it's blank, or whose floor it's under, and
-// so does the rest of its totaled group. One that's blank in a field that it would be grouped by
-// has no group.
+// record sits out any pass that names a field in which it's blank, and so does the rest of its
+// totaled group. One that's blank in a field that it would be grouped by has no group.
 pub data Pass {
   // The outcome refers to the pass by this name.
   name: Text,
@@ -16,7 +15,7 @@ pub data Pass {
   // Whether each list's records are grouped and totaled before they're compared.
   left: Grouping = :singly,
   right: Grouping = :singly,
-  // Keeps tiny amounts out of the pass, in both lists.
+  // Keeps tiny amounts out of the pass, in both lists, unless they're totaled with one that isn't.
   floor: Floor? = none,
 }
 

@@ -66,25 +66,25 @@ pub spec fn Remaining.round(self, pass: Pass) -> Round {
 // The groups that a pass compares from one list's records, in the order of their first records.
 pub spec fn groups_in(records: [read Record], pass: Pass, side: Side) -> [[read Record]] {
   groupable = records.filter(record => is_groupable(record, pass, side))
-  complete_groups(gathered(groupable, pass, side), pass)
+  eligible_groups(gathered(groupable, pass, side), pass)
 }
 
 // This is a `filter`, which can't be given lists that have no size limit.
-pub spec fn complete_groups(groups: [[read Record]], pass: Pass) -> [[read Record]] {
+pub spec fn eligible_groups(groups: [[read Record]], pass: Pass) -> [[read Record]] {
   claim every kept in result {
-    is_complete(kept, pass) and any group in groups { identical(group, kept) }
+    is_eligible(kept, pass) and any group in groups { identical(group, kept) }
   }
 
   claim every group in groups {
-    if is_complete(group, pass) {
+    if is_eligible(group, pass) {
       any kept in result { identical(kept, group) }
     }
   }
 
   if groups.size == 0 { return [] }
   last = groups[groups.size - 1]
-  before = complete_groups(groups[..groups.size - 1], pass)
-  if is_complete(last, pass) { before + [last] } else { before }
+  before = eligible_groups(groups[..groups.size - 1], pass)
+  if is_eligible(last, pass) { before + [last] } else { before }
 }
 
 // A record that's blank in a grouping field belongs to no group.
@@ -94,18 +94,19 @@ pub spec fn is_groupable(record: Record, pass: Pass, side: Side) -> Bool {
   every field in shared_fields(pass, side) { is_known(record, field) }
 }
 
-// Whether none of the group is blank in a field that has a tolerance, or is under the floor.
-pub spec fn is_complete(group: [read Record], pass: Pass) -> Bool {
+// Whether none of the group is blank in a field that has a tolerance, and not all of it is under
+// the floor.
+pub spec fn is_eligible(group: [read Record], pass: Pass) -> Bool {
   opaque
 
-  every record in group { is_measurable(record, pass) }
+  (every record in group { is_measurable(record, pass) })
+    and any record in group { not is_under_floor(record, pass) }
 }
 
 pub spec fn is_measurable(record: Record, pass: Pass) -> Bool {
   opaque
 
-  (every tolerance in pass.tolerances { is_known(record, tolerance.field) })
-    and not is_under_floor(record, pass)
+  every tolerance in pass.tolerances { is_known(record, tolerance.field) }
 }
 
 // Whether the record's own amount is nearer to zero than the floor is. A blank is never under it.
@@ -117,17 +118,21 @@ pub spec fn is_under_floor(record: Record, pass: Pass) -> Bool {
     and units.abs() < floor.units
 }
 
-// Whether one of these remaining records is in a group that the pass compares. Its own blanks or
-// tiny amount keep it out, and in a list that's totaled, so do those of the records that agree with
-// it.
+// Whether one of these remaining records is in a group that the pass compares. In a list that's
+// totaled, that depends on all the records that agree with it: a blank in any of them keeps it out,
+// and any that isn't under the floor brings it in.
 pub spec fn takes_part(record: Record, records: [read Record], pass: Pass, side: Side) -> Bool {
   opaque
 
-  is_groupable(record, pass, side)
-    and is_measurable(record, pass)
-    and (not is_totaled(pass, side) or every other in records {
-      if agree(other, record, shared_fields(pass, side)) { is_measurable(other, pass) }
-    })
+  if not is_groupable(record, pass, side) or not is_measurable(record, pass) { return false }
+  if not is_totaled(pass, side) { return not is_under_floor(record, pass) }
+  fields = shared_fields(pass, side)
+  (every other in records {
+    if agree(other, record, fields) { is_measurable(other, pass) }
+  })
+    and any other in records {
+      agree(other, record, fields) and not is_under_floor(other, pass)
+    }
 }
 
 pub spec fn agree(a: Record, b: Record, fields: [Text]) -> Bool {

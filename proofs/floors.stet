@@ -11,6 +11,18 @@ pub proof fn no_floor_hides_a_group(records: [read Record], pass: Pass, side: Si
       any kept in groups_in(records, pass, side) { identical(kept, group) }
     }
   }
+
+  plain = Pass { ..pass, floor: none }
+  groupable = records.filter(record => is_groupable(record, pass, side))
+  filter_same(
+    records,
+    record => is_groupable(record, plain, side),
+    record => is_groupable(record, pass, side),
+  )
+  prove identical(gathered(groupable, plain, side), gathered(groupable, pass, side))
+  prove every group in groups_in(records, plain, side) {
+    if any member in group { is_sizable(member, pass) } { is_eligible(group, pass) }
+  }
 }
 
 // Whether the record's amount is at least as far from zero as the pass's floor.
@@ -21,7 +33,8 @@ pub spec fn is_sizable(record: Record, pass: Pass) -> Bool {
   }
 }
 
-// A record that's under a pass's floor is never matched, contested or reported as unsearched there.
+// A record that's under a pass's floor is matched or contested there only in a totaled group that
+// has a sizable amount, and is never reported as unsearched.
 pub proof fn no_tiny_amount_is_paired(left: [Record], right: [Record], passes: [Pass]) {
   claim if pair(left, right, passes) returns outcome {
     every found in outcome.matches {
@@ -55,34 +68,41 @@ pub proof fn no_tiny_amount_is_paired(left: [Record], right: [Record], passes: [
 pub spec fn Match.clears_floor(self, left: [Record], right: [Record], pass: Pass) -> Bool {
   opaque
 
-  @pass == pass.name and clear_floor(@left, left, pass) and clear_floor(@right, right, pass)
+  @pass == pass.name
+    and clear_floor(@left, left, pass, :left)
+    and clear_floor(@right, right, pass, :right)
 }
 
 pub spec fn Contest.clears_floor(self, left: [Record], right: [Record], pass: Pass) -> Bool {
   opaque
 
   @pass == pass.name
-    and (every ids in @left { clear_floor(ids, left, pass) })
-    and every ids in @right { clear_floor(ids, right, pass) }
+    and (every ids in @left { clear_floor(ids, left, pass, :left) })
+    and every ids in @right { clear_floor(ids, right, pass, :right) }
 }
 
 pub spec fn Unsearched.clears_floor(self, left: [Record], right: [Record], pass: Pass) -> Bool {
   opaque
 
-  @pass == pass.name and clear_floor(@ids, if @side == :left { left } else { right }, pass)
+  @pass == pass.name
+    and not is_totaled(pass, @side)
+    and clear_floor(@ids, if @side == :left { left } else { right }, pass, @side)
 }
 
-// Whether each id is of a record whose amount is at least as far from zero as the pass's floor.
-pub spec fn clear_floor(ids: [Text], records: [Record], pass: Pass) -> Bool {
+// Whether each id is of a record that's sizable or, if the list is totaled, is listed with a
+// sizable one of its own group.
+pub spec fn clear_floor(ids: [Text], records: [Record], pass: Pass, side: Side) -> Bool {
   opaque
 
-  floor = pass.floor else return true
   every id in ids {
     any record in records {
       record.id == id
-        and if record.fields.get(floor.field) is some(:amount(units)) {
-          units >= floor.units or units <= -floor.units
-        }
+        and (is_sizable(record, pass)
+          or (is_totaled(pass, side) and any other in records {
+            ids.has(other.id)
+              and agree(other, record, shared_fields(pass, side))
+              and is_sizable(other, pass)
+          }))
     }
   }
 }
@@ -103,37 +123,53 @@ proof fn groups_clear_floor(remaining: [read Record], records: [Record], pass: P
   require every record in remaining { is_among(record, by_id(records)) }
 
   claim every group in groups_in(remaining, pass, side) {
-    clear_floor(ids_in(group), records, pass)
+    clear_floor(ids_in(group), records, pass, side)
   }
 
   members_take_part(remaining, pass, side)
+  no_rival_is_hidden(remaining, pass, side)
   prove every group in groups_in(remaining, pass, side) {
-    every member in group {
-      not is_under_floor(member, pass) and any own in records { identical(own, member) }
-    }
+    clear_floor(ids_in(group), records, pass, side)
+  } by {
+    group_clears_floor(group, records, pass, side)
   }
 }
 
+proof fn group_clears_floor(group: [read Record], records: [Record], pass: Pass, side: Side) {
+  require is_eligible(group, pass), is_totaled(pass, side) or group.size == 1
+  require every member in group {
+    any own in records { identical(own, member) }
+  }
+
+  require not is_totaled(pass, side) or every member in group {
+    every other in group { agree(other, member, shared_fields(pass, side)) }
+  }
+
+  claim clear_floor(ids_in(group), records, pass, side)
+
+  prove any member in group { is_sizable(member, pass) and ids_in(group).has(member.id) }
+}
+
 proof fn results_clear_floor(round: Round, left: [Record], right: [Record]) {
-  require every group in round.left { clear_floor(ids_in(group), left, round.pass) }
-  require every group in round.right { clear_floor(ids_in(group), right, round.pass) }
+  require every group in round.left { clear_floor(ids_in(group), left, round.pass, :left) }
+  require every group in round.right { clear_floor(ids_in(group), right, round.pass, :right) }
 
   claim round.allows_nothing_tiny(left, right)
 
   prove every part: Part {
-    clear_floor(ids_in(records_at(round.left, part.left)), left, round.pass)
-      and clear_floor(ids_in(records_at(round.right, part.right)), right, round.pass)
+    clear_floor(ids_in(records_at(round.left, part.left)), left, round.pass, :left)
+      and clear_floor(ids_in(records_at(round.right, part.right)), right, round.pass, :right)
   } by {
-    joined_groups_clear_floor(round.left, part.left, left, round.pass)
+    joined_groups_clear_floor(round.left, part.left, left, round.pass, :left)
 
     // The same goes for the right list.
-    joined_groups_clear_floor(round.right, part.right, right, round.pass)
+    joined_groups_clear_floor(round.right, part.right, right, round.pass, :right)
   }
 
   prove every side: Side {
     every at in 0..round.groups(side).size {
       pooled = records_at(round.groups(side), round.pool_of(side, at))
-      clear_floor(ids_in(pooled), if side == :left { left } else { right }, round.pass)
+      clear_floor(ids_in(pooled), if side == :left { left } else { right }, round.pass, side)
     }
   }
 }
@@ -143,10 +179,21 @@ proof fn joined_groups_clear_floor(
   positions: [Int],
   records: [Record],
   pass: Pass,
+  side: Side,
 ) {
-  require every group in groups { clear_floor(ids_in(group), records, pass) }
+  require every group in groups { clear_floor(ids_in(group), records, pass, side) }
 
   ids = ids_in(records_at(groups, positions))
 
-  claim clear_floor(ids, records, pass)
+  claim clear_floor(ids, records, pass, side)
+
+  prove every at in positions {
+    if 0 <= at < groups.size {
+      every id in ids_in(groups[at]) { ids.has(id) }
+    }
+  }
+
+  prove every id in ids {
+    any at in positions { 0 <= at < groups.size and ids_in(groups[at]).has(id) }
+  }
 }

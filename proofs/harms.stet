@@ -262,7 +262,7 @@ proof fn groups_are_whole(records: [read Record], pass: Pass, side: Side) {
 }
 
 proof fn group_is_whole(group: [read Record], records: [read Record], pass: Pass, side: Side) {
-  require is_complete(group, pass), every member in group { is_among(member, records) }
+  require is_eligible(group, pass), every member in group { is_among(member, records) }
   require not is_totaled(pass, side) or every member in group {
     every other in records {
       if agree(other, member, shared_fields(pass, side)) { is_among(other, group) }
@@ -276,7 +276,7 @@ proof fn group_is_whole(group: [read Record], records: [read Record], pass: Pass
 pub proof fn no_rival_is_hidden(records: [read Record], pass: Pass, side: Side) {
   groups = groups_in(records, pass, side)
 
-  // No record sits out without a blank or a tiny amount in its group, or takes part with one.
+  // A record sits out just if its group has a blank, or nothing but tiny amounts.
   claim every record in records {
     takes_part(record, records, pass, side) == any group in groups { is_among(record, group) }
   }
@@ -316,17 +316,17 @@ proof fn members_take_part(records: [read Record], pass: Pass, side: Side) {
     }
   }
 
-  completeness_decides(records, pass, side)
+  eligibility_decides(records, pass, side)
 }
 
-// Each record that can be grouped is gathered, and takes part just if its batch is complete.
-proof fn completeness_decides(records: [read Record], pass: Pass, side: Side) {
+// Each record that can be grouped is gathered, and takes part just if its batch is eligible.
+proof fn eligibility_decides(records: [read Record], pass: Pass, side: Side) {
   all = gathered(records.filter(record => is_groupable(record, pass, side)), pass, side)
 
   claim every batch in all {
     every member in batch {
       is_among(member, records)
-        and takes_part(member, records, pass, side) == is_complete(batch, pass)
+        and takes_part(member, records, pass, side) == is_eligible(batch, pass)
     }
   }
 

@@ -9,7 +9,7 @@ spec fn is_in_groups(record: Record, groups: [Group]) -> Bool {
 }
 
 spec fn is_held_back(record: Record, batches: [[read Record]], pass: Pass) -> Bool {
-  any batch in batches { is_among(record, batch) and not is_complete(batch, pass) }
+  any batch in batches { is_among(record, batch) and not is_eligible(batch, pass) }
 }
 
 // Whether the record is in a cluster that has no group on the other side.

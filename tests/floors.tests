@@ -1,4 +1,5 @@
-// A record whose amount is under a pass's floor sits that pass out.
+// A record whose amount is under a pass's floor sits that pass out, unless it's totaled with one
+// that isn't.
 
 import pairing { Floor, Outcome, Pass, Record, amount_over, amount_within, days_within, pair }
 import ./helpers { brief }
@@ -167,26 +168,33 @@ test "a group with a tiny amount can be the partner of a combination" {
   expect residuals(outcome) == [0]
 }
 
-test "a tiny amount holds back its totaled group, so that no total is partial" {
-  pass = each(parts, Pass { ..parts, left: :totaled }, Pass { ..lump, right: :totaled })
-  right = payments([150, 160, each(99, 0, -99)])
-  expect brief(pair(invoices([310]), right, [pass])) == "leftovers: i1 / p1,p2,p3"
+test "a tiny amount stays in its totaled group, so that no total is partial" {
+  totaled = Pass { ..parts, left: each(:singly, :totaled, :combined_up_to(3)) }
+  tiny = each(99, 0, -99)
+  outcome = pair(invoices([310]), payments([150, 160, tiny]), [totaled])
+  expect brief(outcome) == "parts: i1 = p1+p2+p3"
+  expect residuals(outcome) == [tiny]
 }
 
-test "a later pass gets a group that was held back, whole or apart" {
-  (left, right) = (invoices([310]), payments([310, 40]))
-  outcome = pair(left, right, [parts, Pass { ..parts, name: "all", floor: none }])
+test "a later pass gets a group that's all under the floor, whole or apart" {
+  (left, right) = (invoices([130, 90]), payments([90, 40]))
+  outcome = pair(left[..1], right, [parts, Pass { ..parts, name: "all", floor: none }])
   expect brief(outcome) == "all: i1 = p1+p2"
-  expect residuals(outcome) == [40]
-  expect brief(pair(left, right, [parts, exact])) == "exact: i1 = p1; leftovers:  / p2"
+  expect residuals(outcome) == [0]
+  expect brief(pair(left, right, [parts, exact])) == "exact: i2 = p1; leftovers: i1 / p2"
 }
 
-test "a tiny amount that an earlier pass matched holds nothing back" {
+test "a tiny amount that an earlier pass matched isn't in the total" {
   outcome = pair(invoices([310, 1]), payments([150, 160, 1]), [exact, parts])
   expect brief(outcome) == "exact: i2 = p3; parts: i1 = p1+p2"
 }
 
-test "a tiny amount in another group, or in none, holds nothing back" {
+test "a sizable amount that an earlier pass matched brings no group in" {
+  outcome = pair(invoices([500, 120]), payments([500, 60, 60]), [exact, parts])
+  expect brief(outcome) == "exact: i1 = p1; leftovers: i2 / p2,p3"
+}
+
+test "a tiny amount in another group, or in none, isn't in the total" {
   right = payments([150, 160]).map(record => record.text("bank", "X"))
     + [line("p3", "A", 1).text("bank", each("Y", ""))]
   outcome = pair(invoices([310]), right, [Pass { ..parts, right: :totaled_by(["bank"]) }])

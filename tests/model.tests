@@ -243,7 +243,7 @@ fn groups(records: [Record], pass: Pass, grouping: Grouping) -> List<List<Record
     found.retain(group => not group.any(record => is_blank(record, tolerance.field)))
   }
 
-  found.filter(group => not group.any(record => is_tiny(record, pass)))
+  found.filter(group => not group.all(record => is_tiny(record, pass)))
 }
 
 fn is_blank(record: Record, field: Str) -> Bool { record.fields[field] is :blank | :text("") }
