@@ -163,9 +163,20 @@ field has no amount tolerance in that pass. A negative tolerance, or a range tha
 starts, is a mistake in the calling code, and panics.
 
 ## Speed
-With a million records in each list, one pass took 2 to 15 seconds on one core, in 2 to 3 GB with
-the records. That includes lists with no equal field to go by, and lists whose records are all
-alike. `stet build bench/main.stet -o tmp/bench && tmp/bench 1000000` times those shapes.
+With a million records in each list, a pass with two tolerances took 2 to 15 seconds on one core, in
+2 to 3 GB with the records. That includes lists with no equal field to go by, and lists whose records
+are all alike. `stet build bench/main.stet -o tmp/bench && tmp/bench 1000000` times those shapes.
+
+A tolerance that rules out few pairs or none adds a little time, whatever the order of the ids or of
+the tolerances. It may be a very wide one that gets a residual, or one of 0 on a fee that's usually
+zero. With 200,000 records a list, four of those took a pass from 1 or 2 seconds to between 2 and 6.
+
+**Two shapes are still slow,** and take up to four times as long for twice the records. An equal
+field cures both, and so does one tolerance that leaves each record only a few candidates.
+- Many loose tolerances, which rule out most pairs only when they're taken together. With 200,000
+  records and nothing else to go by, four took 4 seconds, eight took 15, and sixteen took minutes.
+- Dozens of tolerances that each rule out a few pairs, on records that are otherwise nearly all
+  candidates. With 50,000 records, 40 to 70 amounts that are usually zero took 30 to 45 seconds.
 
 A contest keeps an index, so `candidates` and `rivals` look only at the contenders that are near the
 record. Asking both for each of a million records, with about a dozen answers each, took 11 seconds.
@@ -247,5 +258,6 @@ combined_rules.stet and mistakes.stet.
   ranges.
 - That changing the ids, or swapping the two lists, doesn't change who is paired with whom.
 - A `Problem`'s wording.
-- That large lists of awkward shapes are paired quickly, and that large contests answer quickly.
+- That large lists of awkward shapes are paired quickly, also with tolerances that rule out little,
+  and that large contests answer quickly.
 - The demo.

@@ -131,7 +131,7 @@ fn Contest.partners_of_any(
 
   having = all.filter(each => each.members.any(at => records.has(at)))
   windows = having.map(each => each.window)
-  partners = @lookup(combining.side.other()).index.inside_any(windows, widths_of(@tolerances))
+  partners = @lookup(combining.side.other()).index.inside_any(windows)
   prove every partner in 0..count {
     partners.has(partner)
       == any each in having { @fits(Choice { members: each.members }.members, partner) }
@@ -173,7 +173,7 @@ fn Contest.fitting_any(
 
   spans = @spans(combining.side.other())
   entries = partners.map(position => Entry { position, spans: spans[position] })
-  tree = Tree(entries, widths_of(@tolerances))
+  tree = Tree(entries, @tolerances.size, all.map(each => each.window[..]))
 
   // The tree has an entry inside a combination's window just if one of the partners fits it.
   prove every each in all {

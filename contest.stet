@@ -29,15 +29,24 @@ Contest is Equal
 // Finds one side's contenders by a record's id, or by their spans.
 data Lookup { positions: Map<Text, Size>, index: Index }
 
-fn Lookup.new(contenders: [List<Text>], groups: [Group], tolerances: [Tolerance]) -> Lookup {
+// The groups will be looked up by `others`, which are on `side`.
+fn Lookup.new(
+  contenders: [List<Text>],
+  groups: [Group],
+  side: Side,
+  others: [Group],
+  tolerances: [Tolerance],
+) -> Lookup {
   proved require contenders.size == groups.size, have_spans(groups, tolerances)
+  proved require have_spans(others, tolerances)
 
   claim result.is_for(contenders, tolerances)
   claim every at, group in groups { identical(result.index.spans[at], group.spans) }
 
+  windows = others.map(other => window_of(tolerances, side, other.spans))
   Lookup {
     positions: positions_by_id(contenders),
-    index: Index(groups.map(group => group.spans), widths_of(tolerances)),
+    index: Index(groups.map(group => group.spans), tolerances.size, windows),
   }
 }
 
@@ -73,8 +82,8 @@ fn Contest.among(cluster: Cluster, pass: Pass) -> Contest {
 
   left = cluster.left.map(group => ids_of(group.records))
   right = cluster.right.map(group => ids_of(group.records))
-  left_lookup = Lookup(left, cluster.left, pass.tolerances)
-  right_lookup = Lookup(right, cluster.right, pass.tolerances)
+  left_lookup = Lookup(left, cluster.left, :right, cluster.right, pass.tolerances)
+  right_lookup = Lookup(right, cluster.right, :left, cluster.left, pass.tolerances)
   prove identical(left_lookup.index.spans, spans_of(cluster.left))
   prove identical(right_lookup.index.spans, spans_of(cluster.right))
   prove every side: Side {
@@ -151,7 +160,7 @@ fn Contest.rival_positions(self, side: Side, at: Int) -> List<Size> {
   claim result == @competing_with(side, at)
 
   windows = @candidate_positions(side, at).map(candidate => @window(side.other(), candidate))
-  reached = @lookup(side).index.inside_any(windows, widths_of(@tolerances))
+  reached = @lookup(side).index.inside_any(windows)
   positions = reached.filter(other => other != at)
   prove every other in 0..@contenders(side).size {
     reached.has(other) == any candidate in @linked_to(side, at) { @links(side, other, candidate) }

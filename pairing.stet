@@ -16,7 +16,7 @@ import time { Date }
 import ./search/choices { Choice, choice_count, choices, has_more_choices, is_choice, rises }
 import ./search/index { Index }
 import ./search/spans { Span, is_inside, lies_inside }
-import ./search/tree { Entry, Tree, most_levels }
+import ./search/tree { Entry, Tree, most_in_leaf, most_levels }
 
 // One of the two lists.
 pub type Side = left | right

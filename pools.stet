@@ -101,7 +101,7 @@ fn Combining.partners_of_each(
   claim result.size == singles.size and every at, found in result { all.are_partners_of(at, found) }
 
   spans = singles.map(single => single.spans)
-  trees = Search(partners, tolerances).index
+  by_key = entries_by_key(partners)
   pools = pools_of(singles)
   var found = List.filled(singles.size, List<Size>())
   for key, pool in pools {
@@ -112,9 +112,10 @@ fn Combining.partners_of_each(
 
     proof idle_pool_has_no_fit(all, key)
     if @is_too_large(pool) { continue }
-    tree = trees.get(key) else continue
-    prove is_tree_for(tree, partners, key, tolerances.size)
+    entries = by_key.get(key) else continue
     var fitting = @combinations(pool, spans, tolerances)
+    tree = Tree(entries, tolerances.size, fitting.map(each => each.window[..]))
+    prove is_tree_for(tree, partners, key, tolerances.size)
     spec every_one = fitting
     fitting.retain(each => tree.has_inside(each.window))
     proof fitting_are_enough(all, key, tree, every_one, fitting)

@@ -11,17 +11,19 @@ type Search {
   pending: List<Size> = [],
 }
 
-fn Search.new(groups: [Group], tolerances: [Tolerance]) -> Search {
+// The groups will be looked up by `others`, which are on `side`.
+fn Search.new(groups: [Group], side: Side, others: [Group], tolerances: [Tolerance]) -> Search {
   from groups
 
   proved require every group in groups { group.spans.size == tolerances.size }
+  proved require have_spans(others, tolerances)
 
   claim result.is_sound(tolerances.size) and identical(result.groups, groups)
   claim result.pending.is_empty() and every label in result.labels { label is none }
 
-  widths = widths_of(tolerances)
   var index = Map<List<Value>, Tree>()
   by_key = entries_by_key(groups)
+  windows = windows_by_key(by_key, side, others, tolerances)
   for key, entries in by_key {
     invariant every done, tree in index {
       tree.is_sound(tolerances.size, most_levels)
@@ -33,7 +35,8 @@ fn Search.new(groups: [Group], tolerances: [Tolerance]) -> Search {
         or (index.has(done) and every entry in listed { index[done].entries().has(entry) })
     }
 
-    index[key] = Tree(entries, widths)
+    searches = windows.get(key)?.map(window => window[..]) else []
+    index[key] = Tree(entries, tolerances.size, searches)
   }
 
   Search { groups, index, labels: List.filled(groups.size, none) }
@@ -62,6 +65,25 @@ fn entries_by_key(groups: [Group]) -> Map<List<Value>, List<Entry>> {
   }
 
   by_key
+}
+
+// The windows that each key's entries will be searched by, if there are enough to need a fork.
+fn windows_by_key(
+  by_key: Map<List<Value>, List<Entry>>,
+  side: Side,
+  others: [Group],
+  tolerances: [Tolerance],
+) -> Map<List<Value>, List<List<Span>>> {
+  proved require have_spans(others, tolerances)
+
+  var windows = Map<List<Value>, List<List<Span>>>()
+  for other in others {
+    if by_key.get(other.key) is some(entries) and entries.size > most_in_leaf {
+      windows.get_or_insert(other.key, []).push(window_of(tolerances, side, other.spans))
+    }
+  }
+
+  windows
 }
 
 // Labels the group, unless it has a label already.

@@ -98,11 +98,6 @@ fn window_of(tolerances: [Tolerance], side: Side, spans: [Span]) -> List<Span> {
   List.filled_by(spans.size, at => tolerances[at].window(side, spans[at]))
 }
 
-// About how wide each tolerance's windows are.
-fn widths_of(tolerances: [Tolerance]) -> List<F64> {
-  tolerances.map(tolerance => F64(tolerance.most) - F64(tolerance.least) + 1.0)
-}
-
 // The difference that's furthest from 0, or the positive one if two are.
 fn widest_difference(left: Span, right: Span) -> i128 {
   proved require left.is_small(), right.is_small()

@@ -1,6 +1,6 @@
 // A fixed list of spans that can be searched any number of times.
 
-import ./spans { Span, around, lies_inside }
+import ./spans { Span, bounds_of, lies_inside }
 import ./tree { Entry, Tree, most_levels }
 
 pub type Index { pub readonly spans: List<List<Span>>, pub readonly axes: Size, tree: Tree }
@@ -11,14 +11,14 @@ pub type Index { pub readonly spans: List<List<Span>>, pub readonly axes: Size, 
 
 Index is Equal
 
-// `widths` says about how wide the windows will be on each axis. It only affects the speed.
-pub fn Index.new(take spans: List<List<Span>>, widths: [F64]) -> Index {
-  proved require every own in spans { own.size == widths.size }
+// The index is shaped for searches by these windows. They only affect its speed.
+pub fn Index.new(take spans: List<List<Span>>, axes: Size, windows: [List<Span>]) -> Index {
+  proved require every own in spans { own.size == axes }
 
-  claim identical(result.spans, old spans) and result.axes == widths.size
+  claim identical(result.spans, old spans) and result.axes == axes
 
   entries = List.filled_by(spans.size, position => Entry { position, spans: spans[position] })
-  Index { spans, axes: widths.size, tree: Tree(entries, widths) }
+  Index { spans, axes, tree: Tree(entries, axes, windows.map(window => window[..])) }
 }
 
 // The positions of the spans that are inside the window, in order.
@@ -33,8 +33,8 @@ pub fn Index.inside(self, window: [Span]) -> List<Size> {
 }
 
 // The positions of the spans that are inside any of the windows, in order.
-pub fn Index.inside_any(self, windows: [List<Span>], widths: [F64]) -> List<Size> {
-  proved require widths.size == @axes, every window in windows { window.size == @axes }
+pub fn Index.inside_any(self, windows: [List<Span>]) -> List<Size> {
+  proved require every window in windows { window.size == @axes }
 
   claim is_in_order(result)
   claim every at in result { at < @spans.size }
@@ -42,8 +42,9 @@ pub fn Index.inside_any(self, windows: [List<Span>], widths: [F64]) -> List<Size
 
   // The nearby entries get a tree that they can be taken from, so that each is found just once,
   // however many windows it's in.
-  nearby = @entries_inside(around(windows, @axes))
-  var rest = Tree(nearby, widths), found = List<Size>()
+  searches = windows.map(window => window[..])
+  nearby = @entries_inside(bounds_of(searches, @axes).extent)
+  var rest = Tree(nearby, @axes, searches), found = List<Size>()
   for done, window in windows {
     invariant every entry in rest.entries() { is_listed(entry, @spans) }
     invariant every at in found { at < @spans.size and is_in_any(@spans[at], windows) }

@@ -20,12 +20,11 @@ fn plain_search(listed: [List<Span>], windows: [List<Span>]) -> List<Size> {
 test "an index finds the same positions as a plain search, again and again" (seed: u64, size: u8) {
   var rng = random.new(seed)
   axes = rng.below(4)
-  widths = List.filled(axes, 10.0)
   listed = List.filled_by(size, _ => random_spans(edit rng, axes, 3))
-  index = Index(listed, widths)
+  index = Index(listed, axes, List.filled_by(rng.below(100), _ => random_spans(edit rng, axes, 20)))
   for _ in 0..10 {
     windows = List.filled_by(rng.below(5), _ => random_spans(edit rng, axes, 20))
-    expect index.inside_any(windows, widths) == plain_search(listed, windows)
+    expect index.inside_any(windows) == plain_search(listed, windows)
     for window in windows {
       expect index.inside(window) == plain_search(listed, [window])
     }

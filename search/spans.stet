@@ -32,19 +32,25 @@ pub fn Span.overlap(self, other: Span) -> Span {
   Span { low: max(@low, other.low), high: min(@high, other.high) }
 }
 
-// The smallest window that has all of these inside it.
-pub fn around(windows: [List<Span>], axes: Size) -> List<Span> {
-  proved require every window in windows { window.size == axes }
+// What several lists of spans have in common on each axis, and the smallest window that holds them.
+pub data Bounds { overlap: List<Span>, extent: List<Span> }
 
-  claim result.size == axes and every window in windows { lies_inside(window, result) }
+pub fn bounds_of(all: [[Span]], axes: Size) -> Bounds {
+  proved require every spans in all { spans.size == axes }
 
-  var outer = List.filled(axes, Span { low: i128.max_value(), high: i128.min_value() })
-  for window in windows {
-    for axis, span in window {
-      outer[axis].low = min(outer[axis].low, span.low)
-      outer[axis].high = max(outer[axis].high, span.high)
+  claim result.overlap.size == axes and every spans in all { lies_inside(result.overlap, spans) }
+  claim result.extent.size == axes and every spans in all { lies_inside(spans, result.extent) }
+
+  var overlap = List.filled(axes, Span { low: i128.min_value(), high: i128.max_value() })
+  var extent = List.filled(axes, Span { low: i128.max_value(), high: i128.min_value() })
+  for spans in all {
+    for axis, span in spans {
+      if span.low > overlap[axis].low { overlap[axis].low = span.low }
+      if span.high < overlap[axis].high { overlap[axis].high = span.high }
+      if span.low < extent[axis].low { extent[axis].low = span.low }
+      if span.high > extent[axis].high { extent[axis].high = span.high }
     }
   }
 
-  outer
+  Bounds { overlap, extent }
 }

@@ -1,11 +1,13 @@
 // A k-d tree, which finds or removes the entries inside a window without looking at all the rest.
 
-import ./spans { Span, is_inside, lies_inside }
+import ./cuts { Cut, best_cut, sample }
+import ./spans { Bounds, Span, bounds_of, is_inside, lies_inside }
 
-const most_in_leaf = 8
+// This few entries aren't worth dividing.
+pub const most_in_leaf = 8
 
-// Each fork halves its entries, so no list could need more levels of forks than this. Counting
-// them down shows the compiler that the recursions fit on the stack.
+// The most levels of forks, below which any entries share a leaf. Counting them down shows the
+// compiler that the recursions fit on the stack.
 pub const most_levels = 64
 
 pub data Entry { position: Size, spans: List<Span> }
@@ -14,22 +16,49 @@ pub data Entry { position: Size, spans: List<Span> }
 // overlap can't hold any of them.
 pub type Tree = leaf(List<Entry>) | fork(overlap: List<Span>, lower: Tree, upper: Tree)
 
-// `widths` says about how wide the windows will be on each axis. It only affects the speed.
-pub fn Tree.new(take entries: List<Entry>, widths: [F64], levels: u8 = most_levels) -> Tree {
-  proved require every entry in entries { entry.spans.size == widths.size }
+// The tree is shaped for searches by these windows. They only affect its speed.
+pub fn Tree.new(
+  take entries: List<Entry>,
+  axes: Size,
+  windows: [[Span]],
+  levels: u8 = most_levels,
+) -> Tree {
+  proved require every entry in entries { entry.spans.size == axes }
 
-  claim result.is_sound(widths.size, levels) and is_permutation(result.entries(), old entries)
+  claim result.is_sound(axes, levels) and is_permutation(result.entries(), old entries)
 
   decreases levels
 
-  if entries.size <= most_in_leaf or widths.is_empty() or levels == 0 { return :leaf(entries) }
+  if entries.size <= most_in_leaf or levels == 0 { return :leaf(entries) }
 
-  overlap = List.filled_by(widths.size, axis => overlap_of(entries, axis))
-  end = end_to_split(overlap, widths, levels)
-  var lower = take entries
-  lower.sort_by(entry => end.of(entry))
-  upper = lower.split_off(lower.size / 2)
-  :fork(overlap, Tree(lower, widths, levels - 1), Tree(upper, widths, levels - 1))
+  spans = entries.map(entry => entry.spans[..])
+  Bounds { overlap, extent } = bounds_of(spans, axes)
+
+  // A window that holds all of the entries, or not even their overlap, gains nothing from a cut.
+  // Only a sample of the others is kept, since each wide window can cross thousands of forks.
+  crossing = sample(
+    windows.filter(window => is_inside(overlap, window) and not is_inside(extent, window)),
+    entries.size / 6 + most_in_leaf,
+  )
+  cut = best_cut(spans, extent, crossing) else return :fork(overlap, :leaf(entries), :leaf([]))
+  (within, past) = divided(entries, cut)
+  :fork(overlap, Tree(within, axes, crossing, levels - 1), Tree(past, axes, crossing, levels - 1))
+}
+
+// The entries that are within the cut, and those that go past it.
+fn divided(take entries: List<Entry>, cut: Cut) -> (List<Entry>, List<Entry>) {
+  proved require every entry in entries { cut.axis < entry.spans.size }
+
+  claim is_permutation(result.0 + result.1, old entries)
+
+  var within = List<Entry>(), past = List<Entry>()
+  for at, entry in take entries {
+    invariant is_permutation(within + past, (old entries)[..at])
+
+    if cut.allows(entry.spans) { within.push(entry) } else { past.push(entry) }
+  }
+
+  (within, past)
 }
 
 // Removes the entries that are inside the window, and adds their positions to `found`.
@@ -141,36 +170,6 @@ fn overlap_of(entries: [Entry], axis: Size) -> Span {
   for entry in entries { overlap = overlap.overlap(entry.spans[axis]) }
 
   overlap
-}
-
-// One end of the spans on one axis.
-data End { axis: Size, is_high: Bool }
-
-fn End.of(self, entry: Entry) -> i128 {
-  proved require @axis < entry.spans.size
-
-  if @is_high { entry.spans[@axis].high } else { entry.spans[@axis].low }
-}
-
-// A split rules out most on the axis where the entries are spread over the most windows. Once they
-// would fit in one window, any of its edges may be the one that cuts through them, so the ends take
-// turns.
-fn end_to_split(overlap: [Span], widths: [F64], turn: Size) -> End {
-  proved require overlap.size == widths.size, widths.size > 0
-
-  claim result.axis < widths.size
-
-  spreads = List.filled_by(
-    widths.size,
-    axis => (F64(overlap[axis].low) - F64(overlap[axis].high)) / widths[axis],
-  )
-  var widest = 0
-  for axis, spread in spreads {
-    if spread > spreads[widest] { widest = axis }
-  }
-
-  if spreads[widest] >= 1.0 { return End { axis: widest, is_high: false } }
-  End { axis: turn % widths.size, is_high: turn / widths.size % 2 == 1 }
 }
 
 spec fn Entry.covers(self, span: Span, axis: Size) -> Bool {

@@ -12,7 +12,10 @@ test "a tree gives up the same entries as a plain list" (seed: u64, size: u8) {
   axes = rng.below(4)
   var rest =
     List.filled_by(size, position => Entry { position, spans: random_spans(edit rng, axes, 3) })
-  var tree = Tree(rest, List.filled(axes, 10.0))
+
+  // A tree has to find the right entries whatever windows it was shaped for.
+  expected = List.filled_by(rng.below(100), _ => random_spans(edit rng, axes, 20))
+  var tree = Tree(rest, axes, expected.map(window => window[..]))
   for _ in 0..30 {
     window = random_spans(edit rng, axes, 20)
     expect tree.has_inside(window) == rest.any(entry => is_inside(entry.spans, window))
@@ -61,14 +64,15 @@ fn Tree.exposed_to(self, window: [Span]) -> Int {
 
 test "a search that finds nothing looks at few of the entries, however they lie" (seed: u64) {
   var rng = random.new(seed)
-  size = 32_768  // This makes the tree deep enough to split twice on each end of three axes.
+  size = 32_768
   layouts = List.filled_by(1 + rng.below(3), _ => random_layout(edit rng))
   entries = List.filled_by(size, position => Entry {
     position,
     spans: layouts.map(layout => layout.span(edit rng)),
   })
 
-  var tree = Tree(entries, layouts.map(layout => F64(layout.width)))
+  expected = List.filled_by(size, _ => layouts.map(layout => layout.window(edit rng)))
+  var tree = Tree(entries, layouts.size, expected.map(window => window[..]))
   for _ in 0..10 {
     window = layouts.map(layout => layout.window(edit rng))
     var found = List<Size>()
