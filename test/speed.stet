@@ -1,7 +1,7 @@
 // Runs large inputs, and checks that each takes about as long as an easier one of the same size.
 // Comparing two times keeps the check fair on a slow machine.
 
-import pairing { Outcome, Pass, Record, amount_over, amount_within, days_within, pair }
+import pairing { Outcome, Pass, Record, Side, amount_over, amount_within, days_within, pair }
 import random
 import time { Date }
 
@@ -16,6 +16,7 @@ Failed is Shown {
 fn main() {
   amounts_that_are_usually_zero()
   residuals_of_readings_in_slots()
+  listing_a_contest_of_combinations()
 }
 
 fn check(holds: Bool, what: Str) {
@@ -92,6 +93,44 @@ fn residuals_of_readings_in_slots() {
   own = List.filled_by(size, at => (slots[at].id, readings[at].id))
   check(pairs_in(outcome) == own.sorted(), "a slot isn't matched with its own reading")
   check(outcome.matches.all(found => found.residuals.size == 5), "a residual is missing")
+}
+
+fn listing_a_contest_of_combinations() {
+  var rng = random.new(1)
+  cents = List.filled_by(446, _ => 1_000 + rng.below(500_000))
+  sums = List.filled_by(3_000, _ => rng.sample(cents, 2).sum())
+  pass = Pass { name: "lump", tolerances: [amount_within("cents", 0)], left: :combined_up_to(2) }
+  start = Clock.monotonic()
+  [contest] = pair(numbered(cents), numbered(sums), [pass]).contests else panic("all are joined")
+  middle = Clock.monotonic()
+  var candidates = List<List<List<Text>>>()
+  for side in Side.all {
+    for ids in if side == :left { contest.left } else { contest.right } {
+      found = contest.candidates(side, ids[0]) else panic("it's a contender")
+      _ = contest.rivals(side, ids[0])
+      if side == :right { candidates.push(found) }
+    }
+  }
+
+  (finding, listing) = (middle - start, Clock.monotonic() - middle)
+  Console.print("listing: {listing}, against {finding}")
+  check(listing < finding * 100, "listing is too slow")
+
+  var by_sum = Map<Int, List<List<Text>>>()
+  for b, second in cents {
+    by_sum.get_or_insert(second, []).push([id_at(b)])
+    for a, first in cents[..b] {
+      by_sum.get_or_insert(first + second, []).push([id_at(a), id_at(b)])
+    }
+  }
+
+  check(candidates == sums.map(sum => by_sum[sum].sorted()), "a payment has the wrong candidates")
+}
+
+fn id_at(position: Int) -> Text { position.zero_pad(4) }
+
+fn numbered(amounts: [Int]) -> List<Record> {
+  List.filled_by(amounts.size, at => Record(id_at(at)).amount("cents", amounts[at]))
 }
 
 fn pairs_in(outcome: Outcome) -> List<(Text, Text)> {
