@@ -154,6 +154,35 @@ pool sits the pass out whole, and is listed in `outcome.unsearched`.
 - **`unsearched`** has the pass, the side and the ids of each pool that was over the limit. That's
   only a notice, and those records are also in a match, a contest or the leftovers.
 
+To settle a contest, list a whole side of it with `standings`. Each contender comes with the answers
+that `candidates` and `rivals` would give, and for a pass that combines it's far quicker than asking
+about each one.
+
+```stet
+import local/pairing { Pass, Record, Side, amount_within, pair }
+
+fn line(id: Str, cents: Int) -> Record { Record(id).amount("cents", cents) }
+
+fn main() {
+  invoices = [line("i1", 100), line("i2", 200), line("i3", 300)]
+  lump = Pass { name: "lump", tolerances: [amount_within("cents", 0)], left: :combined_up_to(2) }
+  for contest in pair(invoices, [line("p1", 300), line("p2", 500)], [lump]).contests {
+    for side in Side.all {
+      for each in contest.standings(side) {
+        Console.print("{each.ids}: candidates {each.candidates}, rivals {each.rivals}")
+      }
+    }
+  }
+}
+```
+```text
+["i1"]: candidates [["p1"]], rivals [["i3"]]
+["i2"]: candidates [["p1"], ["p2"]], rivals [["i3"]]
+["i3"]: candidates [["p1"], ["p2"]], rivals [["i1", "i2"]]
+["p1"]: candidates [["i1", "i2"], ["i3"]], rivals [["p2"]]
+["p2"]: candidates [["i2", "i3"]], rivals [["p1"]]
+```
+
 `pair` fails with a `Problem` if an id or a pass's name is repeated, if a record lacks a field that
 a pass names, or if such a field holds values of the wrong kind or of mixed kinds. It also fails if
 a field has tolerances both as an amount and as a date, or if a pass that totals or combines has an
@@ -190,6 +219,9 @@ about 55 if everything fit. One pool of 446 against 100,000 payments that all fi
 
 Its contests don't keep their combinations, but make them again for each call of `candidates` or
 `rivals`. That took about 0.1 ms with ten combined records, and 10 to 100 ms at the limit.
+`standings` makes them once for a whole side. Listing both sides of 446 invoices against 3,000
+payments took half a second. Against 30,000 it took 7, for 8 million answers. It holds every answer
+at once, so if thousands of partners each fit most combinations, ask about them one at a time.
 
 ## What's proved
 These hold for every call of `pair`. Here a lone record counts as a group of one. So does each record
@@ -220,7 +252,8 @@ of a combined list, and its candidates are the partners that it's in a fit with.
   partner and none of its records is in another fit. Those are the only matches of such a pass.
 - **Contests.** All other candidates and fits are in a contest of their pass. A contest has just the
   groups that chains of candidates join, so it has no bystander and isn't two contests in one. Its
-  `candidates` and `rivals` leave nothing out, and list nothing that doesn't belong.
+  `candidates` and `rivals` leave nothing out, and list nothing that doesn't belong. Nor does
+  `standings`, which has each contender of its side once, in order.
 - **The limit.** A pool is reported as unsearched, with its pass, side and ids, if and only if it
   has over 100,000 combinations. So a combination that fits a partner is always matched, contested
   or reported in that pass, and the limit never hides a rival of one of that pass's matches.

@@ -1,5 +1,6 @@
 // Who is whose candidate or rival in a contest of a pass that combines. The combinations are made
 // again for each question, since keeping them could take thousands of times the records' memory.
+// standings.stet makes them once for a whole side.
 
 part of pairing
 
@@ -28,7 +29,7 @@ fn Contest.combined_rivals(self, combining: Combining, side: Side, at: Int) -> L
 
   all = @combinations(combining)
   if side == combining.side {
-    @ids_of_each(side, @combinations_against(combining, all, at))
+    @ids_of_each(side, @combinations_against(combining, all, at, @partners_of(combining, all, at)))
   } else {
     @partners_against(combining, all, at).map(other => @contenders(side)[other])
   }
@@ -62,8 +63,9 @@ fn Contest.combinations_against(
   combining: Combining,
   all: [Combination],
   record: Int,
+  partners: [Size],
 ) -> List<List<Int>> {
-  proved require @has_combinations(combining, all)
+  proved require @has_combinations(combining, all), partners == @linked_to(combining.side, record)
 
   claim every members in result {
     are_in_range(members, @contenders(combining.side).size)
@@ -76,8 +78,7 @@ fn Contest.combinations_against(
     }
   }
 
-  @fitting_any(combining, all, @partners_of(combining, all, record))
-    .filter(members => not members.has(record))
+  @fitting_any(combining, all, partners).filter(members => not members.has(record))
 }
 
 fn Contest.partners_against(

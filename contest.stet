@@ -46,7 +46,11 @@ fn Lookup.new(
   windows = others.map(other => window_of(tolerances, side, other.spans))
   Lookup {
     positions: positions_by_id(contenders),
-    index: Index(groups.map(group => group.spans), tolerances.size, windows),
+    index: Index(
+      groups.map(group => group.spans),
+      tolerances.size,
+      windows.map(window => window[..]),
+    ),
   }
 }
 

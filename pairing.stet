@@ -6,7 +6,7 @@ must not panic
 must terminate
 
 part record, pass, tolerance, outcome, contest, checks, groups, clusters, search, decide
-part pools, combinations, combined_contest
+part pools, combinations, combined_contest, standings
 part rules, combined_rules, mistakes
 part proofs/order, proofs/places, proofs/candidates, proofs/summaries, proofs/harms
 part proofs/contests, proofs/remaining, proofs/checks, proofs/fields

@@ -466,6 +466,14 @@ pub spec fn Contest.are_rivals_of(self, side: Side, at: Int, found: [List<Text>]
   found == @chosen(side, @competing_with(side, at))
 }
 
+pub spec fn Contest.are_standings_of(self, side: Side, standings: [Standing]) -> Bool {
+  standings.size == @listed(side).size and every at, standing in standings {
+    standing.ids == @listed(side)[at]
+      and @are_candidates_of(side, at, standing.candidates)
+      and @are_rivals_of(side, at, standing.rivals)
+  }
+}
+
 pub spec fn Contest.chosen(self, side: Side, positions: [Int]) -> [[Text]] {
   listed = @listed(side)
   positions.map(at => if 0 <= at < listed.size { listed[at] } else { [] })

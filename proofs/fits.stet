@@ -641,3 +641,15 @@ spec fn Contest.has_combinations(self, combining: Combining, all: [Combination])
       }
     }
 }
+
+// Whether these are the members of just the combinations that fit the partner.
+spec fn Contest.are_fitting(self, side: Side, partner: Int, found: [List<Int>]) -> Bool {
+  (every members in found {
+    are_in_range(members, @listed(side).size) and @fits(members, partner)
+  })
+    and every choice: Choice {
+      if @fits(choice.members, partner) {
+        any members in found { members == choice.members }
+      }
+    }
+}

@@ -12,13 +12,13 @@ pub type Index { pub readonly spans: List<List<Span>>, pub readonly axes: Size, 
 Index is Equal
 
 // The index is shaped for searches by these windows. They only affect its speed.
-pub fn Index.new(take spans: List<List<Span>>, axes: Size, windows: [List<Span>]) -> Index {
+pub fn Index.new(take spans: List<List<Span>>, axes: Size, windows: [[Span]]) -> Index {
   proved require every own in spans { own.size == axes }
 
   claim identical(result.spans, old spans) and result.axes == axes
 
   entries = List.filled_by(spans.size, position => Entry { position, spans: spans[position] })
-  Index { spans, axes, tree: Tree(entries, axes, windows.map(window => window[..])) }
+  Index { spans, axes, tree: Tree(entries, axes, windows) }
 }
 
 // The positions of the spans that are inside the window, in order.
@@ -30,6 +30,14 @@ pub fn Index.inside(self, window: [Span]) -> List<Size> {
   claim every at, own in @spans { result.has(at) == lies_inside(own, window) }
 
   in_order(@entries_inside(window).map(entry => entry.position))
+}
+
+pub fn Index.has_inside(self, window: [Span]) -> Bool {
+  proved require window.size == @axes
+
+  claim result == any own in @spans { lies_inside(own, window) }
+
+  @tree.has_inside(window)
 }
 
 // The positions of the spans that are inside any of the windows, in order.

@@ -1,7 +1,7 @@
 // Runs large inputs, and checks that each takes about as long as an easier one of the same size.
 // Comparing two times keeps the check fair on a slow machine.
 
-import pairing { Outcome, Pass, Record, Side, amount_over, amount_within, days_within, pair }
+import pairing { Outcome, Pass, Record, amount_over, amount_within, days_within, pair }
 import random
 import time { Date }
 
@@ -103,15 +103,7 @@ fn listing_a_contest_of_combinations() {
   start = Clock.monotonic()
   [contest] = pair(numbered(cents), numbered(sums), [pass]).contests else panic("all are joined")
   middle = Clock.monotonic()
-  var candidates = List<List<List<Text>>>()
-  for side in Side.all {
-    for ids in if side == :left { contest.left } else { contest.right } {
-      found = contest.candidates(side, ids[0]) else panic("it's a contender")
-      _ = contest.rivals(side, ids[0])
-      if side == :right { candidates.push(found) }
-    }
-  }
-
+  (invoices, payments) = (contest.standings(:left), contest.standings(:right))
   (finding, listing) = (middle - start, Clock.monotonic() - middle)
   Console.print("listing: {listing}, against {finding}")
   check(listing < finding * 100, "listing is too slow")
@@ -124,7 +116,11 @@ fn listing_a_contest_of_combinations() {
     }
   }
 
-  check(candidates == sums.map(sum => by_sum[sum].sorted()), "a payment has the wrong candidates")
+  check(invoices.size == cents.size, "an invoice is missing")
+  check(
+    payments.map(payment => payment.candidates) == sums.map(sum => by_sum[sum].sorted()),
+    "a payment has the wrong candidates",
+  )
 }
 
 fn id_at(position: Int) -> Text { position.zero_pad(4) }

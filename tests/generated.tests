@@ -1,4 +1,4 @@
-import pairing { Contest, Match, Pass, Side }
+import pairing { Contest, Match, Pass, Side, Standing }
 import ./model { ExpectedContest, expected }
 import ./worlds { World, combining_world, extreme_world, world }
 
@@ -16,9 +16,12 @@ fn expect_contest(contest: Contest, wanted: ExpectedContest) {
   expect contest.pass == wanted.pass
   expect contest.left == wanted.left and contest.right == wanted.right
   for side in Side.all {
+    standings = contest.standings(side)
+    expect standings.size == wanted.contenders(side).size
     for at, contender in wanted.contenders(side) {
       candidates = wanted.candidates(side, at)
       rivals = wanted.rivals(side, at)
+      expect standings[at] == Standing { ids: contender, candidates, rivals }
       for id in contender {
         expect contest.candidates(side, id) == candidates
         expect contest.rivals(side, id) == rivals
