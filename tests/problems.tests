@@ -65,6 +65,19 @@ test "a tolerance shows that an equal field is an amount, even with no records" 
   expect pair([], [], [pass]) fails :equal_amount_in_group("split", "cents")
 }
 
+test "an amount that has a tolerance already is refused in words that say to take it out" {
+  pass = Pass {
+    name: "lump",
+    equal: ["cents"],
+    tolerances: [amount_within("cents", 0)],
+    left: each(:combined_up_to(3), :totaled),
+  }
+
+  var words = ""
+  _ = pair([], [], [pass]) catch problem { words = "{problem}" }
+  expect words.contains(`"lump"`) and words.contains(`take "cents" out of the equal fields`)
+}
+
 test "the problem that's reported doesn't depend on the order of the records" {
   left = each([Record("a"), Record("b")], [Record("b"), Record("a")])
   expect pair(left, [], by_order) fails :missing_field(Cell { id: "a", .. })
