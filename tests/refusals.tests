@@ -1,7 +1,8 @@
 // Spoils generated input, and compares what `pair` refuses with a plain list of the mistakes in it.
 
 import pairing {
-  Cell, Floor, Kind, Pass, Problem, Record, Side, Tolerance, Value, days_within, pair,
+  Cell, Floor, Kind, Pass, Problem, Record, Side, Tolerance, Value, amount_within, days_within,
+  pair,
 }
 import random { Rng }
 import ./helpers { january }
@@ -167,6 +168,45 @@ test "input is refused if it has a mistake, and only for one that it has" (seed:
       some(problem) => expect mistakes(given).has(problem)
       none => expect mistakes(given) == []
     }
+  }
+}
+
+// Does what the words say, as someone who has only read them would. Returns none if they give no
+// advice.
+fn advised(given: World, words: Str) -> World? {
+  var changed = copy given
+  quoted = words.split('"').list()
+  if words.contains("set it to blank") {
+    edit records = if words.contains("the left record") { changed.left } else { changed.right }
+    edit record = try records.first_where(each => each.id == quoted[3])
+    record.fields[quoted[1]] = :blank
+    return changed
+  }
+
+  if not words.starts_with("the pass") { return none }
+  edit pass = try changed.passes.first_where(each => each.name == quoted[1])
+  field = quoted.get(3) else "cents"
+  if words.contains("take \"{field}\" out of the equal fields") {
+    pass.equal.retain(each => each != field)
+  }
+
+  if words.contains("tolerance") { pass.tolerances.push(amount_within(field, 0)) }
+  if words.contains("a floor of 1 or more, or none") { pass.floor = none }
+  if words.contains("combine only one") { pass.right = :singly }
+  if words.contains("up to 2 records") {
+    if pass.left is :combined_up_to(_) { pass.left = :combined_up_to(2) }
+    if pass.right is :combined_up_to(_) { pass.right = :combined_up_to(2) }
+  }
+
+  changed
+}
+
+test "following a problem's advice cures it" (seed: u64) {
+  for step in 0..10 {
+    given = spoiled_world(seed +% u64(step))
+    problem = refusal(given) else continue
+    changed = advised(given, "{problem}") else continue
+    expect not mistakes(changed).has(problem)
   }
 }
 
