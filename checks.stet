@@ -38,7 +38,9 @@ Problem is Shown {
       :missing_field(cell) => "{cell.describe()} is missing (set it to blank if it isn't known)"
       :wrong_kind(cell, kind) => "{cell.describe()} should be of the kind {kind}"
       :mixed_tolerances(field) => "the field \"{field}\" has tolerances as an amount and as a date"
-      :equal_amount_in_group(pass, field) => "the pass \"{pass}\" totals records, so give the amount \"{field}\" a tolerance, which may be 0"
+      :equal_amount_in_group(pass, field) => "the pass \"{pass}\" totals or combines records, so "
+        + "it can't have an amount among its equal fields: take \"{field}\" out of the equal fields, "
+        + "and compare it by a tolerance instead, which may be 0"
       :both_combined(pass) => "the pass \"{pass}\" combines both lists, but can combine only one"
       :too_few_combined(pass) => "the pass \"{pass}\" has to combine up to 2 records or more"
       :combined_without_amount(pass) =>

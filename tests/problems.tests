@@ -94,7 +94,9 @@ test "a problem says what's wrong, and where" {
   expect "{Problem.mixed_tolerances("day")}"
     == `the field "day" has tolerances as an amount and as a date`
   expect "{Problem.equal_amount_in_group("split", "cents")}"
-    == `the pass "split" totals records, so give the amount "cents" a tolerance, which may be 0`
+    == `the pass "split" totals or combines records, so it can't have an amount among its equal `
+      + `fields: take "cents" out of the equal fields, and compare it by a tolerance instead, `
+      + `which may be 0`
   expect "{Problem.both_combined("lump")}"
     == `the pass "lump" combines both lists, but can combine only one`
   expect "{Problem.too_few_combined("lump")}"
