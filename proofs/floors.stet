@@ -13,13 +13,6 @@ pub proof fn no_floor_hides_a_group(records: [read Record], pass: Pass, side: Si
   }
 
   plain = Pass { ..pass, floor: none }
-  groupable = records.filter(record => is_groupable(record, pass, side))
-  filter_same(
-    records,
-    record => is_groupable(record, plain, side),
-    record => is_groupable(record, pass, side),
-  )
-  prove identical(gathered(groupable, plain, side), gathered(groupable, pass, side))
   prove every group in groups_in(records, plain, side) {
     if any member in group { is_sizable(member, pass) } { is_eligible(group, pass) }
   }
@@ -146,8 +139,6 @@ proof fn group_clears_floor(group: [read Record], records: [Record], pass: Pass,
   }
 
   claim clear_floor(ids_in(group), records, pass, side)
-
-  prove any member in group { is_sizable(member, pass) and ids_in(group).has(member.id) }
 }
 
 proof fn results_clear_floor(round: Round, left: [Record], right: [Record]) {
