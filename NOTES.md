@@ -21,7 +21,7 @@ None.
 8. A totaled group in a match or a contest has every remaining record that agrees with it on the
    grouping fields, which are the pass's equal fields and any that its list is totaled by. No blank
    or floor ever makes a total leave one out.
-9. A floor never keeps a totaled group out of a pass while one of its records isn't under that floor.
+9. A floor never keeps a totaled group out while one of its records isn't under that floor.
 10. A record that's under a pass's floor is matched or contested there only as part of a totaled
     group that has a record that isn't.
 

@@ -78,8 +78,8 @@ floor, and has none unless you give it one.
 - A record in either list is *under the floor* if its own amount in that field is nearer to zero
   than the floor is. With a floor of 100, the amounts 99, 0 and -99 are under it, and 100 and -100
   aren't. The total of a group or a combination isn't compared with the floor.
-- Such a record sits the pass out, and is nobody's candidate or rival there. It goes on to the next
-  pass, and is left over if none takes it.
+- In a list that stands singly or is combined, such a record sits the pass out, and is nobody's
+  candidate or rival there. It goes on to the next pass, and is left over if none takes it.
 - **A totaled group sits out only if all of its records are under the floor.** Any other group takes
   part whole, with its tiny records, just as it would with no floor. So a free sample doesn't keep
   its van out. That goes for a group that's the partner of a combination too.
@@ -193,15 +193,15 @@ starts, is a mistake in the calling code, and panics.
 
 ## Speed
 With a million records in each list, a pass with two tolerances took 2 to 15 seconds on one core, in
-2 to 3 GB with the records. That includes lists with no equal field to go by, and lists whose records
-are all alike. `stet build bench/main.stet -o tmp/bench && tmp/bench 1000000` times those shapes.
+2 to 3 GB with the records. That includes lists with no equal field to go by, and lists whose
+records are all alike. `stet build bench/main.stet -o tmp/bench && tmp/bench 1000000` times them.
 
 A tolerance that rules out few pairs or none adds a little time, whatever the order of the ids or of
 the tolerances. It may be a very wide one that gets a residual, or one of 0 on a fee that's usually
-zero. With 200,000 records a list, four of those took a pass from 1 or 2 seconds to between 2 and 6.
+zero. With 200,000 records a list, four of those took a pass from 1 or 2 seconds to at most 6.
 
-**Two shapes are still slow,** and take up to four times as long for twice the records. An equal
-field cures both, and so does one tolerance that leaves each record only a few candidates.
+**Two shapes are still slow,** and take up to four times as long for twice the records. Both are
+cured by an equal field, or one tolerance, that leaves each record only a few candidates.
 - Many loose tolerances, which rule out most pairs only when they're taken together. With 200,000
   records and nothing else to go by, four took 4 seconds, eight took 15, and sixteen took minutes.
 - Dozens of tolerances that each rule out a few pairs, on records that are otherwise nearly all
@@ -214,7 +214,7 @@ If all n contenders are each other's rivals, each answer is n long, so print the
 A pass that combines takes longer the more combinations and partners its pools have. Combining
 100,000 invoices, ten to a customer and up to four at a time, against 30,000 payments took about a
 second. With those invoices in pools of 84 and N of 3, which is at the limit, it took 15 seconds, or
-about 55 if everything fit. One pool of 446 against 100,000 payments that all fit took 8 seconds and
+about 55 if everything fit. One pool of 446 against 100,000 payments that all fit took 4 seconds and
 1 GB.
 
 Its contests don't keep their combinations, but make them again for each call of `candidates` or
@@ -238,9 +238,9 @@ of a combined list, and its candidates are the partners that it's in a fit with.
   - Its pool is over the limit.
 - **Groups.** If a pass totals a list, each group is just the remaining records that agree on the
   grouping fields. Otherwise each record stands alone.
-- **Floors.** A record that's under a pass's floor is matched or contested there only in a totaled
-  group that has a record that isn't, and it's never listed as unsearched. A floor never keeps out a
-  group that has such a record, or changes what's in it.
+- **Floors.** A record that's under a pass's floor is matched or contested there only in a
+  totaled group that has a record that isn't, and that pass never lists it as unsearched. A floor
+  never keeps out a group that has such a record, or changes what's in it.
 - **No partial totals.** A totaled group in a match or a contest is the whole group, and none of it
   is blank in a field that has a tolerance in that pass. A record that an earlier pass took, or
   that's blank in a grouping field, isn't part of the group.
@@ -288,9 +288,10 @@ combined_rules.stet and mistakes.stet.
   and that no pool or combination is listed twice. A slow model that compares everything with
   everything checks the whole outcome, those included, on generated lists. The lists have blanks,
   empty texts, equal amounts, several tolerances on a field, floors, and values at the ends of their
-  ranges.
+  ranges. That's also what shows that `standings` lists combinations in the same order as
+  `candidates` and `rivals` do.
 - That changing the ids, or swapping the two lists, doesn't change who is paired with whom.
-- A `Problem`'s wording.
+- A `Problem`'s wording, and that following its advice cures it.
 - That large lists of awkward shapes are paired quickly, also with tolerances that rule out little,
   and that large contests answer quickly.
 - The demo.
