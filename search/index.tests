@@ -1,12 +1,5 @@
-import random { Rng }
-import ./spans { is_inside }
-
-fn random_spans(edit rng: Rng, axes: Size, longest: Int) -> List<Span> {
-  List.filled_by(axes, _ => {
-    low = rng.below(40)
-    Span { low, high: low + rng.below(longest) }
-  })
-}
+import random
+import ./spans { is_inside, random_spans }
 
 fn plain_search(listed: [List<Span>], windows: [List<Span>]) -> List<Size> {
   var found = List<Size>()

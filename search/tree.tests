@@ -1,11 +1,5 @@
 import random { Rng }
-
-fn random_spans(edit rng: Rng, axes: Size, longest: Int) -> List<Span> {
-  List.filled_by(axes, _ => {
-    low = rng.below(40)
-    Span { low, high: low + rng.below(longest) }
-  })
-}
+import ./spans { random_spans }
 
 test "a tree gives up the same entries as a plain list" (seed: u64, size: u8) {
   var rng = random.new(seed)

@@ -4,6 +4,7 @@
 import pairing { Outcome, Pass, Record, amount_over, amount_within, days_within, pair }
 import random
 import time { Date }
+import /tests/records { invoices, payments }
 
 const size = 200_000
 
@@ -100,33 +101,29 @@ fn listing_a_contest_of_combinations() {
   cents = List.filled_by(446, _ => 1_000 + rng.below(500_000))
   sums = List.filled_by(3_000, _ => rng.sample(cents, 2).sum())
   pass = Pass { name: "lump", tolerances: [amount_within("cents", 0)], left: :combined_up_to(2) }
+  (left, right) = (invoices(cents), payments(sums))
   start = Clock.monotonic()
-  [contest] = pair(numbered(cents), numbered(sums), [pass]).contests else panic("all are joined")
+  [contest] = pair(left, right, [pass]).contests else panic("all are joined")
   middle = Clock.monotonic()
-  (invoices, payments) = (contest.standings(:left), contest.standings(:right))
+  (of_invoices, of_payments) = (contest.standings(:left), contest.standings(:right))
   (finding, listing) = (middle - start, Clock.monotonic() - middle)
   Console.print("listing: {listing}, against {finding}")
   check(listing < finding * 100, "listing is too slow")
 
   var by_sum = Map<Int, List<List<Text>>>()
   for b, second in cents {
-    by_sum.get_or_insert(second, []).push([id_at(b)])
+    by_sum.get_or_insert(second, []).push([left[b].id])
     for a, first in cents[..b] {
-      by_sum.get_or_insert(first + second, []).push([id_at(a), id_at(b)])
+      by_sum.get_or_insert(first + second, []).push([left[a].id, left[b].id].sorted())
     }
   }
 
-  check(invoices.size == cents.size, "an invoice is missing")
+  check(of_invoices.size == cents.size, "an invoice is missing")
+  wanted = List.filled_by(sums.size, at => (right[at].id, by_sum[sums[at]].sorted()))
   check(
-    payments.map(payment => payment.candidates) == sums.map(sum => by_sum[sum].sorted()),
+    of_payments.map(payment => (payment.ids[0], payment.candidates)) == wanted.sorted(),
     "a payment has the wrong candidates",
   )
-}
-
-fn id_at(position: Int) -> Text { position.zero_pad(4) }
-
-fn numbered(amounts: [Int]) -> List<Record> {
-  List.filled_by(amounts.size, at => Record(id_at(at)).amount("cents", amounts[at]))
 }
 
 fn pairs_in(outcome: Outcome) -> List<(Text, Text)> {

@@ -1,45 +1,34 @@
 // A totaled group sits a pass out whole if any of it is blank in a field that has a tolerance.
 
-import pairing { Outcome, Pass, Record, amount_within, days_later, pair }
-import time { Date }
-import ./helpers { brief }
+import pairing { Pass, Record, amount_within, days_later, pair }
+import ./helpers { brief, residuals }
+import ./records { line }
 
 const dated = Pass {
   name: "dated",
-  equal: ["order"],
+  equal: ["customer"],
   tolerances: [amount_within("cents", 0), days_later("day", 0, 7)],
   right: :totaled,
 }
 
 const undated = Pass {
   name: "undated",
-  equal: ["order"],
+  equal: ["customer"],
   tolerances: [amount_within("cents", 1000)],
   right: :totaled,
 }
 
-const single = Pass { name: "single", equal: ["order"], tolerances: [amount_within("cents", 0)] }
-
-// The day is in March 2027, and none is a blank.
-fn line(id: Str, order: Str, cents: Int?, day: Int?) -> Record {
-  var record = Record(id).text("order", order).blank("cents").blank("day")
-  if cents is some(units) { record = record.amount("cents", units) }
-  if day is some(number) {
-    record = record.date("day", Date.of(2027, 3, number) else panic("March has that day"))
-  }
-
-  record
-}
-
-fn residuals(outcome: Outcome) -> List<List<Int>> {
-  outcome.matches.map(found => found.residuals.map(residual => residual.difference))
-}
+const single = Pass { name: "single", equal: ["customer"], tolerances: [amount_within("cents", 0)] }
 
 fn one_order() -> List<Record> { [line("o1", "A", 100, 1)] }
-fn partly_dated() -> List<Record> { [line("d1", "A", 100, 2), line("d2", "A", 50, none)] }
+fn partly_dated() -> List<Record> { [line("d1", "A", 100, 2), line("d2", "A", 50).blank("day")] }
 
 test "a delivery or a return with a blank date or amount holds back its group" {
-  partial = each(line("d2", "A", 50, none), line("d2", "A", -100, none), line("d2", "A", none, 3))
+  partial = each(
+    line("d2", "A", 50).blank("day"),
+    line("d2", "A", -100).blank("day"),
+    line("d2", "A", 0, 3).blank("cents"),
+  )
   right = [line("d1", "A", 100, 2), partial]
   expect brief(pair(one_order(), right, [dated])) == "leftovers: o1 / d1,d2"
 }
@@ -51,13 +40,17 @@ test "a looser pass gets the group, and shows the difference" {
 }
 
 test "a group that sat out comes apart for the next pass" {
-  outcome = pair(one_order(), [line("d1", "A", 100, 2), line("d2", "A", none, 3)], [dated, single])
+  outcome = pair(
+    one_order(),
+    [line("d1", "A", 100, 2), line("d2", "A", 0, 3).blank("cents")],
+    [dated, single],
+  )
   expect brief(outcome) == "single: o1 = d1; leftovers:  / d2"
   expect residuals(outcome) == [[0]]
 }
 
 test "a left group sits out too, and an empty text is a blank" {
-  left = one_order() + [line("o2", "A", 40, none).text("day", ""), line("o3", "B", 70, 1)]
+  left = one_order() + [line("o2", "A", 40).text("day", ""), line("o3", "B", 70, 1)]
   right = [line("d1", "A", 100, 2), line("d2", "B", 70, 2)]
   outcome = pair(left, right, [Pass { ..dated, left: :totaled }])
   expect brief(outcome) == "dated: o3 = d2; leftovers: o1,o2 / d1"
@@ -66,7 +59,7 @@ test "a left group sits out too, and an empty text is a blank" {
 
 test "a group that sits out is nobody's rival, and a record with no group holds nothing back" {
   right = partly_dated().map(record => record.text("van", "1"))
-    + [line("d3", "A", 100, 3).text("van", "2"), line("d4", "A", 30, none).blank("van")]
+    + [line("d3", "A", 100, 3).text("van", "2"), line("d4", "A", 30).blank("day").blank("van")]
   outcome = pair(one_order(), right, [Pass { ..dated, right: :totaled_by(["van"]) }])
   expect brief(outcome) == "dated: o1 = d3; leftovers:  / d1,d2,d4"
   expect residuals(outcome) == [[0, 2]]
@@ -80,7 +73,7 @@ test "a blank in a grouping field holds nothing back, even if the field has a to
 
 test "a record that an earlier pass matched holds nothing back" {
   left = one_order() + [line("o2", "A", 50, 1)]
-  right = [line("d1", "A", 60, 2), line("d2", "A", 40, 3), line("d3", "A", 50, none)]
+  right = [line("d1", "A", 60, 2), line("d2", "A", 40, 3), line("d3", "A", 50).blank("day")]
   outcome = pair(left, right, [single, dated])
   expect brief(outcome) == "single: o2 = d3; dated: o1 = d1+d2"
   expect residuals(outcome) == [[0], [0, 2]]
@@ -88,7 +81,7 @@ test "a record that an earlier pass matched holds nothing back" {
 
 test "a record that an earlier pass contested holds nothing back" {
   left = one_order() + [line("o2", "A", 50, 1), line("o3", "A", 50, 1)]
-  right = [line("d1", "A", 60, 2), line("d2", "A", 40, 3), line("d3", "A", 50, none)]
+  right = [line("d1", "A", 60, 2), line("d2", "A", 40, 3), line("d3", "A", 50).blank("day")]
   expect brief(pair(left, right, [single, dated])) == "dated: o1 = d1+d2; single: o2,o3 ? d3"
 }
 
@@ -98,11 +91,11 @@ test "a group that sits out is in no contest" {
 }
 
 test "in a list that isn't totaled, a record with a blank sits out alone" {
-  left = one_order() + [line("o2", "A", 40, none)]
+  left = one_order() + [line("o2", "A", 40).blank("day")]
   expect brief(pair(left, [line("d1", "A", 100, 2)], [dated])) == "dated: o1 = d1; leftovers: o2 /"
 }
 
 test "with no grouping fields, one blank holds back the whole list" {
-  right = [line("d1", "A", 100, 2), line("d2", "B", 50, none)]
+  right = [line("d1", "A", 100, 2), line("d2", "B", 50).blank("day")]
   expect brief(pair(one_order(), right, [Pass { ..dated, equal: [] }])) == "leftovers: o1 / d1,d2"
 }

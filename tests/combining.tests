@@ -1,8 +1,8 @@
 // A pass can combine a few records of one list to fit a record or a group of the other.
 
-import pairing { Outcome, Pass, Record, amount_over, amount_within, days_later, pair }
-import time { Date }
-import ./helpers { brief }
+import pairing { Pass, Record, amount_over, amount_within, days_later, pair }
+import ./helpers { brief, listed, residuals }
+import ./records { invoices, large_pool, line, payments }
 
 const lump = Pass {
   name: "lump",
@@ -12,28 +12,6 @@ const lump = Pass {
 }
 
 const rest = Pass { name: "rest", equal: ["customer"], tolerances: [amount_within("cents", 5)] }
-
-// The day is in March 2027.
-fn line(id: Str, customer: Str, cents: Int, day: Int = 1) -> Record {
-  date = Date.of(2027, 3, day) else panic("March has that day")
-  Record(id).text("customer", customer).amount("cents", cents).date("day", date)
-}
-
-// Customer A's records, which are numbered from 1.
-fn numbered(prefix: Str, amounts: [Int], day: Int) -> List<Record> {
-  List.filled_by(amounts.size, at => line("{prefix}{at + 1}", "A", amounts[at], day))
-}
-
-fn invoices(amounts: [Int]) -> List<Record> { numbered("i", amounts, 1) }
-fn payments(amounts: [Int]) -> List<Record> { numbered("p", amounts, 2) }
-
-fn residuals(outcome: Outcome) -> List<List<Int>> {
-  outcome.matches.map(found => found.residuals.map(residual => residual.difference))
-}
-
-fn written(answer: List<List<Text>>?) -> Text {
-  (answer else return "absent").map(ids => ids.join("+")).join(",")
-}
 
 fn with_credit_note() -> List<Record> {
   [
@@ -57,11 +35,11 @@ test "being smaller wins nothing, and what's in no fit goes on to the next pass"
   expect residuals(outcome) == [[2]]
 
   contest = outcome.contests[0]
-  expect written(contest.candidates(:right, "p1")) == "i1,i2+i3"
-  expect written(contest.rivals(:right, "p1")) == ""
-  expect written(contest.rivals(:left, "i1")) == "i2+i3"
-  expect written(contest.candidates(:left, "i2")) == "p1"
-  expect written(contest.rivals(:left, "i2")) == "i1"
+  expect listed(contest.candidates(:right, "p1")) == "i1,i2+i3"
+  expect listed(contest.rivals(:right, "p1")) == ""
+  expect listed(contest.rivals(:left, "i1")) == "i2+i3"
+  expect listed(contest.candidates(:left, "i2")) == "p1"
+  expect listed(contest.rivals(:left, "i2")) == "i1"
   expect contest.candidates(:left, "i4") is none and contest.rivals(:right, "p2") is none
 }
 
@@ -71,17 +49,17 @@ test "fits that share a record are contested, and the others in their pool are m
   expect residuals(outcome) == [[0, 1]]
 
   contest = outcome.contests[0]
-  expect written(contest.candidates(:right, "p1")) == "i1+i2"
-  expect written(contest.rivals(:right, "p1")) == "p2"
-  expect written(contest.candidates(:left, "i2")) == "p1,p2"
-  expect written(contest.rivals(:left, "i2")) == ""
+  expect listed(contest.candidates(:right, "p1")) == "i1+i2"
+  expect listed(contest.rivals(:right, "p1")) == "p2"
+  expect listed(contest.candidates(:left, "i2")) == "p1,p2"
+  expect listed(contest.rivals(:left, "i2")) == ""
 }
 
 test "answers are sorted id by id, with a combination before any that extends it" {
   contest = pair(invoices([5, 0, 0, 5]), payments([5, 5]), [lump]).contests[0]
-  expect written(contest.candidates(:right, "p2"))
+  expect listed(contest.candidates(:right, "p2"))
     == "i1,i1+i2,i1+i2+i3,i1+i3,i2+i3+i4,i2+i4,i3+i4,i4"
-  expect written(contest.rivals(:left, "i2")) == "i1,i1+i3,i3+i4,i4"
+  expect listed(contest.rivals(:left, "i2")) == "i1,i1+i3,i3+i4,i4"
 }
 
 test "every date has to be near enough, and a blank sits out alone" {
@@ -129,45 +107,37 @@ test "a total can be too large for an Int on its way" {
     == "lump: i1+i2+i3 = p1"
 }
 
-// Two records that add up to 90, and then records of 1000.
-fn large_pool(size: Int, prefix: Str = "i", customer: Str = "A") -> List<Record> {
-  List.filled_by(
-    size,
-    at => line("{prefix}{(at + 1).zero_pad(2)}", customer, [30, 60].get(at) else 1000),
-  )
-}
-
-fn listed(records: [Record]) -> Text { records.map(record => record.id).join(",") }
+fn ids(records: [Record]) -> Text { records.map(record => record.id).join(",") }
 
 test "a pool that's just under the limit is searched" {
   left = large_pool(84)
-  outcome = pair(left, payments([90]), [lump])
-  expect brief(outcome) == "lump: i01+i02 = p1; leftovers: {listed(left[2..])} /"
+  outcome = pair(left, payments([900]), [lump])
+  expect brief(outcome) == "lump: i01+i02 = p1; leftovers: {ids(left[2..])} /"
   expect residuals(outcome) == [[0, 1]]
 }
 
 test "a pool that's over the limit is reported, and goes on to the next pass" {
   pool = large_pool(85)
   left = pool + [line("j1", "B", 5), line("j2", "B", 6)]
-  right = [line("p1", "A", 90, 2), line("p2", "B", 11, 2), line("p3", "A", 31, 2)]
+  right = [line("p1", "A", 900, 2), line("p2", "B", 11, 2), line("p3", "A", 301, 2)]
   outcome = pair(left, right, [lump, rest])
   expect brief(outcome)
-    == "lump: j1+j2 = p2; rest: i01 = p3; lump: unsearched left {listed(pool)}; leftovers: {listed(pool[1..])} / p1"
+    == "lump: j1+j2 = p2; rest: i01 = p3; lump: unsearched left {ids(pool)}; leftovers: {ids(pool[1..])} / p1"
   expect residuals(outcome) == [[0, 1], [1]]
 }
 
 test "the largest pool that's searched depends on N" {
   (most, largest) = each((2, 446), (3, 84), (4, 39), (5, 26), (Int.max_value(), 16))
   passes = [Pass { ..lump, left: :combined_up_to(most) }]
-  searched = pair(large_pool(largest), payments([90]), passes)
+  searched = pair(large_pool(largest), payments([900]), passes)
   expect searched.matches.size == 1 and searched.unsearched.is_empty()
-  skipped = pair(large_pool(largest + 1), payments([90]), passes)
+  skipped = pair(large_pool(largest + 1), payments([900]), passes)
   expect skipped.matches.is_empty() and skipped.unsearched.size == 1
 }
 
 test "a record that's blank, or was matched earlier, doesn't count toward the limit" {
   left = large_pool(84) + [line("x", "A", 500).blank("day"), line("y", "A", 700)]
-  outcome = pair(left, payments([90, 700]), [rest, lump])
+  outcome = pair(left, payments([900, 700]), [rest, lump])
   expect outcome.matches.map(found => found.left) == [["y"], ["i01", "i02"]]
   expect outcome.unsearched.is_empty()
 }

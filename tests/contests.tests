@@ -1,11 +1,6 @@
-import pairing { Pass, Record, amount_within, pair }
-import ./helpers { brief }
-
-fn cents(id: Str, amount: Int) -> Record { Record(id).amount("cents", amount) }
-
-fn listed(contenders: List<List<Text>>?) -> Text {
-  (contenders else return "absent").map(ids => ids.join("+")).join(",")
-}
+import pairing { Pass, amount_within, pair }
+import ./helpers { brief, listed }
+import ./records { cents }
 
 test "in a chain, only neighbors are candidates or rivals" {
   left = [cents("a", 10), cents("b", 20), cents("c", 30)]

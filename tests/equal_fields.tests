@@ -1,5 +1,6 @@
 import pairing { Pass, Record, pair }
-import ./helpers { brief, january }
+import ./helpers { brief }
+import ./records { january }
 
 const passes: List<Pass> = [
   Pass { name: "strict", equal: ["customer", "item"] },

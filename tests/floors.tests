@@ -1,8 +1,9 @@
 // A record whose amount is under a pass's floor sits that pass out, unless it's totaled with one
 // that isn't.
 
-import pairing { Floor, Outcome, Pass, Record, amount_over, amount_within, days_within, pair }
-import ./helpers { brief }
+import pairing { Floor, Pass, Record, amount_over, amount_within, days_within, pair }
+import ./helpers { brief, residuals }
+import ./records { invoices, large_pool, line, payments }
 
 const dollar = Floor { field: "cents", units: 100 }
 const exact = Pass { name: "exact", equal: ["customer"], tolerances: [amount_within("cents", 0)] }
@@ -24,26 +25,10 @@ const parts = Pass {
   floor: dollar,
 }
 
-fn line(id: Str, customer: Str, cents: Int) -> Record {
-  Record(id).text("customer", customer).amount("cents", cents)
-}
-
-// Customer A's records, which are numbered from 1.
-fn numbered(prefix: Str, amounts: [Int]) -> List<Record> {
-  List.filled_by(amounts.size, at => line("{prefix}{at + 1}", "A", amounts[at]))
-}
-
-fn invoices(amounts: [Int]) -> List<Record> { numbered("i", amounts) }
-fn payments(amounts: [Int]) -> List<Record> { numbered("p", amounts) }
-
-fn residuals(outcome: Outcome) -> List<Int> {
-  outcome.matches.flat_map(found => found.residuals.map(residual => residual.difference))
-}
-
 test "a tiny payment is nobody's rival, and is left over" {
   outcome = pair(invoices([250]), payments([1, 240]), [fee])
   expect brief(outcome) == "fee: i1 = p2; leftovers:  / p1"
-  expect residuals(outcome) == [-10]
+  expect residuals(outcome) == [[-10]]
 }
 
 test "an amount that's nearer to zero than the floor goes on to the next pass" {
@@ -52,7 +37,7 @@ test "an amount that's nearer to zero than the floor goes on to the next pass" {
   right = List.filled_by(4, at => Record { ..left[at], id: "p{at + 1}" })
   outcome = pair(left, right, [fee, exact])
   expect brief(outcome) == "fee: i1 = p1; fee: i3 = p3; exact: i2 = p2; exact: i4 = p4"
-  expect residuals(outcome) == [0, 0, 0, 0]
+  expect residuals(outcome) == [[0], [0], [0], [0]]
 }
 
 test "each pass has its own floor" {
@@ -80,13 +65,8 @@ test "an invoice of zero makes no second way to add up to a payment" {
   (left, right) = (invoices([600, 400, 0]), payments([1000]))
   outcome = pair(left, right, [lump])
   expect brief(outcome) == "lump: i1+i2 = p1; leftovers: i3 /"
-  expect residuals(outcome) == [0]
+  expect residuals(outcome) == [[0]]
   expect brief(pair(left, right, [Pass { ..lump, floor: none }])) == "lump: i1,i2,i3 ? p1"
-}
-
-// Two records that add up to 900, and then records of 10000.
-fn large_pool(size: Int) -> List<Record> {
-  List.filled_by(size, at => line("i{(at + 1).zero_pad(2)}", "A", [300, 600].get(at) else 10_000))
 }
 
 test "a tiny amount doesn't count toward a pool's limit" {
@@ -94,7 +74,7 @@ test "a tiny amount doesn't count toward a pool's limit" {
   outcome = pair(left, payments([900]), [lump])
   rest = left[2..].map(record => record.id).join(",")
   expect brief(outcome) == "lump: i01+i02 = p1; leftovers: {rest} /"
-  expect residuals(outcome) == [0]
+  expect residuals(outcome) == [[0]]
 }
 
 test "a tiny amount isn't listed with a pool that's unsearched" {
@@ -107,7 +87,7 @@ test "a combination's total can be under the floor" {
   pass = Pass { ..lump, tolerances: [amount_within("cents", 100)], left: :combined_up_to(2) }
   outcome = pair(invoices([500, -450]), payments([120]), [pass])
   expect brief(outcome) == "lump: i1+i2 = p1"
-  expect residuals(outcome) == [70]
+  expect residuals(outcome) == [[70]]
 }
 
 test "a tiny amount is no partner" {
@@ -117,7 +97,7 @@ test "a tiny amount is no partner" {
 test "a tiny invoice is no rival for a totaled group" {
   outcome = pair(invoices([320, 40]), payments([150, 160]), [parts])
   expect brief(outcome) == "parts: i1 = p1+p2; leftovers: i2 /"
-  expect residuals(outcome) == [-10]
+  expect residuals(outcome) == [[-10]]
 }
 
 test "a group's total can be under the floor" {
@@ -152,7 +132,7 @@ test "a totaled group sits out only if all of it is under the floor" {
   ])
   outcome = pair(left, right, [van])
   expect brief(outcome) == "van: o1 = d1+d2; leftovers: o2,o3 / d3,d4,d5,d6"
-  expect residuals(outcome) == [0]
+  expect residuals(outcome) == [[0]]
 }
 
 test "a tiny amount counts toward its group's total" {
@@ -165,7 +145,7 @@ test "a group with a tiny amount can be the partner of a combination" {
   right = deliveries([("A", "X", 990), ("A", "X", 10)])
   outcome = pair(left, right, [Pass { ..van, left: :combined_up_to(3) }])
   expect brief(outcome) == "van: o1+o2 = d1+d2; leftovers: o3 /"
-  expect residuals(outcome) == [0]
+  expect residuals(outcome) == [[0]]
 }
 
 test "a tiny amount stays in its totaled group, so that no total is partial" {
@@ -173,14 +153,14 @@ test "a tiny amount stays in its totaled group, so that no total is partial" {
   tiny = each(99, 0, -99)
   outcome = pair(invoices([310]), payments([150, 160, tiny]), [totaled])
   expect brief(outcome) == "parts: i1 = p1+p2+p3"
-  expect residuals(outcome) == [tiny]
+  expect residuals(outcome) == [[tiny]]
 }
 
 test "a later pass gets a group that's all under the floor, whole or apart" {
   (left, right) = (invoices([130, 90]), payments([90, 40]))
   outcome = pair(left[..1], right, [parts, Pass { ..parts, name: "all", floor: none }])
   expect brief(outcome) == "all: i1 = p1+p2"
-  expect residuals(outcome) == [0]
+  expect residuals(outcome) == [[0]]
   expect brief(pair(left, right, [parts, exact])) == "exact: i2 = p1; leftovers: i1 / p2"
 }
 

@@ -1,14 +1,13 @@
-import pairing { Outcome }
-import time { Date }
+// Writes outcomes in short forms that tests can compare.
 
-pub fn january(day: Int) -> Date { Date.of(2027, 1, day) else panic("January has that day") }
+import pairing { Outcome }
 
 // Writes an outcome briefly, as in "exact: a = x+y; loose: b,c ? z; leftovers: d / w". A + joins
 // the records of a group, = marks a match and ? a contest.
 pub fn brief(outcome: Outcome) -> Text {
   var parts = outcome.matches.map(m => "{m.pass}: {m.left.join("+")} = {m.right.join("+")}")
   for contest in outcome.contests {
-    parts.push("{contest.pass}: {contenders(contest.left)} ? {contenders(contest.right)}")
+    parts.push("{contest.pass}: {listed(contest.left)} ? {listed(contest.right)}")
   }
 
   for pool in outcome.unsearched {
@@ -23,4 +22,12 @@ pub fn brief(outcome: Outcome) -> Text {
   parts.join("; ")
 }
 
-fn contenders(groups: [List<Text>]) -> Text { groups.map(ids => ids.join("+")).join(",") }
+// Writes contenders or combinations, as in "a,b+c".
+pub fn listed(groups: List<List<Text>>?) -> Text {
+  (groups else return "absent").map(ids => ids.join("+")).join(",")
+}
+
+// The differences in each match.
+pub fn residuals(outcome: Outcome) -> List<List<Int>> {
+  outcome.matches.map(found => found.residuals.map(residual => residual.difference))
+}

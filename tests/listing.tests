@@ -1,12 +1,9 @@
 // Listing a whole contest should take time for its answers, and not for each contender's share of
 // every combination.
 
-import pairing { Pass, Record, Side, amount_within, pair }
+import pairing { Pass, Side, amount_within, pair }
 import random
-
-fn numbered(amounts: [Int]) -> List<Record> {
-  List.filled_by(amounts.size, at => Record("{at}").amount("cents", amounts[at]))
-}
+import ./records { invoices, payments }
 
 test "any pool that's at the limit can have its contest listed" {
   (size, most) = each((446, 2), (84, 3), (39, 4), (26, 5), (16, 99))
@@ -15,9 +12,9 @@ test "any pool that's at the limit can have its contest listed" {
   sums = List.filled_by(400 + rng.below(400), _ => rng.sample(cents, 1 + rng.below(most)).sum())
   plain = Pass { name: "lump", tolerances: [amount_within("cents", rng.below(3))] }
   outcome = if each(Side.all) == :left {
-    pair(numbered(cents), numbered(sums), [Pass { ..plain, left: :combined_up_to(most) }])
+    pair(invoices(cents), payments(sums), [Pass { ..plain, left: :combined_up_to(most) }])
   } else {
-    pair(numbered(sums), numbered(cents), [Pass { ..plain, right: :combined_up_to(most) }])
+    pair(payments(sums), invoices(cents), [Pass { ..plain, right: :combined_up_to(most) }])
   }
 
   expect outcome.contests.sum(contest => contest.left.size + contest.right.size) > 300

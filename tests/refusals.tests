@@ -5,7 +5,7 @@ import pairing {
   pair,
 }
 import random { Rng }
-import ./helpers { january }
+import ./records { january }
 import ./worlds { World, fields, pass_names, world }
 
 // Not every change is a mistake, since it may be to a field that no pass names.

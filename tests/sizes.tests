@@ -1,13 +1,13 @@
 // Shapes that would run out of time if pairing looked at every pair.
 
 import pairing { Floor, Pass, Record, amount_over, amount_within, days_later, days_within, pair }
-import ./helpers { january }
+import ./records { cents, line }
 
 const size = 100_000
 const near: List<Pass> = [Pass { name: "near", tolerances: [amount_within("cents", 5)] }]
 
 fn spaced(first: Int, step: Int) -> List<Record> {
-  List.filled_by(size, at => Record("{at}").amount("cents", first + at * step))
+  List.filled_by(size, at => cents("{at}", first + at * step))
 }
 
 test "identical records, or a long chain of them, make one contest" {
@@ -23,14 +23,11 @@ test "many records are matched with no equal field to narrow the search" {
   expect outcome.matches.all(m => m.left == m.right and m.residual("cents") == 5)
 }
 
-fn line(id: Int, cents: Int, day: Int) -> Record {
-  Record("{id}").amount("cents", cents).date("day", january(day))
-}
-
 // Each van brings two parcels, and the parcels take turns at these days. Every order is of day 10.
 fn parcels_left_over(days: [Int]) -> Int {
-  orders = List.filled_by(size, at => line(at, 100, 10))
-  parcels = List.filled_by(size, at => line(at, 50, days[at % days.size]).text("van", "{at / 2}"))
+  orders = List.filled_by(size, at => line("{at}", "A", 100, 10))
+  parcels =
+    List.filled_by(size, at => line("{at}", "A", 50, days[at % days.size]).text("van", "{at / 2}"))
   tolerances = [amount_within("cents", 0), days_within("day", 3)]
   pass = Pass { name: "by van", tolerances, right: :totaled_by(["van"]) }
   pair(orders, parcels, [pass]).leftovers.right.size
@@ -50,7 +47,7 @@ test "many blanks hold back many small groups, or a few large ones" {
   // In every other group, all but the first record are undated.
   records = List.filled_by(size, at => {
     group = at / group_size
-    record = line(at, 50, 10).text("van", "{group}")
+    record = line("{at}", "A", 50, 10).text("van", "{group}")
     if group % 2 == 0 and at % group_size > 0 { record.blank("day") } else { record }
   })
 
@@ -62,10 +59,11 @@ test "many blanks hold back many small groups, or a few large ones" {
 }
 
 test "many records are ruled out by tolerances that have no upper limit" {
-  orders = List.filled_by(size, at => line(at, at, 10).amount("grams", 500))
+  orders = List.filled_by(size, at => line("{at}", "A", at, 10).amount("grams", 500))
 
   // Each delivery is either a day early or a gram short.
-  deliveries = List.filled_by(size, at => line(at, at, 9 + at % 2).amount("grams", 500 - at % 2))
+  deliveries =
+    List.filled_by(size, at => line("{at}", "A", at, 9 + at % 2).amount("grams", 500 - at % 2))
   tolerances = [
     amount_within("cents", size),
     days_later("day", 0, Int.max_value()),
@@ -75,16 +73,17 @@ test "many records are ruled out by tolerances that have no upper limit" {
 }
 
 test "many amounts are too large for a float to tell apart" {
-  left = List.filled_by(size, at => line(at, Int.max_value() - at % 200 * 2, 10))
-  right = List.filled_by(size, at => line(at, Int.max_value() - at % 200 * 2 - 1, 10))
+  left = List.filled_by(size, at => line("{at}", "A", Int.max_value() - at % 200 * 2, 10))
+  right = List.filled_by(size, at => line("{at}", "A", Int.max_value() - at % 200 * 2 - 1, 10))
   tolerances = [days_within("day", 3), amount_within("cents", 0)]
   expect pair(left, right, [Pass { name: "exact", tolerances }]).leftovers.right.size == size
 }
 
 test "one record's rivals are found among many contenders that aren't" {
   // Record 1 is all that joins a crowd at 0 and 5 to another at 15 and 20.
-  left = List.filled_by(size * 2, at => line(at, if at == 1 { 10 } else { at % 2 * 20 }, 10))
-  right = List.filled_by(size * 2, at => line(at, 5 + at % 2 * 10, 10))
+  left =
+    List.filled_by(size * 2, at => line("{at}", "A", if at == 1 { 10 } else { at % 2 * 20 }, 10))
+  right = List.filled_by(size * 2, at => line("{at}", "A", 5 + at % 2 * 10, 10))
   contest = pair(left, right, near).contests[0]
   expect contest.left.size == size * 2
   expect contest.rivals(:left, "0")?.size == size
@@ -95,24 +94,23 @@ test "the rivals of every record in a long chain can be listed" {
   for at in 1..size - 1 { expect contest.rivals(:left, "{at}")?.size == 2 }
 }
 
-fn lump(most: Int, cents: Int) -> List<Pass> {
-  tolerances = [amount_within("cents", cents), days_later("day", 0, 10)]
+fn lump(most: Int, units: Int) -> List<Pass> {
+  tolerances = [amount_within("cents", units), days_later("day", 0, 10)]
   [Pass { name: "lump", equal: ["customer"], tolerances, left: :combined_up_to(most) }]
 }
 
 test "many customers each pay a few of their ten invoices at once, three times" {
   // A customer's amounts are powers of 2, so each sum has just one combination.
-  invoices = List.filled_by(size, at => line(at, 1 << (at % 10), 1).text("customer", "{at / 10}"))
+  invoices = List.filled_by(size, at => line("{at}", "{at / 10}", 1 << (at % 10), 1))
   sums = [0b11, 0b11100, 0b111100000]
-  payments =
-    List.filled_by(size / 10 * 3, at => line(at, sums[at % 3], 5).text("customer", "{at / 3}"))
+  payments = List.filled_by(size / 10 * 3, at => line("{at}", "{at / 3}", sums[at % 3], 5))
   outcome = pair(invoices, payments, lump(4, 0))
   expect outcome.matches.size == payments.size and outcome.leftovers.left.size == size / 10
 }
 
 test "every combination of the largest pool fits each of many partners" {
-  invoices = List.filled_by(84, at => line(at, at, 1).text("customer", "A"))
-  payments = List.filled_by(30_000, at => line(at, at % 100, 5).text("customer", "A"))
+  invoices = List.filled_by(84, at => line("{at}", "A", at, 1))
+  payments = List.filled_by(30_000, at => line("{at}", "A", at % 100, 5))
   [contest] = pair(invoices, payments, lump(3, 1000)).contests else panic("they're all joined")
   expect contest.left.size == 84 and contest.right.size == 30_000
   expect contest.candidates(:right, "0")?.size == 98_854
@@ -123,14 +121,13 @@ test "every combination of the largest pool fits each of many partners" {
 
 test "many pools that are too large, or one that's huge, are passed over quickly" {
   pool_size = each(20, size)
-  records = List.filled_by(size, at => line(at, at, 1).text("customer", "{at / pool_size}"))
+  records = List.filled_by(size, at => line("{at}", "{at / pool_size}", at, 1))
   expect pair(records, records, lump(Int.max_value(), 0)).unsearched.size == size / pool_size
 }
 
 test "a few records are combined from among many that are under the floor" {
-  invoices =
-    List.filled_by(size, at => line(at, [300, 600].get(at) else 1, 1).text("customer", "A"))
+  invoices = List.filled_by(size, at => line("{at}", "A", [300, 600].get(at) else 1, 1))
   pass = Pass { ..lump(3, 0)[0], floor: Floor { field: "cents", units: 100 } }
-  outcome = pair(invoices, [line(0, 900, 5).text("customer", "A")], [pass])
+  outcome = pair(invoices, [line("0", "A", 900, 5)], [pass])
   expect outcome.matches.size == 1 and outcome.leftovers.left.size == size - 2
 }

@@ -1,9 +1,9 @@
 import pairing { Pass, Record, Residual, Tolerance, pair }
 import pairing { amount_over, amount_within, days_later, days_within }
 import time { Date }
-import ./helpers { brief, january }
+import ./helpers { brief }
+import ./records { cents, january }
 
-fn cents(id: Str, amount: Int) -> Record { Record(id).amount("cents", amount) }
 fn on(id: Str, day: Int) -> Record { Record(id).date("day", january(day)) }
 
 fn singly(tolerance: Tolerance) -> List<Pass> { [Pass { name: "p", tolerances: [tolerance] }] }
