@@ -13,18 +13,15 @@ const lump = Pass {
 
 const rest = Pass { name: "rest", equal: ["customer"], tolerances: [amount_within("cents", 5)] }
 
-fn with_credit_note() -> List<Record> {
-  [
+test "a lump payment is matched with the few records that add up to it" {
+  left = [
     line("i1", "A", 100, 1),
     line("i2", "A", 250, 3),
     line("i3", "A", 70, 4),
     line("i4", "A", -20, 5),
     line("i5", "B", 330, 5),
   ]
-}
-
-test "a lump payment is matched with the few records that add up to it" {
-  outcome = pair(with_credit_note(), [line("p1", "A", 330, 8)], [lump])
+  outcome = pair(left, [line("p1", "A", 330, 8)], [lump])
   expect brief(outcome) == "lump: i1+i2+i4 = p1; leftovers: i3,i5 /"
   expect residuals(outcome) == [[0, 7]]
 }
@@ -155,22 +152,4 @@ test "pools are reported by pass and then by first id, even with no partner in s
       "fours right b01 85",
       "fours right c01 85",
     ]
-}
-
-test "a pass that combines badly is refused, with or without records" {
-  has_records = each(true, false)
-  left = with_credit_note().filter(_ => has_records)
-  right = [line("p1", "A", 330, 8)].filter(_ => has_records)
-  expect pair(left, right, [Pass { ..lump, right: :combined_up_to(2) }]) fails :both_combined(
-    "lump"
-  )
-  expect pair(left, right, [
-    Pass { ..lump, left: :combined_up_to(each(1, 0, -1)) },
-  ]) fails :too_few_combined("lump")
-  expect pair(left, right, [
-    Pass { ..lump, tolerances: [days_later("day", 0, 10)] },
-  ]) fails :combined_without_amount("lump")
-  expect pair(left, right, [
-    Pass { ..lump, equal: ["customer", "cents"] },
-  ]) fails :equal_amount_in_group("lump", "cents")
 }

@@ -1,3 +1,5 @@
+// A contest says who is whose candidate or rival.
+
 import pairing { Pass, amount_within, pair }
 import ./helpers { brief, listed }
 import ./records { cents }

@@ -1,3 +1,5 @@
+// Passes that compare only equal fields, and what each pass leaves to the next.
+
 import pairing { Pass, Record, pair }
 import ./helpers { brief }
 import ./records { january }

@@ -1,7 +1,7 @@
 // A record whose amount is under a pass's floor sits that pass out, unless it's totaled with one
 // that isn't.
 
-import pairing { Floor, Pass, Record, amount_over, amount_within, days_within, pair }
+import pairing { Floor, Pass, Record, amount_over, amount_within, pair }
 import ./helpers { brief, residuals }
 import ./records { invoices, large_pool, line, payments }
 
@@ -185,26 +185,4 @@ test "a blank amount still sits out, alone or with its totaled group" {
   right = payments([240]) + [line("p2", "A", 0).blank("cents")]
   expect brief(pair(invoices([250]), right, [fee])) == "fee: i1 = p1; leftovers:  / p2"
   expect brief(pair(invoices([250]), right, [parts])) == "leftovers: i1 / p1,p2"
-}
-
-test "a bad floor is refused, with or without records" {
-  (left, right) = each((invoices([250]), payments([1, 240])), (invoices([]), payments([])))
-  too_low = Pass { ..fee, floor: Floor { ..dollar, units: each(0, -5, Int.min_value()) } }
-  expect pair(left, right, [too_low]) fails :floor_too_low("fee")
-  untolerant = Pass { ..fee, tolerances: [] }
-  expect pair(left, right, [untolerant]) fails :floor_without_tolerance("fee", "cents")
-  misplaced = Pass { ..fee, floor: Floor { ..dollar, field: "customer" } }
-  expect pair(left, right, [misplaced]) fails :floor_without_tolerance("fee", "customer")
-}
-
-test "a floor can't rely on a tolerance in days, or on one in another pass" {
-  dated = Pass {
-    ..fee,
-    tolerances: [days_within("day", 3)],
-    floor: Floor { ..dollar, field: "day" },
-  }
-
-  expect pair([], [], [dated]) fails :floor_without_tolerance("fee", "day")
-  untolerant = Pass { ..fee, tolerances: [] }
-  expect pair([], [], [exact, untolerant]) fails :floor_without_tolerance("fee", "cents")
 }

@@ -1,4 +1,6 @@
-import pairing { Cell, Pass, Record, pair }
+// A pass can total the records of either list in groups.
+
+import pairing { Pass, Record, pair }
 import ./helpers { brief }
 import ./records { line }
 
@@ -24,11 +26,6 @@ test "a list can be grouped by a field that the other doesn't have" {
   ]
   expect brief(pair([line("a", "A", 1), line("b", "B", 1)], right, passes))
     == "p: b = z; p: a ? w+y,x"
-  expect pair([], [line("x", "A", 1)], passes) fails :missing_field(Cell {
-    side: :right,
-    id: "x",
-    field: "van",
-  })
 }
 
 test "records aren't grouped for having the same blank" {

@@ -1,234 +1,160 @@
-// Spoils generated input, and compares what `pair` refuses with a plain list of the mistakes in it.
+// Worked cases of each mistake that `pair` refuses, and the words that it gives.
 
-import pairing {
-  Cell, Floor, Kind, Pass, Problem, Record, Side, Tolerance, Value, amount_within, days_within,
-  pair,
-}
-import random { Rng }
-import ./records { january }
-import ./worlds { World, fields, pass_names, world }
+import pairing { Cell, Floor, Pass, Problem, Record, amount_within, days_later, days_within, pair }
+import ./records { invoices, payments }
 
-// Not every change is a mistake, since it may be to a field that no pass names.
-fn spoiled_world(seed: u64) -> World {
-  var given = world(seed, 6, 4), rng = random.new(~seed)
-  for _ in 0..=rng.below(3) {
-    match rng.below(3) {
-      0 => spoil_record(edit given.left, edit rng)
-      1 => spoil_record(edit given.right, edit rng)
-      else => spoil_pass(edit given.passes, edit rng)
-    }
-  }
+const by_order: List<Pass> = [Pass { name: "order", equal: ["order"] }]
 
-  if rng.below(5) == 0 {
-    spoil_combining(edit given.passes[rng.below(given.passes.size)], edit rng)
-  }
+fn order(id: Str) -> Record { Record(id).text("order", "A") }
 
-  if rng.below(5) == 0 {
-    floor = Floor { field: fields[rng.below(fields.size)], units: rng.below(5) - 1 }
-    given.passes[rng.below(given.passes.size)].floor = floor
-  }
-
-  given
+test "two passes can't share a name" {
+  expect pair([], [], by_order + by_order) fails :repeated_pass("order")
 }
 
-fn spoil_combining(edit pass: Pass, edit rng: Rng) {
-  if rng.below(2) == 0 { pass.left = :combined_up_to(rng.below(5)) }
-  if rng.below(2) == 0 { pass.right = :combined_up_to(rng.below(5)) }
-  if rng.below(2) == 0 {
-    pass.tolerances.retain(tolerance => tolerance.measure == :days)
-  }
+test "an id can be in both lists, but not twice in one" {
+  expect pair([order("1")], [order("1")], by_order) succeeds
+  twice = [order("1"), order("2"), order("1")]
+  expect pair(twice, [], by_order) fails :repeated_id(:left, "1")
+  expect pair([], twice, by_order) fails :repeated_id(:right, "1")
 }
 
-fn spoil_record(edit records: [Record], edit rng: Rng) {
-  if records.is_empty() { return }
-  edit record = records[rng.below(records.size)]
-  field = fields[rng.below(fields.size)]
-  match rng.below(5) {
-    0 => record.id = "{rng.below(3)}"
-    1 => _ = record.fields.swap_remove(field)
-    2 => record.fields[field] = :text("c0")
-    3 => record.fields[field] = :amount(1)
-    else => record.fields[field] = :date(january(1))
-  }
+test "a misspelled field is refused, even in a pass that no record reaches" {
+  passes = by_order + [Pass { name: "loose", equal: ["odrer"] }]
+  expect pair([order("o")], [order("d")], passes) fails :missing_field(Cell {
+    side: :left,
+    id: "o",
+    field: "odrer",
+  })
 }
 
-fn spoil_pass(edit passes: [Pass], edit rng: Rng) {
-  edit pass = passes[rng.below(passes.size)]
-  field = fields[rng.below(fields.size)]
-  match rng.below(3) {
-    0 => pass.name = pass_names[rng.below(3)]
-    1 => pass.equal.push(field)
-    else => pass.tolerances.push(days_within(field, 1))
-  }
+test "a list needs the fields that it's totaled by" {
+  pass = Pass { ..by_order[0], right: :totaled_by(["van"]) }
+  cell = Cell { side: :right, id: "x", field: "van" }
+  expect pair([], [order("x")], [pass]) fails :missing_field(cell)
 }
 
-fn refusal(given: World) -> Problem? {
-  _ = pair(given.left, given.right, given.passes) catch problem { return problem }
-  none
+test "a field has one kind in both lists" {
+  expect pair([order("o")], [Record("d").amount("order", 7)], by_order) fails :wrong_kind(
+    Cell { side: :right, id: "d", field: "order" },
+    :text,
+  )
 }
 
-// Every problem that it would be true to report.
-fn mistakes(given: World) -> List<Problem> {
-  var found = repeats(given.passes.map(pass => pass.name)).map(name => Problem.repeated_pass(name))
-  for id in repeats(given.left.map(record => record.id)) { found.push(:repeated_id(:left, id)) }
-  for id in repeats(given.right.map(record => record.id)) { found.push(:repeated_id(:right, id)) }
-
-  tolerances = given.passes.flat_map(pass => pass.tolerances)
-  for a in tolerances {
-    if tolerances.any(b => a.field == b.field and a.measure != b.measure) {
-      found.push(:mixed_tolerances(a.field))
-    }
-  }
-
-  named =
-    named_cells(given.left, :left, given.passes) + named_cells(given.right, :right, given.passes)
-  kinds = tolerances.map(kind_needed)
-    + named.filter_map(((cell, value)) => (cell.field, try kind_of(try value)))
-  for (cell, value) in named {
-    if value is none { found.push(:missing_field(cell)) }
-    own = kind_of(value else continue) else continue
-    for (field, kind) in kinds {
-      if field == cell.field and kind != own { found.push(:wrong_kind(cell, kind)) }
-    }
-  }
-
-  for pass in given.passes.filter(pass => pass.left != :singly or pass.right != :singly) {
-    for field in pass.equal {
-      if kinds.has((field, :amount)) { found.push(:equal_amount_in_group(pass.name, field)) }
-    }
-  }
-
-  found + given.passes.flat_map(mistakes_in_combining) + given.passes.flat_map(mistakes_in_floor)
+test "a tolerance needs values of its own kind" {
+  amounts = Pass { name: "amounts", tolerances: [amount_within("order", 0)] }
+  dates = Pass { name: "dates", tolerances: [days_within("order", 0)] }
+  cell = Cell { side: :left, id: "o", field: "order" }
+  expect pair([order("o")], [], [amounts]) fails :wrong_kind(cell, :amount)
+  expect pair([Record("o").amount("order", 7)], [], [dates]) fails :wrong_kind(cell, :date)
+  expect pair([], [], [amounts, dates]) fails :mixed_tolerances("order")
 }
 
-fn mistakes_in_combining(pass: Pass) -> List<Problem> {
-  var found = List<Problem>()
-  limits =
-    [pass.left, pass.right].filter_map(how => if how is :combined_up_to(n) { n } else { none })
-  if limits.size == 2 { found.push(:both_combined(pass.name)) }
-  if limits.any(most => most < 2) { found.push(:too_few_combined(pass.name)) }
-  if limits.size > 0 and pass.tolerances.all(tolerance => tolerance.measure == :days) {
-    found.push(:combined_without_amount(pass.name))
-  }
-
-  found
+test "a blank suits any kind, and a field that no pass names can hold anything" {
+  left = [Record("1").blank("order"), Record("2").text("order", "").amount("note", 1)]
+  expect pair(left, [Record("3").amount("order", 7).text("note", "x")], by_order) succeeds
 }
 
-fn mistakes_in_floor(pass: Pass) -> List<Problem> {
-  var found = List<Problem>()
-  floor = pass.floor else return found
-  if floor.units <= 0 { found.push(:floor_too_low(pass.name)) }
-  if not pass.tolerances.map(kind_needed).has((floor.field, :amount)) {
-    found.push(:floor_without_tolerance(pass.name, floor.field))
-  }
-
-  found
+test "a pass that totals records can't ask for an amount to be equal" {
+  pass = Pass { name: "split", equal: ["cents"] }
+  order = Record("o").amount("cents", 100)
+  deliveries = [Record { ..order, id: "x" }, Record { ..order, id: "y" }]
+  expect pair([order], deliveries, [
+    each(Pass { ..pass, left: :totaled }, Pass { ..pass, right: :totaled }),
+  ]) fails :equal_amount_in_group("split", "cents")
 }
 
-fn repeats(names: [Text]) -> List<Text> {
-  names.filter(name => names.count(other => other == name) > 1)
+test "a tolerance shows that an equal field is an amount, even with no records" {
+  pass = Pass {
+    name: "split",
+    equal: ["cents"],
+    tolerances: [amount_within("cents", 0)],
+    right: :totaled,
+  }
+
+  expect pair([], [], [pass]) fails :equal_amount_in_group("split", "cents")
 }
 
-// The cells that a pass names, each with its value if it has one.
-fn named_cells(records: [Record], side: Side, passes: [Pass]) -> List<(Cell, Value?)> {
-  var named = List<Text>()
-  for pass in passes {
-    named += pass.equal + pass.tolerances.map(tolerance => tolerance.field)
-    grouping = if side == :left { pass.left } else { pass.right }
-    if grouping is :totaled_by(more) { named += more }
+test "an amount that has a tolerance already is refused in words that say to take it out" {
+  pass = Pass {
+    name: "lump",
+    equal: ["cents"],
+    tolerances: [amount_within("cents", 0)],
+    left: each(:combined_up_to(3), :totaled),
   }
 
-  var cells = List<(Cell, Value?)>()
-  for record in records {
-    for field in named {
-      cells.push((Cell { side, id: record.id, field }, record.fields.get(field)))
-    }
-  }
-
-  cells
+  var words = ""
+  _ = pair([], [], [pass]) catch problem { words = "{problem}" }
+  expect words.contains(`"lump"`) and words.contains(`take "cents" out of the equal fields`)
 }
 
-fn kind_of(value: Value) -> Kind? {
-  match value {
-    :blank | :text("") => none
-    :text(_) => :text
-    :amount(_) => :amount
-    :date(_) => :date
-  }
+test "the problem that's reported doesn't depend on the order of the records" {
+  left = each([Record("a"), Record("b")], [Record("b"), Record("a")])
+  expect pair(left, [], by_order) fails :missing_field(Cell { id: "a", .. })
 }
 
-fn kind_needed(tolerance: Tolerance) -> (Text, Kind) {
-  (tolerance.field, if tolerance.measure == :days { :date } else { :amount })
+const exact = Pass { name: "exact", equal: ["customer"], tolerances: [amount_within("cents", 0)] }
+
+test "a pass that combines badly is refused, with or without records" {
+  (left, right) =
+    each((invoices([100, 250, 70, -20]), payments([330])), (invoices([]), payments([])))
+  lump = Pass { ..exact, name: "lump", left: :combined_up_to(3) }
+  both = Pass { ..lump, right: :combined_up_to(2) }
+  expect pair(left, right, [both]) fails :both_combined("lump")
+  too_few = Pass { ..lump, left: :combined_up_to(each(1, 0, -1)) }
+  expect pair(left, right, [too_few]) fails :too_few_combined("lump")
+  by_date = Pass { ..lump, tolerances: [days_later("day", 0, 10)] }
+  expect pair(left, right, [by_date]) fails :combined_without_amount("lump")
+  equal_cents = Pass { ..lump, equal: ["customer", "cents"] }
+  expect pair(left, right, [equal_cents]) fails :equal_amount_in_group("lump", "cents")
 }
 
-test "input is refused if it has a mistake, and only for one that it has" (seed: u64) {
-  for step in 0..10 {
-    given = spoiled_world(seed +% u64(step))
-    match refusal(given) {
-      some(problem) => expect mistakes(given).has(problem)
-      none => expect mistakes(given) == []
-    }
-  }
+const dollar = Floor { field: "cents", units: 100 }
+const fee = Pass { ..exact, name: "fee", floor: dollar }
+
+test "a bad floor is refused, with or without records" {
+  (left, right) = each((invoices([250]), payments([1, 240])), (invoices([]), payments([])))
+  too_low = Pass { ..fee, floor: Floor { ..dollar, units: each(0, -5, Int.min_value()) } }
+  expect pair(left, right, [too_low]) fails :floor_too_low("fee")
+  untolerant = Pass { ..fee, tolerances: [] }
+  expect pair(left, right, [untolerant]) fails :floor_without_tolerance("fee", "cents")
+  misplaced = Pass { ..fee, floor: Floor { ..dollar, field: "customer" } }
+  expect pair(left, right, [misplaced]) fails :floor_without_tolerance("fee", "customer")
 }
 
-// Does what the words say, as someone who has only read them would. Returns none if they give no
-// advice.
-fn advised(given: World, words: Str) -> World? {
-  var changed = copy given
-  quoted = words.split('"').list()
-  if words.contains("set it to blank") {
-    edit records = if words.contains("the left record") { changed.left } else { changed.right }
-    edit record = try records.first_where(each => each.id == quoted[3])
-    record.fields[quoted[1]] = :blank
-    return changed
+test "a floor can't rely on a tolerance in days, or on one in another pass" {
+  dated = Pass {
+    ..fee,
+    tolerances: [days_within("day", 3)],
+    floor: Floor { ..dollar, field: "day" },
   }
 
-  if not words.starts_with("the pass") { return none }
-  edit pass = try changed.passes.first_where(each => each.name == quoted[1])
-  field = quoted.get(3) else "cents"
-  if words.contains("take \"{field}\" out of the equal fields") {
-    pass.equal.retain(each => each != field)
-  }
-
-  if words.contains("tolerance") { pass.tolerances.push(amount_within(field, 0)) }
-  if words.contains("a floor of 1 or more, or none") { pass.floor = none }
-  if words.contains("combine only one") { pass.right = :singly }
-  if words.contains("up to 2 records") {
-    if pass.left is :combined_up_to(_) { pass.left = :combined_up_to(2) }
-    if pass.right is :combined_up_to(_) { pass.right = :combined_up_to(2) }
-  }
-
-  changed
+  expect pair([], [], [dated]) fails :floor_without_tolerance("fee", "day")
+  untolerant = Pass { ..fee, tolerances: [] }
+  expect pair([], [], [exact, untolerant]) fails :floor_without_tolerance("fee", "cents")
 }
 
-test "following a problem's advice cures it" (seed: u64) {
-  for step in 0..10 {
-    given = spoiled_world(seed +% u64(step))
-    problem = refusal(given) else continue
-    changed = advised(given, "{problem}") else continue
-    expect not mistakes(changed).has(problem)
-  }
-}
-
-test "shuffled input gets the same problem" (seed: u64, order: u64) {
-  for step in 0..10 {
-    given = spoiled_world(seed +% u64(step))
-    expect refusal(given.shuffled(order)) == refusal(given)
-  }
-}
-
-test "the spoiled input often has each problem, and often has none" {
-  refusals = List.filled_by(500, seed => refusal(spoiled_world(u64(seed))))
-  expect refusals.count(problem => problem is none) >= 50
-  expect refusals.count(problem => problem is some(:repeated_pass(_))) >= 10
-  expect refusals.count(problem => problem is some(:repeated_id(_, _))) >= 10
-  expect refusals.count(problem => problem is some(:missing_field(_))) >= 10
-  expect refusals.count(problem => problem is some(:wrong_kind(_, _))) >= 10
-  expect refusals.count(problem => problem is some(:mixed_tolerances(_))) >= 10
-  expect refusals.count(problem => problem is some(:equal_amount_in_group(_, _))) >= 10
-  expect refusals.count(problem => problem is some(:both_combined(_))) >= 10
-  expect refusals.count(problem => problem is some(:too_few_combined(_))) >= 10
-  expect refusals.count(problem => problem is some(:combined_without_amount(_))) >= 10
-  expect refusals.count(problem => problem is some(:floor_too_low(_))) >= 10
-  expect refusals.count(problem => problem is some(:floor_without_tolerance(_, _))) >= 10
+test "a problem says what's wrong, and where" {
+  cell = Cell { side: :right, id: "d1", field: "day" }
+  expect "{Problem.repeated_pass("exact")}" == `two passes are named "exact"`
+  expect "{Problem.repeated_id(:left, "o1")}" == `two left records have the id "o1"`
+  expect "{Problem.missing_field(cell)}"
+    == `the field "day" of the right record "d1" is missing (set it to blank if it isn't known)`
+  expect "{Problem.wrong_kind(cell, :date)}"
+    == `the field "day" of the right record "d1" should be of the kind date`
+  expect "{Problem.mixed_tolerances("day")}"
+    == `the field "day" has tolerances as an amount and as a date`
+  expect "{Problem.equal_amount_in_group("split", "cents")}"
+    == `the pass "split" totals or combines records, so it can't have an amount among its equal `
+      + `fields: take "cents" out of the equal fields, and compare it by a tolerance instead, `
+      + `which may be 0`
+  expect "{Problem.both_combined("lump")}"
+    == `the pass "lump" combines both lists, but can combine only one`
+  expect "{Problem.too_few_combined("lump")}"
+    == `the pass "lump" has to combine up to 2 records or more`
+  expect "{Problem.combined_without_amount("lump")}"
+    == `the pass "lump" combines records, so give an amount a tolerance, which may be 0`
+  expect "{Problem.floor_too_low("fee")}"
+    == `the pass "fee" has to have a floor of 1 or more, or none`
+  expect "{Problem.floor_without_tolerance("fee", "cents")}"
+    == `the pass "fee" has a floor on "cents", so give that field an amount tolerance`
 }

@@ -1,3 +1,5 @@
+// How far apart amounts and dates may be, and the residuals that a match reports.
+
 import pairing { Pass, Record, Residual, Tolerance, pair }
 import pairing { amount_over, amount_within, days_later, days_within }
 import time { Date }

@@ -1,3 +1,6 @@
+// Compares the whole outcome with the slow model's on drawn input, and checks that the input is
+// varied enough for that to mean something.
+
 import pairing { Contest, Match, Pass, Side, Standing }
 import ./model { ExpectedContest, expected }
 import ./worlds { World, combining_world, extreme_world, world }

@@ -3,7 +3,7 @@
 import pairing { Floor, Grouping, Outcome, Pass, Record, Tolerance, amount_over, days_later, pair }
 import random { Rng }
 import time { Date }
-import ./records { january }
+import /tests/records { january }
 
 pub const fields: List<Text> = ["customer", "van", "cents", "grams", "day"]
 
