@@ -1,6 +1,6 @@
 // A pass can combine a few records of one list to fit a record or a group of the other.
 
-import pairing { Pass, Record, amount_over, amount_within, days_later, pair }
+import pairing { Floor, Pass, Record, amount_over, amount_within, days_later, days_within, pair }
 import ./helpers { brief, listed, residuals }
 import ./records { invoices, large_pool, line, payments }
 
@@ -72,6 +72,19 @@ test "every date has to be near enough, and a blank sits out alone" {
   expect residuals(outcome) == [[0, 10]]
 }
 
+test "a combination has a residual for each tolerance" {
+  left = [
+    line("i1", "A", 60, 7).amount("grams", 5),
+    line("i2", "A", 40, 13).amount("grams", 7),
+    line("i3", "A", 40, 10).amount("grams", 9),
+  ]
+  tolerances = [amount_within("cents", 1), amount_within("grams", 0), days_within("day", 3)]
+  pass = Pass { ..lump, tolerances, left: :combined_up_to(2) }
+  outcome = pair(left, [line("p1", "A", 99, 10).amount("grams", 12)], [pass])
+  expect brief(outcome) == "lump: i1+i2 = p1; leftovers: i3 /"
+  expect residuals(outcome) == [[-1, 0, 3]]
+}
+
 test "the right list can be combined, to fit a totaled group" {
   pass = Pass {
     name: "parts",
@@ -92,6 +105,19 @@ test "the right list can be combined, to fit a totaled group" {
 test "a zero, or two amounts that cancel out, make a second way" {
   expect brief(pair(invoices([100, 0]), payments([100]), [lump])) == "lump: i1,i2 ? p1"
   expect brief(pair(invoices([100, 5, -5]), payments([100]), [lump])) == "lump: i1,i2,i3 ? p1"
+}
+
+test "a floor doesn't keep out a credit note that cancels an invoice, but a small N does" {
+  (left, right) = (invoices([600, 300, 5000, -5000]), payments([900]))
+  floored = Pass { ..lump, floor: Floor { field: "cents", units: 100 } }
+  outcome = pair(left, right, [Pass { ..floored, left: :combined_up_to(4) }])
+  expect brief(outcome) == "lump: i1,i2,i3,i4 ? p1"
+
+  contest = outcome.contests[0]
+  expect listed(contest.candidates(:right, "p1")) == "i1+i2,i1+i2+i3+i4"
+  expect listed(contest.rivals(:left, "i1")) == ""
+  expect listed(contest.rivals(:left, "i3")) == "i1+i2"
+  expect brief(pair(left, right, [floored])) == "lump: i1+i2 = p1; leftovers: i3,i4 /"
 }
 
 test "one combination that fits two partners is contested" {
@@ -121,6 +147,19 @@ test "a pool that's over the limit is reported, and goes on to the next pass" {
   expect brief(outcome)
     == "lump: j1+j2 = p2; rest: i01 = p3; lump: unsearched left {ids(pool)}; leftovers: {ids(pool[1..])} / p1"
   expect residuals(outcome) == [[0, 1], [1]]
+}
+
+test "a looser pass can match a payment whose pool wasn't searched" {
+  var left = large_pool(85)
+  left[2] = line("i03", "A", 905)
+  skipped = pair(left, payments([900]), [lump, rest])
+  expect brief(skipped)
+    == "rest: i03 = p1; lump: unsearched left {ids(left)}; leftovers: i01,i02,{ids(left[3..])} /"
+  expect residuals(skipped) == [[-5]]
+
+  searched = pair(left[..84], payments([900]), [lump, rest])
+  expect brief(searched) == "lump: i01+i02 = p1; leftovers: {ids(left[2..84])} /"
+  expect residuals(searched) == [[0, 1]]
 }
 
 test "the largest pool that's searched depends on N" {

@@ -3,8 +3,8 @@
 import pairing { Pass, Record, Residual, Tolerance, pair }
 import pairing { amount_over, amount_within, days_later, days_within }
 import time { Date }
-import ./helpers { brief }
-import ./records { cents, january }
+import ./helpers { brief, residuals }
+import ./records { cents, january, payments }
 
 fn on(id: Str, day: Int) -> Record { Record(id).date("day", january(day)) }
 
@@ -48,6 +48,14 @@ test "every tolerance has to be met, and each gets a residual" {
   expect outcome.matches[0].residuals
     == [Residual { field: "day", difference: 1 }, Residual { field: "cents", difference: -4 }]
   expect outcome.matches[0].residual("grams") is none
+}
+
+test "two tolerances on one field both apply, and matches are listed by their ids as text" {
+  left = [cents("9", 100), cents("10", 200), cents("11", 300)]
+  pass = Pass { name: "p", tolerances: [amount_within("cents", 5), amount_over("cents", -9, 0)] }
+  outcome = pair(left, payments([98, 200, 303]), [pass])
+  expect brief(outcome) == "p: 10 = p2; p: 9 = p1; leftovers: 11 / p3"
+  expect residuals(outcome) == [[0, 0], [-2, -2]]
 }
 
 test "the closer of two candidates isn't preferred" {
