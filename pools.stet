@@ -131,7 +131,9 @@ fn Combining.partners_of_each(
         }
       }
 
-      found[at] = partners_of(at, fitting, tree)
+      // The search empties its tree, and the next record may have the same partners, so each gets a
+      // copy. Sharing one would find a partner again for each of thousands of combinations.
+      found[at] = take_partners(at, fitting, copy tree)
     }
   }
 
@@ -155,9 +157,9 @@ fn pools_of(singles: [Group]) -> Map<List<Value>, List<Int>> {
   pools
 }
 
-// A partner leaves the tree when it's found, so it's found just once, however many combinations
-// fit.
-fn partners_of(record: Int, combinations: [Combination], take partners: Tree) -> List<Size> {
+// The partners that the record is in a fit with. Each leaves the tree when it's found, so it's
+// found just once, however many combinations fit.
+fn take_partners(record: Int, combinations: [Combination], take partners: Tree) -> List<Size> {
   spec axes = combinations.first()?.window.size else 0
 
   proved require every each in combinations { each.window.size == axes }

@@ -10,6 +10,10 @@ pub const most_in_leaf = 8
 // compiler that the recursions fit on the stack.
 pub const most_levels = 64
 
+// A fork samples about one window for this many of its entries. Fewer would build a tree sooner,
+// but leave its lowest forks too few to choose a cut by. The figure only affects speed.
+const entries_per_window = 6
+
 pub data Entry { position: Size, spans: List<Span> }
 
 // A fork keeps the overlap of the entries that are still below it. A window that doesn't hold the
@@ -35,11 +39,16 @@ pub fn Tree.new(
   Bounds { overlap, extent } = bounds_of(spans, axes)
 
   // A window that holds all of the entries, or not even their overlap, gains nothing from a cut.
-  // Only a sample of the others is kept, since each wide window can cross thousands of forks.
+  // Only a sample of the others is kept, since each wide window can cross thousands of forks. It
+  // shrinks with the entries, so that each level takes about as long to build as the one above.
+  // Adding `most_in_leaf` gives even the smallest fork a few windows to try its cuts on.
   crossing = sample(
     windows.filter(window => is_inside(overlap, window) and not is_inside(extent, window)),
-    entries.size / 6 + most_in_leaf,
+    entries.size / entries_per_window + most_in_leaf,
   )
+
+  // With no cut, the entries stay together. They still get a fork, since only a fork has an
+  // overlap, by which a search that misses them all can skip them in one step.
   cut = best_cut(spans, extent, crossing) else return :fork(overlap, :leaf(entries), :leaf([]))
   (within, past) = divided(entries, cut)
   :fork(overlap, Tree(within, axes, crossing, levels - 1), Tree(past, axes, crossing, levels - 1))
