@@ -90,8 +90,8 @@ fn label_clusters(left: [Group], right: [Group], tolerances: [Tolerance], links:
 
   claim graph.is_labeled_by(result)
 
-  var lefts = Search(left, :right, right, tolerances)
-  var rights = Search(right, :left, left, tolerances), count: Size = 0
+  var lefts = Search(:left, left, right, tolerances)
+  var rights = Search(:right, right, left, tolerances), count: Size = 0
   for start in 0..left.size {
     invariant graph.is_searched_by(lefts, rights, count - 1)
     invariant graph.joins_alike(lefts.labels)

@@ -29,11 +29,11 @@ Contest is Equal
 // Finds one side's contenders by a record's id, or by their spans.
 data Lookup { positions: Map<Text, Size>, index: Index }
 
-// The groups will be looked up by `others`, which are on `side`.
+// The groups are on `side`, and will be looked up by the other list's, which are `others`.
 fn Lookup.new(
+  side: Side,
   contenders: [List<Text>],
   groups: [Group],
-  side: Side,
   others: [Group],
   tolerances: [Tolerance],
 ) -> Lookup {
@@ -43,7 +43,7 @@ fn Lookup.new(
   claim result.is_for(contenders, tolerances)
   claim every at, group in groups { identical(result.index.spans[at], group.spans) }
 
-  windows = others.map(other => window_of(tolerances, side, other.spans))
+  windows = others.map(other => window_of(tolerances, side.other(), other.spans))
   Lookup {
     positions: positions_by_id(contenders),
     index: Index(
@@ -86,8 +86,8 @@ fn Contest.among(cluster: Cluster, pass: Pass) -> Contest {
 
   left = cluster.left.map(group => ids_of(group.records))
   right = cluster.right.map(group => ids_of(group.records))
-  left_lookup = Lookup(left, cluster.left, :right, cluster.right, pass.tolerances)
-  right_lookup = Lookup(right, cluster.right, :left, cluster.left, pass.tolerances)
+  left_lookup = Lookup(:left, left, cluster.left, cluster.right, pass.tolerances)
+  right_lookup = Lookup(:right, right, cluster.right, cluster.left, pass.tolerances)
   prove identical(left_lookup.index.spans, spans_of(cluster.left))
   prove identical(right_lookup.index.spans, spans_of(cluster.right))
   prove every side: Side {

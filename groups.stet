@@ -170,3 +170,29 @@ fn values_of(record: Record, fields: [Text]) -> List<Value> {
 
   fields.map(field => record.value(field))
 }
+
+// The groups that have each key, ready to go in a search tree.
+fn entries_by_key(groups: [Group]) -> Map<List<Value>, List<Entry>> {
+  claim every key, entries in result {
+    every entry in entries { is_entry_of(groups, key, entry) }
+  }
+
+  claim every at, group in groups {
+    result.has(group.key) and result[group.key].has(entry_for(groups, at))
+  }
+
+  var by_key = Map<List<Value>, List<Entry>>()
+  for position, group in groups {
+    invariant every key, entries in by_key {
+      every entry in entries { is_entry_of(groups, key, entry) }
+    }
+
+    invariant every at in 0..position {
+      by_key.has(groups[at].key) and by_key[groups[at].key].has(entry_for(groups, at))
+    }
+
+    by_key.get_or_insert(group.key, []).push(Entry { position, spans: group.spans })
+  }
+
+  by_key
+}

@@ -5,7 +5,7 @@ pub module
 must not panic
 must terminate
 
-part record, pass, tolerance, outcome, contest, checks, groups, clusters, search, decide
+part record, pass, tolerance, outcome, contest, checks, groups, clusters, search/candidates, decide
 part pools, combinations, combined_contest, standings
 part rules, combined_rules, mistakes
 part proofs/order, proofs/places, proofs/candidates, proofs/summaries, proofs/harms

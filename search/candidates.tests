@@ -88,7 +88,7 @@ fn looks(tree: Tree, window: [Span]) -> Int {
 fn looks_per_group(columns: [Column], side: Side, order: [Int]) -> Int {
   tolerances = columns.map(column => amount_over("cents", column.least, column.most))
   (own, others) = (groups_from(columns, side, order), groups_from(columns, side.other(), order))
-  var search = Search(others, side, own, tolerances), total = 0
+  var search = Search(side.other(), others, own, tolerances), total = 0
   for group in own {
     window = window_of(tolerances, side, group.spans)
     total += looks(search.index[group.key], window)

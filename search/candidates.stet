@@ -1,4 +1,5 @@
-// How far the search for clusters has got on one side.
+// Searches one list's groups for the candidates of the other list's, and labels those that it
+// finds.
 
 part of pairing
 
@@ -11,8 +12,8 @@ type Search {
   pending: List<Size> = [],
 }
 
-// The groups will be looked up by `others`, which are on `side`.
-fn Search.new(groups: [Group], side: Side, others: [Group], tolerances: [Tolerance]) -> Search {
+// The groups are on `side`, and will be looked up by the other list's, which are `others`.
+fn Search.new(side: Side, groups: [Group], others: [Group], tolerances: [Tolerance]) -> Search {
   from groups
 
   proved require every group in groups { group.spans.size == tolerances.size }
@@ -23,7 +24,7 @@ fn Search.new(groups: [Group], side: Side, others: [Group], tolerances: [Toleran
 
   var index = Map<List<Value>, Tree>()
   by_key = entries_by_key(groups)
-  windows = windows_by_key(by_key, side, others, tolerances)
+  windows = windows_by_key(by_key, side.other(), others, tolerances)
   for key, entries in by_key {
     invariant every done, tree in index {
       tree.is_sound(tolerances.size, most_levels)
@@ -42,35 +43,10 @@ fn Search.new(groups: [Group], side: Side, others: [Group], tolerances: [Toleran
   Search { groups, index, labels: List.filled(groups.size, none) }
 }
 
-fn entries_by_key(groups: [Group]) -> Map<List<Value>, List<Entry>> {
-  claim every key, entries in result {
-    every entry in entries { is_entry_of(groups, key, entry) }
-  }
-
-  claim every at, group in groups {
-    result.has(group.key) and result[group.key].has(entry_for(groups, at))
-  }
-
-  var by_key = Map<List<Value>, List<Entry>>()
-  for position, group in groups {
-    invariant every key, entries in by_key {
-      every entry in entries { is_entry_of(groups, key, entry) }
-    }
-
-    invariant every at in 0..position {
-      by_key.has(groups[at].key) and by_key[groups[at].key].has(entry_for(groups, at))
-    }
-
-    by_key.get_or_insert(group.key, []).push(Entry { position, spans: group.spans })
-  }
-
-  by_key
-}
-
 // The windows that each key's entries will be searched by, if there are enough to need a fork.
 fn windows_by_key(
   by_key: Map<List<Value>, List<Entry>>,
-  side: Side,
+  others_side: Side,
   others: [Group],
   tolerances: [Tolerance],
 ) -> Map<List<Value>, List<List<Span>>> {
@@ -79,7 +55,7 @@ fn windows_by_key(
   var windows = Map<List<Value>, List<List<Span>>>()
   for other in others {
     if by_key.get(other.key) is some(entries) and entries.size > most_in_leaf {
-      windows.get_or_insert(other.key, []).push(window_of(tolerances, side, other.spans))
+      windows.get_or_insert(other.key, []).push(window_of(tolerances, others_side, other.spans))
     }
   }
 
