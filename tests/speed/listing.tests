@@ -3,7 +3,7 @@
 
 import pairing { Pass, Side, amount_within, pair }
 import random
-import ./records { invoices, payments }
+import /tests/records { invoices, payments }
 
 test "any pool that's at the limit can have its contest listed" {
   (size, most) = each((446, 2), (84, 3), (39, 4), (26, 5), (16, 99))

@@ -1,7 +1,7 @@
 // Shapes that would run out of time if pairing looked at every pair.
 
 import pairing { Floor, Pass, Record, amount_over, amount_within, days_later, days_within, pair }
-import ./records { cents, line }
+import /tests/records { cents, line }
 
 const size = 100_000
 const near: List<Pass> = [Pass { name: "near", tolerances: [amount_within("cents", 5)] }]
