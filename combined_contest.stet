@@ -209,10 +209,10 @@ fn Contest.ids_of_each(self, side: Side, combinations: [List<Int>]) -> List<List
     any ids in result { ids == @ids_at(side, members) }
   }
 
-  combinations.map(members => @ids_of(side, members)).sorted()
+  combinations.map(members => @member_ids(side, members)).sorted()
 }
 
-fn Contest.ids_of(self, side: Side, members: [Int]) -> List<Text> {
+fn Contest.member_ids(self, side: Side, members: [Int]) -> List<Text> {
   proved require are_in_range(members, @contenders(side).size)
 
   claim result == @ids_at(side, members)

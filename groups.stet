@@ -39,7 +39,7 @@ fn take_groups(edit records: List<read Record>, pass: Pass, side: Side) -> List<
   }
 
   proof eligibility_decides(old records, pass, side)
-  proof no_rival_is_hidden(old records, pass, side)
+  proof grouping_is_exact(old records, pass, side)
   groups_of(batches(groupable, pass, side), pass, edit records)
 }
 
@@ -75,7 +75,7 @@ fn groups_of(
     }
 
     if batch.any(record => is_blank_in_any(record, fields))
-        or batch.all(record => pass.is_too_small(record)) {
+        or batch.all(record => record.is_under_floor_of(pass)) {
       sitting_out.append(batch)
     } else {
       groups.push(Group(batch, pass))

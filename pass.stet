@@ -15,7 +15,8 @@ pub data Pass {
   // Whether each list's records are grouped and totaled before they're compared.
   left: Grouping = :singly,
   right: Grouping = :singly,
-  // Keeps tiny amounts out of the pass, in both lists, unless they're totaled with one that isn't.
+  // Records of either list that are under it sit the pass out, unless they're totaled with one that
+  // isn't.
   floor: Floor? = none,
 }
 
@@ -58,10 +59,9 @@ fn Pass.fields(self, side: Side) -> List<Text> {
   @group_fields(side) + @tolerance_fields()
 }
 
-fn Pass.is_too_small(self, record: Record) -> Bool {
-  claim result == is_under_floor(record, self)
+fn Record.is_under_floor_of(self, pass: Pass) -> Bool {
+  claim result == is_under_floor(self, pass)
 
-  floor = @floor else return false
-  record.fields.get(floor.field) is some(:amount(units))
-    and -i128(floor.units) < units < floor.units
+  floor = pass.floor else return false
+  @fields.get(floor.field) is some(:amount(units)) and -i128(floor.units) < units < floor.units
 }

@@ -272,11 +272,12 @@ proof fn group_is_whole(group: [read Record], records: [read Record], pass: Pass
   claim is_whole(ids_in(group), records, pass, side)
 }
 
-// No way of grouping can hide a rival.
-pub proof fn no_rival_is_hidden(records: [read Record], pass: Pass, side: Side) {
+// The groups have just the records that take part, and each has just those that belong together.
+// This says nothing of a rival that sits out.
+pub proof fn grouping_is_exact(records: [read Record], pass: Pass, side: Side) {
   groups = groups_in(records, pass, side)
 
-  // A record sits out just if its group has a blank, or nothing but tiny amounts.
+  // A record sits out just if its group has a blank, or is all under the floor.
   claim every record in records {
     takes_part(record, records, pass, side) == any group in groups { is_among(record, group) }
   }

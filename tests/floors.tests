@@ -25,7 +25,7 @@ const parts = Pass {
   floor: dollar,
 }
 
-test "a tiny payment is nobody's rival, and is left over" {
+test "a payment under the floor is nobody's rival, and is left over" {
   outcome = pair(invoices([250]), payments([1, 240]), [fee])
   expect brief(outcome) == "fee: i1 = p2; leftovers:  / p1"
   expect residuals(outcome) == [[-10]]
@@ -69,7 +69,7 @@ test "an invoice of zero makes no second way to add up to a payment" {
   expect brief(pair(left, right, [Pass { ..lump, floor: none }])) == "lump: i1,i2,i3 ? p1"
 }
 
-test "a tiny amount doesn't count toward a pool's limit" {
+test "an amount under the floor doesn't count toward a pool's limit" {
   left = large_pool(84) + [line("i85", "A", 5)]
   outcome = pair(left, payments([900]), [lump])
   rest = left[2..].map(record => record.id).join(",")
@@ -77,7 +77,7 @@ test "a tiny amount doesn't count toward a pool's limit" {
   expect residuals(outcome) == [[0]]
 }
 
-test "a tiny amount isn't listed with a pool that's unsearched" {
+test "an amount under the floor isn't listed with a pool that's unsearched" {
   pool = large_pool(85)
   outcome = pair(pool + [line("i86", "A", 5)], payments([900]), [lump])
   expect outcome.unsearched.map(notice => notice.ids) == [pool.map(record => record.id)]
@@ -90,11 +90,11 @@ test "a combination's total can be under the floor" {
   expect residuals(outcome) == [[70]]
 }
 
-test "a tiny amount is no partner" {
+test "an amount under the floor is no partner" {
   expect brief(pair(invoices([500, -450]), payments([50]), [lump])) == "leftovers: i1,i2 / p1"
 }
 
-test "a tiny invoice is no rival for a totaled group" {
+test "an invoice under the floor is no rival for a totaled group" {
   outcome = pair(invoices([320, 40]), payments([150, 160]), [parts])
   expect brief(outcome) == "parts: i1 = p1+p2; leftovers: i2 /"
   expect residuals(outcome) == [[-10]]
@@ -135,12 +135,12 @@ test "a totaled group sits out only if all of it is under the floor" {
   expect residuals(outcome) == [[0]]
 }
 
-test "a tiny amount counts toward its group's total" {
+test "an amount under the floor counts toward its group's total" {
   right = deliveries([("A", "X", 100), ("A", "X", 200), ("A", "X", 50)])
   expect brief(pair([line("o1", "A", 300)], right, [van])) == "leftovers: o1 / d1,d2,d3"
 }
 
-test "a group with a tiny amount can be the partner of a combination" {
+test "a group that's partly under the floor can be the partner of a combination" {
   left = [line("o1", "A", 600), line("o2", "A", 400), line("o3", "A", 0)]
   right = deliveries([("A", "X", 990), ("A", "X", 10)])
   outcome = pair(left, right, [Pass { ..van, left: :combined_up_to(3) }])
@@ -148,12 +148,12 @@ test "a group with a tiny amount can be the partner of a combination" {
   expect residuals(outcome) == [[0]]
 }
 
-test "a tiny amount stays in its totaled group, so that no total is partial" {
+test "an amount under the floor stays in its totaled group, so that no total is partial" {
   totaled = Pass { ..parts, left: each(:singly, :totaled, :combined_up_to(3)) }
-  tiny = each(99, 0, -99)
-  outcome = pair(invoices([310]), payments([150, 160, tiny]), [totaled])
+  cents = each(99, 0, -99)
+  outcome = pair(invoices([310]), payments([150, 160, cents]), [totaled])
   expect brief(outcome) == "parts: i1 = p1+p2+p3"
-  expect residuals(outcome) == [[tiny]]
+  expect residuals(outcome) == [[cents]]
 }
 
 test "a later pass gets a group that's all under the floor, whole or apart" {
@@ -164,17 +164,17 @@ test "a later pass gets a group that's all under the floor, whole or apart" {
   expect brief(pair(left, right, [parts, exact])) == "exact: i2 = p1; leftovers: i1 / p2"
 }
 
-test "a tiny amount that an earlier pass matched isn't in the total" {
+test "an amount under the floor that an earlier pass matched isn't in the total" {
   outcome = pair(invoices([310, 1]), payments([150, 160, 1]), [exact, parts])
   expect brief(outcome) == "exact: i2 = p3; parts: i1 = p1+p2"
 }
 
-test "a sizable amount that an earlier pass matched brings no group in" {
+test "an amount above the floor that an earlier pass matched brings no group in" {
   outcome = pair(invoices([500, 120]), payments([500, 60, 60]), [exact, parts])
   expect brief(outcome) == "exact: i1 = p1; leftovers: i2 / p2,p3"
 }
 
-test "a tiny amount in another group, or in none, isn't in the total" {
+test "an amount under the floor in another group, or in none, isn't in the total" {
   right = payments([150, 160]).map(record => record.text("bank", "X"))
     + [line("p3", "A", 1).text("bank", each("Y", ""))]
   outcome = pair(invoices([310]), right, [Pass { ..parts, right: :totaled_by(["bank"]) }])

@@ -101,20 +101,20 @@ test "a total never leaves out a remaining record that agrees with it" (seed: u6
   }
 }
 
-// The records that are sizable themselves, or would be totaled with one that is.
+// The records that reach the floor themselves, or would be totaled with one that does.
 fn worth_pairing(records: [Record], pass: Pass, grouping: Grouping) -> List<Record> {
   floor = pass.floor else return copy records
-  sizable = records.filter(
+  reaching = records.filter(
     record => not (record.fields[floor.field] is :amount(units) and units.abs() < floor.units)
   )
   fields = if grouping is :totaled_by(more) { pass.equal + more } else { pass.equal }
-  if grouping is :singly | :combined_up_to(_) { return sizable }
+  if grouping is :singly | :combined_up_to(_) { return reaching }
   records.filter(
-    record => sizable.any(other => fields.all(f => other.fields[f] == record.fields[f]))
+    record => reaching.any(other => fields.all(f => other.fields[f] == record.fields[f]))
   )
 }
 
-fn expect_only_tiny_groups_dropped(given: World) {
+fn expect_only_groups_under_floor_dropped(given: World) {
   for pass in given.passes {
     floored = pair(given.left, given.right, [pass])
     plain = pair(
@@ -128,12 +128,10 @@ fn expect_only_tiny_groups_dropped(given: World) {
   }
 }
 
-test "a floor does no more than drop the records that have nothing sizable in their group" (
-  seed: u64,
-) {
+test "a floor does no more than drop the groups that are all under it" (seed: u64) {
   for step in 0..10 {
     own = seed +% u64(step)
-    expect_only_tiny_groups_dropped(world(own, 12, 4).with_floors(own))
-    expect_only_tiny_groups_dropped(combining_world(own).with_floors(own))
+    expect_only_groups_under_floor_dropped(world(own, 12, 4).with_floors(own))
+    expect_only_groups_under_floor_dropped(combining_world(own).with_floors(own))
   }
 }

@@ -136,7 +136,7 @@ fn combine(
 ) {
   partners = groups(others, pass, if side == :left { pass.right } else { pass.left })
   known = records.filter(record => not pass.tolerances.any(near => is_blank(record, near.field)))
-  pooled = known.filter(record => not is_tiny(record, pass))
+  pooled = known.filter(record => not is_under_floor(record, pass))
   var fits = List<Fit>(), reports = List<Match>()
   for pool in groups(pooled, pass, :totaled) {
     if count_of_combinations(pool.size, most) > 100_000 {
@@ -243,12 +243,12 @@ fn groups(records: [Record], pass: Pass, grouping: Grouping) -> List<List<Record
     found.retain(group => not group.any(record => is_blank(record, tolerance.field)))
   }
 
-  found.filter(group => not group.all(record => is_tiny(record, pass)))
+  found.filter(group => not group.all(record => is_under_floor(record, pass)))
 }
 
 fn is_blank(record: Record, field: Str) -> Bool { record.fields[field] is :blank | :text("") }
 
-fn is_tiny(record: Record, pass: Pass) -> Bool {
+fn is_under_floor(record: Record, pass: Pass) -> Bool {
   floor = pass.floor else return false
   not is_blank(record, floor.field) and number(record.fields[floor.field]).abs() < floor.units
 }
