@@ -264,9 +264,8 @@ of a combined list, and its candidates are the partners that it's in a fit with.
 - **`pair` never panics or loops forever,** whatever the amounts and dates. Nor do the outcome's
   methods.
 
-The claims are at the top of the public functions, and in proofs/order.stet, proofs/harms.stet,
-proofs/sums.stet and proofs/floors.stet. Most of their terms are defined in rules.stet,
-combined_rules.stet and mistakes.stet.
+The claims are at the top of the public functions, and in promises.stet. Most of their terms are
+defined in rules.stet, combined_rules.stet and mistakes.stet.
 
 ### Where the proofs stop
 - **Candidates, fits and rivals are only found among the records that take part in a pass.** So a

@@ -7,10 +7,11 @@ must terminate
 
 part record, pass, tolerance, outcome, contest, checks, groups, clusters, search/candidates, decide
 part pools, combinations, combined_contest, standings
-part rules, combined_rules, mistakes
-part proofs/order, proofs/places, proofs/candidates, proofs/summaries, proofs/harms
+part rules, combined_rules, mistakes, promises
+part proofs/order, proofs/places, proofs/candidates, proofs/summaries, proofs/grouping
 part proofs/contests, proofs/remaining, proofs/checks, proofs/fields
 part proofs/extents, proofs/pools, proofs/fits, proofs/sums, proofs/floors
+part proofs/strangers, proofs/totals
 
 import time { Date }
 import ./search/choices { Choice, choice_count, choices, has_more_choices, is_choice, rises }

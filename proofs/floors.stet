@@ -1,104 +1,6 @@
-// What a floor must never do, worded apart from the rules on who takes part in a pass, in case one
-// of those is wrong.
+// Lemmas for the promise that no group is paired if all of it is under the floor.
 
 part of pairing
-
-// A floor keeps out no group that has a record that reaches it. Such a group takes part whole, just
-// as it would with no floor.
-pub proof fn no_floor_hides_a_group(records: [read Record], pass: Pass, side: Side) {
-  claim every group in groups_in(records, Pass { ..pass, floor: none }, side) {
-    if any member in group { reaches_floor(member, pass) } {
-      any kept in groups_in(records, pass, side) { identical(kept, group) }
-    }
-  }
-
-  plain = Pass { ..pass, floor: none }
-  prove every group in groups_in(records, plain, side) {
-    if any member in group { reaches_floor(member, pass) } { is_eligible(group, pass) }
-  }
-}
-
-// Whether the record's amount is at least as far from zero as the pass's floor.
-pub spec fn reaches_floor(record: Record, pass: Pass) -> Bool {
-  floor = pass.floor else return true
-  if record.fields.get(floor.field) is some(:amount(units)) {
-    units >= floor.units or units <= -floor.units
-  }
-}
-
-// A record that's under a pass's floor is matched or contested there only in a totaled group that
-// has one that isn't, and is never reported as unsearched.
-pub proof fn no_group_under_floor_is_paired(left: [Record], right: [Record], passes: [Pass]) {
-  claim if pair(left, right, passes) returns outcome {
-    every found in outcome.matches {
-      any pass in passes { found.respects_floor(left, right, pass) }
-    }
-  }
-
-  claim if pair(left, right, passes) returns outcome {
-    every contest in outcome.contests {
-      any pass in passes { contest.respects_floor(left, right, pass) }
-    }
-  }
-
-  claim if pair(left, right, passes) returns outcome {
-    every pool in outcome.unsearched {
-      any pass in passes { pool.respects_floor(left, right, pass) }
-    }
-  }
-
-  start = Remaining.at_start(left, right)
-  prove every at, round in start.rounds(passes) {
-    round.respects_floor(left, right) and identical(round.pass, passes[at])
-  } by {
-    passes_add_no_record(start, passes[..at])
-    groups_get_past_floor(start.after_all(passes[..at]).left, left, passes[at], :left)
-    groups_get_past_floor(start.after_all(passes[..at]).right, right, passes[at], :right)
-    results_respect_floor(round, left, right)
-  }
-}
-
-pub spec fn Match.respects_floor(self, left: [Record], right: [Record], pass: Pass) -> Bool {
-  opaque
-
-  @pass == pass.name
-    and are_let_past_floor(@left, left, pass, :left)
-    and are_let_past_floor(@right, right, pass, :right)
-}
-
-pub spec fn Contest.respects_floor(self, left: [Record], right: [Record], pass: Pass) -> Bool {
-  opaque
-
-  @pass == pass.name
-    and (every ids in @left { are_let_past_floor(ids, left, pass, :left) })
-    and every ids in @right { are_let_past_floor(ids, right, pass, :right) }
-}
-
-pub spec fn Unsearched.respects_floor(self, left: [Record], right: [Record], pass: Pass) -> Bool {
-  opaque
-
-  @pass == pass.name
-    and not is_totaled(pass, @side)
-    and are_let_past_floor(@ids, if @side == :left { left } else { right }, pass, @side)
-}
-
-// Whether each id is of a record that reaches the floor or, if the list is totaled, is listed with
-// one of its own group that does.
-pub spec fn are_let_past_floor(ids: [Text], records: [Record], pass: Pass, side: Side) -> Bool {
-  opaque
-
-  every id in ids {
-    any record in records {
-      record.id == id
-        and (reaches_floor(record, pass)
-          or (is_totaled(pass, side) and any other in records {
-            ids.has(other.id)
-              and agree(other, record, shared_fields(pass, side))
-              and reaches_floor(other, pass)
-          }))
-    }
-  }
-}
 
 spec fn Round.respects_floor(self, left: [Record], right: [Record]) -> Bool {
   (every found: Match {
@@ -125,7 +27,7 @@ proof fn groups_get_past_floor(
   }
 
   members_take_part(remaining, pass, side)
-  grouping_is_exact(remaining, pass, side)
+  if is_totaled(pass, side) { members_agree(remaining, pass, side) }
   prove every group in groups_in(remaining, pass, side) {
     are_let_past_floor(ids_in(group), records, pass, side)
   } by {

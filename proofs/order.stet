@@ -1,30 +1,6 @@
-// Shuffling either list never changes the outcome, or the problem that input is refused for.
+// Lemmas on sorting the records by id, which is why shuffling them changes nothing.
 
 part of pairing
-
-pub proof fn order_is_ignored(
-  left: [Record],
-  right: [Record],
-  shuffled_left: [Record],
-  shuffled_right: [Record],
-  passes: [Pass],
-) {
-  require is_permutation(left, shuffled_left), is_permutation(right, shuffled_right)
-
-  claim if pair(left, right, passes) returns outcome {
-    identical(pair(shuffled_left, shuffled_right, passes), outcome)
-  }
-
-  claim if pair(left, right, passes) fails problem {
-    pair(shuffled_left, shuffled_right, passes) fails problem
-  }
-
-  // Both calls sort each list into the same order, and nothing else reads the lists.
-  one_id_order(left, shuffled_left, :left)
-
-  // The same goes for the right list.
-  one_id_order(right, shuffled_right, :right)
-}
 
 proof fn one_id_order(a: [Record], b: [Record], side: Side) {
   require is_permutation(a, b)

@@ -173,3 +173,10 @@ proof fn one_more_round(before: Progress, after: Progress, rounds: [Round], last
   claim are_results_of(after.matches, after.contests, rounds + [last])
   claim are_notices_of(after.unsearched, rounds + [last])
 }
+
+proof fn passes_add_no_record(start: Remaining, passes: [Pass]) {
+  claim every record in start.after_all(passes).left { is_among(record, start.left) }
+  claim every record in start.after_all(passes).right { is_among(record, start.right) }
+
+  if passes.size > 0 { passes_add_no_record(start, passes[..passes.size - 1]) }
+}
