@@ -5,13 +5,19 @@ pub module
 must not panic
 must terminate
 
-part record, pass, tolerance, outcome, contest, checks, groups, clusters, search/candidates, decide
-part pools, combinations, combined_contest, standings
+// The code.
+part record, pass, tolerance, outcome, checks, groups, search/candidates, clusters, decide
+part pools, combinations, contest, combined_contest, standings
+
+// What it's proved to do.
 part rules, combined_rules, mistakes, promises
-part proofs/order, proofs/places, proofs/candidates, proofs/summaries, proofs/grouping
-part proofs/contests, proofs/remaining, proofs/checks, proofs/fields
-part proofs/extents, proofs/pools, proofs/fits, proofs/sums, proofs/floors
-part proofs/strangers, proofs/totals
+
+// How that's proved: for any pass, for one that combines, and for the promises.
+part proofs/checks, proofs/fields, proofs/order, proofs/places, proofs/grouping, proofs/summaries
+part proofs/candidates, proofs/clusters, proofs/contests, proofs/settling, proofs/remaining
+part proofs/extents, proofs/pools, proofs/outlines, proofs/fits, proofs/combined_contests
+part proofs/answers
+part proofs/strangers, proofs/totals, proofs/floors, proofs/sums
 
 import time { Date }
 import ./search/choices { Choice, choice_count, choices, has_more_choices, is_choice, rises }

@@ -146,168 +146,3 @@ spec fn Graph.is_labeled_by(self, labels: Labels) -> Bool {
       }
     }
 }
-
-// Those of the first `end` groups that have this label.
-spec fn labeled(groups: [Group], labels: [Size], label: Int, end: Int) -> [Group] {
-  require 0 <= end <= groups.size, labels.size == groups.size
-
-  claim every group in result {
-    any at in 0..end { labels[at] == label and identical(groups[at], group) }
-  }
-
-  claim are_at(result, groups, positions_of(labels, label, end))
-  claim result.is_empty() == every at in 0..end { labels[at] != label }
-  claim (result.size <= 1) == every a in 0..end {
-    every b in 0..a { labels[a] != label or labels[b] != label }
-  }
-
-  if end == 0 { return [] }
-  before = labeled(groups, labels, label, end - 1)
-  if labels[end - 1] == label { before + [groups[end - 1]] } else { before }
-}
-
-spec fn are_from(chosen: [Group], groups: [Group]) -> Bool {
-  every group in chosen {
-    any own in groups { identical(own, group) }
-  }
-}
-
-spec fn Graph.is_pair(self, cluster: Cluster, i: Int, j: Int) -> Bool {
-  @links_only(i, j)
-    and cluster.left.size == 1
-    and cluster.right.size == 1
-    and identical(cluster.left[0], @left[i])
-    and identical(cluster.right[0], @right[j])
-}
-
-// A cluster of two is a pair of sole candidates, and the groups of a one-sided cluster have none.
-spec fn Graph.allows(self, cluster: Cluster) -> Bool {
-  if cluster.left.is_empty() or cluster.right.is_empty() {
-    (every group in cluster.left {
-      any i, own in @left {
-        identical(own, group) and every j in 0..@right.size { not @links(i, j) }
-      }
-    })
-      and every group in cluster.right {
-        any j, own in @right {
-          identical(own, group) and every i in 0..@left.size { not @links(i, j) }
-        }
-      }
-  } else if cluster.is_contested() {
-    @contests(cluster)
-  } else {
-    any i in 0..@left.size {
-      any j in 0..@right.size { @is_pair(cluster, i, j) }
-    }
-  }
-}
-
-spec fn Graph.is_split_into(self, clusters: [Cluster]) -> Bool {
-  (every cluster in clusters { @allows(cluster) }) and every i in 0..@left.size {
-    every j in 0..@right.size {
-      if @links_only(i, j) {
-        any cluster in clusters { @is_pair(cluster, i, j) }
-      }
-    }
-  }
-}
-
-proof fn labels_split_graph(graph: Graph, labels: Labels, clusters: [Cluster]) {
-  require graph.is_labeled_by(labels), clusters.size == labels.count + 1
-  require every label, cluster in clusters {
-    identical(cluster.left, labeled(graph.left, labels.left, label, graph.left.size))
-      and identical(cluster.right, labeled(graph.right, labels.right, label, graph.right.size))
-  }
-
-  claim graph.is_split_into(clusters)
-  claim graph.keeps_candidates_together(clusters)
-
-  prove every i, ours in graph.left {
-    every j, theirs in graph.right {
-      if graph.links(i, j) and not graph.links_only(i, j) {
-        clusters[labels.left[i]].contests(ours, theirs)
-      }
-    }
-  }
-
-  prove every label, cluster in clusters {
-    if cluster.is_contested() { graph.contests(cluster) }
-  } by {
-    label_is_contested(graph, labels, label, cluster)
-  }
-
-  prove every cluster in clusters { graph.allows(cluster) }
-  prove every i in 0..graph.left.size {
-    every j in 0..graph.right.size {
-      if graph.links_only(i, j) { graph.is_pair(clusters[labels.left[i]], i, j) }
-    }
-  }
-}
-
-spec fn Cluster.is_two(self) -> Bool { @left.size == 1 and @right.size == 1 }
-
-spec fn Cluster.is_matched(self, pass: Pass) -> Bool {
-  @is_two() or (@is_contested() and @has_one_fit(pass))
-}
-
-spec fn Match.is_of(self, cluster: Cluster, pass: Pass) -> Bool {
-  if cluster.is_two() {
-    @reports(cluster.left[0].records, cluster.right[0].records, pass)
-  } else {
-    @reports(all_records(cluster.left), all_records(cluster.right), pass)
-  }
-}
-
-// Whether the matches are the clusters of two, and those that have one fit.
-spec fn Progress.has_settled(self, clusters: [Cluster], pass: Pass) -> Bool {
-  (every found in @matches {
-    any cluster in clusters { cluster.is_matched(pass) and found.is_of(cluster, pass) }
-  })
-    and every cluster in clusters {
-      if cluster.is_matched(pass) {
-        any found in @matches { found.is_of(cluster, pass) }
-      }
-    }
-}
-
-// Whether the pass has just the matches and contests that the rules give it.
-spec fn Progress.follows(self, round: Round) -> Bool {
-  (every found in @matches { round.allows_match(found) })
-    and round.has_all_matches(@matches)
-    and (every contest in @contests { round.allows_contest(contest) })
-    and round.has_all_contests(@contests)
-}
-
-proof fn plain_clusters_follow_rules(
-  graph: Graph,
-  pass: Pass,
-  clusters: [Cluster],
-  decided: Progress,
-) {
-  round = graph.round(pass)
-
-  require graph.is_for(pass),
-    graph.is_split_into(clusters),
-    graph.keeps_candidates_together(clusters)
-  require decided.has_settled(clusters, pass), are_contests_of(decided.contests, clusters, pass)
-
-  claim round.combines() or decided.follows(round)
-
-  if not round.combines() {
-    prove every i in 0..graph.left.size {
-      every j in 0..graph.right.size { graph.links_only(i, j) == round.are_sole_candidates(i, j) }
-    }
-
-    prove every contest in decided.contests {
-      every cluster in clusters {
-        if cluster.is_contested() and contest.is_among(cluster, pass) {
-          round.allows_contest(contest)
-        }
-      }
-    } by {
-      contest_is_allowed(graph, pass, cluster, contest)
-    }
-
-    rivals_are_contested(graph, pass, clusters, decided.contests)
-  }
-}
