@@ -71,27 +71,20 @@ fn spans_together(members: [Int], spans: [List<Span>], tolerances: [Tolerance]) 
     extent_of(members, spans, axis, tolerances[axis].measure).equals(span)
   }
 
-  List.filled_by(tolerances.size, axis => tolerances[axis].span_together(members, spans, axis))
-}
-
-fn Tolerance.span_together(self, members: [Int], spans: [List<Span>], axis: Size) -> Span {
-  proved require members.size > 0, are_in_range(members, spans.size)
-  proved require every own in spans { axis < own.size and is_single(own[axis]) }
-
-  claim extent_of(members, spans, axis, @measure).equals(result) and result.is_small()
-
-  var span = spans[members[0]][axis]
+  var together = copy spans[members[0]]
   for at in 1..members.size {
-    invariant at * Int.min_value() <= span.low <= span.high <= at * Int.max_value()
+    invariant together.size == tolerances.size
+    invariant every axis, span in together {
+      at * Int.min_value() <= span.low <= span.high <= at * Int.max_value()
+        and extent_of(members[..at], spans, axis, tolerances[axis].measure).equals(span)
+    }
 
-    next = spans[members[at]][axis]
-    span = match @measure {
-      :amount => Span.point(span.low + next.low)
-      :days => Span { low: min(span.low, next.low), high: max(span.high, next.high) }
+    for axis, next in spans[members[at]] {
+      together[axis] = tolerances[axis].measure.extended(together[axis], next)
     }
   }
 
-  span
+  together
 }
 
 fn positions_below(size: Size) -> List<Int> {

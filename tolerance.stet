@@ -61,14 +61,21 @@ fn Tolerance.span_of(self, records: [read Record]) -> Span {
     invariant is_span_of(span, records[..at], self)
     invariant at * Int.min_value() <= span.low <= span.high <= at * Int.max_value()
 
-    number = i128(records[at].number(@field))
-    span = match @measure {
-      :amount => Span.point(span.low + number)
-      :days => Span { low: min(span.low, number), high: max(span.high, number) }
-    }
+    span = @measure.extended(span, Span.point(records[at].number(@field)))
   }
 
   span
+}
+
+// Adds one more record to a group's or a combination's span. Amounts are totaled, and dates widen
+// it.
+fn Measure.extended(self, span: Span, next: Span) -> Span {
+  proved require span.is_small(), is_single(next)
+
+  match self {
+    :amount => Span.point(span.low + next.low)
+    :days => Span { low: min(span.low, next.low), high: max(span.high, next.high) }
+  }
 }
 
 // Where a candidate's span has to lie, for a group on this side that has this span.
