@@ -58,17 +58,7 @@ fn decide(take left: List<Group>, take right: List<Group>, pass: Pass) -> Progre
 fn settle(take clusters: List<Cluster>, pass: Pass) -> Progress {
   from clusters
 
-  proved require every cluster in clusters {
-    are_summaries(cluster.left, pass) and are_summaries(cluster.right, pass)
-  }
-
-  proved require every cluster in clusters {
-    if cluster.is_two() { fits(cluster.left[0], cluster.right[0], pass.tolerances) }
-  }
-
-  proved require every cluster in clusters {
-    if cluster.is_contested() { cluster.suits(pass) }
-  }
+  proved require every cluster in clusters { cluster.can_be_settled(pass) }
 
   spec all = old clusters
 
@@ -88,12 +78,9 @@ fn settle(take clusters: List<Cluster>, pass: Pass) -> Progress {
       progress.places(:right, id) == count_in_clusters(all[..at], :right, id)
     }
 
-    match verdict(cluster.left.size, cluster.right.size) {
-      :matched => progress.matches.push(Match.between(cluster.left[0], cluster.right[0], pass))
-      :contested => match cluster.sole_fit(pass) {
-        some(found) => progress.matches.push(found)
-        none => progress.contests.push(Contest.among(cluster, pass))
-      }
+    match take cluster.verdict(pass) {
+      :matched(found) => progress.matches.push(found)
+      :contested => progress.contests.push(Contest.among(cluster, pass))
       :unpaired => {
         put_back(cluster.left, edit progress.left)
         put_back(cluster.right, edit progress.right)
@@ -104,12 +91,15 @@ fn settle(take clusters: List<Cluster>, pass: Pass) -> Progress {
   progress
 }
 
-type Verdict = matched | contested | unpaired
+type Verdict = matched(Match) | contested | unpaired
 
-// What becomes of a cluster that has this many groups on each side, unless they make up one fit.
-table verdict(left: Size, right: Size) -> Verdict {
-  0 | _ => :unpaired
-  _ | 0 => :unpaired
-  1 | 1 => :matched
-  _ | _ => :contested
+fn Cluster.verdict(self, pass: Pass) -> Verdict {
+  proved require @can_be_settled(pass)
+
+  if @left.is_empty() or @right.is_empty() { return :unpaired }
+  if @left.size == 1 and @right.size == 1 {
+    return :matched(Match.between(@left[0], @right[0], pass))
+  }
+
+  if @sole_fit(pass) is some(found) { :matched(found) } else { :contested }
 }

@@ -12,6 +12,13 @@ spec fn Cluster.suits(self, pass: Pass) -> Bool {
   }
 }
 
+spec fn Cluster.can_be_settled(self, pass: Pass) -> Bool {
+  are_summaries(@left, pass)
+    and are_summaries(@right, pass)
+    and (not @is_two() or fits(@left[0], @right[0], pass.tolerances))
+    and (not @is_contested() or @suits(pass))
+}
+
 proof fn clusters_suit(graph: Graph, pass: Pass, clusters: [Cluster]) {
   require graph.is_for(pass),
     stand_alone(graph.left, graph.right, pass),
