@@ -6,46 +6,34 @@ part of pairing
 type Cluster { left: List<Group> = [], right: List<Group> = [] }
 
 // Each group goes in one cluster. The clusters are in the order of their first left groups.
-// Without links, candidates are found by their keys and spans.
-fn clusters_of(
-  take left: List<Group>,
-  take right: List<Group>,
-  tolerances: [Tolerance],
-  links: Links?,
-) -> List<Cluster> {
+fn clusters_of(take left: List<Group>, take right: List<Group>, labels: Labels) -> List<Cluster> {
   from left, right
 
-  proved require have_spans(left, tolerances), have_spans(right, tolerances)
-  proved require if links is some(listed) { listed.is_for(left, right) }
+  proved require labels.left.size == left.size, every label in labels.left { label <= labels.count }
+  proved require labels.right.size == right.size,
+    every label in labels.right { label <= labels.count }
 
-  spec graph = Graph { left: old left, right: old right, tolerances, listed: links }
+  spec lefts = old left
+  spec rights = old right
+
+  claim labels.sort_into(result, lefts, rights)
+  claim every id: Text {
+    count_in_clusters(result, :left, id) == count_in_groups(lefts, id)
+  }
 
   claim every id: Text {
-    count_in_clusters(result, :left, id) == count_in_groups(old left, id)
+    count_in_clusters(result, :right, id) == count_in_groups(rights, id)
   }
 
-  claim every id: Text {
-    count_in_clusters(result, :right, id) == count_in_groups(old right, id)
-  }
-
-  claim graph.is_split_into(result) and graph.keeps_candidates_together(result)
-  claim every cluster in result {
-    are_from(cluster.left, graph.left) and are_from(cluster.right, graph.right)
-  }
-
-  claim graph.keeps_lone_groups_apart(result) and graph.is_covered_by(result)
-
-  labels = label_clusters(left, right, tolerances, links)
   var clusters = List.filled(labels.count + 1, Cluster {})
   for at, group in take left {
     invariant clusters.size == labels.count + 1
     invariant every id: Text {
-      count_in_clusters(clusters, :left, id) == count_in_groups(graph.left[..at], id)
+      count_in_clusters(clusters, :left, id) == count_in_groups(lefts[..at], id)
     }
 
     invariant every label, cluster in clusters {
-      identical(cluster.left, labeled(graph.left, labels.left, label, at))
-        and cluster.right.is_empty()
+      identical(cluster.left, labeled(lefts, labels.left, label, at)) and cluster.right.is_empty()
     }
 
     clusters[labels.left[at]].left.push(group)
@@ -54,24 +42,21 @@ fn clusters_of(
   for at, group in take right {
     invariant clusters.size == labels.count + 1
     invariant every id: Text {
-      count_in_clusters(clusters, :left, id) == count_in_groups(graph.left, id)
+      count_in_clusters(clusters, :left, id) == count_in_groups(lefts, id)
     }
 
     invariant every id: Text {
-      count_in_clusters(clusters, :right, id) == count_in_groups(graph.right[..at], id)
+      count_in_clusters(clusters, :right, id) == count_in_groups(rights[..at], id)
     }
 
     invariant every label, cluster in clusters {
-      identical(cluster.left, labeled(graph.left, labels.left, label, graph.left.size))
-        and identical(cluster.right, labeled(graph.right, labels.right, label, at))
+      identical(cluster.left, labeled(lefts, labels.left, label, lefts.size))
+        and identical(cluster.right, labeled(rights, labels.right, label, at))
     }
 
     clusters[labels.right[at]].right.push(group)
   }
 
-  proof labels_split_graph(graph, labels, clusters)
-  proof lone_groups_are_apart(graph, labels, clusters)
-  proof labels_cover_graph(graph, labels, clusters)
   clusters
 }
 
@@ -82,16 +67,19 @@ type Labels { left: List<Size>, right: List<Size>, count: Size }
 // Starts from each left group in turn, and spreads its label to its candidates, to theirs, and so
 // on. A group leaves the index when it's found, so n identical records on each side take about n
 // steps, although there are n * n pairs of candidates.
-fn label_clusters(left: [Group], right: [Group], tolerances: [Tolerance], links: Links?) -> Labels {
-  proved require have_spans(left, tolerances), have_spans(right, tolerances)
-  proved require if links is some(listed) { listed.is_for(left, right) }
+fn label_clusters(take lefts: Search, take rights: Search, tolerances: [Tolerance]) -> Labels {
+  spec graph = (old lefts).graph(old rights.groups, tolerances)
 
-  spec graph = Graph { left, right, tolerances, listed: links }
+  proved require lefts.starts(:left, lefts.groups, tolerances.size),
+    have_spans(lefts.groups, tolerances)
+  proved require rights.starts(:right, rights.groups, tolerances.size),
+    have_spans(rights.groups, tolerances)
+  proved require identical(lefts.links(), rights.links()), graph.is_well_listed()
 
   claim graph.is_labeled_by(result)
 
-  var lefts = Search(:left, left, right, tolerances)
-  var rights = Search(:right, right, left, tolerances), count: Size = 0
+  (left, right) = (lefts.groups, rights.groups)
+  var count: Size = 0
   for start in 0..left.size {
     invariant graph.is_searched_by(lefts, rights, count - 1)
     invariant graph.joins_alike(lefts.labels)
@@ -111,7 +99,7 @@ fn label_clusters(left: [Group], right: [Group], tolerances: [Tolerance], links:
       invariant turn + lefts.unfinished() + rights.unfinished() <= left.size + right.size
 
       if lefts.pending.pop() is some(at) {
-        rights.reach_candidates(:left, left, at, tolerances, links, count)
+        rights.reach_candidates(left, at, tolerances, count)
       } else if rights.pending.pop() is some(at) {
         // A right group with just one candidate was reached from it, so it adds nothing.
         prove every i, label in lefts.labels {
@@ -119,7 +107,7 @@ fn label_clusters(left: [Group], right: [Group], tolerances: [Tolerance], links:
         }
 
         spec before = lefts.labels
-        lefts.reach_candidates(:right, right, at, tolerances, links, count)
+        lefts.reach_candidates(right, at, tolerances, count)
         proof spreading_joins(graph, before, lefts.labels, at, count)
         prove every i, label in lefts.labels {
           label == before[i] or (before[i] is none and graph.links(i, at))

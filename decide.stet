@@ -42,16 +42,61 @@ fn decide(take left: List<Group>, take right: List<Group>, pass: Pass) -> Progre
       and result.places(:right, id) == count_in_groups(rights, id)
   }
 
-  links = links_of(left, right, pass)
-  spec graph = Graph { left: lefts, right: rights, tolerances: pass.tolerances, listed: links }
+  match pass.combining() {
+    none => decide_by_spans(left, right, pass)
+    some(combining) => decide_by_fits(left, right, combining, pass)
+  }
+}
+
+// Groups are candidates if they have one key, and their spans are near enough.
+fn decide_by_spans(take left: List<Group>, take right: List<Group>, pass: Pass) -> Progress {
+  from left, right
+
+  proved require are_summaries(left, pass), are_summaries(right, pass), combined_side(pass) is none
+
+  spec graph = Graph { left: old left, right: old right, tolerances: pass.tolerances, listed: none }
+
+  claim result.follows(graph.round(pass)) and result.accounts_for(old left, old right, pass)
+
   proof links_are_candidates(graph, pass)
-  clusters = clusters_of(left, right, pass.tolerances, links)
+  lefts = Search.by_spans(:left, left, right, pass.tolerances)
+  rights = Search.by_spans(:right, right, left, pass.tolerances)
+  labels = label_clusters(lefts, rights, pass.tolerances)
+  clusters = clusters_of(left, right, labels)
   spec all = clusters
-  proof clusters_suit(graph, pass, all)
+  proof labels_give_clusters(graph, pass, labels, all)
   decided = settle(clusters, pass)
   proof plain_clusters_follow_rules(graph, pass, all, decided)
+  decided
+}
+
+// A combined record and a partner are candidates if they're in a fit together.
+fn decide_by_fits(
+  take left: List<Group>,
+  take right: List<Group>,
+  combining: Combining,
+  pass: Pass,
+) -> Progress {
+  from left, right
+
+  proved require are_summaries(left, pass), are_summaries(right, pass)
+  proved require combining.is_of(pass), stand_alone(left, right, pass)
+
+  spec round = round_of(old left, old right, pass)
+
+  claim result.follows(round) and result.accounts_for(old left, old right, pass)
+
+  links = combining.links_of(left, right, pass)
+  spec graph = Graph { left, right, tolerances: pass.tolerances, listed: links }
+  proof links_are_candidates(graph, pass)
+  lefts = Search.by_links(:left, left, links)
+  rights = Search.by_links(:right, right, links)
+  labels = label_clusters(lefts, rights, pass.tolerances)
+  clusters = clusters_of(left, right, labels)
+  spec all = clusters
+  proof labels_give_clusters(graph, pass, labels, all)
+  decided = settle(clusters, pass)
   proof combined_clusters_follow_rules(graph, pass, all, decided)
-  proof lone_groups_are_unpaired(graph, pass, all)
   decided
 }
 

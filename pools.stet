@@ -54,34 +54,34 @@ fn unsearched_pools(left: [Group], right: [Group], pass: Pass) -> List<Unsearche
 // group of its own, and it's a candidate for the partners that it's in a fit with.
 data Links { left: List<List<Size>>, right: List<List<Size>> }
 
-// Returns none if the pass doesn't combine.
-fn links_of(left: [Group], right: [Group], pass: Pass) -> Links? {
-  proved require are_summaries(left, pass),
+fn Links.on(self, side: Side) -> [List<Size>] {
+  if side == :left { @left } else { @right }
+}
+
+fn Combining.links_of(self, left: [Group], right: [Group], pass: Pass) -> Links {
+  proved require @is_of(pass),
+    are_summaries(left, pass),
     are_summaries(right, pass),
     stand_alone(left, right, pass)
 
   spec round = round_of(left, right, pass)
 
-  claim (result is not none) == round.combines()
-  claim if result is some(links) {
-    links.is_for(left, right) and every i in 0..left.size {
-      every j in 0..right.size { links.left[i].has(j) == round.share_a_fit(i, j) }
-    }
+  claim result.is_for(left, right) and every i in 0..left.size {
+    every j in 0..right.size { result.left[i].has(j) == round.share_a_fit(i, j) }
   }
 
-  combining = try pass.combining()
-  singles = if combining.side == :left { left } else { right }
-  partners = if combining.side == :left { right } else { left }
+  singles = if @side == :left { left } else { right }
+  partners = if @side == :left { right } else { left }
   proof pools_decide_links(round, Pools {
-    combining,
+    combining: self,
     singles,
     partners,
     tolerances: pass.tolerances,
   })
 
-  by_record = combining.partners_of_each(singles, partners, pass.tolerances)
+  by_record = @partners_of_each(singles, partners, pass.tolerances)
   by_partner = transposed(by_record, partners.size)
-  match combining.side {
+  match @side {
     :left => Links { left: by_record, right: by_partner }
     :right => Links { left: by_partner, right: by_record }
   }

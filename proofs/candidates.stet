@@ -14,18 +14,50 @@ spec fn entry_for(groups: [Group], position: Size) -> Entry {
   Entry { position, spans: groups[position].spans }
 }
 
-// Whether the index holds only true entries, and has one for each group that has no label.
+// Whether any trees hold only true entries, and have one for each group that has no label.
 spec fn Search.is_sound(self, axes: Int) -> Bool {
   @labels.size == @groups.size
     and (every at in @pending { at < @groups.size })
-    and (every key, tree in @index {
-      tree.is_sound(axes, most_levels)
-        and every entry in tree.entries() { is_entry_of(@groups, key, entry) }
-    })
-    and every at, group in @groups {
-      @labels[at] is not none
-        or (@index.has(group.key) and @index[group.key].entries().has(entry_for(@groups, at)))
+    and if @finder is :trees(trees) {
+      (every key, tree in trees {
+        tree.is_sound(axes, most_levels)
+          and every entry in tree.entries() { is_entry_of(@groups, key, entry) }
+      })
+        and every at, group in @groups {
+          @labels[at] is not none
+            or (trees.has(group.key) and trees[group.key].entries().has(entry_for(@groups, at)))
+        }
+    } else {
+      true
     }
+}
+
+spec fn Search.starts(self, side: Side, groups: [Group], axes: Int) -> Bool {
+  @is_sound(axes)
+    and @side == side
+    and identical(@groups, groups)
+    and @pending.is_empty()
+    and every label in @labels { label is none }
+}
+
+// Whether it's the same search as before, with as many groups still to finish.
+spec fn Search.continues(self, before: Search) -> Bool {
+  @side == before.side
+    and identical(@groups, before.groups)
+    and identical(@links(), before.links())
+    and @unfinished() == before.unfinished()
+}
+
+spec fn Search.links(self) -> Links? {
+  if @finder is :links(links) { links } else { none }
+}
+
+spec fn Search.graph(self, others: [Group], tolerances: [Tolerance]) -> Graph {
+  if @side == :left {
+    Graph { left: @groups, right: others, tolerances, listed: @links() }
+  } else {
+    Graph { left: others, right: @groups, tolerances, listed: @links() }
+  }
 }
 
 spec fn have_spans(groups: [Group], tolerances: [Tolerance]) -> Bool {
@@ -57,6 +89,10 @@ spec fn Graph.links(self, i: Int, j: Int) -> Bool {
     and are_linked(@left[i], i, @right[j], j, @tolerances, @listed)
 }
 
+spec fn Graph.is_well_listed(self) -> Bool {
+  if @listed is some(links) { links.is_for(@left, @right) } else { true }
+}
+
 spec fn are_linked(
   left: Group,
   i: Int,
@@ -81,8 +117,12 @@ spec fn Graph.links_only(self, i: Int, j: Int) -> Bool {
 spec fn Graph.is_searched_by(self, lefts: Search, rights: Search, current: Int) -> Bool {
   lefts.is_sound(@tolerances.size)
     and rights.is_sound(@tolerances.size)
+    and lefts.side == :left
+    and rights.side == :right
     and identical(lefts.groups, @left)
     and identical(rights.groups, @right)
+    and identical(lefts.links(), @listed)
+    and identical(rights.links(), @listed)
     and lefts.is_at(current)
     and rights.is_at(current)
     and (every i, ours in lefts.labels {

@@ -21,6 +21,17 @@ spec fn labeled(groups: [Group], labels: [Size], label: Int, end: Int) -> [Group
   if labels[end - 1] == label { before + [groups[end - 1]] } else { before }
 }
 
+// Whether each cluster has just the groups whose label is its position.
+spec fn Labels.sort_into(self, clusters: [Cluster], left: [Group], right: [Group]) -> Bool {
+  @left.size == left.size
+    and @right.size == right.size
+    and clusters.size == @count + 1
+    and every label, cluster in clusters {
+      identical(cluster.left, labeled(left, @left, label, left.size))
+        and identical(cluster.right, labeled(right, @right, label, right.size))
+    }
+}
+
 spec fn are_from(chosen: [Group], groups: [Group]) -> Bool {
   every group in chosen {
     any own in groups { identical(own, group) }
@@ -70,11 +81,7 @@ spec fn Graph.is_split_into(self, clusters: [Cluster]) -> Bool {
 }
 
 proof fn labels_split_graph(graph: Graph, labels: Labels, clusters: [Cluster]) {
-  require graph.is_labeled_by(labels), clusters.size == labels.count + 1
-  require every label, cluster in clusters {
-    identical(cluster.left, labeled(graph.left, labels.left, label, graph.left.size))
-      and identical(cluster.right, labeled(graph.right, labels.right, label, graph.right.size))
-  }
+  require graph.is_labeled_by(labels), labels.sort_into(clusters, graph.left, graph.right)
 
   claim graph.is_split_into(clusters)
   claim graph.keeps_candidates_together(clusters)
@@ -156,11 +163,7 @@ spec fn Labels.part(self, label: Int) -> Part {
 }
 
 proof fn labels_cover_graph(graph: Graph, labels: Labels, clusters: [Cluster]) {
-  require graph.is_labeled_by(labels), clusters.size == labels.count + 1
-  require every label, cluster in clusters {
-    identical(cluster.left, labeled(graph.left, labels.left, label, graph.left.size))
-      and identical(cluster.right, labeled(graph.right, labels.right, label, graph.right.size))
-  }
+  require graph.is_labeled_by(labels), labels.sort_into(clusters, graph.left, graph.right)
 
   claim graph.is_covered_by(clusters)
 

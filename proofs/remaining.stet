@@ -47,11 +47,7 @@ spec fn Cluster.has_lone(self, group: Group, side: Side) -> Bool {
 }
 
 proof fn lone_groups_are_apart(graph: Graph, labels: Labels, clusters: [Cluster]) {
-  require graph.is_labeled_by(labels), clusters.size == labels.count + 1
-  require every label, cluster in clusters {
-    identical(cluster.left, labeled(graph.left, labels.left, label, graph.left.size))
-      and identical(cluster.right, labeled(graph.right, labels.right, label, graph.right.size))
-  }
+  require graph.is_labeled_by(labels), labels.sort_into(clusters, graph.left, graph.right)
 
   claim graph.keeps_lone_groups_apart(clusters)
 

@@ -19,6 +19,30 @@ spec fn Cluster.can_be_settled(self, pass: Pass) -> Bool {
     and (not @is_contested() or @suits(pass))
 }
 
+// All that a pass needs to know of its clusters.
+proof fn labels_give_clusters(graph: Graph, pass: Pass, labels: Labels, clusters: [Cluster]) {
+  require graph.is_for(pass), stand_alone(graph.left, graph.right, pass)
+  require graph.is_labeled_by(labels), labels.sort_into(clusters, graph.left, graph.right)
+
+  claim graph.is_split_into(clusters) and graph.keeps_candidates_together(clusters)
+  claim graph.is_covered_by(clusters) and every cluster in clusters { cluster.can_be_settled(pass) }
+  claim every record: Record {
+    is_one_sided(record, clusters, :left) == graph.round(pass).leaves_unpaired(:left, record)
+      and is_one_sided(record, clusters, :right)
+        == graph.round(pass).leaves_unpaired(:right, record)
+  }
+
+  labels_split_graph(graph, labels, clusters)
+  labels_cover_graph(graph, labels, clusters)
+  lone_groups_are_apart(graph, labels, clusters)
+  prove every cluster in clusters {
+    are_from(cluster.left, graph.left) and are_from(cluster.right, graph.right)
+  }
+
+  clusters_suit(graph, pass, clusters)
+  lone_groups_are_unpaired(graph, pass, clusters)
+}
+
 proof fn clusters_suit(graph: Graph, pass: Pass, clusters: [Cluster]) {
   require graph.is_for(pass),
     stand_alone(graph.left, graph.right, pass),
@@ -80,6 +104,19 @@ spec fn Progress.follows(self, round: Round) -> Bool {
     and round.has_all_matches(@matches)
     and (every contest in @contests { round.allows_contest(contest) })
     and round.has_all_contests(@contests)
+}
+
+// Whether each record is in one place, and remains just if its group had no candidate.
+spec fn Progress.accounts_for(self, left: [Group], right: [Group], pass: Pass) -> Bool {
+  round = round_of(left, right, pass)
+  (every record: Record {
+    is_among(record, @left) == round.leaves_unpaired(:left, record)
+      and is_among(record, @right) == round.leaves_unpaired(:right, record)
+  })
+    and every id: Text {
+      @places(:left, id) == count_in_groups(left, id)
+        and @places(:right, id) == count_in_groups(right, id)
+    }
 }
 
 proof fn plain_clusters_follow_rules(

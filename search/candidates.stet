@@ -4,23 +4,35 @@
 part of pairing
 
 type Search {
+  // The side that the groups are on.
+  side: Side,
   groups: [Group],
-  // Holds at least the groups that have no label yet.
-  index: Map<List<Value>, Tree>,
+  finder: Finder,
   labels: List<Size?>,
   // The groups that have a label, and whose candidates haven't been looked up yet.
   pending: List<Size> = [],
 }
 
-// The groups are on `side`, and will be looked up by the other list's, which are `others`.
-fn Search.new(side: Side, groups: [Group], others: [Group], tolerances: [Tolerance]) -> Search {
+// How a group of the other list finds its candidates among them.
+type Finder =
+  // In the tree for its key. The trees hold at least the groups that have no label yet.
+  | trees(Map<List<Value>, Tree>)
+  // A pass that combines has listed them already, when it searched its pools.
+  | links(read Links)
+
+// The groups will be looked up by the keys and spans of the other list's, which are `others`.
+fn Search.by_spans(
+  side: Side,
+  groups: [Group],
+  others: [Group],
+  tolerances: [Tolerance],
+) -> Search {
   from groups
 
   proved require every group in groups { group.spans.size == tolerances.size }
   proved require have_spans(others, tolerances)
 
-  claim result.is_sound(tolerances.size) and identical(result.groups, groups)
-  claim result.pending.is_empty() and every label in result.labels { label is none }
+  claim result.starts(side, groups, tolerances.size) and result.links() is none
 
   var index = Map<List<Value>, Tree>()
   by_key = entries_by_key(groups)
@@ -40,7 +52,15 @@ fn Search.new(side: Side, groups: [Group], others: [Group], tolerances: [Toleran
     index[key] = Tree(entries, tolerances.size, searches)
   }
 
-  Search { groups, index, labels: List.filled(groups.size, none) }
+  Search { side, groups, finder: :trees(index), labels: List.filled(groups.size, none) }
+}
+
+fn Search.by_links(side: Side, groups: [Group], links: Links) -> Search {
+  from groups, links
+
+  claim identical(result.links(), links) and every axes: Int { result.starts(side, groups, axes) }
+
+  Search { side, groups, finder: :links(links), labels: List.filled(groups.size, none) }
 }
 
 // The windows that each key's entries will be searched by, if there are enough to need a fork.
@@ -71,71 +91,55 @@ fn Search.reach(edit self, position: Size, label: Size) {
   @pending.push(position)
 }
 
-// Reaches the candidates of one of the other list's groups, which are on `side`.
+// Reaches the candidates of one of the other list's groups.
 fn Search.reach_candidates(
   edit self,
-  side: Side,
   others: [Group],
   at: Size,
   tolerances: [Tolerance],
-  links: Links?,
   label: Size,
 ) {
-  spec graph = if side == :left {
-    Graph { left: others, right: old @groups, tolerances, listed: links }
-  } else {
-    Graph { left: old @groups, right: others, tolerances, listed: links }
-  }
+  spec graph = (old self).graph(others, tolerances)
 
   proved require @is_sound(tolerances.size), at < others.size, have_spans(others, tolerances)
-  proved require if links is some(listed) {
-    if side == :left { listed.is_for(others, @groups) } else { listed.is_for(@groups, others) }
-  }
+  proved require graph.is_well_listed()
 
-  claim @is_sound(tolerances.size) and identical(@groups, old @groups)
-  claim @unfinished() == (old self).unfinished()
+  claim @is_sound(tolerances.size) and @continues(old self)
   claim every own in 0..@groups.size {
     if old @labels[own] is none
-        and (if side == :left { graph.links(at, own) } else { graph.links(own, at) }) {
+        and (if @side == :right { graph.links(at, own) } else { graph.links(own, at) }) {
       @labels[own] == label and @pending.has(own)
     } else {
       @labels[own] == old @labels[own] and @pending.has(own) == (old @pending).has(own)
     }
   }
 
-  match links {
-    some(listed) =>
-      @reach_all(if side == :left { listed.left[at] } else { listed.right[at] }, label)
-    none => @reach_within(others[at].key, window_of(tolerances, side, others[at].spans), label)
+  side = @side.other()
+  match edit @finder {
+    :trees(trees) => {
+      found =
+        take_candidates(edit trees, others[at].key, window_of(tolerances, side, others[at].spans))
+      @reach_all(found, label)
+    }
+    :links(links) => @reach_all(links.on(side)[at], label)
   }
 }
 
-// Reaches every group that has this key and lies inside the window.
-fn Search.reach_within(edit self, key: [Value], window: [Span], label: Size) {
-  proved require @is_sound(window.size)
+// Removes the groups that have this key and lie inside the window, and returns their positions.
+fn take_candidates(edit trees: Map<List<Value>, Tree>, key: [Value], window: [Span]) -> List<Size> {
+  proved require every _, tree in trees { tree.is_sound(window.size, most_levels) }
 
-  claim @is_sound(window.size) and identical(@groups, old @groups)
-  claim @unfinished() == (old self).unfinished()
-  claim every at, group in @groups {
-    if old @labels[at] is none and group.key == key and lies_inside(group.spans, window) {
-      @labels[at] == label and @pending.has(at)
-    } else {
-      @labels[at] == old @labels[at] and @pending.has(at) == (old @pending).has(at)
-    }
-  }
-
-  edit tree = @index.get(key) else return
   var found = List<Size>()
-  tree.take_inside(window, edit found)
+  if edit trees.get(key) is some(tree) { tree.take_inside(window, edit found) }
 
-  @reach_all(found, label)
+  found
 }
 
 fn Search.reach_all(edit self, positions: [Size], label: Size) {
   proved require every at in positions { at < @labels.size }
 
-  claim identical(@index, old @index) and identical(@groups, old @groups)
-  claim @labels.size == old @labels.size and @unfinished() == (old self).unfinished()
+  claim identical(@finder, old @finder) and @continues(old self)
+  claim @labels.size == old @labels.size
   claim every at in @pending { (old @pending).has(at) or at < @labels.size }
   claim every at in 0..@labels.size {
     if old @labels[at] is none and positions.has(at) {

@@ -88,11 +88,13 @@ fn looks(tree: Tree, window: [Span]) -> Int {
 fn looks_per_group(columns: [Column], side: Side, order: [Int]) -> Int {
   tolerances = columns.map(column => amount_over("cents", column.least, column.most))
   (own, others) = (groups_from(columns, side, order), groups_from(columns, side.other(), order))
-  var search = Search(side.other(), others, own, tolerances), total = 0
+  search = Search.by_spans(side.other(), others, own, tolerances)
+  :trees(built) = search.finder else panic("it searches by spans")
+  var trees = copy built, total = 0
   for group in own {
     window = window_of(tolerances, side, group.spans)
-    total += looks(search.index[group.key], window)
-    search.reach_within(group.key, window, 0)
+    total += looks(trees[group.key], window)
+    _ = take_candidates(edit trees, group.key, window)
   }
 
   total / size
