@@ -16,6 +16,13 @@ fn Pass.combining(self) -> Combining? {
   none
 }
 
+// The combined list's groups, each of which is a single record, and then the other list's.
+fn Combining.singles_and_partners(self, left: [Group], right: [Group]) -> ([Group], [Group]) {
+  from left, right
+
+  if @side == :left { (left, right) } else { (right, left) }
+}
+
 // The positions of its records, and where a partner's spans have to lie for it to fit.
 data Combination { members: List<Int>, window: List<Span> }
 
@@ -107,8 +114,7 @@ fn Cluster.sole_fit(self, pass: Pass) -> Match? {
   }
 
   combining = try pass.combining()
-  singles = if combining.side == :left { @left } else { @right }
-  partners = if combining.side == :left { @right } else { @left }
+  (singles, partners) = combining.singles_and_partners(@left, @right)
   proof singles_have_single_spans(singles, pass)
   if not combining.fits_only_whole(singles, partners, pass.tolerances) { return none }
   group = joined(singles, pass)

@@ -31,6 +31,9 @@ fn decide(take left: List<Group>, take right: List<Group>, pass: Pass) -> Progre
   claim every contest in result.contests { round.allows_contest(contest) }
   claim round.has_all_contests(result.contests)
 
+  // Just the pools that are over the limit are reported.
+  claim round.has_just_unsearched(result.unsearched)
+
   // A record remains for looser passes if, and only if, its group had no candidate in this one.
   claim every record: Record {
     is_among(record, result.left) == round.leaves_unpaired(:left, record)
@@ -57,6 +60,7 @@ fn decide_by_spans(take left: List<Group>, take right: List<Group>, pass: Pass) 
   spec graph = Graph { left: old left, right: old right, tolerances: pass.tolerances, listed: none }
 
   claim result.follows(graph.round(pass)) and result.accounts_for(old left, old right, pass)
+  claim result.unsearched.is_empty()
 
   proof links_are_candidates(graph, pass)
   lefts = Search.by_spans(:left, left, right, pass.tolerances)
@@ -85,8 +89,9 @@ fn decide_by_fits(
   spec round = round_of(old left, old right, pass)
 
   claim result.follows(round) and result.accounts_for(old left, old right, pass)
+  claim round.has_just_unsearched(result.unsearched)
 
-  links = combining.links_of(left, right, pass)
+  (links, unsearched) = combining.search(left, right, pass)
   spec graph = Graph { left, right, tolerances: pass.tolerances, listed: links }
   proof links_are_candidates(graph, pass)
   lefts = Search.by_links(:left, left, links)
@@ -97,7 +102,7 @@ fn decide_by_fits(
   proof labels_give_clusters(graph, pass, labels, all)
   decided = settle(clusters, pass)
   proof combined_clusters_follow_rules(graph, pass, all, decided)
-  decided
+  Progress { ..decided, unsearched }
 }
 
 fn settle(take clusters: List<Cluster>, pass: Pass) -> Progress {
@@ -108,7 +113,7 @@ fn settle(take clusters: List<Cluster>, pass: Pass) -> Progress {
   spec all = old clusters
 
   claim result.has_settled(all, pass) and are_contests_of(result.contests, all, pass)
-  claim result.has_put_back(all)
+  claim result.has_put_back(all) and result.unsearched.is_empty()
   claim every side: Side {
     every id: Text { result.places(side, id) == count_in_clusters(all, side, id) }
   }

@@ -178,11 +178,11 @@ fn Progress.apply(edit self, pass: Pass) {
 
   left = take_groups(edit @left, pass, :left)
   right = take_groups(edit @right, pass, :right)
-  @unsearched.append(unsearched_pools(left, right, pass))
   decided = decide(left, right, pass)
   proof remaining_is_one_place(decided)
   @matches.append(decided.matches)
   @contests.append(decided.contests)
+  @unsearched.append(decided.unsearched)
   @left.append(decided.left)
   @right.append(decided.right)
   @left.sort_by(record => record.id[..])

@@ -11,45 +11,6 @@ fn Combining.is_too_large(self, pool: [Int]) -> Bool {
   has_more_choices(pool.size, @most, most_combinations)
 }
 
-fn unsearched_pools(left: [Group], right: [Group], pass: Pass) -> List<Unsearched> {
-  proved require are_summaries(left, pass), are_summaries(right, pass)
-
-  spec round = round_of(left, right, pass)
-
-  claim every pool in result { round.allows_unsearched(pool) }
-  claim round.has_all_unsearched(result)
-
-  combining = pass.combining() else return []
-  singles = if combining.side == :left { left } else { right }
-  var unsearched = List<Unsearched>()
-  pools = pools_of(singles)
-  proof keys_decide_pools(round, combining.side, singles)
-  for key, pool in pools {
-    invariant every each in unsearched { round.allows_unsearched(each) }
-    invariant every at, single in singles {
-      if round.is_over_limit(combining.side, at) and not _rest.has(single.key) {
-        any each in unsearched { each.reports(round, at) }
-      }
-    }
-
-    if not combining.is_too_large(pool) { continue }
-    notice = Unsearched {
-      pass: pass.name,
-      side: combining.side,
-      ids: ids_of(records_in(singles, pool)),
-    }
-
-    prove every at, single in singles {
-      if single.key == key { notice.reports(round, at) }
-    }
-
-    prove round.is_over_limit(combining.side, pool[0]) and notice.reports(round, pool[0])
-    unsearched.push(notice)
-  }
-
-  unsearched
-}
-
 // Each group's candidates, by their positions. In a pass that combines, each combined record is a
 // group of its own, and it's a candidate for the partners that it's in a fit with.
 data Links { left: List<List<Size>>, right: List<List<Size>> }
@@ -58,60 +19,78 @@ fn Links.on(self, side: Side) -> [List<Size>] {
   if side == :left { @left } else { @right }
 }
 
-fn Combining.links_of(self, left: [Group], right: [Group], pass: Pass) -> Links {
-  proved require @is_of(pass),
-    are_summaries(left, pass),
-    are_summaries(right, pass),
-    stand_alone(left, right, pass)
+// Returns the links that the fits make, and a notice of each pool that's too large to search.
+fn Combining.search(self, left: [Group], right: [Group], pass: Pass) -> (Links, List<Unsearched>) {
+  proved require are_summaries(left, pass), are_summaries(right, pass)
+  proved require @is_of(pass), stand_alone(left, right, pass)
 
   spec round = round_of(left, right, pass)
 
-  claim result.is_for(left, right) and every i in 0..left.size {
-    every j in 0..right.size { result.left[i].has(j) == round.share_a_fit(i, j) }
+  claim result.0.is_for(left, right) and every i in 0..left.size {
+    every j in 0..right.size { result.0.left[i].has(j) == round.share_a_fit(i, j) }
   }
 
-  singles = if @side == :left { left } else { right }
-  partners = if @side == :left { right } else { left }
-  proof pools_decide_links(round, Pools {
-    combining: self,
-    singles,
-    partners,
-    tolerances: pass.tolerances,
-  })
+  claim round.has_just_unsearched(result.1)
 
-  by_record = @partners_of_each(singles, partners, pass.tolerances)
+  (singles, partners) = @singles_and_partners(left, right)
+  spec all = Pools { combining: self, singles, partners, tolerances: pass.tolerances }
+  proof pools_decide_links(round, all)
+  (by_record, too_large) = @search_pools(singles, partners, pass.tolerances)
   by_partner = transposed(by_record, partners.size)
-  match @side {
+  links = match @side {
     :left => Links { left: by_record, right: by_partner }
     :right => Links { left: by_partner, right: by_record }
   }
+
+  unsearched = too_large.map(pool => Unsearched {
+    pass: pass.name,
+    side: @side,
+    ids: ids_of(records_in(singles, pool)),
+  })
+
+  proof notices_follow_rules(round, all, too_large, unsearched)
+  (links, unsearched)
 }
 
-// Only one pool's combinations are held at a time, since there can be thousands for each record.
-fn Combining.partners_of_each(
+// Returns the partners that each record is in a fit with, and the pools that are too large to
+// search. Only one pool's combinations are held at a time, since there can be thousands for each
+// record.
+fn Combining.search_pools(
   self,
   singles: [Group],
   partners: [Group],
   tolerances: [Tolerance],
-) -> List<List<Size>> {
+) -> (List<List<Size>>, List<List<Int>>) {
   proved require are_single_spans(spans_of(singles), tolerances), have_spans(partners, tolerances)
 
   spec all = Pools { combining: self, singles, partners, tolerances }
 
-  claim result.size == singles.size and every at, found in result { all.are_partners_of(at, found) }
+  claim result.0.size == singles.size
+    and every at, found in result.0 { all.are_partners_of(at, found) }
+  claim all.are_too_large(result.1)
+    and every single in singles { all.is_searched_or_in(single.key, result.1) }
 
   spans = singles.map(single => single.spans)
   by_key = entries_by_key(partners)
   pools = pools_of(singles)
-  var found = List.filled(singles.size, List<Size>())
+  var found = List.filled(singles.size, List<Size>()), too_large = List<List<Int>>()
   for key, pool in pools {
     invariant found.size == singles.size
     invariant every at, single in singles {
       if _rest.has(single.key) { found[at].is_empty() } else { all.are_partners_of(at, found[at]) }
     }
 
+    invariant all.are_too_large(too_large) and every single in singles {
+      _rest.has(single.key) or all.is_searched_or_in(single.key, too_large)
+    }
+
     proof idle_pool_has_no_fit(all, key)
-    if @is_too_large(pool) { continue }
+    if @is_too_large(pool) {
+      prove singles[pool[0]].key == key
+      too_large.push(pool)
+      continue
+    }
+
     entries = by_key.get(key) else continue
     var fitting = @combinations(pool, spans, tolerances)
     tree = Tree(entries, tolerances.size, fitting.map(each => each.window[..]))
@@ -137,7 +116,7 @@ fn Combining.partners_of_each(
     }
   }
 
-  found
+  (found, too_large)
 }
 
 // The positions of the records that have each key.

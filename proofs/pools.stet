@@ -55,6 +55,17 @@ spec fn Pools.searches(self, key: [Value]) -> Bool {
   choice_count(@pool(key).size, @combining.most) <= 100_000
 }
 
+spec fn Pools.are_too_large(self, pools: [List<Int>]) -> Bool {
+  every pool in pools {
+    any single in @singles { pool == @pool(single.key) and not @searches(single.key) }
+  }
+}
+
+// Whether the pool that has this key is either searched or listed.
+spec fn Pools.is_searched_or_in(self, key: [Value], too_large: [List<Int>]) -> Bool {
+  @searches(key) or any pool in too_large { pool == @pool(key) }
+}
+
 spec fn Pools.fits(self, members: [Int], partner: Int) -> Bool {
   opaque
 
@@ -188,6 +199,36 @@ spec fn Pools.are_of(self, round: Round) -> Bool {
     and identical(round.groups(@combining.side.opposite()), records_of(@partners))
     and are_summaries(@singles, round.pass)
     and are_summaries(@partners, round.pass)
+}
+
+spec fn Round.has_just_unsearched(self, pools: [Unsearched]) -> Bool {
+  (every pool in pools { @allows_unsearched(pool) }) and @has_all_unsearched(pools)
+}
+
+proof fn notices_follow_rules(
+  round: Round,
+  all: Pools,
+  too_large: [List<Int>],
+  notices: [Unsearched],
+) {
+  side = all.combining.side
+
+  require all.are_of(round), all.are_too_large(too_large), notices.size == too_large.size
+  require every single in all.singles { all.is_searched_or_in(single.key, too_large) }
+  require every n, notice in notices {
+    notice.pass == round.pass.name
+      and notice.side == side
+      and notice.ids == ids_in(records_at(records_of(all.singles), too_large[n]))
+  }
+
+  claim round.has_just_unsearched(notices)
+
+  keys_decide_pools(round, side, all.singles)
+  prove every at, single in all.singles {
+    round.is_over_limit(side, at) != all.searches(single.key) and every n, pool in too_large {
+      if pool == all.pool(single.key) { notices[n].reports(round, at) }
+    }
+  }
 }
 
 // What the rules ask of a fit, for either side.
