@@ -64,7 +64,10 @@ fn Combination.new(
 
   claim result.members == old members and result.has_window(side, spans, tolerances)
 
-  window = window_of(tolerances, side, spans_together(members, spans, tolerances))
+  // The spans become the window in place, since a second list would slow every combination.
+  var window = spans_together(members, spans, tolerances)
+  for axis, tolerance in tolerances { window[axis] = tolerance.window(side, window[axis]) }
+
   Combination { members, window }
 }
 

@@ -1,138 +1,154 @@
-// Who is whose candidate or rival in a contest of a pass that combines. The combinations are made
-// again for each question, since keeping them could take thousands of times the records' memory.
-// standings.stet makes them once for a whole side.
+// Looks up the fits in a contest of a pass that combines.
 
 part of pairing
 
-fn Contest.combined_candidates(
-  self,
-  combining: Combining,
+// These are made again for each call, since keeping them could take thousands of times the records'
+// memory.
+type Fits {
+  // The side that's combined.
   side: Side,
-  at: Int,
-) -> List<List<Text>> {
-  proved require @combining == combining, 0 <= at < @contenders(side).size
-
-  claim @are_candidates_of(side, at, result)
-
-  all = @combinations(combining)
-  if side == combining.side {
-    @partners_of(combining, all, at).map(other => @contenders(side.other())[other])
-  } else {
-    @ids_of_each(combining.side, @fitting_any(combining, all, [at]))
-  }
+  // Has every combination that fits one of the partners, and may have others.
+  combinations: List<Combination>,
+  // Without one, each question searches the combinations.
+  listing: Listing? = none,
 }
 
-fn Contest.combined_rivals(self, combining: Combining, side: Side, at: Int) -> List<List<Text>> {
-  proved require @combining == combining, 0 <= at < @contenders(side).size
+// The combinations that fit each partner, and the partners that each record is in a fit with.
+data Listing { by_partner: List<List<Size>>, by_record: List<List<Size>> }
 
-  claim @are_rivals_of(side, at, result)
+// Returns none if the pass doesn't combine. A contest's combined records are all of one pool.
+fn Contest.make_fits(self) -> Fits? {
+  claim @answers_from(result)
 
-  all = @combinations(combining)
-  if side == combining.side {
-    @ids_of_each(side, @combinations_against(combining, all, at, @partners_of(combining, all, at)))
-  } else {
-    @partners_against(combining, all, at).map(other => @contenders(side)[other])
-  }
-}
-
-// A contest's combined records are all of one pool.
-fn Contest.combinations(self, combining: Combining) -> List<Combination> {
-  proved require @combining == combining
-
-  claim @has_combinations(combining, result)
-
+  combining = try @combining
   spans = @spans(combining.side)
-  combining.combinations(positions_below(spans.size), spans, @tolerances)
+  combinations = combining.combinations(positions_below(spans.size), spans, @tolerances)
+  Fits { side: combining.side, combinations }
 }
 
-fn Contest.partners_of(self, combining: Combining, all: [Combination], record: Int) -> List<Size> {
-  proved require @has_combinations(combining, all)
+// Does just once the work that this side's contenders would share.
+fn Contest.make_fits_for_all(self, side: Side) -> Fits? {
+  claim @answers_from(result)
 
-  claim result == @linked_to(combining.side, record)
+  var fits = try @make_fits()
 
-  partners = @partners_of_any(combining, all, Set.of([record]))
-  spec linked = @linked_to(combining.side, record)
-  prove every other in partners { @links(combining.side, record, other) and linked.has(other) }
-  prove every other in linked { partners.has(other) }
-  proof same_members_sorted(partners, linked, (a, b) => a < b)
-  partners
-}
-
-fn Contest.combinations_against(
-  self,
-  combining: Combining,
-  all: [Combination],
-  record: Int,
-  partners: [Size],
-) -> List<List<Int>> {
-  proved require @has_combinations(combining, all), partners == @linked_to(combining.side, record)
-
-  claim every members in result {
-    are_in_range(members, @contenders(combining.side).size)
-      and @is_against(combining.side, record, Choice { members }.members)
-  }
-
-  claim every choice: Choice {
-    if @is_against(combining.side, record, choice.members) {
-      any members in result { members == choice.members }
+  // The contest's own index of the partners is shaped for the windows of single records. Those of
+  // combinations lie elsewhere, and could each have to look through all of it.
+  windows = fits.combinations.map(each => each.window[..])
+  partners = Index(copy @spans(fits.side.other()), @tolerances.size, windows)
+  spec all = fits.combinations
+  fits.combinations.retain(each => partners.has_inside(each.window))
+  prove every each in all {
+    every partner in 0..partners.spans.size {
+      if @fits(each.members, partner) {
+        any kept in fits.combinations { kept.members == each.members }
+      }
     }
   }
 
-  @fitting_any(combining, all, partners).filter(members => not members.has(record))
+  // A pool has at most a few hundred records, so each can search, but there can be any number of
+  // partners. Only their standings are worth a listing, and they have every fit in them anyway.
+  if side != fits.side { fits.listing = @list_fits(fits, partners) }
+
+  fits
 }
 
-fn Contest.partners_against(
-  self,
-  combining: Combining,
-  all: [Combination],
-  partner: Size,
-) -> List<Size> {
-  spec side = combining.side.opposite()
+fn Contest.list_fits(self, fits: Fits, partners: Index) -> Listing {
+  proved require @has_combinations(fits), partners.axes == @tolerances.size
+  proved require identical(partners.spans, @spans(fits.side.opposite()))
 
-  proved require @has_combinations(combining, all), partner < @contenders(side).size
+  claim @has_listing(fits, result)
 
-  claim result == @competing_with(side, partner)
+  by_combination = fits.combinations.map(each => partners.inside(each.window))
+  by_partner = transposed(by_combination, partners.spans.size)
+  prove every partner, fitting in by_partner { @are_fitting(fits, [partner], fitting) }
+  records = List.filled_by(by_partner.size, at => @records_fitting(fits, at, by_partner[at]))
+  Listing { by_partner, by_record: transposed(records, @contenders(fits.side).size) }
+}
 
-  fitting = @fitting_any(combining, all, [partner])
-  records = Set.of(fitting.flat_map(members => members))
-  prove every members in fitting {
+// The combinations that fit the partner.
+fn Contest.fitting(self, fits: Fits, partner: Size) -> List<Size> {
+  proved require @has_fits(fits), partner < @listed(fits.side.opposite()).size
+
+  claim @are_fitting(fits, [partner], result)
+
+  if fits.listing is some(listing) { return listing.by_partner[partner] }
+  @fitting_any(fits, [partner])
+}
+
+// The combinations without the record that fit any of its partners.
+fn Contest.fitting_without(self, fits: Fits, record: Size, partners: [Size]) -> List<Size> {
+  proved require @has_fits(fits), partners == @linked_to(fits.side, record)
+
+  claim @are_against(fits, record, result)
+
+  @fitting_any(fits, partners).filter(at => not fits.combinations[at].members.has(record))
+}
+
+fn Contest.fitting_any(self, fits: Fits, partners: [Size]) -> List<Size> {
+  proved require @has_combinations(fits)
+  proved require every partner in partners { partner < @listed(fits.side.opposite()).size }
+
+  claim @are_fitting(fits, partners, result)
+
+  spans = @spans(fits.side.other())
+  entries = partners.map(position => Entry { position, spans: spans[position] })
+  tree = Tree(entries, @tolerances.size, fits.combinations.map(each => each.window[..]))
+
+  // The tree has an entry inside a combination's window just if one of the partners fits it.
+  prove every each in fits.combinations {
+    (any entry in tree.entries() { lies_inside(entry.spans, each.window) })
+      == any partner in partners { @fits(each.members, partner) }
+  }
+
+  var fitting = List<Size>()
+  for at, each in fits.combinations {
+    if tree.has_inside(each.window) { fitting.push(at) }
+  }
+
+  fitting
+}
+
+// The records that are in a fit with the partner, given the combinations that fit it.
+fn Contest.records_fitting(self, fits: Fits, partner: Size, fitting: [Size]) -> List<Size> {
+  proved require @has_combinations(fits), @are_fitting(fits, [partner], fitting)
+
+  claim every record in result { record < @listed(fits.side).size }
+  claim every record: Size { result.has(record) == @share_a_fit(record, partner) }
+
+  prove every at in fitting {
+    members = fits.combinations[at].members
     @fits(Choice { members }.members, partner)
       and every record in members { @share_a_fit(record, partner) }
   }
 
-  prove every record: Int { records.has(record) == @share_a_fit(record, partner) }
-  prove every record in records { 0 <= record < @contenders(combining.side).size }
-  reached = @partners_of_any(combining, all, records)
-  rivals = reached.filter(other => other != partner)
-  prove every other in 0..@contenders(side).size {
-    rivals.has(other) == @are_rivals(side, partner, other)
-  }
-
-  prove every other in rivals { @competing_with(side, partner).has(other) }
-  prove every other in @competing_with(side, partner) { rivals.has(other) }
-  proof same_members_sorted(rivals, @competing_with(side, partner), (a, b) => a < b)
-  rivals
+  union_of(fitting.map(at => fits.combinations[at].members[..]), @contenders(fits.side).size)
 }
 
 // The partners that are in a fit with any of these records, in order.
-fn Contest.partners_of_any(
-  self,
-  combining: Combining,
-  all: [Combination],
-  records: Set<Int>,
-) -> List<Size> {
-  proved require @has_combinations(combining, all)
+fn Contest.partners_of(self, fits: Fits, records: [Size]) -> List<Size> {
+  proved require @has_fits(fits), every record in records { record < @listed(fits.side).size }
 
-  spec count = @contenders(combining.side.other()).size
+  spec count = @listed(fits.side.opposite()).size
 
-  claim result.strictly_sorted((a, b) => a < b) and every partner in result { partner < count }
+  claim is_in_order(result) and every partner in result { partner < count }
   claim every partner in 0..count {
-    result.has(partner) == any record: Int { records.has(record) and @share_a_fit(record, partner) }
+    result.has(partner) == any record in records { @share_a_fit(record, partner) }
   }
 
-  having = all.filter(each => each.members.any(at => records.has(at)))
-  windows = having.map(each => each.window)
-  partners = @lookup(combining.side.other()).index.inside_any(windows)
+  if fits.listing is some(listing) {
+    return union_of(records.map(at => listing.by_record[at][..]), listing.by_partner.size)
+  }
+
+  chosen = Set<Int>.of(records)
+  var windows = List<List<Span>>()
+  for each in fits.combinations {
+    if each.members.any(at => chosen.has(at)) { windows.push(each.window) }
+  }
+
+  partners = @lookup(fits.side.other()).index.inside_any(windows)
+  spec having = fits.combinations.filter(each => each.members.any(at => chosen.has(at)))
+  prove identical(windows, having.map(each => each.window))
   prove every partner in 0..count {
     partners.has(partner)
       == any each in having { @fits(Choice { members: each.members }.members, partner) }
@@ -140,7 +156,7 @@ fn Contest.partners_of_any(
 
   prove every choice: Choice {
     every partner in 0..count {
-      if @fits(choice.members, partner) and any at in choice.members { records.has(at) } {
+      if @fits(choice.members, partner) and any at in choice.members { chosen.has(at) } {
         partners.has(partner)
       }
     }
@@ -149,76 +165,31 @@ fn Contest.partners_of_any(
   partners
 }
 
-// The members of each combination that fits any of these partners.
-fn Contest.fitting_any(
-  self,
-  combining: Combining,
-  all: [Combination],
-  partners: [Size],
-) -> List<List<Int>> {
-  proved require @has_combinations(combining, all)
-  proved require every partner in partners { partner < @contenders(combining.side.other()).size }
+// The positions that are in any of the lists, in order. One may be in hundreds of them, which would
+// make a Set slow.
+fn union_of(lists: [[Int]], size: Size) -> List<Size> {
+  proved require every list in lists { are_in_range(list, size) }
 
-  claim every members in result {
-    are_in_range(members, @contenders(combining.side).size)
-      and any partner in partners { @fits(members, partner) }
+  claim is_in_order(result) and every position in result { position < size }
+  claim every position in 0..size {
+    result.has(position) == any list in lists { list.has(position) }
   }
 
-  claim every choice: Choice {
-    every partner in partners {
-      if @fits(choice.members, partner) {
-        any members in result { members == choice.members }
-      }
-    }
+  var is_listed = List.filled(size, false), positions = List<Size>()
+  for list in lists {
+    for position in list { is_listed[position] = true }
   }
 
-  spans = @spans(combining.side.other())
-  entries = partners.map(position => Entry { position, spans: spans[position] })
-  tree = Tree(entries, @tolerances.size, all.map(each => each.window[..]))
-
-  // The tree has an entry inside a combination's window just if one of the partners fits it.
-  prove every each in all {
-    (any entry in tree.entries() { lies_inside(entry.spans, each.window) })
-      == any partner in partners { @fits(each.members, partner) }
+  prove every position, mark in is_listed {
+    mark == any list in lists { list.has(position) }
   }
 
-  var fitting = List<List<Int>>()
-  for done, each in all {
-    invariant every seen in all[..done] {
-      every partner in partners {
-        if @fits(seen.members, partner) {
-          any members in fitting { members == seen.members }
-        }
-      }
-    }
+  for position in 0..size {
+    invariant is_in_order(positions) and every at in positions { at < position }
+    invariant every at in 0..position { positions.has(at) == is_listed[at] }
 
-    if tree.has_inside(each.window) { fitting.push(each.members) }
+    if is_listed[position] { positions.push(position) }
   }
 
-  fitting
-}
-
-fn Contest.ids_of_each(self, side: Side, combinations: [List<Int>]) -> List<List<Text>> {
-  proved require every members in combinations { are_in_range(members, @contenders(side).size) }
-
-  claim every ids in result {
-    any members in combinations { ids == @ids_at(side, members) }
-  }
-
-  claim every members in combinations {
-    any ids in result { ids == @ids_at(side, members) }
-  }
-
-  combinations.map(members => @member_ids(side, members)).sorted()
-}
-
-fn Contest.member_ids(self, side: Side, members: [Int]) -> List<Text> {
-  proved require are_in_range(members, @contenders(side).size)
-
-  claim result == @ids_at(side, members)
-
-  var ids = List<Text>()
-  for at in members { ids.extend(@contenders(side)[at]) }
-
-  ids
+  positions
 }

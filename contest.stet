@@ -1,4 +1,4 @@
-// Records that a pass couldn't pair without guessing, and who is whose rival among them.
+// Records that a pass couldn't pair without guessing. answers.stet says who is whose rival.
 
 part of pairing
 
@@ -109,86 +109,10 @@ fn Contest.among(cluster: Cluster, pass: Pass) -> Contest {
   }
 }
 
-// The contenders on the other side that this record, or its group, could be matched with. For a
-// partner in a pass that combines, they're the combinations that fit it. Returns none if the record
-// isn't in this contest.
-pub fn Contest.candidates(self, side: Side, id: Str) -> List<List<Text>>? {
-  claim match @listed(side).find_where(ids => ids.has(id)) {
-    some(at) => result is some(found) and @are_candidates_of(side, at, found)
-    none => result is none
-  }
-
-  at = try @position_of(side, id)
-  if @combining is some(combining) { return @combined_candidates(combining, side, at) }
-  @candidate_positions(side, at).map(other => @contenders(side.other())[other])
-}
-
-// The other contenders on this record's own side that could be matched with one of its candidates.
-// For a combined record, they're the combinations without it that fit one of its partners. For a
-// partner, they're those whose fits share a record with one of its own. Returns none if the record
-// isn't in this contest.
-pub fn Contest.rivals(self, side: Side, id: Str) -> List<List<Text>>? {
-  claim match @listed(side).find_where(ids => ids.has(id)) {
-    some(at) => result is some(found) and @are_rivals_of(side, at, found)
-    none => result is none
-  }
-
-  at = try @position_of(side, id)
-  if @combining is some(combining) { return @combined_rivals(combining, side, at) }
-  @rival_positions(side, at).map(other => @contenders(side)[other])
-}
-
-fn Contest.position_of(self, side: Side, id: Str) -> Int? {
+fn Contest.position_of(self, side: Side, id: Str) -> Size? {
   claim result == @listed(side).find_where(ids => ids.has(id))
 
   @lookup(side).positions.get(id)
-}
-
-// All of a contest's contenders agree on the equal fields, so only the tolerances are left to test.
-fn Contest.candidate_positions(self, side: Side, at: Int) -> List<Size> {
-  proved require 0 <= at < @contenders(side).size, @combining is none
-
-  claim result == @linked_to(side, at)
-
-  positions = @lookup(side.other()).index.inside(@window(side, at))
-  prove every other in positions { @links(side, at, other) and @linked_to(side, at).has(other) }
-  prove every other in @linked_to(side, at) { positions.has(other) }
-  proof same_members_sorted(positions, @linked_to(side, at), (a, b) => a < b)
-  positions
-}
-
-// The candidates of this contender's candidates, apart from itself.
-fn Contest.rival_positions(self, side: Side, at: Int) -> List<Size> {
-  proved require 0 <= at < @contenders(side).size, @combining is none
-
-  claim result == @competing_with(side, at)
-
-  windows = @candidate_positions(side, at).map(candidate => @window(side.other(), candidate))
-  reached = @lookup(side).index.inside_any(windows)
-  positions = reached.filter(other => other != at)
-  prove every other in 0..@contenders(side).size {
-    reached.has(other) == any candidate in @linked_to(side, at) { @links(side, other, candidate) }
-  }
-
-  prove every other in 0..@contenders(side).size {
-    positions.has(other) == @are_rivals(side, at, other)
-  }
-
-  prove every other in positions { @competing_with(side, at).has(other) }
-  prove every other in @competing_with(side, at) { positions.has(other) }
-  proof same_members_sorted(positions, @competing_with(side, at), (a, b) => a < b)
-  positions
-}
-
-fn Contest.window(self, side: Side, at: Int) -> List<Span> {
-  proved require 0 <= at < @contenders(side).size, @combining is none
-
-  claim result.size == @tolerances.size
-  claim every other, spans in @spans(side.other()) {
-    lies_inside(spans, result) == @links(side, at, other)
-  }
-
-  window_of(@tolerances, side, @spans(side)[at])
 }
 
 fn Contest.contenders(self, side: Side) -> [List<Text>] {

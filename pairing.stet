@@ -7,7 +7,7 @@ must terminate
 
 // The code.
 part record, pass, tolerance, outcome, checks, groups, search/candidates, clusters, decide
-part pools, combinations, contest, combined_contest, standings
+part pools, combinations, contest, combined_contest, answers
 
 // What it's proved to do.
 part rules, combined_rules, mistakes, promises
@@ -21,7 +21,7 @@ part proofs/strangers, proofs/totals, proofs/floors, proofs/sums
 
 import time { Date }
 import ./search/choices { Choice, choice_count, choices, has_more_choices, is_choice, rises }
-import ./search/index { Index }
+import ./search/index { Index, is_in_order }
 import ./search/spans { Span, is_inside, lies_inside }
 import ./search/tree { Entry, Tree, most_in_leaf, most_levels }
 
