@@ -27,7 +27,6 @@ fn clusters_of(take left: List<Group>, take right: List<Group>, labels: Labels) 
 
   var clusters = List.filled(labels.count + 1, Cluster {})
   for at, group in take left {
-    invariant clusters.size == labels.count + 1
     invariant every id: Text {
       count_in_clusters(clusters, :left, id) == count_in_groups(lefts[..at], id)
     }
@@ -40,11 +39,6 @@ fn clusters_of(take left: List<Group>, take right: List<Group>, labels: Labels) 
   }
 
   for at, group in take right {
-    invariant clusters.size == labels.count + 1
-    invariant every id: Text {
-      count_in_clusters(clusters, :left, id) == count_in_groups(lefts, id)
-    }
-
     invariant every id: Text {
       count_in_clusters(clusters, :right, id) == count_in_groups(rights[..at], id)
     }

@@ -83,7 +83,6 @@ fn spans_together(members: [Int], spans: [List<Span>], tolerances: [Tolerance]) 
 
   var together = copy spans[members[0]]
   for at in 1..members.size {
-    invariant together.size == tolerances.size
     invariant every axis, span in together {
       at * Int.min_value() <= span.low <= span.high <= at * Int.max_value()
         and extent_of(members[..at], spans, axis, tolerances[axis].measure).equals(span)

@@ -116,12 +116,6 @@ fn Contest.records_fitting(self, fits: Fits, partner: Size, fitting: [Size]) -> 
   claim every record in result { record < @listed(fits.side).size }
   claim every record: Size { result.has(record) == @share_a_fit(record, partner) }
 
-  prove every at in fitting {
-    members = fits.combinations[at].members
-    @fits(Choice { members }.members, partner)
-      and every record in members { @share_a_fit(record, partner) }
-  }
-
   union_of(fitting.map(at => fits.combinations[at].members[..]), @contenders(fits.side).size)
 }
 
@@ -185,9 +179,6 @@ fn union_of(lists: [[Int]], size: Size) -> List<Size> {
   }
 
   for position in 0..size {
-    invariant is_in_order(positions) and every at in positions { at < position }
-    invariant every at in 0..position { positions.has(at) == is_listed[at] }
-
     if is_listed[position] { positions.push(position) }
   }
 

@@ -62,6 +62,7 @@ fn decide_by_spans(take left: List<Group>, take right: List<Group>, pass: Pass) 
   claim result.follows(graph.round(pass)) and result.accounts_for(old left, old right, pass)
   claim result.unsearched.is_empty()
 
+  // Going by keys and spans gives the same candidates as going by the records' fields.
   proof links_are_candidates(graph, pass)
   lefts = Search.by_spans(:left, left, right, pass.tolerances)
   rights = Search.by_spans(:right, right, left, pass.tolerances)

@@ -39,7 +39,6 @@ fn take_groups(edit records: List<read Record>, pass: Pass, side: Side) -> List<
   }
 
   proof eligibility_decides(old records, pass, side)
-  proof members_take_part(old records, pass, side)
   groups_of(batches(groupable, pass, side), pass, edit records)
 }
 

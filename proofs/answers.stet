@@ -105,6 +105,7 @@ proof fn are_all_candidates(contest: Contest, side: Side, at: Int, found: [Size]
 
   claim found == linked
 
+  // Both lists are in order, and each has all of the other's positions.
   prove every other in found { linked.has(other) }
   prove every other in linked { found.has(other) }
   same_members_sorted(found, linked, (a, b) => a < b)
@@ -119,6 +120,7 @@ proof fn are_all_rivals(contest: Contest, side: Side, at: Int, found: [Size]) {
 
   claim found == competing
 
+  // Both lists are in order, and each has all of the other's positions.
   prove every other in found { competing.has(other) }
   prove every other in competing { found.has(other) }
   same_members_sorted(found, competing, (a, b) => a < b)

@@ -32,12 +32,6 @@ spec fn Labels.sort_into(self, clusters: [Cluster], left: [Group], right: [Group
     }
 }
 
-spec fn are_from(chosen: [Group], groups: [Group]) -> Bool {
-  every group in chosen {
-    any own in groups { identical(own, group) }
-  }
-}
-
 spec fn Cluster.is_two(self) -> Bool { @left.size == 1 and @right.size == 1 }
 
 spec fn Graph.is_pair(self, cluster: Cluster, i: Int, j: Int) -> Bool {

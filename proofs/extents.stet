@@ -205,8 +205,6 @@ proof fn keys_decide_agreement(singles: [Group], members: [Int], partner: Group,
       every theirs in partner.records { ours.fields.get(field) == theirs.fields.get(field) }
     }
   }
-
-  prove has_values(partner.records[0], pass.equal, partner.key)
 }
 
 proof fn one_group_is_all(groups: [Group]) {

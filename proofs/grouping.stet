@@ -99,6 +99,7 @@ spec fn Round.has_no_empty_group(self) -> Bool {
 proof fn no_group_is_empty(remaining: Remaining, pass: Pass) {
   claim remaining.round(pass).has_no_empty_group()
 
+  // The left groups are some of the left list's batches.
   no_batch_is_empty(remaining.left.filter(record => is_groupable(record, pass, :left)), pass, :left)
 
   // The same goes for the right list.

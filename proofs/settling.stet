@@ -35,10 +35,6 @@ proof fn labels_give_clusters(graph: Graph, pass: Pass, labels: Labels, clusters
   labels_split_graph(graph, labels, clusters)
   labels_cover_graph(graph, labels, clusters)
   lone_groups_are_apart(graph, labels, clusters)
-  prove every cluster in clusters {
-    are_from(cluster.left, graph.left) and are_from(cluster.right, graph.right)
-  }
-
   clusters_suit(graph, pass, clusters)
   lone_groups_are_unpaired(graph, pass, clusters)
 }
