@@ -59,7 +59,7 @@ fn clusters_of(take left: List<Group>, take right: List<Group>, labels: Labels) 
 type Labels { left: List<Size>, right: List<Size>, count: Size }
 
 // Starts from each left group in turn, and spreads its label to its candidates, to theirs, and so
-// on. A group leaves the index when it's found, so n identical records on each side take about n
+// on. A group leaves its tree when it's found, so n identical records on each side take about n
 // steps, although there are n * n pairs of candidates.
 fn label_clusters(take lefts: Search, take rights: Search, tolerances: [Tolerance]) -> Labels {
   spec graph = (old lefts).graph(old rights.groups, tolerances)
