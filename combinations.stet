@@ -81,19 +81,17 @@ fn spans_together(members: [Int], spans: [List<Span>], tolerances: [Tolerance]) 
     extent_of(members, spans, axis, tolerances[axis].measure).equals(span)
   }
 
-  var together = copy spans[members[0]]
-  for at in 1..members.size {
-    invariant every axis, span in together {
-      at * Int.min_value() <= span.low <= span.high <= at * Int.max_value()
-        and extent_of(members[..at], spans, axis, tolerances[axis].measure).equals(span)
+  List.filled_by(tolerances.size, axis => {
+    measure = tolerances[axis].measure
+    var span = spans[members[0]][axis]
+    for at in 1..members.size {
+      invariant at * Int.min_value() <= span.low <= span.high <= at * Int.max_value()
+
+      span = measure.extended(span, spans[members[at]][axis])
     }
 
-    for axis, next in spans[members[at]] {
-      together[axis] = tolerances[axis].measure.extended(together[axis], next)
-    }
-  }
-
-  together
+    span
+  })
 }
 
 fn positions_below(size: Size) -> List<Int> {
